@@ -1,0 +1,87 @@
+// The register of every marble and its owner. The shop's jars and the children's pouches aren't
+// stored anywhere else. They are counted from here, so they can't disagree.
+import ./kinds { Kind, Tally }
+
+pub const child_count = 60
+
+// A child's place on the school's roll, which they keep until they leave.
+pub type Seat = Int where 0 <= it < child_count
+
+pub type Owner = shop | child(Seat)
+
+pub data Marble { serial: Int, kind: Kind, owner: Owner, times_won: Int = 0 }
+
+pub type Register { pub readonly all: List<Marble> = [], next_serial: Int = 1 }
+  // A marble has one owner in its entry, and the serials rise, so it never has a second entry.
+  claim every at in 1..@all.size { @all[at - 1].serial < @all[at].serial }
+  claim every marble in @all { marble.serial < @next_serial }
+
+pub fn Register.new() -> Register { Register {} }
+
+// Whether these are the same marbles, of which at most some have passed from one child to another.
+pub spec fn only_passed_among_children(before: [Marble], after: [Marble]) -> Bool {
+  before.size == after.size and every at in 0..before.size {
+    after[at].serial == before[at].serial
+      and after[at].kind == before[at].kind
+      and (after[at].owner == :shop) == (before[at].owner == :shop)
+  }
+}
+
+// This is the only way that a marble is made, and it starts in the shop.
+pub fn Register.deliver(edit self, kind: Kind, count: Size) {
+  claim @all.size == old @all.size + count
+  claim every at in 0..old @all.size { @all[at] == (old @all)[at] }
+  claim every at in old @all.size..@all.size { @all[at].kind == kind and @all[at].owner == :shop }
+
+  for _ in 0..count {
+    @all.push(Marble { serial: @next_serial, kind, owner: :shop })
+    @next_serial += 1
+  }
+}
+
+// Returns the place in the register of one of this owner's marbles of this kind.
+pub fn Register.find(self, owner: Owner, kind: Kind) -> Size? {
+  @all.find_where(marble => marble.kind == kind and marble.owner == owner)
+}
+
+pub fn Register.hand_over(edit self, at: Size, to: Owner) { @all[at].owner = to }
+
+pub fn Register.award(edit self, at: Size, winner: Seat) {
+  @all[at].owner = :child(winner)
+  @all[at].times_won += 1
+}
+
+// A child who leaves the school takes their marbles, and that's the only way that any go.
+pub fn Register.carry_off(edit self, seat: Seat) {
+  claim @all == (old @all).filter(marble => marble.owner != :child(seat))
+
+  var kept = List<Marble>()
+  for at, marble in @all {
+    invariant kept == @all[..at].filter(other => other.owner != :child(seat))
+    invariant every i in 1..kept.size { kept[i - 1].serial < kept[i].serial }
+    invariant kept.is_empty() or at > 0 and kept[kept.size - 1].serial <= @all[at - 1].serial
+
+    if marble.owner != :child(seat) { kept.push(marble) }
+  }
+
+  @all = kept
+}
+
+pub fn Register.tally(self, owner: Owner) -> Tally {
+  var tally = Tally {}
+  for marble in @all {
+    if marble.owner == owner { tally.add(marble.kind) }
+  }
+
+  tally
+}
+
+// Every child's marbles, by seat.
+pub fn Register.pouches(self) -> List<Tally> {
+  var pouches = List.filled(child_count, Tally {})
+  for marble in @all {
+    if marble.owner is :child(seat) { pouches[seat].add(marble.kind) }
+  }
+
+  pouches
+}
