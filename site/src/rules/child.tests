@@ -1,0 +1,48 @@
+fn ada() -> Child {
+  Child(Nature { name: "Ada", look: 0, talent: 50, base_allowance: 14 }, 2, 60)
+}
+
+expect [0, 12, 48, 228, 5000].map(sightings => worth_after(sightings)) == [100, 50, 20, 5, 1]
+
+test "a kind loses worth as it's seen, and gains it as it's forgotten" {
+  var child = ada()
+  child.see(:clay, 48)
+  expect child.worth_of(:clay) == 20 and child.worth_of(:galaxy) == 100
+  child.forget_a_little()
+  expect child.seen.of(:clay) == 40 and child.worth_of(:clay) == 23
+}
+
+test "a peek shows at most five of a kind" {
+  var child = ada(), hoard = Tally {}
+  hoard.add(:clay, 200)
+  hoard.add(:steelie, 2)
+  child.peek_into(hoard)
+  expect child.seen.of(:clay) == 5 and child.seen.of(:steelie) == 2 and child.seen.total() == 7
+}
+
+test "savings stop at four weeks' pocket money" {
+  var child = ada()
+  child.collect_allowance()
+  expect child.purse == 20
+  for _ in 0..9 { child.collect_allowance() }
+  expect child.purse == 80
+}
+
+test "three defeats make a grudge, and a summer forgives one of them" {
+  var child = ada()
+  for _ in 0..3 {
+    expect not child.refuses(9)
+    child.note_defeat(9)
+  }
+
+  expect child.refuses(9) and not child.refuses(8)
+  child.move_up()
+  expect not child.refuses(9) and child.defeats[9] == 2 and child.grade == 3
+}
+
+test "a child with no marbles skips, and one who has lost interest reads" {
+  var child = ada()
+  expect child.pastime(0) == :rope and child.pastime(1) == :marbles
+  child.cheer(-41)
+  expect child.pastime(0) == :rope and child.pastime(1) == :comics
+}

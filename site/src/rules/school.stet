@@ -1,0 +1,84 @@
+// The sixty children and all of the marbles, with the questions that the rest of the game asks.
+import random { Rng }
+import ./child { Child, Grade, Nature, Pastime, top_grade }
+import ./kinds { Kind, Tally }
+import ./marbles { Register, Seat, child_count }
+import ./names
+
+pub type Roll = List<Child> where it.size == child_count
+
+pub data School { children: Roll, marbles: Register }
+
+// About half of the children start with a few plain marbles from home.
+pub fn School.open(edit rng: Rng) -> School {
+  var children = List<Child>(), marbles = Register()
+  for seat in 0..child_count {
+    children.push(newcomer(children, 1 + seat % top_grade, edit rng))
+    if rng.chance(0.55) {
+      children[seat].cheer(40)
+      bring_from_home(edit marbles, seat, :clay, rng.between(3, 6))
+      bring_from_home(edit marbles, seat, :cats_eye, rng.between(0, 2))
+    }
+  }
+
+  var school = School { children, marbles }
+  for seat in 0..child_count { school.look_around(seat, 24, edit rng) }
+
+  school
+}
+
+fn bring_from_home(edit marbles: Register, seat: Seat, kind: Kind, count: Size) {
+  for _ in 0..count {
+    marbles.deliver(kind, 1)
+    marbles.hand_over(marbles.all.size - 1, :child(seat))
+  }
+}
+
+pub fn newcomer(others: [Child], grade: Grade, edit rng: Rng) -> Child {
+  free_names = names.all.filter(name => not others.any(other => other.name() == name))
+
+  // Squaring the luck makes most children middling shots, and a few of them very good.
+  luck = rng.below(101)
+  nature = Nature {
+    name: rng.choice(free_names) else panic("there are more names than children"),
+    look: u16(rng.below(65536)),
+    talent: luck * luck / 100,
+    base_allowance: u8(rng.between(12, 28)),
+  }
+
+  Child(nature, grade, rng.between(5, 35))
+}
+
+pub fn all_seats() -> List<Seat> { List.filled_by(child_count, seat => Seat(seat)) }
+
+// The child peeks into some pouches at random.
+pub fn School.look_around(edit self, seat: Seat, peeks: Int, edit rng: Rng) {
+  pouches = @marbles.pouches()
+  for _ in 0..peeks { @children[seat].peek_into(pouches[rng.below(child_count)]) }
+}
+
+pub fn School.pouch(self, seat: Seat) -> Tally { @marbles.tally(:child(seat)) }
+
+// What each child does at recess, by seat.
+pub fn School.pastimes(self) -> List<Pastime> {
+  pouches = @marbles.pouches()
+  all_seats().map(seat => @children[seat].pastime(pouches[seat].total()))
+}
+
+pub fn School.seats_at(self, pastime: Pastime) -> List<Seat> {
+  pastimes = @pastimes()
+  all_seats().filter(seat => pastimes[seat] == pastime)
+}
+
+// What a kind is worth to the middle child. Half of the school rates it at least this highly.
+pub fn School.going_rate(self, kind: Kind) -> Int {
+  @children.map(child => child.worth_of(kind)).sorted()[child_count / 2]
+}
+
+pub fn School.will_play(self, a: Seat, b: Seat) -> Bool {
+  a != b and not @children[a].refuses(b) and not @children[b].refuses(a)
+}
+
+pub fn School.refused_by(self, seat: Seat) -> List<Seat> {
+  all_seats().filter(other => @children[other].refuses(seat))
+}
