@@ -94,6 +94,8 @@ pub proof fn rarer_is_never_worth_less(child: Child, rarer: Kind, commoner: Kind
   claim child.worth_of(rarer) >= child.worth_of(commoner)
 }
 
+pub fn Child.prefers(self, kind: Kind, other: Kind) -> Bool { @worth_of(kind) > @worth_of(other) }
+
 pub fn Child.see(edit self, kind: Kind, count: Size) { @seen.add(kind, count) }
 
 // A look into a pouch shows only the top few of each kind, so a hoard is mostly out of sight.
@@ -106,17 +108,36 @@ pub fn Child.forget_a_little(edit self) {
   for kind in Kind.all { @seen.set(kind, @seen.of(kind) * 5 / 6) }
 }
 
-// Grudges
+// Games and grudges
 
 pub fn Child.refuses(self, opponent: Seat) -> Bool { @defeats[opponent] >= defeats_borne }
-
-pub fn Child.note_win(edit self) { @wins += 1 }
 
 pub fn Child.note_defeat(edit self, winner: Seat) {
   proved require not @refuses(winner)
 
   @defeats[winner] += 1
   @losses += 1
+}
+
+pub fn Child.suffer_defeat(edit self, winner: Seat, winners_pouch: Tally, is_last_marble: Bool) {
+  proved require not @refuses(winner)
+
+  @note_defeat(winner)
+  @peek_into(winners_pouch)
+  @cheer(if is_last_marble { -100 } else { -2 })
+}
+
+pub fn Child.enjoy_win(edit self, prize: Kind, losers_pouch: Tally) {
+  @wins += 1
+  @cheer(1)
+  @enjoy_getting(prize)
+  @peek_into(losers_pouch)
+}
+
+// Getting a treasure is a thrill, and getting a common marble is none.
+pub fn Child.enjoy_getting(edit self, kind: Kind) {
+  @cheer(@worth_of(kind) / 10)
+  @see(kind, 2)
 }
 
 // A newcomer has taken this seat, and has beaten nobody.

@@ -1,0 +1,62 @@
+// One recess, at which the keen children pair off to play or to swap.
+import random { Rng }
+import ./child { Pastime }
+import ./keeps { Bout, Swap, only_transfers }
+import ./kinds { Tally }
+import ./marbles { Seat }
+import ./school { School }
+
+// This share of pairs look for a swap before they think of playing.
+const swap_chance = 0.2
+
+// How much keenness a child loses by being turned down.
+const sting_of_refusal = 4
+
+pub data Refusal { asker: Seat, refuser: Seat }
+
+// The pouches and pastimes are by seat, as they were when the recess began.
+pub data Recess {
+  pouches: List<Tally>,
+  pastimes: List<Pastime>,
+  bouts: List<Bout> = [],
+  swaps: List<Swap> = [],
+  refusals: List<Refusal> = [],
+}
+
+pub fn Recess.begin(school: School) -> Recess {
+  Recess { pouches: school.marbles.pouches(), pastimes: school.pastimes() }
+}
+
+pub fn hold(edit school: School, edit rng: Rng) -> Recess {
+  claim only_transfers(old school, school)
+
+  var recess = Recess.begin(school), waiting = school.seats_at(:marbles)
+  rng.shuffle(edit waiting)
+  while waiting.pop() is some(asker) {
+    invariant only_transfers(old school, school)
+
+    place = choose_partner(school, asker, waiting) else continue
+    partner = waiting[place]
+    if school.children[partner].refuses(asker) {
+      school.children[asker].cheer(-sting_of_refusal)
+      recess.refusals.push(Refusal { asker, refuser: partner })
+      continue
+    }
+
+    waiting.remove(place)
+    if rng.chance(swap_chance) and keeps.swap(edit school, asker, partner) is some(deal) {
+      recess.swaps.push(deal)
+    } else if keeps.play(edit school, asker, partner, edit rng) is some(bout) {
+      recess.bouts.push(bout)
+    }
+  }
+
+  recess
+}
+
+// Children ask someone as near to their own grade as they can, so the same pairs keep meeting.
+fn choose_partner(school: School, asker: Seat, waiting: [Seat]) -> Size? {
+  child = school.children[asker]
+  candidates = waiting.filter(seat => not child.refuses(seat))
+  waiting.find(try candidates.min_by(seat => (school.children[seat].grade - child.grade).abs()))
+}
