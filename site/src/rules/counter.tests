@@ -1,0 +1,77 @@
+import ./child { Nature }
+import ./helpers { give, plain_school }
+
+fn stocked_school() -> School {
+  var school = plain_school()
+  school.marbles.deliver(:clay, 20)
+  school.marbles.deliver(:peppermint, 1)
+  school
+}
+
+fn priced_shop() -> Shop {
+  var shop = Shop { ..Shop.open(), till: 100 }
+  shop.jar(:clay).price = 6
+  shop.jar(:peppermint).price = 24
+  shop
+}
+
+test "a child buys the best bargain first, and stops when their money runs out" {
+  var school = stocked_school(), shop = priced_shop()
+  school.children[0].see(:clay, 48)
+  school.children[0].receive(41)
+  sales = serve(edit school, edit shop, 0)
+  expect sales.map(sale => sale.kind) == [Kind.peppermint, :clay, :clay]
+  expect school.children[0].purse == 5 and shop.till == 136 and school.pouch(0).total() == 3
+}
+
+test "a rich child won't pay more than a marble is worth to them" {
+  var school = stocked_school(), shop = priced_shop()
+  school.children[0].see(:clay, 188)
+  school.children[0].see(:peppermint, 40)
+  school.children[0].receive(500)
+
+  // The Peppermint is worth 23. The first Clay is worth 6, and having it makes the next worth 5.
+  expect serve(edit school, edit shop, 0) == [Trade { seat: 0, kind: :clay, cents: 6 }]
+}
+
+test "a hoarder sells spares at the shop's offer, and keeps ten marbles" {
+  var school = plain_school(), shop = priced_shop()
+  give(edit school, 0, :clay, 14)
+  give(edit school, 0, :galaxy, 1)
+  school.children[0].see(:clay, 388)
+  shop.jar(:clay).offer = 2
+  expect buy_back(edit school, edit shop, 0).is_empty()
+  shop.jar(:clay).offer = 3
+  expect buy_back(edit school, edit shop, 0).size == 5
+  expect shop.till == 85 and school.children[0].purse == 15
+  expect school.marbles.tally(:shop).of(:clay) == 5 and school.pouch(0).of(:galaxy) == 1
+}
+
+test "buybacks stop when the till can't pay" {
+  var school = plain_school(), shop = priced_shop()
+  give(edit school, 0, :clay, 40)
+  school.children[0].see(:clay, 388)
+  shop.jar(:clay).offer = 30
+  expect buy_back(edit school, edit shop, 0).size == 3 and shop.till == 10
+}
+
+test "bags go to the youngest who have no marbles, while the jar lasts" {
+  var school = stocked_school(), shop = Shop { ..priced_shop(), bags_a_week: 8 }
+  school.children[50] = Child(Nature { ..school.children[50].nature, name: "Tiny" }, 1, 0)
+  give(edit school, 0, :clay, 1)
+  expect give_bags(edit school, shop) == [50, 1, 2]
+  expect school.pouch(50).of(:clay) == 6 and school.marbles.tally(:shop).of(:clay) == 2
+  expect school.pastimes()[50] == :marbles
+}
+
+test "a child who has given up doesn't come in" {
+  var school = stocked_school(), shop = priced_shop(), rng = random.new(1)
+  for edit child in school.children {
+    child.receive(6)
+    child.cheer(-66)
+  }
+
+  school.children[7].cheer(100)
+  morning = open_up(edit school, edit shop, edit rng)
+  expect morning.sales == [Trade { seat: 7, kind: :clay, cents: 6 }]
+}

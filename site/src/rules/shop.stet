@@ -1,0 +1,77 @@
+// The shop's own affairs: its till, its premises, and what the shopkeeper has decided.
+import ./kinds { Kind, kind_count }
+import ./marbles { Register }
+
+pub const max_price = 99
+pub const max_bags = 8
+
+// The rent is by the week, and the price is for moving in. Both are in cents.
+pub table Premises | label: Str        | jar_count: Int | rent: Int | price: Int {
+  counter          | "Corner Counter"  | 3              | 100       | 0
+  shelves          | "Marble Shelves"  | 5              | 180       | 1200
+  window           | "Bay Window"      | 7              | 270       | 2500
+  parlor           | "Marble Parlor"   | 9              | 360       | 4500
+  emporium         | "Marble Emporium" | 10             | 420       | 8000
+}
+
+pub fn Premises.next(self) -> Premises? { Premises.all.get(Int(self) + 1) }
+
+pub fn Premises.kinds(self) -> List<Kind> { Kind.all.filter(kind => Int(kind) < @jar_count) }
+
+pub type Price = Int where 1 <= it <= max_price
+pub type Offer = Int where 0 <= it <= max_price
+pub type BagCount = Int where 0 <= it <= max_bags
+
+// The offer is what the shop pays to buy a marble back, and at 0 it buys none.
+pub data Jar { price: Price, offer: Offer = 0 }
+
+pub type Jars = List<Jar> where it.size == kind_count
+
+pub data Shop {
+  // In cents. Only the rent can take it below nothing.
+  till: Int,
+  premises: Premises,
+  jars: Jars,
+  bags_a_week: BagCount = 0,
+  bag_kind: Kind = :clay,
+}
+
+pub fn Shop.open() -> Shop {
+  jars = List.filled_by(kind_count, at => Jar { price: Kind.all[at].cost * 3 })
+  Shop { till: 500, premises: :counter, jars }
+}
+
+pub fn Shop.jar(self, kind: Kind) -> edit Jar { @jars[Int(kind)] }
+
+pub fn Shop.can_order(self, kind: Kind) -> Bool {
+  Int(kind) < @premises.jar_count and kind.box_cost() <= @till
+}
+
+pub fn Shop.order_box(edit self, edit marbles: Register, kind: Kind) -> ignorable Bool {
+  claim if result {
+    @till == old @till - kind.cost * kind.box_size and @till >= 0
+  }
+
+  claim if result { marbles.all.size == old marbles.all.size + kind.box_size }
+  claim if not result {
+    identical(self, old self) and identical(marbles, old marbles)
+  }
+
+  if not @can_order(kind) { return false }
+  @till -= kind.box_cost()
+  marbles.deliver(kind, kind.box_size)
+  true
+}
+
+pub fn Shop.can_expand(self) -> Bool { @premises.next() is some(next) and next.price <= @till }
+
+pub fn Shop.expand(edit self) -> ignorable Bool {
+  claim if result { @till == old @till - @premises.price and @till >= 0 }
+  claim if not result { identical(self, old self) }
+
+  next = @premises.next() else return false
+  if not @can_expand() { return false }
+  @till -= next.price
+  @premises = next
+  true
+}

@@ -1,0 +1,24 @@
+test "a box is paid for and goes into its jar" {
+  var shop = Shop.open(), marbles = Register()
+  expect shop.order_box(edit marbles, :cats_eye)
+  expect shop.till == 420 and marbles.tally(:shop).of(:cats_eye) == 20
+}
+
+test "there's no box without a jar for it, or without the money" {
+  var shop = Shop.open(), marbles = Register()
+  expect not shop.order_box(edit marbles, :bluebottle)
+  shop.till = 59
+  expect not shop.order_box(edit marbles, :clay)
+  shop.till = 60
+  expect shop.order_box(edit marbles, :clay) and shop.till == 0
+}
+
+test "the shop grows one step at a time, up to the emporium" {
+  var shop = Shop { ..Shop.open(), till: Premises.shelves.price - 1 }
+  expect not shop.expand()
+  shop.till = Premises.all.sum(premises => premises.price) + 7
+  expect shop.expand() and shop.premises.kinds().last() == Kind.bumblebee
+  for _ in 0..3 { expect shop.expand() }
+  expect shop.premises == :emporium and shop.premises.kinds().size == kind_count
+  expect not shop.expand() and shop.till == 7
+}
