@@ -51,7 +51,7 @@ pub fn serve(edit school: School, edit shop: Shop, seat: Seat) -> List<Trade> {
   claim school.children[seat].purse == old school.children[seat].purse - cents_in(result)
   claim shop.till == old shop.till + cents_in(result)
 
-  var sales = List<Trade>(), stock = school.marbles.tally(:shop)
+  var sales = List<Trade>(), stock = shop.stock(school.marbles)
   for _ in 0..most_bought {
     invariant school.children[seat].purse == old school.children[seat].purse - cents_in(sales)
     invariant shop.till == old shop.till + cents_in(sales)
@@ -129,7 +129,7 @@ pub fn buy_back(edit school: School, edit shop: Shop, seat: Seat) -> List<Trade>
 pub fn bag_takers(school: School, shop: Shop) -> List<Seat> {
   var skippers = school.seats_at(:rope)
   skippers.sort_by(seat => (school.children[seat].grade, school.children[seat].losses))
-  skippers.truncate(min(shop.bags_a_week, school.marbles.tally(:shop).of(shop.bag_kind) / bag_size))
+  skippers.truncate(min(shop.bags_a_week, shop.stock(school.marbles).of(shop.bag_kind) / bag_size))
   skippers
 }
 

@@ -1,9 +1,12 @@
 // The shop's own affairs: its till, its premises, and what the shopkeeper has decided.
-import ./kinds { Kind, kind_count }
+import ./kinds { Kind, Tally, kind_count }
 import ./marbles { Register }
 
 pub const max_price = 99
 pub const max_bags = 8
+
+// What a tournament's chalk and lemonade cost, in cents.
+pub const tournament_fee = 75
 
 // The rent is by the week, and the price is for moving in. Both are in cents.
 pub table Premises | label: Str        | jar_count: Int | rent: Int | price: Int {
@@ -25,6 +28,13 @@ pub type BagCount = Int where 0 <= it <= max_bags
 // The offer is what the shop pays to buy a marble back, and at 0 it buys none.
 pub data Jar { price: Price, offer: Offer = 0 }
 
+pub table Cup | label: Str {
+  open        | "Open Cup"
+  beginners   | "Beginners' Cup"
+}
+
+pub data Sponsorship { cup: Cup, prize: Kind }
+
 pub type Jars = List<Jar> where it.size == kind_count
 
 pub data Shop {
@@ -34,6 +44,8 @@ pub data Shop {
   jars: Jars,
   bags_a_week: BagCount = 0,
   bag_kind: Kind = :clay,
+  // This week's tournament, which has been paid for.
+  sponsorship: Sponsorship? = none,
 }
 
 pub fn Shop.open() -> Shop {
@@ -42,6 +54,14 @@ pub fn Shop.open() -> Shop {
 }
 
 pub fn Shop.jar(self, kind: Kind) -> edit Jar { @jars[Int(kind)] }
+
+// What's in the jars. A tournament's prize is kept under the counter.
+pub fn Shop.stock(self, marbles: Register) -> Tally {
+  var stock = marbles.tally(:shop)
+  if @sponsorship is some(plan) { stock.set(plan.prize, stock.of(plan.prize) - 1) }
+
+  stock
+}
 
 pub fn Shop.can_order(self, kind: Kind) -> Bool {
   Int(kind) < @premises.jar_count and kind.box_cost() <= @till
@@ -74,4 +94,18 @@ pub fn Shop.expand(edit self) -> ignorable Bool {
   @till -= next.price
   @premises = next
   true
+}
+
+pub fn Shop.can_sponsor(self, marbles: Register, prize: Kind) -> Bool {
+  @sponsorship is none and tournament_fee <= @till and @stock(marbles).of(prize) > 0
+}
+
+pub fn Shop.sponsor(edit self, marbles: Register, plan: Sponsorship) {
+  if not @can_sponsor(marbles, plan.prize) { return }
+  @till -= tournament_fee
+  @sponsorship = plan
+}
+
+pub fn Shop.call_off_tournament(edit self) {
+  if @sponsorship.take() is not none { @till += tournament_fee }
 }

@@ -22,3 +22,15 @@ test "the shop grows one step at a time, up to the emporium" {
   expect shop.premises == :emporium and shop.premises.kinds().size == kind_count
   expect not shop.expand() and shop.till == 7
 }
+
+test "a tournament is paid for once, sets its prize aside, and is refunded once" {
+  var shop = Shop.open(), marbles = Register()
+  plan = Sponsorship { cup: :open, prize: :galaxy }
+  shop.sponsor(marbles, plan)
+  expect shop.sponsorship is none and shop.till == 500
+  marbles.deliver(:galaxy, 3)
+  for _ in 0..2 { shop.sponsor(marbles, plan) }
+  expect shop.till == 425 and shop.stock(marbles).of(:galaxy) == 2
+  for _ in 0..2 { shop.call_off_tournament() }
+  expect shop.till == 500 and shop.stock(marbles).of(:galaxy) == 3
+}

@@ -1,0 +1,53 @@
+import ./child { Child, Nature }
+import ./helpers { give, plain_school }
+
+const open_cup = Sponsorship { cup: :open, prize: :galaxy }
+
+// The first children have five marbles each, and a higher seat has the better aim.
+fn school_with_players(count: Int) -> School {
+  var school = plain_school()
+  school.marbles.deliver(:galaxy, 1)
+  for seat in all_seats() {
+    school.children[seat] =
+      Child(Nature { ..school.children[seat].nature, talent: seat % 20 * 5 }, 2, 0)
+    if seat < count { give(edit school, seat, :clay, 5) }
+  }
+
+  school
+}
+
+test "each cup draws its own eight" {
+  school = school_with_players(12)
+  expect entrants(school, :open) == [11, 10, 9, 8, 7, 6, 5, 4]
+  expect entrants(school, :beginners) == [0, 1, 2, 3, 4, 5, 6, 7]
+}
+
+test "a knockout of any size has one champion, who gets the prize" {
+  count = each(2..=8)
+  var school = school_with_players(count), rng = random.new(1)
+  cup = hold(edit school, open_cup, 3, edit rng) else panic("there were enough entrants")
+  expect cup.rounds.sum(round => round.bouts.size) == count - 1
+  expect school.pouch(cup.champion).of(:galaxy) == 1 and school.children[cup.champion].losses == 0
+}
+
+test "one entrant isn't a tournament" {
+  var school = school_with_players(1), rng = random.new(1)
+  expect hold(edit school, open_cup, 3, edit rng) is none
+  expect school == school_with_players(1)
+}
+
+test "a child drops out rather than play someone whom they refuse" {
+  var school = school_with_players(2), rng = random.new(each(0..6))
+  for _ in 0..3 { school.children[1].note_defeat(0) }
+  cup = hold(edit school, open_cup, 3, edit rng) else panic("there were enough entrants")
+  expect cup.champion == 0 and cup.rounds[0].refusals == [Refusal { asker: 0, refuser: 1 }]
+  expect school.pouch(1).total() == 5
+}
+
+test "the crowd is stirred less by a common prize, or soon after another tournament" {
+  (sightings, weeks_rested, zeal) = each((0, 9, 26), (108, 3, 8), (0, 1, 8))
+  var school = school_with_players(4), rng = random.new(1)
+  school.children[40].see(:galaxy, sightings)
+  _ = hold(edit school, open_cup, weeks_rested, edit rng)
+  expect school.children[40].zeal == zeal
+}
