@@ -61,7 +61,7 @@ pub fn Child.cheer(edit self, change: Int) { @zeal = (@zeal + change).clamp(0, 1
 
 // Money
 
-pub fn Child.allowance(self) -> Int { Int(@nature.base_allowance) + @grade * 3 }
+pub fn Child.allowance(self) -> Int { Int(@nature.base_allowance) + @grade * 2 }
 
 pub fn Child.collect_allowance(edit self) {
   claim @purse <= old @purse + @allowance()
@@ -83,9 +83,9 @@ pub fn Child.worth_of(self, kind: Kind) -> Int { worth_after(@seen.of(kind)) }
 
 // What a marble is worth in cents to a child who has lately seen this many like it.
 pub fn worth_after(sightings: Size) -> Int {
-  claim 1 <= result <= 100
+  claim 1 <= result <= 60
 
-  max(1, 1200 / (12 + sightings))
+  max(1, 720 / (12 + sightings))
 }
 
 pub proof fn rarer_is_never_worth_less(child: Child, rarer: Kind, commoner: Kind) {

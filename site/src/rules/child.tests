@@ -2,14 +2,14 @@ fn ada() -> Child {
   Child(Nature { name: "Ada", look: 0, talent: 50, base_allowance: 14 }, 2, 60)
 }
 
-expect [0, 12, 48, 228, 5000].map(sightings => worth_after(sightings)) == [100, 50, 20, 5, 1]
+expect [0, 12, 48, 228, 5000].map(sightings => worth_after(sightings)) == [60, 30, 12, 3, 1]
 
 test "a kind loses worth as it's seen, and gains it as it's forgotten" {
   var child = ada()
   child.see(:clay, 48)
-  expect child.worth_of(:clay) == 20 and child.worth_of(:galaxy) == 100
+  expect child.worth_of(:clay) == 12 and child.worth_of(:galaxy) == 60
   child.forget_a_little()
-  expect child.seen.of(:clay) == 40 and child.worth_of(:clay) == 23
+  expect child.seen.of(:clay) == 40 and child.worth_of(:clay) == 13
 }
 
 test "a peek shows at most five of a kind" {
@@ -23,9 +23,9 @@ test "a peek shows at most five of a kind" {
 test "savings stop at four weeks' pocket money" {
   var child = ada()
   child.collect_allowance()
-  expect child.purse == 20
+  expect child.purse == 18
   for _ in 0..9 { child.collect_allowance() }
-  expect child.purse == 80
+  expect child.purse == 72
 }
 
 test "three defeats make a grudge, and a summer forgives one of them" {

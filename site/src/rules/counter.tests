@@ -26,8 +26,8 @@ test "a child buys the best bargain first, and stops when their money runs out" 
 
 test "a rich child won't pay more than a marble is worth to them" {
   var school = stocked_school(), shop = priced_shop()
-  school.children[0].see(:clay, 188)
-  school.children[0].see(:peppermint, 40)
+  school.children[0].see(:clay, 108)
+  school.children[0].see(:peppermint, 19)
   school.children[0].receive(500)
 
   // The Peppermint is worth 23. The first Clay is worth 6, and having it makes the next worth 5.
@@ -38,7 +38,7 @@ test "a hoarder sells spares at the shop's offer, and keeps ten marbles" {
   var school = plain_school(), shop = priced_shop()
   give(edit school, 0, :clay, 14)
   give(edit school, 0, :galaxy, 1)
-  school.children[0].see(:clay, 388)
+  school.children[0].see(:clay, 228)
   shop.jar(:clay).offer = 2
   expect buy_back(edit school, edit shop, 0).is_empty()
   shop.jar(:clay).offer = 3
@@ -50,7 +50,7 @@ test "a hoarder sells spares at the shop's offer, and keeps ten marbles" {
 test "buybacks stop when the till can't pay" {
   var school = plain_school(), shop = priced_shop()
   give(edit school, 0, :clay, 40)
-  school.children[0].see(:clay, 388)
+  school.children[0].see(:clay, 228)
   shop.jar(:clay).offer = 30
   expect buy_back(edit school, edit shop, 0).size == 3 and shop.till == 10
 }

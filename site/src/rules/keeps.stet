@@ -2,19 +2,16 @@
 import random { Rng }
 import ./child { Child }
 import ./kinds { Kind, Tally }
-import ./marbles { Marble, Seat, only_passed_among_children }
+import ./marbles { Marble, Register, Seat, only_passed_among_children }
 import ./school { School }
 
 // In this share of games, the children dare each other to stake their best marbles.
 const dare_chance = 0.2
 
-pub data Bout {
-  winner: Seat,
-  loser: Seat,
-  prize: Marble,
-  winners_stake: Kind,
-  is_last_marble: Bool,
-}
+const highest_stake = 10
+
+// The prize is the one of the loser's marbles that the winner likes best.
+pub data Bout { winner: Seat, loser: Seat, marbles_won: Size, prize: Kind, is_last_marble: Bool }
 
 pub data Swap { first: Seat, second: Seat, first_gives: Kind, second_gives: Kind }
 
@@ -32,32 +29,49 @@ pub fn play(edit school: School, a: Seat, b: Seat, edit rng: Rng) -> Bout? {
   claim if old school.children[a].refuses(b) or old school.children[b].refuses(a) { result is none }
   claim if result is none { identical(school, old school) }
 
-  // One marble goes from the loser to the winner, and the rest stay where they are.
+  // Marbles go from the loser to the winner, and the rest stay where they are.
   claim if result is some(bout) {
     ((bout.winner, bout.loser) == (a, b) or (bout.winner, bout.loser) == (b, a))
-      and any won in 0..before.size {
-        before[won].owner == :child(bout.loser)
-          and bout.prize.owner == :child(bout.winner)
-          and school.marbles.all[won] == bout.prize
-          and every at in 0..before.size { at == won or school.marbles.all[at] == before[at] }
-      }
+      and only_passed(before, school.marbles.all, bout.loser, bout.winner)
   }
 
   if not school.will_play(a, b) { return none }
+  (pouch_a, pouch_b) = (school.pouch(a), school.pouch(b))
+  marbles_won = stake_size(min(pouch_a.total(), pouch_b.total()))
   is_dare = rng.chance(dare_chance)
   does_a_win = rng.chance(chance_to_beat(school.children[a], school.children[b]))
   (winner, loser) = if does_a_win { (a, b) } else { (b, a) }
-  (winners_pouch, losers_pouch) = (school.pouch(winner), school.pouch(loser))
-  winners_stake = try stake(school.children[winner], winners_pouch, is_dare)
-  losers_stake = try stake(school.children[loser], losers_pouch, is_dare)
-  at = try school.marbles.find(:child(loser), losers_stake)
+  (winners_pouch, losers_pouch) = if does_a_win { (pouch_a, pouch_b) } else { (pouch_b, pouch_a) }
+  winnings = stake(school.children[loser], losers_pouch, marbles_won, is_dare)
+  prize = try winnings.max_by(kind => school.children[winner].worth_of(kind))
 
-  is_last_marble = losers_pouch.total() == 1
-  school.marbles.award(at, winner)
-  school.children[winner].enjoy_win(losers_stake, losers_pouch)
+  is_last_marble = marbles_won == losers_pouch.total()
+  pay_up(edit school.marbles, winnings, loser, winner)
+  school.children[winner].enjoy_win(prize, losers_pouch)
   school.children[loser].suffer_defeat(winner, winners_pouch, is_last_marble)
-  Bout { winner, loser, prize: school.marbles.all[at], winners_stake, is_last_marble }
+  Bout { winner, loser, marbles_won, prize, is_last_marble }
 }
+
+spec fn only_passed(before: [Marble], after: [Marble], from: Seat, to: Seat) -> Bool {
+  only_passed_among_children(before, after) and every at in 0..before.size {
+    after[at].owner == before[at].owner
+      or before[at].owner == :child(from) and after[at].owner == :child(to)
+  }
+}
+
+fn pay_up(edit marbles: Register, winnings: [Kind], loser: Seat, winner: Seat) {
+  claim only_passed(old marbles.all, marbles.all, loser, winner)
+
+  for kind in winnings {
+    invariant only_passed(old marbles.all, marbles.all, loser, winner)
+
+    marbles.award(marbles.find(:child(loser), kind) else panic("a stake is in the pouch"), winner)
+  }
+}
+
+// Both put in the same number, which is a third of the smaller pouch. So a game can cost a poor
+// child dearly, and never a rich one.
+fn stake_size(smaller_pouch: Int) -> Size { smaller_pouch.ceil_div(3).clamp(0, highest_stake) }
 
 fn chance_to_beat(child: Child, rival: Child) -> F64 {
   (own, other) = (F64(child.aim()).powi(2), F64(rival.aim()).powi(2))
@@ -65,12 +79,12 @@ fn chance_to_beat(child: Child, rival: Child) -> F64 {
 }
 
 // A child stakes what they would miss the least, unless it's a dare.
-fn stake(child: Child, pouch: Tally, is_dare: Bool) -> Kind? {
-  if is_dare {
-    pouch.kinds().max_by(kind => child.worth_of(kind))
-  } else {
-    pouch.kinds().min_by(kind => child.worth_of(kind))
-  }
+fn stake(child: Child, pouch: Tally, size: Size, is_dare: Bool) -> List<Kind> {
+  var marbles = pouch.kinds().flat_map(kind => List.filled(pouch.of(kind), kind))
+  marbles.sort_by(kind => child.worth_of(kind))
+  if is_dare { marbles.reverse() }
+  marbles.truncate(size)
+  marbles
 }
 
 // Two children swap one marble for another, if they can find a pair that suits them both.

@@ -17,16 +17,26 @@ test "the winner keeps the loser's marble, and both see each other's pouch" {
   var school = two_rivals(), rng = random.new(each(0..10))
   bout = play(edit school, 0, 1, edit rng) else panic("they should have played")
   expect school.pouch(bout.winner).total() == 3 and school.pouch(bout.loser).total() == 1
-  expect school.pouch(bout.winner).of(bout.prize.kind) == 2 and not bout.is_last_marble
+  expect school.pouch(bout.winner).of(bout.prize) == 2 and not bout.is_last_marble
   expect school.children[bout.loser].defeats[bout.winner] == 1
   expect school.children[bout.loser].seen.of(:galaxy) == 1
+}
+
+test "the stake is a third of the smaller pouch, and at most ten" {
+  (poor, rich, stake) = each((1, 50, 1), (7, 50, 3), (9, 9, 3), (40, 50, 10))
+  var school = plain_school(), rng = random.new(each(0..4))
+  give(edit school, 0, :clay, poor)
+  give(edit school, 1, :clay, rich)
+  bout = play(edit school, 0, 1, edit rng) else panic("they should have played")
+  expect bout.marbles_won == stake
+  expect school.pouch(0).total() == if bout.winner == 0 { poor + stake } else { poor - stake }
 }
 
 test "children stake their commonest marble, except in about one game in five" {
   var rng = random.new(1), treasures_lost = 0
   for _ in 0..300 {
     var school = two_rivals()
-    if play(edit school, 0, 1, edit rng)?.prize.kind == :galaxy { treasures_lost += 1 }
+    if play(edit school, 0, 1, edit rng)?.prize == :galaxy { treasures_lost += 1 }
   }
 
   expect 40 < treasures_lost < 80

@@ -7,9 +7,10 @@ import ./marbles { Seat }
 import ./school { School }
 
 // This share of pairs look for a swap before they think of playing.
-const swap_chance = 0.2
+const swap_chance = 0.3
 
-// How much keenness a child loses by being turned down.
+// A child who is turned down by this many others gives up, and loses some keenness.
+const most_asked = 3
 const sting_of_refusal = 4
 
 pub data Refusal { asker: Seat, refuser: Seat }
@@ -35,15 +36,15 @@ pub fn hold(edit school: School, edit rng: Rng) -> Recess {
   while waiting.pop() is some(asker) {
     invariant only_transfers(old school, school)
 
-    place = choose_partner(school, asker, waiting) else continue
-    partner = waiting[place]
-    if school.children[partner].refuses(asker) {
+    asked = children_to_ask(school, asker, waiting)
+    refuser = asked.first() else continue
+    partner = asked.first_where(seat => not school.children[seat].refuses(asker)) else {
       school.children[asker].cheer(-sting_of_refusal)
-      recess.refusals.push(Refusal { asker, refuser: partner })
+      recess.refusals.push(Refusal { asker, refuser })
       continue
     }
 
-    waiting.remove(place)
+    waiting.retain(seat => seat != partner)
     if rng.chance(swap_chance) and keeps.swap(edit school, asker, partner) is some(deal) {
       recess.swaps.push(deal)
     } else if keeps.play(edit school, asker, partner, edit rng) is some(bout) {
@@ -54,9 +55,11 @@ pub fn hold(edit school: School, edit rng: Rng) -> Recess {
   recess
 }
 
-// Children ask someone as near to their own grade as they can, so the same pairs keep meeting.
-fn choose_partner(school: School, asker: Seat, waiting: [Seat]) -> Size? {
+// Children ask those nearest to their own grade, so the same pairs keep meeting.
+fn children_to_ask(school: School, asker: Seat, waiting: [Seat]) -> List<Seat> {
   child = school.children[asker]
-  candidates = waiting.filter(seat => not child.refuses(seat))
-  waiting.find(try candidates.min_by(seat => (school.children[seat].grade - child.grade).abs()))
+  var candidates = waiting.filter(seat => not child.refuses(seat))
+  candidates.sort_by(seat => (school.children[seat].grade - child.grade).abs())
+  candidates.truncate(most_asked)
+  candidates
 }

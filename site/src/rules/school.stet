@@ -9,15 +9,15 @@ pub type Roll = List<Child> where it.size == child_count
 
 pub data School { children: Roll, marbles: Register }
 
-// About half of the children start with a few plain marbles from home.
+// Most of the children start with a few plain marbles from home.
 pub fn School.open(edit rng: Rng) -> School {
   var children = List<Child>(), marbles = Register()
   for seat in 0..child_count {
     children.push(newcomer(children, 1 + seat % top_grade, edit rng))
-    if rng.chance(0.55) {
-      children[seat].cheer(40)
-      bring_from_home(edit marbles, seat, :clay, rng.between(3, 6))
-      bring_from_home(edit marbles, seat, :cats_eye, rng.between(0, 2))
+    if rng.chance(0.6) {
+      children[seat].cheer(55)
+      bring_from_home(edit marbles, seat, :clay, rng.between(5, 10))
+      bring_from_home(edit marbles, seat, :cats_eye, rng.between(0, 3))
     }
   }
 
@@ -43,7 +43,7 @@ pub fn newcomer(others: [Child], grade: Grade, edit rng: Rng) -> Child {
     name: rng.choice(free_names) else panic("there are more names than children"),
     look: u16(rng.below(65536)),
     talent: luck * luck / 100,
-    base_allowance: u8(rng.between(12, 28)),
+    base_allowance: u8(rng.between(8, 20)),
   }
 
   Child(nature, grade, rng.between(5, 35))

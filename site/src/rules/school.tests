@@ -15,9 +15,9 @@ test "a new school has ten children in each grade, with different names" {
 test "the going rate is what at least half of the children would pay" {
   var school = plain_school()
   for seat in 0..30 { school.children[seat].see(:clay, 48) }
-  expect school.going_rate(:clay) == 100
+  expect school.going_rate(:clay) == 60
   school.children[30].see(:clay, 12)
-  expect school.going_rate(:clay) == 50
+  expect school.going_rate(:clay) == 30
 }
 
 test "one child's grudge stops a game, whichever of them asks" {

@@ -10,11 +10,11 @@ pub const tournament_fee = 75
 
 // The rent is by the week, and the price is for moving in. Both are in cents.
 pub table Premises | label: Str        | jar_count: Int | rent: Int | price: Int {
-  counter          | "Corner Counter"  | 3              | 100       | 0
-  shelves          | "Marble Shelves"  | 5              | 180       | 1200
-  window           | "Bay Window"      | 7              | 270       | 2500
-  parlor           | "Marble Parlor"   | 9              | 360       | 4500
-  emporium         | "Marble Emporium" | 10             | 420       | 8000
+  counter          | "Corner Counter"  | 3              | 60        | 0
+  shelves          | "Marble Shelves"  | 5              | 100       | 2000
+  window           | "Bay Window"      | 7              | 150       | 4000
+  parlor           | "Marble Parlor"   | 9              | 200       | 6000
+  emporium         | "Marble Emporium" | 10             | 250       | 9000
 }
 
 pub fn Premises.next(self) -> Premises? { Premises.all.get(Int(self) + 1) }

@@ -45,7 +45,7 @@ test "a child drops out rather than play someone whom they refuse" {
 }
 
 test "the crowd is stirred less by a common prize, or soon after another tournament" {
-  (sightings, weeks_rested, zeal) = each((0, 9, 26), (108, 3, 8), (0, 1, 8))
+  (sightings, weeks_rested, zeal) = each((0, 9, 18), (60, 3, 8), (0, 1, 6))
   var school = school_with_players(4), rng = random.new(1)
   school.children[40].see(:galaxy, sightings)
   _ = hold(edit school, open_cup, weeks_rested, edit rng)

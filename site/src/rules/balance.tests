@@ -1,0 +1,66 @@
+// These play whole games, to check that the choices matter in the way that the page says they do.
+import ./craze
+import ./game { Game }
+import ./shop { Sponsorship }
+
+// A shopkeeper who keeps the jars filled, and asks a little under the going rate.
+pub fn mind_the_jars(edit game: Game) {
+  if game.shop.premises.next() is some(next) and game.shop.till > next.price + 400 {
+    game.shop.expand()
+  }
+
+  for kind in game.shop.premises.kinds() {
+    game.shop.jar(kind).price = max(kind.cost * 2 + 1, game.school.going_rate(kind) * 9 / 10)
+    wanted = if kind == :clay { 40 } else { kind.box_size }
+    while game.shop.stock(game.school.marbles).of(kind) < wanted and game.shop.can_order(kind) {
+      game.shop.order_box(edit game.school.marbles, kind)
+    }
+  }
+}
+
+// A shopkeeper who also gives bags, buys back spares and sponsors tournaments.
+pub fn mind_the_playground(edit game: Game) {
+  game.shop.bags_a_week = 3
+  kinds = game.shop.premises.kinds()
+  for kind in kinds { game.shop.jar(kind).offer = max(2, kind.cost * 2 / 3) }
+  prize = kinds.max_by(kind => game.school.going_rate(kind)) else return
+  if game.weeks_since_cup >= 3 {
+    game.shop.sponsor(game.school.marbles, Sponsorship { cup: :open, prize })
+  }
+}
+
+test "a shop that only sells sees a few children win everything, and the craze die" {
+  var game = Game(each(1..=3))
+  while game.ending() is none and game.week < 36 {
+    mind_the_jars(edit game)
+    _ = game.play_week()
+  }
+
+  expect game.ending() == :craze_over and game.week >= 10
+  expect craze.top_five_share(game.school) > 50 and game.school.seats_at(:rope).size > 30
+}
+
+test "a shop that looks after the playground becomes the emporium, after some years" {
+  set_time_limit(120s)
+  var game = Game(each(1..=3))
+  while game.shop.premises != :emporium and game.week < 120 {
+    expect game.ending() is none
+    mind_the_jars(edit game)
+    mind_the_playground(edit game)
+    _ = game.play_week()
+  }
+
+  expect game.shop.premises == :emporium and game.week > 30
+}
+
+test "a treasure that's sold cheaply by the box becomes common" {
+  var game = Game(1)
+  game.shop.jar(:peppermint).price = 9
+  expect game.school.going_rate(:peppermint) == 60
+  for _ in 0..8 {
+    for _ in 0..4 { game.shop.order_box(edit game.school.marbles, :peppermint) }
+    _ = game.play_week()
+  }
+
+  expect game.school.going_rate(:peppermint) < 20
+}

@@ -1,0 +1,40 @@
+import ./helpers { give, plain_school }
+
+test "the top five's share leaves out what the shop holds" {
+  var school = plain_school()
+  expect top_five_share(school) == 0
+  school.marbles.deliver(:clay, 500)
+  for seat in 0..10 { give(edit school, seat * 5, :clay, seat + 1) }
+
+  // The five biggest hold 40 of the 55.
+  expect top_five_share(school) == 72
+}
+
+test "a crowd lifts the mood, and a hoard sinks it" {
+  expect mood(50, 30) > mood(20, 30) > mood(20, 60)
+  expect mood(40, fair_share) == mood(40, 10)
+}
+
+test "a hoarder tires of their own hoard before anyone else does" {
+  var school = plain_school(), rng = random.new(1)
+  give(edit school, 0, :steelie, 60)
+  weekend(edit school, 0, edit rng)
+  expect school.children[0].worth_of(:steelie) <= 10 and school.going_rate(:steelie) == 60
+}
+
+test "in summer ten children leave with their marbles, and ten start with a clean slate" {
+  var rng = random.new(2)
+  var school = School.open(edit rng)
+  give(edit school, 5, :galaxy, 50)
+  for _ in 0..3 { school.children[0].note_defeat(5) }
+  before = school
+  leavers = summer(edit school, edit rng)
+  expect leavers.size == 10 and leavers[0].name == before.children[5].name()
+  expect school.marbles.all.size == before.marbles.all.size - leavers.sum(it => it.marbles)
+  expect school.pouch(5).total() == 0 and school.children[0].defeats[5] == 0
+  expect school.children[5].grade == 1 and school.children[4].grade == 6
+  expect school.pouch(4) == before.pouch(4)
+  for grade in 1..=6 {
+    expect school.children.count(child => child.grade == grade) == 10
+  }
+}

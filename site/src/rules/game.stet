@@ -1,0 +1,123 @@
+// The whole game, and the order of things in a week.
+import random { Rng }
+import ./calendar
+import ./counter { Morning }
+import ./craze { Leaver }
+import ./keeps { only_transfers }
+import ./kinds { Kind }
+import ./recess { Recess }
+import ./school { School }
+import ./shop { Shop }
+import ./tournament { Tournament }
+
+// The shop closes after this many weeks in a row in debt, or with too few children playing.
+pub const weeks_of_grace = 3
+pub const fewest_players = 8
+
+// The ledger goes back ten years.
+const weeks_in_ledger = 10 * calendar.weeks_a_year
+
+// How things stood when a week began. The going rates are in the order of the kinds.
+pub data Entry { week: Size, till: Int, players: Int, skippers: Int, rates: List<Int> }
+
+pub type Ending = in_debt | craze_over
+
+pub data Game {
+  seed: Int,
+  school: School,
+  shop: Shop,
+  week: Size = 0,
+  weeks_since_cup: Int = tournament.weeks_to_rest,
+  weeks_in_debt: Int = 0,
+  quiet_weeks: Int = 0,
+  ledger: List<Entry> = [],
+}
+
+// All that happened in a week. There are leavers only if summer followed it.
+pub data Week {
+  morning: Morning,
+  recesses: List<Recess>,
+  tournament: Tournament?,
+  leavers: List<Leaver> = [],
+}
+
+pub fn Game.new(seed: Int) -> Game {
+  var rng = random.new(seed)
+  var game = Game { seed, school: School.open(edit rng), shop: Shop.open() }
+  for kind in [Kind.clay, :cats_eye] { game.school.marbles.deliver(kind, kind.box_size) }
+  game.write_ledger()
+  game
+}
+
+pub fn Game.outlook(self) -> calendar.Outlook { calendar.outlook(@seed, @week) }
+
+pub fn Game.ending(self) -> Ending? {
+  if @quiet_weeks >= weeks_of_grace { return :craze_over }
+  if @weeks_in_debt >= weeks_of_grace { return :in_debt }
+  none
+}
+
+// The luck of each week comes from the seed, so reloading the page can't change it.
+pub fn Game.play_week(edit self) -> Week {
+  var rng = random.stream(@seed, @week)
+  outlook = @outlook()
+  for edit child in @school.children {
+    for _ in 0..outlook.allowances { child.collect_allowance() }
+  }
+
+  morning = counter.open_up(edit @school, edit @shop, edit rng)
+  recesses = hold_recesses(edit @school, outlook.recesses, edit rng)
+  var week = Week { morning, recesses, tournament: @hold_tournament(edit rng) }
+  craze.weekend(edit @school, outlook.zeal, edit rng)
+  if calendar.is_before_summer(@week) { week.leavers = craze.summer(edit @school, edit rng) }
+  @close_the_books()
+  week
+}
+
+fn hold_recesses(edit school: School, count: Int, edit rng: Rng) -> List<Recess> {
+  claim only_transfers(old school, school)
+
+  var recesses = List<Recess>()
+  for _ in 0..count {
+    invariant only_transfers(old school, school)
+
+    recesses.push(recess.hold(edit school, edit rng))
+  }
+
+  recesses
+}
+
+fn Game.hold_tournament(edit self, edit rng: Rng) -> Tournament? {
+  weeks_rested = @weeks_since_cup
+  @weeks_since_cup += 1
+  held = tournament.hold(edit @school, try @shop.sponsorship, weeks_rested, edit rng)
+  if held is none {
+    @shop.call_off_tournament()
+  } else {
+    @shop.sponsorship = none
+    @weeks_since_cup = 1
+  }
+
+  held
+}
+
+fn Game.close_the_books(edit self) {
+  @shop.till -= @shop.premises.rent
+  is_quiet = @school.seats_at(:marbles).size < fewest_players
+  @quiet_weeks = if is_quiet { @quiet_weeks + 1 } else { 0 }
+  @weeks_in_debt = if @shop.till < 0 { @weeks_in_debt + 1 } else { 0 }
+  @week += 1
+  @write_ledger()
+}
+
+fn Game.write_ledger(edit self) {
+  @ledger.push(Entry {
+    week: @week,
+    till: @shop.till,
+    players: @school.seats_at(:marbles).size,
+    skippers: @school.seats_at(:rope).size,
+    rates: Kind.all.map(kind => @school.going_rate(kind)),
+  })
+
+  if @ledger.size > weeks_in_ledger + 1 { @ledger.remove(0) }
+}
