@@ -1,0 +1,87 @@
+// Where everyone stands in the yard, and what they're doing. The marble players fill it from the
+// left and the skippers from the right, so the state of the craze can be seen at a glance.
+import ../rules/child { Pastime }
+import ../rules/kinds { Tally }
+import ../rules/marbles { Seat, child_count }
+import ../rules/school { School, all_seats }
+
+pub const width = 1000
+pub const height = 660
+
+// The yard is divided into patches, each with room for one game or one rope.
+const columns = 8
+const rows = 4
+
+pub data Spot { x: Int = 0, y: Int = 0 }
+
+pub type Pose = standing | shooting | turning | jumping | skipping | reading
+
+pub data Actor { spot: Spot = Spot {}, pose: Pose = :standing, faces_left: Bool = false }
+
+// The actors and the sizes of their pouches are by seat.
+pub data Scene {
+  pouch_sizes: List<Int>,
+  actors: List<Actor> = List.filled(child_count, Actor {}),
+  rings: List<Spot> = [],
+  ropes: List<Spot> = [],
+}
+
+pub fn Scene.new(pouches: [Tally]) -> Scene {
+  Scene { pouch_sizes: pouches.map(pouch => pouch.total()) }
+}
+
+// The yard between one week and the next.
+pub fn at_rest(school: School) -> Scene {
+  var scene = Scene(school.marbles.pouches())
+  for at, pair in school.seats_at(:marbles).chunks(2) {
+    scene.face_off(pair, patch(at), :shooting)
+    scene.rings.push(patch(at))
+  }
+
+  scene.place_the_rest(school.pastimes())
+  scene
+}
+
+// The child with the most marbles wears a crown.
+pub fn Scene.is_richest(self, seat: Int) -> Bool {
+  @pouch_sizes[seat] > 0 and @pouch_sizes.find(@pouch_sizes.max() else 0) == seat
+}
+
+// The patches are counted down each column, and shifted a little so as not to look like a grid.
+pub fn patch(at: Int) -> Spot {
+  (column, row) = (at / rows, at % rows)
+  Spot { x: 68 + column * 121 + row % 2 * 16, y: 296 + row * 104 + column * 7 % 3 * 9 }
+}
+
+pub fn Scene.face_off(edit self, pair: [Seat], middle: Spot, pose: Pose, reach: Int = 40) {
+  for side, seat in pair {
+    spot = Spot { x: middle.x + (side * 2 - 1) * reach, y: middle.y }
+    @actors[seat] = Actor { spot, pose, faces_left: side == 1 }
+  }
+}
+
+// Places everyone who isn't playing marbles, in threes.
+pub fn Scene.place_the_rest(edit self, pastimes: [Pastime]) {
+  var at = columns * rows
+  for pastime in [Pastime.rope, :comics] {
+    for group in all_seats().filter(seat => pastimes[seat] == pastime).chunks(3) {
+      at -= 1
+      @place_group(group, patch(at), pastime)
+    }
+  }
+}
+
+fn Scene.place_group(edit self, group: [Seat], middle: Spot, pastime: Pastime) {
+  has_long_rope = pastime == :rope and group.size == 3
+  if has_long_rope { @ropes.push(middle) }
+  for place, seat in group {
+    pose: Pose = match pastime {
+      :rope if not has_long_rope => :skipping
+      :rope => if place == 1 { :jumping } else { :turning }
+      else => :reading
+    }
+
+    spot = Spot { x: middle.x + (place - 1) * 43, y: middle.y }
+    @actors[seat] = Actor { spot, pose, faces_left: place == 2 }
+  }
+}
