@@ -11,9 +11,25 @@
   --ink: #33261d;
   --shop-green: #1f3d39;
   --gold: #f2c65f;
+  --playing: #3fb58a;
+  --bored: #b5ad9c;
+  --skipping: #f58ab5;
+  --lift: 0 1px 2px #5a3d1430, 0 4px 14px #5a3d1418;
 }
 
-body { background: var(--paper); color: var(--ink) }
+.page { min-height: 100dvh; background: var(--paper); color: var(--ink) }
+
+main {
+  display: grid;
+  grid-template-columns: minmax(0, 1fr) 27rem;
+  align-items: start;
+  gap: 1rem;
+  padding: 1rem max(1rem, (100% - 1500px) / 2) 3rem;
+}
+
+@media (max-width: 860px) {
+  main { grid-template-columns: minmax(0, 1fr); padding: 0.6rem 0.6rem 5rem }
+}
 
 .definitions { position: absolute; width: 0; height: 0 }
 .marble-icon { display: inline-block; width: 1.25em; height: 1.25em; vertical-align: -0.28em; flex: none }

@@ -1,6 +1,7 @@
 // A sponsored knockout in the big chalk ring. Its games are for keeps, like any others.
 import random { Rng }
 import ./keeps { only_transfers }
+import ./kinds { Tally }
 import ./marbles { Seat }
 import ./recess { Recess, Refusal }
 import ./school { School, all_seats }
@@ -11,7 +12,13 @@ const most_entrants = 8
 // A tournament is at its most exciting once this many weeks have passed since the last.
 pub const weeks_to_rest = 3
 
-pub data Tournament { plan: Sponsorship, rounds: List<Recess>, champion: Seat }
+// The pouches are by seat, as they were once the prize had been given.
+pub data Tournament {
+  plan: Sponsorship,
+  rounds: List<Recess>,
+  champion: Seat,
+  pouches: List<Tally>,
+}
 
 // The Open Cup draws the best shots who have a marble, and the Beginners' Cup the worst.
 pub fn entrants(school: School, cup: Cup) -> List<Seat> {
@@ -38,7 +45,7 @@ pub fn hold(
   while field.size > 1 { rounds.push(play_round(edit school, edit field, edit rng)) }
 
   school.marbles.award(prize, field[0])
-  Tournament { plan, rounds, champion: field[0] }
+  Tournament { plan, rounds, champion: field[0], pouches: school.marbles.pouches() }
 }
 
 // Everyone comes to watch, even from the jump ropes, and a rare prize is what they come for. The

@@ -1,7 +1,7 @@
 // Where everyone stands in the yard, and what they're doing. The marble players fill it from the
 // left and the skippers from the right, so the state of the craze can be seen at a glance.
 import ../rules/child { Pastime }
-import ../rules/kinds { Tally }
+import ../rules/kinds { Kind, Tally }
 import ../rules/marbles { Seat, child_count }
 import ../rules/school { School, all_seats }
 
@@ -16,41 +16,60 @@ pub data Spot { x: Int = 0, y: Int = 0 }
 
 pub type Pose = standing | shooting | turning | jumping | skipping | reading
 
-pub data Actor { spot: Spot = Spot {}, pose: Pose = :standing, faces_left: Bool = false }
+// What shows above a child's head.
+pub type Bubble = marble(Kind) | bag | coins | words(Text)
 
-// The actors and the sizes of their pouches are by seat.
-pub data Scene {
-  pouch_sizes: List<Int>,
-  actors: List<Actor> = List.filled(child_count, Actor {}),
-  rings: List<Spot> = [],
-  ropes: List<Spot> = [],
+pub data Actor {
+  spot: Spot = Spot {},
+  pose: Pose = :standing,
+  faces_left: Bool = false,
+  bubble: Bubble? = none,
+  is_in_spotlight: Bool = false,
 }
 
-pub fn Scene.new(pouches: [Tally]) -> Scene {
-  Scene { pouch_sizes: pouches.map(pouch => pouch.total()) }
+pub data Ring { spot: Spot, marbles: List<Kind> }
+
+// A marble that flies from one child to another.
+pub data Toss { kind: Kind, from: Seat, to: Seat }
+
+// The pouches and the actors are by seat.
+pub data Scene {
+  caption: Text,
+  pouches: List<Tally>,
+  actors: List<Actor> = List.filled(child_count, Actor {}),
+  rings: List<Ring> = [],
+  tosses: List<Toss> = [],
+  ropes: List<Spot> = [],
+  has_bunting: Bool = false,
 }
 
 // The yard between one week and the next.
 pub fn at_rest(school: School) -> Scene {
-  var scene = Scene(school.marbles.pouches())
-  for at, pair in school.seats_at(:marbles).chunks(2) {
-    scene.face_off(pair, patch(at), :shooting)
-    scene.rings.push(patch(at))
-  }
+  var scene = Scene { caption: "Before school", pouches: school.marbles.pouches() }
+  for at, pair in school.seats_at(:marbles).chunks(2) { scene.chalk_ring(pair, patch(at)) }
 
   scene.place_the_rest(school.pastimes())
   scene
 }
 
 // The child with the most marbles wears a crown.
-pub fn Scene.is_richest(self, seat: Int) -> Bool {
-  @pouch_sizes[seat] > 0 and @pouch_sizes.find(@pouch_sizes.max() else 0) == seat
+pub fn Scene.richest(self) -> Seat? {
+  all_seats().filter(seat => @pouches[seat].total() > 0).min_by(seat => -@pouches[seat].total())
 }
 
-// The patches are counted down each column, and shifted a little so as not to look like a grid.
+// The patches are counted down each column, and every other column is set lower.
 pub fn patch(at: Int) -> Spot {
   (column, row) = (at / rows, at % rows)
-  Spot { x: 68 + column * 121 + row % 2 * 16, y: 296 + row * 104 + column * 7 % 3 * 9 }
+  Spot { x: 72 + column * 121 + row % 2 * 8, y: 286 + row * 99 + column % 2 * 44 }
+}
+
+// Each child's finest marble lies in the ring.
+pub fn Scene.chalk_ring(edit self, pair: [Seat], middle: Spot) {
+  @face_off(pair, middle, :shooting)
+  @rings.push(Ring {
+    spot: middle,
+    marbles: pair.filter_map(seat => @pouches[seat].kinds().last()),
+  })
 }
 
 pub fn Scene.face_off(edit self, pair: [Seat], middle: Spot, pose: Pose, reach: Int = 40) {

@@ -23,9 +23,8 @@ test "everyone has a place of their own, however the school is divided" {
 
 test "there's one crown at most, even in a tie" {
   var school = plain_school()
-  expect not all_seats().any(seat => at_rest(school).is_richest(seat))
+  expect at_rest(school).richest() is none
   for seat in [Seat(8), 20] { give(edit school, seat, :clay, 4) }
   give(edit school, 3, :clay, 3)
-  scene = at_rest(school)
-  expect all_seats().filter(seat => scene.is_richest(seat)) == [8]
+  expect at_rest(school).richest() == 8
 }

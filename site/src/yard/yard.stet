@@ -4,19 +4,22 @@ import ../rules/game { Game }
 import ../rules/calendar
 import ./figure { Figure }
 import ./marble_art { Marble }
-import ./scene { Actor, Scene, Spot, height, width }
+import ./scene { Actor, Bubble, Ring, Scene, Toss, height, width }
 import ./scenery { Scenery }
 
 pub view Yard(game: Game, scene: Scene) {
+  live richest = scene.richest()
+
   <svg class="yard" viewBox="0 0 {width} {height}" role="img" aria-label="The schoolyard">
     <Scenery term={calendar.term_of(game.week)} premises={game.shop.premises}/>
-    for at, spot in scene.rings key at { <Ring spot={spot}/> }
+    if scene.has_bunting { <Bunting/> }
+    for at, ring in scene.rings key at { <ChalkRing ring={ring}/> }
     for seat, actor in scene.actors key seat {
       <Pupil
         child={game.school.children[seat]}
         actor={actor}
-        marbles={scene.pouch_sizes[seat]}
-        is_richest={scene.is_richest(seat)}
+        marbles={scene.pouches[seat].total()}
+        is_richest={@richest == seat}
       />
     }
     for at, spot in scene.ropes key at {
@@ -24,20 +27,65 @@ pub view Yard(game: Game, scene: Scene) {
         <path class="long-rope" d="M-29 0C-22-58 22-58 29 0"/>
       </g>
     }
+
+    // The key starts the animations afresh for each scene.
+    <g key={scene.caption}>
+      for at, toss in scene.tosses key at { <FlyingMarble toss={toss} actors={scene.actors}/> }
+      for seat, actor in scene.actors key seat {
+        bubble = actor.bubble else continue
+        rise = if actor.is_in_spotlight { 150 } else if actor.pose == :shooting { 58 } else { 66 }
+        <g transform="translate({actor.spot.x} {actor.spot.y - rise})">
+          <Thought bubble={bubble} is_large={actor.is_in_spotlight}/>
+        </g>
+      }
+    </g>
   </svg>
 }
 
-view Ring(spot: Spot) {
-  <g transform="translate({spot.x} {spot.y - 2})">
+view Bunting() {
+  <g>
+    <ellipse class="chalk grand" cx="500" cy="460" rx="470" ry="92"/>
+    for at in 0..40 {
+      sag = 14 - (at % 10 * 2 - 9).pow(2) / 6
+      <path d="M{at * 25} {204 + sag}h24l-12 20Z" fill="hsl({at * 67} 80% 62%)"/>
+    }
+  </g>
+}
+
+view FlyingMarble(toss: Toss, actors: [Actor]) {
+  (from, to) = (actors[toss.from].spot, actors[toss.to].spot)
+
+  <g transform="translate({from.x} {from.y - 14})">
+    <g class="toss" style.--reach="{to.x - from.x}px"><Marble kind={toss.kind} radius={8.0}/></g>
+  </g>
+}
+
+view Thought(bubble: Bubble, is_large: Bool) {
+  <g class="bubble" class.large={is_large}>
+    match bubble {
+      :marble(kind) => <Marble kind={kind} radius={9.0}/>
+      :bag => <path class="gift" d="M-3-6l-3-6h12l-3 6C14 1 13 11 0 11S-14 1-3-6Zh6"/>
+      :coins => {
+        <circle class="coin" r="9"/>
+        <text class="coin-text" y="5">"¢"</text>
+      }
+      :words(words) => <text class="words" y="6">{words}</text>
+    }
+  </g>
+}
+
+view ChalkRing(ring: Ring) {
+  <g transform="translate({ring.spot.x} {ring.spot.y - 2})">
     <ellipse class="chalk" rx="26" ry="13"/>
-    <Marble kind={:clay} x={-7} y={1} radius={3.5}/>
-    <Marble kind={:cats_eye} x={6} y={-3} radius={3.5}/>
+    for at, kind in ring.marbles key at {
+      <Marble kind={kind} x={at * 14 - 7} y={1 - at * 4} radius={5.0}/>
+    }
   </g>
 }
 
 // The place is a style, and not an attribute, so that the child runs there when it changes.
 view Pupil(child: Child, actor: Actor, marbles: Int, is_richest: Bool) {
-  stature = 0.9 + F64(child.grade) * 0.04
+  stature = if actor.is_in_spotlight { 2.0 } else { 0.9 + F64(child.grade) * 0.04 }
   facing = if actor.faces_left { -1.0 } else { 1.0 }
 
   <g class="pupil" data-pose={actor.pose} style.translate="{actor.spot.x}px {actor.spot.y}px">
