@@ -9,6 +9,7 @@
   --sheet: #fffaf0;
   --line: #e2d3b4;
   --ink: #33261d;
+  --faint: #6d5f4e;
   --shop-green: #1f3d39;
   --gold: #f2c65f;
   --playing: #3fb58a;
@@ -26,6 +27,12 @@ main {
   gap: 1rem;
   padding: 1rem max(1rem, (100% - 1500px) / 2) 3rem;
 }
+
+.sheet { min-width: 0; padding: 0.3rem 1rem 0.8rem; border-radius: 14px; background: var(--sheet); box-shadow: var(--lift) }
+.sheet [role=tabpanel] { margin: 0; padding: 0.3rem 0 0 }
+.bare { display: block; min-width: 0; margin: 0; padding: 0; border: none }
+.hint { margin: 0.5rem 0 0.7rem; font-size: 0.88rem; color: var(--faint) }
+.hint strong { color: var(--ink) }
 
 @media (max-width: 860px) {
   main { grid-template-columns: minmax(0, 1fr); padding: 0.6rem 0.6rem 5rem }

@@ -1,3 +1,4 @@
+import ./counter/panel { Counter }
 import ./stage { Stage }
 import ./top_bar { TopBar }
 import ./yard/marble_art
@@ -8,6 +9,7 @@ view Page() {
     <TopBar/>
     <main>
       <Stage/>
+      <Counter/>
     </main>
   </div>
 }

@@ -1,4 +1,5 @@
 import test_tabs { css, open_tab, wait }
+import ./page_helpers { text_of }
 
 with test_tabs
 
@@ -35,4 +36,43 @@ test "at the instant pace there's nothing to wait for" {
   tab.click("Instant")
   for _ in 0..4 { tab.click("Ring the bell") }
   expect tab.is_visible("Week 5 of 12") and tab.is_visible("Year 1 · Winter")
+}
+
+test "an order fills the jar and empties the till, until the money runs out" {
+  tab = open_tab("/")
+  expect text_of(tab, "#jar-peppermint .stock") == "0"
+  for _ in 0..6 { tab.click("Order 10 Peppermint for 80¢") }
+  expect text_of(tab, "#jar-peppermint .stock") == "60" and text_of(tab, "#till") == "20¢"
+  expect tab.is_disabled("Order 10 Peppermint for 80¢")
+}
+
+test "a price can be nudged or typed, and stays between 1¢ and 99¢" {
+  tab = open_tab("/")
+  tab.click("Raise Peppermint price")
+  expect tab.value("Peppermint price") == "25"
+  for (typed, kept, takers) in [("60", "60", 60), ("500", "99", 0), ("-3", "1", 60)] {
+    tab.type("Peppermint price", typed)
+    tab.press("enter")
+    expect tab.value("Peppermint price") == kept
+    expect text_of(tab, "#jar-peppermint .takers") == "fair to {takers} of 60"
+  }
+
+  expect tab.is_disabled("Lower Peppermint price")
+}
+
+test "a price that's typed and left counts when the bell is rung" {
+  tab = open_tab("/")
+  tab.click("Instant")
+  tab.type("Clay price", "99")
+  tab.type("Cat's Eye price", "99")
+  tab.click("Ring the bell")
+  expect text_of(tab, ".stock") == "30 | 20 | 0" and text_of(tab, "#till") == "$4.40"
+}
+
+test "the counter is shut while a week is shown" {
+  tab = open_tab("/")
+  tab.click("Ring the bell")
+  expect tab.is_disabled("Raise Clay price")
+  tab.click("Skip ahead")
+  expect not tab.is_disabled("Raise Clay price")
 }

@@ -1,4 +1,5 @@
 // The game that's being played, and the week that's being shown.
+import ./rules/decision { Decision, carry_out }
 import ./rules/game { Game }
 import ./yard/replay
 import ./yard/scene { Scene }
@@ -22,6 +23,10 @@ pub var pace = Pace.easy
 pub live game = @showing?.before else @latest
 pub live is_showing_week = @showing is not none
 pub live yard = @showing?.scene else scene.at_rest(@latest.school)
+pub live stock = @game.shop.stock(@game.school.marbles)
+pub live is_open = not @is_showing_week
+
+pub fn decide(decision: Decision) { carry_out(edit @latest, decision) }
 
 pub fn set_pace(pace: Pace) { @pace = pace }
 

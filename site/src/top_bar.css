@@ -11,7 +11,7 @@
   border-bottom: 3px solid var(--gold);
 }
 
-h1 { display: flex; align-items: center; gap: 0.5rem; margin-right: auto; font-size: 1.4rem; color: var(--gold) }
+h1 { display: flex; align-items: center; gap: 0.5rem; margin: 0 auto 0 0; font-size: 1.4rem; color: var(--gold) }
 dl { display: flex; gap: 2rem; margin: 0; white-space: nowrap }
 dt { font-size: 0.78rem; font-weight: 400; color: #c5d8cf }
 dd { margin: 0; font-size: 1.15rem; font-weight: 700; font-variant-numeric: tabular-nums }

@@ -90,7 +90,7 @@ fn sell(edit school: School, edit shop: Shop, seat: Seat, kind: Kind) -> Trade? 
 }
 
 // The kinds that the child would sell, one entry for each marble, if the shop could pay for them.
-pub fn spares(child: Child, pouch: Tally, shop: Shop) -> List<Kind> {
+fn spares(child: Child, pouch: Tally, shop: Shop) -> List<Kind> {
   var spares = List<Kind>()
   for kind in pouch.kinds() {
     if shop.jar(kind).offer >= child.worth_of(kind) { spares.grow_by(pouch.of(kind), kind) }
@@ -99,6 +99,16 @@ pub fn spares(child: Child, pouch: Tally, shop: Shop) -> List<Kind> {
   spares.sort_by(kind => child.worth_of(kind) - shop.jar(kind).offer)
   spares.truncate((pouch.total() - marbles_kept).clamp(0, most_sold_back))
   spares
+}
+
+// What the children would sell back if they came in now.
+pub fn spares_on_offer(school: School, shop: Shop) -> Tally {
+  var on_offer = Tally {}
+  for seat, pouch in school.marbles.pouches() {
+    for kind in spares(school.children[seat], pouch, shop) { on_offer.add(kind) }
+  }
+
+  on_offer
 }
 
 pub fn buy_back(edit school: School, edit shop: Shop, seat: Seat) -> List<Trade> {

@@ -75,3 +75,12 @@ test "a child who has given up doesn't come in" {
   morning = open_up(edit school, edit shop, edit rng)
   expect morning.sales == [Trade { seat: 7, kind: :clay, cents: 6 }]
 }
+
+test "the spares on offer add up over the children" {
+  var school = plain_school(), shop = priced_shop()
+  for (seat, count) in [(Seat(0), 13), (1, 40), (2, 9)] { give(edit school, seat, :clay, count) }
+  shop.jar(:clay).offer = 60
+
+  // The first can spare 3, the second sells the most that anyone will, and the third has too few.
+  expect spares_on_offer(school, shop).of(:clay) == 3 + 12
+}

@@ -1,0 +1,49 @@
+// The shop's offers for the children's spare marbles.
+import ../money { money }
+import ../rules/counter { marbles_kept, spares_on_offer }
+import ../rules/craze { fair_share, top_five_share }
+import ../rules/shop { max_price }
+import ../state
+import ../yard/marble_art { MarbleIcon }
+import ./stepper { Stepper }
+
+pub view Buybacks() {
+  live on_offer = spares_on_offer(state.game.school, state.game.shop)
+
+  <p class="hint">
+    "The five biggest pouches hold "
+    <strong id="top-share">"{top_five_share(state.game.school)}%"</strong>
+    " of the yard's marbles. Much over {fair_share}%, everyone loses heart. Children with more than "
+    "{marbles_kept} will sell you the kinds they're tired of, and those go back in your jars."
+  </p>
+  <ul class="offers">
+    for kind in state.game.shop.premises.kinds() key kind {
+      offer = state.game.shop.jar(kind).offer
+      count = @on_offer.of(kind)
+      <li id="offer-{kind.name}">
+        <MarbleIcon kind={kind}/>
+        <div>
+          <strong>{kind.label}</strong>
+          <small>"{money(kind.cost)} wholesale"</small>
+        </div>
+        <span class="sellers">
+          if offer == 0 {
+            "not buying"
+          } else if count == 0 {
+            "no sellers yet"
+          } else {
+            "about {count}, for {money(count * offer)}"
+          }
+        </span>
+        <Stepper
+          label="{kind.label} offer"
+          amount={offer}
+          low={0}
+          high={max_price}
+          unit="¢"
+          on.pick={state.decide(:set_offer(kind, value))}
+        />
+      </li>
+    }
+  </ul>
+}

@@ -1,0 +1,65 @@
+// The jars, where the shopkeeper orders marbles and sets their prices.
+import ../money { money }
+import ../rules/kinds { Kind }
+import ../rules/rarity { admirers, rarity_at }
+import ../rules/shop { max_price }
+import ../state
+import ../yard/marble_art { Marble }
+import ./stepper { Stepper }
+
+// The picture of a jar is full at this many marbles.
+const jar_capacity = 28
+
+pub view Jars() {
+  <ul class="jars">
+    for kind in state.game.shop.premises.kinds() key kind { <JarRow kind={kind}/> }
+  </ul>
+}
+
+view JarRow(kind: Kind) {
+  live stock = state.stock.of(kind)
+  live price = state.game.shop.jar(kind).price
+  live rate = state.game.school.going_rate(kind)
+  live takers = admirers(state.game.school, kind, @price)
+
+  <li id="jar-{kind.name}">
+    <JarPicture kind={kind} stock={@stock}/>
+    <div class="title">
+      <h3>{kind.label}</h3>
+      <span class="rarity is-{rarity_at(@rate).name}">{rarity_at(@rate).label}</span>
+      <span class="rate">"worth " <strong>{money(@rate)}</strong> " in the yard"</span>
+    </div>
+    <div class="controls">
+      <Stepper
+        label="{kind.label} price"
+        amount={@price}
+        low={1}
+        high={max_price}
+        unit="¢"
+        on.pick={state.decide(:set_price(kind, value))}
+      />
+      <span class="takers" class.danger={@takers < 10}>"fair to {@takers} of 60"</span>
+      <button
+        class="small"
+        aria-label="Order {kind.box_size} {kind.label} for {money(kind.box_cost())}"
+        disabled={not state.game.shop.can_order(kind)}
+        on.click={state.decide(:order_box(kind))}
+      >
+        "Order {kind.box_size} for {money(kind.box_cost())}"
+      </button>
+    </div>
+  </li>
+}
+
+view JarPicture(kind: Kind, stock: Int) {
+  <svg class="jar" viewBox="0 0 52 78" role="img" aria-label="{stock} in the jar">
+    <path class="glass" d="M13 8v4q-10 3-10 12v44q0 8 8 8h30q8 0 8-8v-44q0-9-10-12v-4Z"/>
+    for at in 0..min(stock, jar_capacity) {
+      (row, place) = (at / 4, at % 4)
+      <Marble kind={kind} x={9 + place * 10 + row % 2 * 4} y={70 - row * 8} radius={5.0}/>
+    }
+    <rect class="lid" x="10" y="2" width="32" height="8" rx="2"/>
+    <rect class="tag" class.is-empty={stock == 0} x="11" y="21" width="30" height="17" rx="3"/>
+    <text class="stock" x="26" y="34">{stock}</text>
+  </svg>
+}

@@ -1,0 +1,36 @@
+// Everything that the shopkeeper can do between weeks.
+import ./game { Game }
+import ./kinds { Kind }
+import ./shop { BagCount, Offer, Price, Sponsorship }
+
+pub type Decision =
+  | order_box(Kind)
+  | set_price(Kind, Price)
+  | set_offer(Kind, Offer)
+  | set_bags(BagCount)
+  | set_bag_kind(Kind)
+  | sponsor(Sponsorship)
+  | call_off_tournament
+  | expand
+
+// A decision that the shop can't afford does nothing.
+pub fn carry_out(edit game: Game, decision: Decision) {
+  // The shopkeeper can't spend the till into debt, or touch a child's purse or marbles.
+  claim game.shop.till >= min(0, old game.shop.till)
+  claim identical(game.school.children, old game.school.children)
+  claim every at, marble in old game.school.marbles.all {
+    game.school.marbles.all.get(at) == marble
+  }
+
+  edit shop = game.shop
+  match decision {
+    :order_box(kind) => shop.order_box(edit game.school.marbles, kind)
+    :set_price(kind, price) => shop.jar(kind).price = price
+    :set_offer(kind, offer) => shop.jar(kind).offer = offer
+    :set_bags(count) => shop.bags_a_week = count
+    :set_bag_kind(kind) => shop.bag_kind = kind
+    :sponsor(plan) => shop.sponsor(game.school.marbles, plan)
+    :call_off_tournament => shop.call_off_tournament()
+    :expand => shop.expand()
+  }
+}
