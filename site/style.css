@@ -31,6 +31,7 @@ main {
 .sheet { min-width: 0; padding: 0.3rem 1rem 0.8rem; border-radius: 14px; background: var(--sheet); box-shadow: var(--lift) }
 .sheet [role=tabpanel] { margin: 0; padding: 0.3rem 0 0 }
 .bare { display: block; min-width: 0; margin: 0; padding: 0; border: none }
+.sheet h3 { margin: 0; font-size: 1.08rem }
 .hint { margin: 0.5rem 0 0.7rem; font-size: 0.88rem; color: var(--faint) }
 .hint strong { color: var(--ink) }
 

@@ -1,4 +1,4 @@
-import test_tabs { css, open_tab, wait }
+import test_tabs { becomes_true, css, open_tab, wait }
 import ./page_helpers { text_of }
 
 with test_tabs
@@ -75,4 +75,50 @@ test "the counter is shut while a week is shown" {
   expect tab.is_disabled("Raise Clay price")
   tab.click("Skip ahead")
   expect not tab.is_disabled("Raise Clay price")
+}
+
+test "the bags go to the children who were named, and a short jar is pointed out" {
+  tab = open_tab("/")
+  tab.click("Playground")
+  tab.type("bags a week", "6")
+  tab.press("enter")
+  promise = text_of(tab, "#bag-takers")
+  expect promise.split(',').list().size == 5
+    and promise.ends_with("You need 36 Clay to fill 6 bags.")
+  tab.click("Ring the bell")
+  expect tab.count(css(".gift")) == 5
+}
+
+test "a tournament sets its prize aside, and calling it off gives everything back" {
+  tab = open_tab("/")
+  tab.click("Playground")
+  tab.click("Sponsor it for 75¢")
+  expect text_of(tab, "#poster") == "Open Cup this week. The prize: one Cat's Eye."
+  tab.click("Jars")
+  expect text_of(tab, ".stock") == "30 | 19 | 0" and text_of(tab, "#till") == "$4.25"
+  tab.click("Playground")
+  tab.click("Call it off")
+  tab.click("Jars")
+  expect text_of(tab, ".stock") == "30 | 20 | 0" and text_of(tab, "#till") == "$5.00"
+}
+
+test "a tournament needs its prize, is played out, and is less fun the week after" {
+  tab = open_tab("/")
+  tab.click("Playground")
+  tab.type("Prize", "Peppermint")
+  expect tab.is_disabled("Sponsor it for 75¢") and tab.is_visible("That jar is empty.")
+  tab.click("Jars")
+  tab.click("Order 30 Clay for 60¢")
+  tab.type("Clay price", "99")
+  tab.click("Playground")
+  tab.type("Tournament", "Beginners' Cup")
+  tab.type("Prize", "Clay")
+  entrants = text_of(tab, "#entrants")
+  tab.click("Sponsor it for 75¢")
+  tab.click("Ring the bell")
+  expect becomes_true(30s, () => tab.has_text(css("#caption"), "wins the Beginners' Cup!"))
+  expect entrants.contains(text_of(tab, "#caption").cut(' ').0)
+  wait(3s)
+  tab.type("Prize", "Clay")
+  expect tab.is_visible("It will stir them less so soon.")
 }

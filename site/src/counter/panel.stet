@@ -2,11 +2,15 @@
 import widgets/tabs
 import ../state
 import ./buybacks { Buybacks }
+import ./growth { Growth }
 import ./jars { Jars }
+import ./playground { Playground }
 
 table Drawer | label: Str {
   jars       | "Jars"
   buybacks   | "Buybacks"
+  playground | "Playground"
+  premises   | "Grow"
 }
 
 pub view Counter() {
@@ -27,6 +31,8 @@ pub view Counter() {
         match @drawer {
           :jars => <Jars/>
           :buybacks => <Buybacks/>
+          :playground => <Playground/>
+          :premises => <Growth/>
         }
       </fieldset>
     </tabs.Panel>

@@ -27,20 +27,23 @@ pub fn scenes(school: School, week: Week) -> List<Scene> {
   scenes
 }
 
-// The customers crowd toward the shop, and the others wait by the school.
+// The customers crowd toward the shop, and the others hang back.
 fn shopping(morning: Morning, pouches: List<Tally>) -> Scene {
   takings = money(morning.sales.sum(sale => Int(sale.cents)))
   caption =
     "The shop opens: {morning.sales.size.with_noun("marble", "marbles")} sold, for {takings}"
   var scene = Scene { caption, pouches }, customers = 0, others = 0
   for seat in all_seats() {
+    jostle = seat * 7 % 16
     if errand(morning, seat) is some(bubble) {
-      spot = Spot { x: 968 - customers % 14 * 43, y: 290 + customers / 14 * 86 }
-      scene.actors[seat] = Actor { spot, bubble }
+      (row, place) = (customers / 12, customers % 12)
+      spot = Spot { x: 968 - place * 46 - row % 2 * 22, y: 286 + row * 85 + jostle }
+      scene.actors[seat] = Actor { spot, bubble, is_in_crowd: true }
       customers += 1
     } else {
-      spot = Spot { x: 30 + others % 10 * 37, y: 280 + others / 10 * 70 }
-      scene.actors[seat] = Actor { spot, faces_left: others % 2 == 1 }
+      (row, place) = (others / 10, others % 10)
+      spot = Spot { x: 26 + place * 38 + row % 2 * 16, y: 626 - row * 70 + jostle }
+      scene.actors[seat] = Actor { spot, faces_left: place % 2 == 1, is_in_crowd: true }
       others += 1
     }
   }
@@ -142,7 +145,7 @@ fn crowd(caption: Str, pouches: List<Tally>) -> Scene {
   for seat in all_seats() {
     (row, place) = (seat / 20, seat % 20)
     spot = Spot { x: 32 + place * 48 + row % 2 * 24, y: [276, 340, 628][row] }
-    scene.actors[seat] = Actor { spot, faces_left: place >= 10 }
+    scene.actors[seat] = Actor { spot, faces_left: place >= 10, is_in_crowd: true }
   }
 
   scene

@@ -24,6 +24,7 @@ pub data Actor {
   pose: Pose = :standing,
   faces_left: Bool = false,
   bubble: Bubble? = none,
+  is_in_crowd: Bool = false,
   is_in_spotlight: Bool = false,
 }
 

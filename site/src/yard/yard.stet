@@ -33,7 +33,7 @@ pub view Yard(game: Game, scene: Scene) {
       for at, toss in scene.tosses key at { <FlyingMarble toss={toss} actors={scene.actors}/> }
       for seat, actor in scene.actors key seat {
         bubble = actor.bubble else continue
-        rise = if actor.is_in_spotlight { 150 } else if actor.pose == :shooting { 58 } else { 66 }
+        rise = headroom(actor, @richest == seat)
         <g transform="translate({actor.spot.x} {actor.spot.y - rise})">
           <Thought bubble={bubble} is_large={actor.is_in_spotlight}/>
         </g>
@@ -42,12 +42,17 @@ pub view Yard(game: Game, scene: Scene) {
   </svg>
 }
 
+fn headroom(actor: Actor, has_crown: Bool) -> Int {
+  head = (if actor.pose == :shooting { 60 } else { 66 }) + (if has_crown { 12 } else { 0 })
+  if actor.is_in_spotlight { head * 2 + 16 } else { head }
+}
+
 view Bunting() {
   <g>
     <ellipse class="chalk grand" cx="500" cy="460" rx="470" ry="92"/>
     for at in 0..40 {
       sag = 14 - (at % 10 * 2 - 9).pow(2) / 6
-      <path d="M{at * 25} {204 + sag}h24l-12 20Z" fill="hsl({at * 67} 80% 62%)"/>
+      <path d="M{at * 25} {184 + sag}h24l-12 20Z" fill="hsl({at * 67} 80% 62%)"/>
     }
   </g>
 }
@@ -95,7 +100,7 @@ view Pupil(child: Child, actor: Actor, marbles: Int, is_richest: Bool) {
       <Figure look={child.nature.look} pose={actor.pose}/>
       if is_richest { <path class="crown" d="M-8-46l-2-13 6 5 4-8 4 8 6-5-2 13Z"/> }
     </g>
-    if marbles > 0 { <text class="count" y="19">{marbles}</text> }
+    if marbles > 0 and not actor.is_in_crowd { <text class="count" y="19">{marbles}</text> }
   </g>
 }
 
