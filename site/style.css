@@ -28,6 +28,8 @@ main {
   padding: 1rem max(1rem, (100% - 1500px) / 2) 3rem;
 }
 
+main > footer { grid-column: 1 / -1; font-size: 0.85rem; color: var(--faint); text-align: center }
+
 .sheet { min-width: 0; padding: 0.3rem 1rem 0.8rem; border-radius: 14px; background: var(--sheet); box-shadow: var(--lift) }
 .sheet [role=tabpanel] { margin: 0; padding: 0.3rem 0 0 }
 .bare { display: block; min-width: 0; margin: 0; padding: 0; border: none }

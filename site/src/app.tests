@@ -1,5 +1,7 @@
 import test_tabs { becomes_true, css, open_tab, wait }
-import ./page_helpers { text_of }
+import ./page_helpers { open_game, text_of }
+import ./rules/game { Game }
+import ./rules/helpers { give, plain_school }
 
 with test_tabs
 
@@ -121,4 +123,35 @@ test "a tournament needs its prize, is played out, and is less fun the week afte
   wait(3s)
   tab.type("Prize", "Clay")
   expect tab.is_visible("It will stir them less so soon.")
+}
+
+test "moving in costs its price, and brings two new jars" {
+  var game = Game(1)
+  game.shop.till = 2050
+  tab = open_game(game)
+  tab.click("Grow")
+  tab.click("Move in for $20.00")
+  expect text_of(tab, "#till") == "50¢" and text_of(tab, ".sign-text") == "Marble Shelves"
+  expect tab.is_disabled("Move in for $40.00")
+  tab.click("Jars")
+  expect text_of(tab, ".jars h3") == "Clay | Cat's Eye | Peppermint | Bluebottle | Bumblebee"
+}
+
+test "a jar and its buyback show what the children think" {
+  var game = Game { ..Game(1), school: plain_school() }
+  give(edit game.school, 0, :clay, 17)
+  for seat in 1..=8 { give(edit game.school, seat, :cats_eye, 1) }
+
+  // Clay is worth 3¢ to the hoarder, 12¢ to 39 others and 60¢ to the last 20.
+  game.school.children[0].see(:clay, 228)
+  for seat in 1..40 { game.school.children[seat].see(:clay, 48) }
+  tab = open_game(game)
+  expect text_of(tab, "#jar-clay :is(.rarity, .rate, .takers)")
+    == "Liked | worth 12¢ in the yard | fair to 59 of 60"
+  tab.click("Buybacks")
+  expect text_of(tab, "#top-share") == "84%"
+  for words in ["not buying", "no sellers yet", "no sellers yet", "about 7, for 21¢"] {
+    expect text_of(tab, "#offer-clay .sellers") == words
+    tab.click("Raise Clay offer")
+  }
 }

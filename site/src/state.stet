@@ -1,4 +1,6 @@
-// The game that's being played, and the week that's being shown.
+// The game that's being played, which is saved in the browser, and the week that's being shown.
+import json { Json }
+import storage
 import ./rules/decision { Decision, carry_out }
 import ./rules/game { Game }
 import ./yard/replay
@@ -11,31 +13,46 @@ pub table Pace | label: Str | beat_ms: Int {
   instant      | "Instant"  | 0
 }
 
-// A week is worked out at once. While the yard acts it out, the page shows the game as it was
-// before.
-data Showing { before: Game, scene: Scene }
+Pace is Json
 
-var latest = Game(Random.below(1_000_000_000))
+pub data Saved { game: Game }
+
+pub Saved is Json
+
+// A week is worked out and saved at once. While the yard acts it out, the page shows the game as it
+// was before.
+data Showing { before: Saved, scene: Scene }
+
+var first_game = fresh_game()
 var showing: Showing? = none
 
-pub var pace = Pace.easy
+live store = storage.slot("marble-shop", @first_game, on.outside_change: skip_ahead())
+live pace_store = storage.slot("pace", Pace.easy)
+live shown = @showing?.before else @store.value
 
-pub live game = @showing?.before else @latest
-pub live is_showing_week = @showing is not none
-pub live yard = @showing?.scene else scene.at_rest(@latest.school)
+pub live pace = @pace_store.value
+pub live game = @shown.game
 pub live stock = @game.shop.stock(@game.school.marbles)
+pub live yard = @showing?.scene else scene.at_rest(@game.school)
+pub live is_showing_week = @showing is not none
 pub live is_open = not @is_showing_week
 
-pub fn decide(decision: Decision) { carry_out(edit @latest, decision) }
+fn fresh_game() -> Saved { Saved { game: Game(Random.below(1_000_000_000)) } }
 
-pub fn set_pace(pace: Pace) { @pace = pace }
+pub fn start_over() {
+  skip_ahead()
+  @store.set(fresh_game())
+}
+
+pub fn decide(decision: Decision) { @store.change(saved => carry_out(edit saved.game, decision)) }
+
+pub fn set_pace(pace: Pace) { @pace_store.set(pace) }
 
 pub action ring_bell() {
   skip if running
 
-  before = @latest
-  week = @latest.play_week()
-  for scene in replay.scenes(before.school, week) {
+  (before, week) = @store.change(saved => (copy saved, saved.game.play_week()))
+  for scene in replay.scenes(before.game.school, week) {
     if @pace == :instant { break }
     @showing = Showing { before, scene }
     await sleep(Duration.from_ms(@pace.beat_ms))

@@ -1,4 +1,5 @@
 // One child: their money, what they think marbles are worth, and whom they won't play.
+import json { Json }
 import ./kinds { Kind, Tally }
 import ./marbles { Seat, child_count }
 
@@ -38,6 +39,8 @@ pub type Child {
   claim @purse >= 0
   // No child is ever beaten again by someone they've had enough of.
   claim every count in @defeats { 0 <= count <= defeats_borne }
+
+pub Child is Json
 
 pub fn Child.new(nature: Nature, grade: Grade, zeal: Percent) -> Child {
   Child { nature, grade, zeal }

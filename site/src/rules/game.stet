@@ -1,4 +1,5 @@
 // The whole game, and the order of things in a week.
+import json { Json }
 import random { Rng }
 import ./calendar
 import ./counter { Morning }
@@ -32,6 +33,8 @@ pub data Game {
   quiet_weeks: Int = 0,
   ledger: List<Entry> = [],
 }
+
+pub Game is Json
 
 // All that happened in a week. There are leavers only if summer followed it.
 pub data Week {

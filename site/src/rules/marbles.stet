@@ -1,5 +1,6 @@
 // The register of every marble and its owner. The shop's jars and the children's pouches aren't
 // stored anywhere else. They are counted from here, so they can't disagree.
+import json { Json }
 import ./kinds { Kind, Tally }
 
 pub const child_count = 60
@@ -15,6 +16,8 @@ pub type Register { pub readonly all: List<Marble> = [], next_serial: Int = 1 }
   // A marble has one owner in its entry, and the serials rise, so it never has a second entry.
   claim every at in 1..@all.size { @all[at - 1].serial < @all[at].serial }
   claim every marble in @all { marble.serial < @next_serial }
+
+pub Register is Json
 
 pub fn Register.new() -> Register { Register {} }
 

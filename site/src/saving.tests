@@ -1,0 +1,57 @@
+import test_tabs { css, open_tab, wait }
+import ./page_helpers { text_of }
+
+with test_tabs
+
+test "a reload keeps the shop and the pace" {
+  tab = open_tab("/")
+  tab.click("Brisk")
+  tab.click("Order 10 Peppermint for 80¢")
+  tab.click("Raise Clay price")
+  before = tab.screen()
+  tab.reload()
+  expect tab.screen() == before and text_of(tab, "#till") == "$4.20"
+}
+
+test "a reload in the middle of a week neither loses it nor plays it twice" {
+  tab = open_tab("/")
+  tab.click("Ring the bell")
+  wait(3s)
+  tab.reload()
+  wait(1m)
+  expect tab.is_visible("Week 2 of 12") and tab.is_visible("Ring the bell")
+}
+
+test "two tabs run the same shop, even while one of them is showing a week" {
+  (first, second) = (open_tab("/"), open_tab("/"))
+  first.click("Order 10 Peppermint for 80¢")
+  second.click("Order 30 Clay for 60¢")
+  expect text_of(first, "#till") == "$3.60"
+  first.click("Ring the bell")
+  second.click("Ring the bell")
+  wait(1m)
+  expect first.is_visible("Week 3 of 12") and text_of(first, ".count") == text_of(second, ".count")
+}
+
+test "starting over asks first, and works in the middle of a week" {
+  tab = open_tab("/")
+  tab.click("Order 10 Peppermint for 80¢")
+  tab.click("Start over")
+  tab.press("escape")
+  expect text_of(tab, "#till") == "$4.20"
+  tab.click("Ring the bell")
+  tab.click("Start over")
+  tab.click("Open a new shop")
+  wait(1m)
+  expect text_of(tab, "#till") == "$5.00" and tab.is_visible("Week 1 of 12")
+}
+
+test "a save in which a child owes money is refused, and a new shop opens" {
+  tab = open_tab("/")
+  tab.click("Instant")
+  tab.click("Ring the bell")
+  saved = tab.stored(:local, "marble-shop") else panic("the game should be saved")
+  tab.store(:local, "marble-shop", saved.replace(`"purse":`, `"purse":-`))
+  tab.reload()
+  expect tab.is_visible("Week 1 of 12") and tab.count(css(".pupil")) == 60
+}
