@@ -155,3 +155,12 @@ test "a jar and its buyback show what the children think" {
     tab.click("Raise Clay offer")
   }
 }
+
+test "a jar that's kept stocked is refilled after the week, and the others aren't" {
+  tab = open_game(Game(1))
+  tab.click("Keep Peppermint stocked")
+  tab.click("Ring the bell")
+  expect text_of(tab, "#jar-peppermint .stock") == "10"
+    and text_of(tab, "#jar-cats_eye .stock") == "0"
+  expect tab.is_checked("Keep Peppermint stocked")
+}

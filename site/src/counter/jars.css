@@ -1,21 +1,23 @@
 .jars { margin: 0; padding: 0; list-style: none }
 
-li { display: grid; grid-template-columns: 3.1rem minmax(0, 1fr); align-items: center; gap: 0.15rem 0.7rem; padding: 0.55rem 0 }
+li { display: grid; grid-template-columns: 3.4rem minmax(0, 1fr); align-items: center; gap: 0.15rem 0.7rem; padding: 0.45rem 0 }
 li + li { border-top: 1px solid var(--line) }
 
-.jar { grid-row: span 2; width: 100% }
+.jar { grid-row: span 3; width: 100% }
 .glass { fill: #e3f0f0; stroke: #8fb0b0; stroke-width: 1.2 }
 .lid { fill: #b8352d }
 .tag { fill: #fffaf0; stroke: #b9a782; stroke-width: 0.8 }
 .tag.is-empty { fill: #ffd2ca }
 .stock { fill: var(--ink); font-size: 13px; font-weight: 700; text-anchor: middle }
 
-.title, .controls { display: flex; flex-wrap: wrap; align-items: center; gap: 0.2rem 0.5rem }
+.title, .controls, .small-print { display: flex; flex-wrap: wrap; align-items: center; gap: 0.2rem 0.5rem }
 .rate, .takers { font-size: 0.8rem; color: var(--faint) }
 .rate strong { color: var(--ink); font-size: 0.95rem }
 .rate, button { margin-left: auto }
 .takers.danger { color: #b8352d; font-weight: 600 }
 button { height: 2.1rem; padding-inline: 0.55rem }
+
+label { margin: 0 0 0 auto; gap: 0.35rem; font-size: 0.8rem; font-weight: 400; color: var(--faint) }
 
 .rarity { padding: 0.05rem 0.45rem; border-radius: 1rem; font-size: 0.72rem; font-weight: 700 }
 .is-common { background: #e9e2d3; color: #5c5344 }

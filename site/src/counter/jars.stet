@@ -48,6 +48,17 @@ view JarRow(kind: Kind) {
         "Order {kind.box_size} for {money(kind.box_cost())}"
       </button>
     </div>
+    <div class="small-print">
+      <label>
+        <input
+          type="checkbox"
+          aria-label="Keep {kind.label} stocked"
+          checked={state.game.shop.jar(kind).is_kept_stocked}
+          on.change={state.decide(:keep_stocked(kind, checked))}
+        />
+        "Keep stocked"
+      </label>
+    </div>
   </li>
 }
 

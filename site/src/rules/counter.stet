@@ -21,6 +21,15 @@ pub data Trade { seat: Seat, kind: Kind, cents: Size }
 
 pub data Morning { sales: List<Trade> = [], buybacks: List<Trade> = [], bags: List<Seat> = [] }
 
+pub fn Morning.sold(self) -> Tally {
+  var sold = Tally {}
+  for sale in @sales { sold.add(sale.kind) }
+
+  sold
+}
+
+pub fn Morning.takings(self) -> Int { @sales.sum(sale => Int(sale.cents)) }
+
 // The bags are filled first, so that the shoppers can't empty their jar.
 pub fn open_up(edit school: School, edit shop: Shop, edit rng: Rng) -> Morning {
   claim shop.till == old shop.till + cents_in(result.sales) - cents_in(result.buybacks)

@@ -7,6 +7,7 @@ pub type Decision =
   | order_box(Kind)
   | set_price(Kind, Price)
   | set_offer(Kind, Offer)
+  | keep_stocked(Kind, Bool)
   | set_bags(BagCount)
   | set_bag_kind(Kind)
   | sponsor(Sponsorship)
@@ -27,6 +28,7 @@ pub fn carry_out(edit game: Game, decision: Decision) {
     :order_box(kind) => shop.order_box(edit game.school.marbles, kind)
     :set_price(kind, price) => shop.jar(kind).price = price
     :set_offer(kind, offer) => shop.jar(kind).offer = offer
+    :keep_stocked(kind, is_kept) => shop.jar(kind).is_kept_stocked = is_kept
     :set_bags(count) => shop.bags_a_week = count
     :set_bag_kind(kind) => shop.bag_kind = kind
     :sponsor(plan) => shop.sponsor(game.school.marbles, plan)

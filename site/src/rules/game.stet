@@ -42,6 +42,8 @@ pub data Week {
   recesses: List<Recess>,
   tournament: Tournament?,
   leavers: List<Leaver> = [],
+  // What it cost to top up the jars, in cents.
+  restocking: Int = 0,
 }
 
 pub fn Game.new(seed: Int) -> Game {
@@ -73,6 +75,8 @@ pub fn Game.play_week(edit self) -> Week {
   var week = Week { morning, recesses, tournament: @hold_tournament(edit rng) }
   craze.weekend(edit @school, outlook.zeal, edit rng)
   if calendar.is_before_summer(@week) { week.leavers = craze.summer(edit @school, edit rng) }
+  @shop.till -= @shop.premises.rent
+  week.restocking = @restock(week.morning)
   @close_the_books()
   week
 }
@@ -104,8 +108,13 @@ fn Game.hold_tournament(edit self, edit rng: Rng) -> Tournament? {
   held
 }
 
+fn Game.restock(edit self, morning: Morning) -> Int {
+  var outflow = morning.sold()
+  outflow.add(@shop.bag_kind, morning.bags.size * counter.bag_size)
+  @shop.restock(edit @school.marbles, outflow)
+}
+
 fn Game.close_the_books(edit self) {
-  @shop.till -= @shop.premises.rent
   is_quiet = @school.seats_at(:marbles).size < fewest_players
   @quiet_weeks = if is_quiet { @quiet_weeks + 1 } else { 0 }
   @weeks_in_debt = if @shop.till < 0 { @weeks_in_debt + 1 } else { 0 }

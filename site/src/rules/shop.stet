@@ -26,7 +26,7 @@ pub type Offer = Int where 0 <= it <= max_price
 pub type BagCount = Int where 0 <= it <= max_bags
 
 // The offer is what the shop pays to buy a marble back, and at 0 it buys none.
-pub data Jar { price: Price, offer: Offer = 0 }
+pub data Jar { price: Price, offer: Offer = 0, is_kept_stocked: Bool = false }
 
 pub table Cup | label: Str {
   open        | "Open Cup"
@@ -81,6 +81,24 @@ pub fn Shop.order_box(edit self, edit marbles: Register, kind: Kind) -> ignorabl
   @till -= kind.box_cost()
   marbles.deliver(kind, kind.box_size)
   true
+}
+
+// Tops up each jar that's kept stocked, until it has more than left it this week. Returns the cost.
+pub fn Shop.restock(edit self, edit marbles: Register, outflow: Tally) -> Int {
+  claim result == old @till - @till and @till >= min(0, old @till)
+
+  till_before = @till
+  for kind in @premises.kinds() {
+    invariant @till >= min(0, till_before)
+
+    while @jar(kind).is_kept_stocked and @stock(marbles).of(kind) <= outflow.of(kind) {
+      invariant @till >= min(0, till_before)
+
+      if not @order_box(edit marbles, kind) { break }
+    }
+  }
+
+  till_before - @till
 }
 
 pub fn Shop.can_expand(self) -> Bool { @premises.next() is some(next) and next.price <= @till }

@@ -34,3 +34,14 @@ test "a tournament is paid for once, sets its prize aside, and is refunded once"
   for _ in 0..2 { shop.call_off_tournament() }
   expect shop.till == 500 and shop.stock(marbles).of(:galaxy) == 3
 }
+
+test "a jar that's kept stocked is topped up past what left it, while the money lasts" {
+  var shop = Shop.open(), marbles = Register(), outflow = Tally {}
+  outflow.add(:clay, 30)
+  outflow.add(:cats_eye, 5)
+  outflow.add(:peppermint, 99)
+  shop.jar(:clay).is_kept_stocked = true
+  shop.jar(:peppermint).is_kept_stocked = true
+  expect shop.restock(edit marbles, outflow) == 2 * 60 + 4 * 80 and shop.till == 60
+  expect shop.premises.kinds().map(kind => shop.stock(marbles).of(kind)) == [60, 0, 40]
+}

@@ -29,7 +29,7 @@ pub fn scenes(school: School, week: Week) -> List<Scene> {
 
 // The customers crowd toward the shop, and the others hang back.
 fn shopping(morning: Morning, pouches: List<Tally>) -> Scene {
-  takings = money(morning.sales.sum(sale => Int(sale.cents)))
+  takings = money(morning.takings())
   caption =
     "The shop opens: {morning.sales.size.with_noun("marble", "marbles")} sold, for {takings}"
   var scene = Scene { caption, pouches }, customers = 0, others = 0
