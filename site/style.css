@@ -22,7 +22,10 @@
 
 main {
   display: grid;
-  grid-template-columns: minmax(0, 1fr) 27rem;
+
+  /* The yard is no wider than lets all of it fit in the window's height. */
+  grid-template-columns: minmax(0, max(38rem, (100dvh - 9.5rem) * 1.515)) minmax(26rem, 1fr);
+  grid-template-rows: auto 1fr auto;
   align-items: start;
   gap: 1rem;
   padding: 1rem max(1rem, (100% - 1500px) / 2) 3rem;
@@ -31,6 +34,7 @@ main {
 main > footer { grid-column: 1 / -1; font-size: 0.85rem; color: var(--faint); text-align: center }
 
 .sheet { min-width: 0; padding: 0.3rem 1rem 0.8rem; border-radius: 14px; background: var(--sheet); box-shadow: var(--lift) }
+.counter { grid-row: span 2 }
 .sheet [role=tabpanel] { margin: 0; padding: 0.3rem 0 0 }
 .bare { display: block; min-width: 0; margin: 0; padding: 0; border: none }
 .sheet h3 { margin: 0; font-size: 1.08rem }
@@ -38,7 +42,7 @@ main > footer { grid-column: 1 / -1; font-size: 0.85rem; color: var(--faint); te
 .hint strong { color: var(--ink) }
 
 @media (max-width: 860px) {
-  main { grid-template-columns: minmax(0, 1fr); padding: 0.6rem 0.6rem 5rem }
+  main { grid-template-columns: minmax(0, 1fr); grid-template-rows: none; padding: 0.6rem 0.6rem 5rem }
 }
 
 .definitions { position: absolute; width: 0; height: 0 }

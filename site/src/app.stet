@@ -1,5 +1,6 @@
 import widgets/dialog
 import ./counter/panel { Counter }
+import ./records/records { Records }
 import ./stage { Stage }
 import ./state
 import ./top_bar { TopBar }
@@ -24,6 +25,7 @@ view Page() {
     <main>
       <Stage/>
       <Counter/>
+      <Records/>
       <footer>
         "Your shop is saved in this browser. "
         <button class="link" on.click={ask_to_start_over()}>"Start over"</button>

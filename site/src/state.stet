@@ -1,8 +1,9 @@
 // The game that's being played, which is saved in the browser, and the week that's being shown.
 import json { Json }
 import storage
+import ./records/report { Report }
 import ./rules/decision { Decision, carry_out }
-import ./rules/game { Game }
+import ./rules/game { Game, Week }
 import ./yard/replay
 import ./yard/scene { Scene }
 
@@ -15,7 +16,7 @@ pub table Pace | label: Str | beat_ms: Int {
 
 Pace is Json
 
-pub data Saved { game: Game }
+pub data Saved { game: Game, last_week: Report? = none }
 
 pub Saved is Json
 
@@ -32,6 +33,7 @@ live shown = @showing?.before else @store.value
 
 pub live pace = @pace_store.value
 pub live game = @shown.game
+pub live last_week = @shown.last_week
 pub live stock = @game.shop.stock(@game.school.marbles)
 pub live yard = @showing?.scene else scene.at_rest(@game.school)
 pub live is_showing_week = @showing is not none
@@ -48,10 +50,17 @@ pub fn decide(decision: Decision) { @store.change(saved => carry_out(edit saved.
 
 pub fn set_pace(pace: Pace) { @pace_store.set(pace) }
 
+fn Saved.play_week(edit self) -> Week {
+  before = @game
+  week = @game.play_week()
+  @last_week = Report(before, week, @game)
+  week
+}
+
 pub action ring_bell() {
   skip if running
 
-  (before, week) = @store.change(saved => (copy saved, saved.game.play_week()))
+  (before, week) = @store.change(saved => (copy saved, saved.play_week()))
   for scene in replay.scenes(before.game.school, week) {
     if @pace == :instant { break }
     @showing = Showing { before, scene }

@@ -49,6 +49,9 @@ view JarRow(kind: Kind) {
       </button>
     </div>
     <div class="small-print">
+      if state.last_week is some(report) {
+        <span class="sold">"{report.sold.of(kind)} sold last week"</span>
+      }
       <label>
         <input
           type="checkbox"

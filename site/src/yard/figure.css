@@ -14,3 +14,5 @@
 
 @keyframes hop { from, 35% { transform: none } to { transform: translateY(-9px) } }
 @keyframes swing { to { transform: scaleY(-0.55) } }
+
+.portrait { flex: none; width: var(--portrait, 2rem); height: var(--portrait, 2rem); border-radius: 50%; background: #d9e6e0 }

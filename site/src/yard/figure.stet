@@ -49,3 +49,8 @@ pub view Figure(look: Int, pose: Pose = :standing) {
     </g>
   </g>
 }
+
+// A child's head and shoulders, to go beside their name.
+pub view Portrait(look: Int) {
+  <svg class="portrait" viewBox="-19 -58 38 38" aria-hidden="true"><Figure look={look}/></svg>
+}

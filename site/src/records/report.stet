@@ -1,0 +1,151 @@
+// What's remembered of the last week: the shop's receipt, and the playground's gossip.
+import ../money { money }
+import ../rules/game { Game, Week }
+import ../rules/keeps { Bout }
+import ../rules/kinds { Kind, Tally }
+import ../rules/marbles { Seat }
+import ../rules/rarity { rarity_at }
+import ../rules/recess { Recess }
+import ../rules/school { School, all_seats }
+
+// A child is pictured by their look, since their seat may be someone else's after the summer.
+pub type Picture = marble(Kind) | child(u16)
+
+pub data Story { picture: Picture, text: Text }
+
+// The sums are in cents.
+pub data Report {
+  sold: Tally,
+  takings: Int,
+  buybacks: Int,
+  restocking: Int,
+  rent: Int,
+  stories: List<Story>,
+}
+
+pub fn Report.new(before: Game, week: Week, after: Game) -> Report {
+  stories = [
+    cup_story(before, week),
+    winner_story(before.school, week),
+    treasure_story(before.school, week),
+    bust_story(before.school, week),
+    refusal_story(before.school, week),
+    bag_story(before.school, week),
+  ]
+
+  Report {
+    sold: week.morning.sold(),
+    takings: week.morning.takings(),
+    buybacks: week.morning.buybacks.sum(trade => Int(trade.cents)),
+    restocking: week.restocking,
+    rent: before.shop.premises.rent,
+    stories: rarity_stories(before, after) + stories.filter_map(story => story),
+  }
+}
+
+pub fn Report.net(self) -> Int { @takings - @buybacks - @restocking - @rent }
+
+fn about(school: School, seat: Seat, text: Str) -> Story {
+  Story { picture: :child(school.children[seat].nature.look), text }
+}
+
+fn name(school: School, seat: Seat) -> Str { school.children[seat].name() }
+
+// Lists up to four names, as in "Ada, Bea and Cass".
+pub fn roll_call(school: School, seats: [Seat]) -> Text {
+  var names = seats.map(seat => Text(name(school, seat)))
+  if names.size > 4 {
+    names.truncate(3)
+    names.push("{seats.size - 3} others")
+  }
+
+  last = names.pop() else return "nobody"
+  if names.is_empty() { last } else { "{names.join(", ")} and {last}" }
+}
+
+fn all_bouts(week: Week) -> List<Bout> {
+  cup_rounds = week.tournament?.rounds else List<Recess>()
+  (week.recesses + cup_rounds).flat_map(recess => recess.bouts)
+}
+
+fn rarity_stories(before: Game, after: Game) -> List<Story> {
+  before.shop.premises.kinds().filter_map(kind => {
+    rate = after.school.going_rate(kind)
+    news = match (rarity_at(before.school.going_rate(kind)), rarity_at(rate)) {
+      (:treasure, :treasure) | (:common, :common) => return none
+      (:treasure, _) => "Too many have seen {kind.label} for it to be a treasure."
+      (_, :treasure) => "{kind.label} is seen so seldom that it's a treasure again."
+      (_, :common) => "{kind.label} is everywhere, and nobody is impressed."
+      else => return none
+    }
+
+    Story { picture: :marble(kind), text: "{news} It's worth {money(rate)} now." }
+  })
+}
+
+fn cup_story(before: Game, week: Week) -> Story? {
+  plan = try before.shop.sponsorship
+  cup = week.tournament else {
+    text = "Too few had marbles for the {plan.cup.label}, so you got your fee and your prize back."
+    return Story { picture: :marble(plan.prize), text }
+  }
+
+  champion = name(before.school, cup.champion)
+  about(
+    before.school,
+    cup.champion,
+    "{champion} won the {plan.cup.label}, and your {plan.prize.label}.",
+  )
+}
+
+fn net_winnings(bouts: [Bout], seat: Seat) -> Int {
+  won = bouts.filter(bout => bout.winner == seat).sum(bout => Int(bout.marbles_won))
+  won - bouts.filter(bout => bout.loser == seat).sum(bout => Int(bout.marbles_won))
+}
+
+fn winner_story(school: School, week: Week) -> Story? {
+  bouts = all_bouts(week)
+  best = try all_seats().max_by(seat => net_winnings(bouts, seat))
+  gain = net_winnings(bouts, best)
+  if gain == 0 { return none }
+  about(
+    school,
+    best,
+    "{name(school, best)} won the most, and is {gain.with_noun("marble", "marbles")} up.",
+  )
+}
+
+fn treasure_story(school: School, week: Week) -> Story? {
+  rates = Kind.all.map(kind => school.going_rate(kind))
+  bout = try all_bouts(week).max_by(bout => rates[Int(bout.prize)])
+  if rarity_at(rates[Int(bout.prize)]) != :treasure { return none }
+  text =
+    "{name(school, bout.loser)} lost a precious {bout.prize.label} to {name(school, bout.winner)}."
+  Story { picture: :marble(bout.prize), text }
+}
+
+fn bust_story(school: School, week: Week) -> Story? {
+  losers = all_bouts(week).filter(bout => bout.is_last_marble).map(bout => bout.loser)
+  about(
+    school,
+    try losers.first(),
+    "{roll_call(school, losers)} lost everything, and took up jump rope.",
+  )
+}
+
+fn refusal_story(school: School, week: Week) -> Story? {
+  askers = week.recesses.flat_map(recess => recess.refusals).map(refusal => refusal.asker)
+  loneliest = try askers.max_by(seat => askers.count(other => other == seat))
+  recesses = askers.count(seat => seat == loneliest).with_noun("recess", "recesses")
+  text = "{name(school, loneliest)} has won too often, and was turned away at {recesses}."
+  about(school, loneliest, text)
+}
+
+fn bag_story(school: School, week: Week) -> Story? {
+  takers = week.morning.bags
+  about(
+    school,
+    try takers.first(),
+    "{roll_call(school, takers)} dropped the rope for a beginner bag.",
+  )
+}

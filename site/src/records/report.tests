@@ -1,0 +1,46 @@
+import ../rules/counter { Morning }
+import ../rules/helpers { plain_school }
+import ../rules/recess { Refusal }
+
+fn bout(winner: Seat, loser: Seat, marbles_won: Size, is_last_marble: Bool = false) -> Bout {
+  Bout { winner, loser, marbles_won, prize: :clay, is_last_marble }
+}
+
+fn gossip(before: Game, recesses: List<Recess>, after: Game) -> List<Text> {
+  week = Week { morning: Morning {}, recesses, tournament: none }
+  Report(before, week, after).stories.map(story => story.text)
+}
+
+fn game_having_seen(clay: Size) -> Game {
+  var game = Game { ..Game(1), school: plain_school() }
+  for edit child in game.school.children { child.see(:clay, clay) }
+
+  game
+}
+
+test "a roll call reads as a sentence" {
+  school = plain_school()
+  expect roll_call(school, [1]) == "Child 1" and roll_call(school, [1, 2]) == "Child 1 and Child 2"
+  expect roll_call(school, [1, 2, 3, 4, 5]) == "Child 1, Child 2, Child 3 and 2 others"
+}
+
+test "the gossip counts losses against winnings, and names who went bust or was refused" {
+  game = game_having_seen(100)
+  bouts: List<Bout> = [bout(1, 2, 9), bout(3, 1, 5), bout(3, 4, 1, is_last_marble: true)]
+  refusals = [Seat(7), 8, 7].map(asker => Refusal { asker, refuser: 0 })
+  expect gossip(game, [Recess { ..Recess.begin(game.school), bouts, refusals }], game) == [
+    "Child 3 won the most, and is 6 marbles up.",
+    "Child 4 lost everything, and took up jump rope.",
+    "Child 7 has won too often, and was turned away at 2 recesses.",
+  ]
+}
+
+test "a kind is talked about when its standing changes" {
+  (rare, liked, common) = (game_having_seen(0), game_having_seen(48), game_having_seen(108))
+  expect gossip(rare, [], liked)
+    == ["Too many have seen Clay for it to be a treasure. It's worth 12¢ now."]
+  expect gossip(liked, [], common)
+    == ["Clay is everywhere, and nobody is impressed. It's worth 6¢ now."]
+  expect gossip(liked, [], rare)[0].contains("a treasure again")
+  expect gossip(liked, [], liked).is_empty()
+}
