@@ -164,3 +164,10 @@ test "a jar that's kept stocked is refilled after the week, and the others aren'
     and text_of(tab, "#jar-cats_eye .stock") == "0"
   expect tab.is_checked("Keep Peppermint stocked")
 }
+
+test "Aunt Win walks a newcomer through the first week" {
+  tab = open_tab("/")
+  expect text_of(tab, "#advice").ends_with("Order a box.")
+  tab.click("Order 10 Peppermint for 80¢")
+  expect text_of(tab, "#advice").contains("ring the bell")
+}

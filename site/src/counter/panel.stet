@@ -1,6 +1,7 @@
 // The shopkeeper's side of the counter, where every decision is made.
 import widgets/tabs
 import ../state
+import ./advice { advice }
 import ./buybacks { Buybacks }
 import ./growth { Growth }
 import ./jars { Jars }
@@ -17,6 +18,7 @@ pub view Counter() {
   var drawer = Drawer.jars
 
   <section class="sheet counter" aria-label="Your counter">
+    <Note/>
     <tabs.Tabs
       id="counter"
       aria-label="Your counter"
@@ -37,4 +39,23 @@ pub view Counter() {
       </fieldset>
     </tabs.Panel>
   </section>
+}
+
+view Note() {
+  live note = advice(state.game)
+
+  <aside class.urgent={@note.is_urgent}>
+    <svg viewBox="-22 -24 44 44" aria-hidden="true">
+      <path d="M-17 22q2-13 17-13t17 13Z" fill="#7a5aa6"/>
+      <circle cy="-16" r="6" fill="#d8d5d0"/>
+      <circle cy="-2" r="13" fill="#d8d5d0"/>
+      <path d="M-11-1q7-2 11-8q4 6 11 8a11 12 0 0 1-22 0Z" fill="#e9b98f"/>
+      <path
+        d="M-1 1a3.5 3.5 0 1 0 0 .1h2a3.5 3.5 0 1 0 0-.1M-3 7q3 2 6 0"
+        fill="none"
+        stroke="#4a3326"
+      />
+    </svg>
+    <p><strong>"Aunt Win: "</strong><span id="advice">{@note.text}</span></p>
+  </aside>
 }

@@ -1,0 +1,101 @@
+// Aunt Win, who kept the shop before you, points out whatever matters most just now.
+import ../money { money }
+import ../rules/counter { bag_takers, spares_on_offer }
+import ../rules/craze { fair_share, top_five_share }
+import ../rules/game { Game, fewest_players, weeks_of_grace }
+import ../rules/rarity { admirers }
+import ../rules/tournament { weeks_to_rest }
+
+pub data Advice { text: Text, is_urgent: Bool = false }
+
+pub fn advice(game: Game) -> Advice {
+  if warning(game) is some(text) { return Advice { text, is_urgent: true } }
+  text = welcome(game)
+    else pricing_mistake(game)
+    else playground_trouble(game)
+    else empty_jar(game)
+    else opportunity(game)
+    else "All's well. Remember that every marble you sell makes its kind a little less special."
+  Advice { text }
+}
+
+fn warning(game: Game) -> Text? {
+  if game.ending() is not none { return "The shutters are down. Shall we try another corner?" }
+  if game.quiet_weeks > 0 {
+    weeks = (weeks_of_grace - game.quiet_weeks).with_noun("week", "weeks")
+    return "The craze is dying! You have {weeks} to get {fewest_players} children playing. Try beginner bags and a tournament."
+  }
+
+  if game.weeks_in_debt == 0 { return none }
+  weeks = (weeks_of_grace - game.weeks_in_debt).with_noun("week", "weeks")
+  "You're behind with the rent, and have {weeks} to catch up. Sell what's in the jars, cheaply if you must."
+}
+
+fn welcome(game: Game) -> Text? {
+  if game.week > 0 { return none }
+  if game.school.marbles.tally(:shop).of(:peppermint) > 0 {
+    return "Good. Now ring the bell, and watch them play for keeps. Keep the craze going, and one day this counter will be an emporium."
+  }
+
+  "The shop is yours, dear: the only marbles for sixty children. They pay the most for what they've seen the least, and none of them has seen a Peppermint. Order a box."
+}
+
+fn pricing_mistake(game: Game) -> Text? {
+  for kind in game.shop.stock(game.school.marbles).kinds() {
+    jar = game.shop.jar(kind)
+    if jar.offer > jar.price {
+      return "You're offering more for {kind.label} than you sell it for."
+    }
+
+    if admirers(game.school, kind, jar.price) < 5 {
+      return "Hardly anyone thinks {kind.label} is worth {money(jar.price)}. Lower the price, or leave it be until they've forgotten it."
+    }
+  }
+
+  none
+}
+
+fn playground_trouble(game: Game) -> Text? {
+  (school, shop) = (game.school, game.shop)
+  skippers = school.seats_at(:rope).size
+  if skippers >= 15 and bag_takers(school, shop).is_empty() {
+    cure = if shop.bags_a_week == 0 {
+      "Give out beginner bags"
+    } else {
+      "Order more {shop.bag_kind.label} for the bags"
+    }
+
+    return "{skippers} children have no marbles, and they won't come in by themselves. {cure}."
+  }
+
+  share = top_five_share(school)
+  if share >= fair_share + 10 and spares_on_offer(school, shop).total() == 0 {
+    return "Five children hold {share}% of the marbles, and the rest are losing heart. Offer enough to buy some back."
+  }
+
+  is_flagging = school.children.count(child => child.zeal < 40) >= 30
+  if is_flagging and shop.sponsorship is none and game.weeks_since_cup >= weeks_to_rest {
+    return "Half the school has cooled on marbles. A tournament with a rare prize would wake them up."
+  }
+
+  none
+}
+
+fn empty_jar(game: Game) -> Text? {
+  stock = game.shop.stock(game.school.marbles)
+  kind = try game.shop.premises.kinds()
+    .filter(kind => stock.of(kind) == 0 and game.school.going_rate(kind) >= kind.cost * 2)
+    .max_by(kind => game.school.going_rate(kind))
+  "The {kind.label} jar is empty, and they're worth {money(game.school.going_rate(kind))} each in the yard."
+}
+
+fn opportunity(game: Game) -> Text? {
+  if game.shop.premises.next() is some(next) and game.shop.till >= next.price + next.rent * 3 {
+    return "You can afford the {next.label}, and its new kinds would all be treasures."
+  }
+
+  kind = try game.shop.stock(game.school.marbles)
+    .kinds()
+    .first_where(kind => game.shop.jar(kind).price * 2 < game.school.going_rate(kind))
+  "You could ask far more for {kind.label}. It would stay rare for longer, too."
+}

@@ -1,0 +1,40 @@
+import ../rules/helpers { give, plain_school }
+
+// Everyone has marbles, thinks every kind is worth 30¢, and finds the jars full.
+fn thriving() -> Game {
+  var game = Game { ..Game(1), school: plain_school(), week: 5 }
+  for kind in game.shop.premises.kinds() {
+    game.school.marbles.deliver(kind, 10)
+    game.shop.jar(kind).price = 20
+    for edit child in game.school.children { child.see(kind, 12) }
+  }
+
+  for seat in 0..60 { give(edit game.school, seat, :clay, 1) }
+
+  game
+}
+
+fn says(game: Game, words: Str) -> Bool { advice(game).text.contains(words) }
+
+test "trouble is pointed out ahead of chances" {
+  var game = thriving()
+  expect says(game, "All's well")
+  game.shop.jar(:clay).price = 14
+  expect says(game, "far more for Clay")
+  game.shop.till = 2300
+  expect says(game, "afford the Marble Shelves")
+  game.shop.premises = :shelves
+  expect says(game, "jar is empty, and they're worth 60¢")
+  for seat in 0..30 { game.school.children[seat].cheer(-70) }
+  expect says(game, "A tournament")
+  give(edit game.school, 0, :clay, 40)
+  expect says(game, "Five children hold 45%")
+  for seat in 45..60 { game.school.marbles.carry_off(seat) }
+  expect says(game, "15 children have no marbles") and says(game, "Give out beginner bags")
+  game.shop.jar(:cats_eye).price = 31
+  expect says(game, "Cat's Eye is worth 31¢") and not advice(game).is_urgent
+  game.weeks_in_debt = 1
+  expect says(game, "2 weeks to catch up") and advice(game).is_urgent
+  game.quiet_weeks = 2
+  expect says(game, "1 week to get 8 children")
+}
