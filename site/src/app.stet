@@ -1,6 +1,9 @@
 import widgets/dialog
+import widgets/tooltips
 import ./counter/panel { Counter }
+import ./records/child_card { ChildCard }
 import ./records/records { Records }
+import ./rules/marbles { Seat }
 import ./stage { Stage }
 import ./state
 import ./top_bar { TopBar }
@@ -19,18 +22,22 @@ action ask_to_start_over() {
 }
 
 view Page() {
+  var inspected: Seat? = none
+
   <div class="page light">
     <marble_art.Definitions/>
     <TopBar/>
     <main>
-      <Stage/>
+      <Stage on.pick={@inspected = value}/>
       <Counter/>
-      <Records/>
+      <Records on.pick={@inspected = value}/>
       <footer>
         "Your shop is saved in this browser. "
         <button class="link" on.click={ask_to_start_over()}>"Start over"</button>
       </footer>
     </main>
+    if @inspected is some(seat) { <ChildCard seat={seat} on.close={@inspected = none}/> }
+    <tooltips.Tooltips/>
     <dialog.ConfirmDialog/>
   </div>
 }

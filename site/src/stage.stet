@@ -1,12 +1,13 @@
 // The yard, with a caption that says what's going on in it.
+import ./rules/marbles { Seat }
 import ./state { Pace }
 import ./yard/yard { Yard }
 
-pub view Stage() {
+pub view Stage(on.pick: Seat) {
   outlook = state.game.outlook()
 
   <section class="stage" aria-label="The yard" style.--beat="{max(state.pace.beat_ms, 800)}ms">
-    <Yard game={state.game} scene={state.yard}/>
+    <Yard game={state.game} scene={state.yard} on.pick={on.pick(value)}/>
     <footer>
       <p id="caption" role="status">
         if state.is_showing_week {

@@ -14,9 +14,7 @@ pub view Playground() {
   <Tournament/>
 }
 
-fn names_of(seats: [Seat]) -> Text {
-  seats.map(seat => state.game.school.children[seat].nature.name).join(", ")
-}
+fn names_of(seats: [Seat]) -> Text { state.game.school.names_of(seats).join(", ") }
 
 view Bags() {
   live shop = state.game.shop

@@ -1,12 +1,15 @@
 // What the shopkeeper can find out about the playground.
 import widgets/tabs
+import ../rules/marbles { Seat }
 import ./gossip { Gossip }
+import ./roll { Roll }
 
 table Book | label: Str {
   gossip   | "Last week"
+  children | "Children"
 }
 
-pub view Records() {
+pub view Records(on.pick: Seat) {
   var book = Book.gossip
 
   <section class="sheet" aria-label="Your records">
@@ -22,6 +25,7 @@ pub view Records() {
     <tabs.Panel id="records">
       match @book {
         :gossip => <Gossip/>
+        :children => <Roll on.pick={on.pick(value)}/>
       }
     </tabs.Panel>
   </section>

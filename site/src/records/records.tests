@@ -1,4 +1,4 @@
-import test_tabs { css }
+import test_tabs { css, wait }
 import ../page_helpers { open_game, text_of }
 import ../rules/game { Game }
 import ../rules/helpers { give, plain_school }
@@ -23,4 +23,44 @@ test "the receipt adds up to the change in the till" {
   expect text_of(tab, "#till") == "$3.67"
   expect text_of(tab, ".sold") == "0 sold last week | 0 sold last week | 1 sold last week"
   expect text_of(tab, ".stories") == "Nobody had a word to say about marbles."
+}
+
+// Child 7 has beaten Child 2 three times, and has seen a good deal of Clay.
+fn game_with_a_champion() -> Game {
+  var game = Game { ..Game(1), school: plain_school() }
+  give(edit game.school, 7, :clay, 30)
+  give(edit game.school, 7, :peppermint, 2)
+  give(edit game.school, 2, :clay, 4)
+  game.school.children[7].see(:clay, 48)
+  game.school.children[7].receive(125)
+  game.school.children[2].cheer(-90)
+  for _ in 0..3 { game.school.children[2].note_defeat(7) }
+
+  game
+}
+
+test "the roll starts with the biggest pouch, and can be searched" {
+  tab = open_game(game_with_a_champion())
+  tab.click("Children")
+  expect text_of(tab, "tbody tr:nth-child(1) > *") == "Child 7 | Playing | 2 | 32 | 44 | $1.25 | 1"
+  expect text_of(tab, "tbody tr:nth-child(2) > *") == "Child 2 | Bored | 2 | 4 | 44 | 0¢ | 0"
+  tab.type("Find a child", "59")
+  wait(1s)
+  expect text_of(tab, "tbody tr > *") == "Child 59 | Jumping rope | 2 | 0 | 44 | 0¢ | 0"
+}
+
+test "a child's card opens from the yard or the roll" {
+  tab = open_game(game_with_a_champion())
+  tab.click(css(".pupil[data-tip='Child 7']"))
+  expect text_of(tab, "dialog dd") == "44 | 100 | $1.25 | 18¢"
+  expect text_of(tab, "dialog li strong") == "30 Clay | 0 Cat's Eye | 2 Peppermint"
+  expect text_of(tab, "dialog li:first-child small") == "seen 48 lately, so worth 12¢"
+  expect text_of(tab, ".grudges") == "Won't play: nobody | Refused by: Child 2"
+  tab.click("Close")
+  tab.click("Children")
+  tab.click("Child 2")
+  expect text_of(tab, "#standing") == "Grade 2 · Bored · Won 0, lost 3"
+  expect text_of(tab, ".grudges") == "Won't play: Child 7 | Refused by: nobody"
+  tab.press("escape")
+  expect tab.count(css("dialog")) == 0
 }

@@ -53,7 +53,7 @@ fn name(school: School, seat: Seat) -> Str { school.children[seat].name() }
 
 // Lists up to four names, as in "Ada, Bea and Cass".
 pub fn roll_call(school: School, seats: [Seat]) -> Text {
-  var names = seats.map(seat => Text(name(school, seat)))
+  var names = school.names_of(seats)
   if names.size > 4 {
     names.truncate(3)
     names.push("{seats.size - 3} others")

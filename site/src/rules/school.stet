@@ -57,6 +57,10 @@ pub fn School.look_around(edit self, seat: Seat, peeks: Int, edit rng: Rng) {
   for _ in 0..peeks { @children[seat].peek_into(pouches[rng.below(child_count)]) }
 }
 
+pub fn School.names_of(self, seats: [Seat]) -> List<Text> {
+  seats.map(seat => @children[seat].nature.name)
+}
+
 pub fn School.pouch(self, seat: Seat) -> Tally { @marbles.tally(:child(seat)) }
 
 // What each child does at recess, by seat.

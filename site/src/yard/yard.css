@@ -2,6 +2,10 @@
 
 .chalk { fill: #ffffff12; stroke: #ffffffd0; stroke-width: 2; stroke-dasharray: 34 2 18 3 }
 .grand { stroke: var(--gold); stroke-width: 4; stroke-dasharray: 90 5 50 7 }
+.pupil { cursor: pointer }
+.pupil:hover .shadow { fill: var(--gold) }
+.reach { fill: transparent }
+.long-rope, .toss, .bubble { pointer-events: none }
 .shadow { fill: #00000030 }
 .pouch { fill: #c79a5b; stroke: #6d4a22; stroke-width: 1.2; vector-effect: non-scaling-stroke }
 .crown { fill: #ffd23f; stroke: #a87400; stroke-linejoin: round }

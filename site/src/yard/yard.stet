@@ -2,12 +2,13 @@
 import ../rules/child { Child }
 import ../rules/game { Game }
 import ../rules/calendar
+import ../rules/marbles { Seat }
 import ./figure { Figure }
 import ./marble_art { Marble }
 import ./scene { Actor, Bubble, Ring, Scene, Toss, height, width }
 import ./scenery { Scenery }
 
-pub view Yard(game: Game, scene: Scene) {
+pub view Yard(game: Game, scene: Scene, on.pick: Seat) {
   live richest = scene.richest()
 
   <svg class="yard" viewBox="0 0 {width} {height}" role="img" aria-label="The schoolyard">
@@ -20,6 +21,7 @@ pub view Yard(game: Game, scene: Scene) {
         actor={actor}
         marbles={scene.pouches[seat].total()}
         is_richest={@richest == seat}
+        on.pick={on.pick(seat)}
       />
     }
     for at, spot in scene.ropes key at {
@@ -89,11 +91,18 @@ view ChalkRing(ring: Ring) {
 }
 
 // The place is a style, and not an attribute, so that the child runs there when it changes.
-view Pupil(child: Child, actor: Actor, marbles: Int, is_richest: Bool) {
+view Pupil(child: Child, actor: Actor, marbles: Int, is_richest: Bool, on.pick) {
   stature = if actor.is_in_spotlight { 2.0 } else { 0.9 + F64(child.grade) * 0.04 }
   facing = if actor.faces_left { -1.0 } else { 1.0 }
 
-  <g class="pupil" data-pose={actor.pose} style.translate="{actor.spot.x}px {actor.spot.y}px">
+  <g
+    class="pupil"
+    data-pose={actor.pose}
+    data-tip={child.name()}
+    on.click={on.pick()}
+    style.translate="{actor.spot.x}px {actor.spot.y}px"
+  >
+    <rect class="reach" x="-18" y="-56" width="36" height="76"/>
     <ellipse class="shadow" rx="13" ry="4"/>
     <g transform="scale({stature * facing} {stature})">
       if marbles > 0 { <Pouch marbles={marbles}/> }

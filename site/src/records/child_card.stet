@@ -1,0 +1,69 @@
+// Everything about one child: their pouch, what they think of each kind, and their grudges.
+import widgets/dialog
+import ../money { money }
+import ../rules/child { Child, Pastime }
+import ../rules/marbles { Seat }
+import ../rules/school { all_seats }
+import ../state
+import ../yard/figure { Portrait }
+import ../yard/marble_art { MarbleIcon }
+
+pub table doing(pastime: Pastime) -> Str {
+  :marbles => "Playing"
+  :comics  => "Bored"
+  :rope    => "Jumping rope"
+}
+
+pub view ChildCard(seat: Seat, on.close) {
+  live school = state.game.school
+  live child = @school.children[seat]
+  live pouch = @school.pouch(seat)
+
+  <dialog.Dialog aria-label={@child.name()} on.close={on.close()}>
+    <header>
+      <Portrait look={@child.nature.look}/>
+      <div>
+        <h2>{@child.name()}</h2>
+        <p id="standing">
+          "Grade {@child.grade} · {doing(@child.pastime(@pouch.total()))} · Won {@child.wins}, lost {@child.losses}"
+        </p>
+      </div>
+      <button class="small" on.click={on.close()}>"Close"</button>
+    </header>
+    <Traits child={@child}/>
+    <ul class="pouch">
+      for kind in state.game.shop.premises.kinds() key kind {
+        <li class.has-none={@pouch.of(kind) == 0}>
+          <MarbleIcon kind={kind}/>
+          <strong>"{@pouch.of(kind)} {kind.label}"</strong>
+          <small>
+            "seen {@child.seen.of(kind)} lately, so worth {money(@child.worth_of(kind))}"
+          </small>
+        </li>
+      }
+    </ul>
+    <Grudges title="Won't play" seats={all_seats().filter(other => @child.refuses(other))}/>
+    <Grudges title="Refused by" seats={@school.refused_by(seat)}/>
+  </dialog.Dialog>
+}
+
+view Traits(child: Child) {
+  <dl>
+    <div><dt>"Aim"</dt><dd><Gauge percent={child.aim()}/></dd></div>
+    <div><dt>"Keenness"</dt><dd><Gauge percent={child.zeal}/></dd></div>
+    <div><dt>"Purse"</dt><dd>{money(child.purse)}</dd></div>
+    <div><dt>"Each week"</dt><dd>{money(child.allowance())}</dd></div>
+  </dl>
+}
+
+view Gauge(percent: Int) {
+  "{percent}"
+  <span class="gauge"><span style.width="{percent}%"></span></span>
+}
+
+view Grudges(title: Str, seats: [Seat]) {
+  <p class="grudges">
+    <strong>"{title}: "</strong>
+    if seats.is_empty() { "nobody" } else { {state.game.school.names_of(seats).join(", ")} }
+  </p>
+}
