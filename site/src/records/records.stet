@@ -2,11 +2,15 @@
 import widgets/tabs
 import ../rules/marbles { Seat }
 import ./gossip { Gossip }
+import ./ledger { Ledger }
+import ./pouches { Pouches }
 import ./roll { Roll }
 
 table Book | label: Str {
   gossip   | "Last week"
   children | "Children"
+  pouches  | "Who owns what"
+  ledger   | "Ledger"
 }
 
 pub view Records(on.pick: Seat) {
@@ -25,6 +29,8 @@ pub view Records(on.pick: Seat) {
     <tabs.Panel id="records">
       match @book {
         :gossip => <Gossip/>
+        :pouches => <Pouches on.pick={on.pick(value)}/>
+        :ledger => <Ledger/>
         :children => <Roll on.pick={on.pick(value)}/>
       }
     </tabs.Panel>

@@ -1,6 +1,6 @@
 import test_tabs { css, wait }
 import ../page_helpers { open_game, text_of }
-import ../rules/game { Game }
+import ../rules/game { Entry, Game }
 import ../rules/helpers { give, plain_school }
 
 with test_tabs
@@ -63,4 +63,50 @@ test "a child's card opens from the yard or the roll" {
   expect text_of(tab, ".grudges") == "Won't play: Child 7 | Refused by: nobody"
   tab.press("escape")
   expect tab.count(css("dialog")) == 0
+}
+
+test "the bars are in order of size, and stack each kind to scale" {
+  var game = game_with_a_champion()
+  give(edit game.school, 7, :clay, 18)
+  for _ in 0..2 { game.school.marbles.award(30, 7) }
+  tab = open_game(game)
+  tab.click("Who owns what")
+  expect text_of(tab, "#wealth")
+    .starts_with("The children have 54 marbles, and the top five hold 100%")
+  (first, second) = (".bar[transform='translate(0 0)']", ".bar[transform='translate(12 0)']")
+  expect tab.attribute(css(first), "data-tip") == "Child 7: 50"
+  expect tab.attribute(css("{first} .slice[y='6']"), "height") == "144"
+  expect tab.attribute(css("{first} .slice[y='0']"), "height") == "6"
+  expect tab.attribute(css("{second} .slice"), "height") == "12"
+  expect text_of(tab, ".travelers")
+    == "Peppermint No. 31 has been won 2 times, and Child 7 has it now."
+}
+
+test "the ledger draws each line from its own figures" {
+  ledger = [
+    Entry { week: 11, till: 0, players: 60, skippers: 0, rates: List.filled(10, 60) },
+    Entry {
+      week: 12,
+      till: 400,
+      players: 30,
+      skippers: 20,
+      rates: List.filled_by(10, at => at * 15),
+    },
+  ]
+  tab = open_game(Game { ..Game(1), ledger })
+  tab.click("Ledger")
+  expect tab.attribute(css(".players"), "points") == "0,0 300,60"
+  expect tab.attribute(css(".skippers"), "points") == "0,120 300,80"
+  expect tab.attribute(css(".till"), "points") == "0,120 300,0"
+  expect tab.attribute(css("polyline.rate:last-child"), "points") == "0,0 300,60"
+  expect text_of(tab, ".axis") == "60 | 0 | $4.00 | 0¢ | 60¢ | 0¢"
+  expect text_of(tab, ".year") == "Y2 | Y2 | Y2"
+}
+
+test "every record can be opened when nobody has a marble" {
+  tab = open_game(Game { ..Game(1), school: plain_school() })
+  tab.click("Ledger")
+  expect tab.is_visible("The ledger will have something to show after your first week.")
+  tab.click("Who owns what")
+  expect tab.count(css(".bar")) == 60 and tab.count(css(".slice")) == 0
 }

@@ -18,6 +18,20 @@ fn paint_of(kind: Kind) -> Paint { Paint.all[Int(kind)] }
 
 expect Kind.all.all(kind => paint_of(kind).name == kind.name)
 
+// The color that stands for a kind in a chart.
+pub table chart_color(kind: Kind) -> Literal {
+  :clay       => "#b9774e"
+  :cats_eye   => "#35a56b"
+  :peppermint => "#f27a94"
+  :bluebottle => "#2b7de0"
+  :bumblebee  => "#e8b90f"
+  :steelie    => "#8592a0"
+  :oxblood    => "#7d1420"
+  :onionskin  => "#c04aad"
+  :galaxy     => "#34207a"
+  :dragon     => "#f0531c"
+}
+
 // The page draws this once, and it shows nothing by itself.
 pub view Definitions() {
   <svg class="definitions" aria-hidden="true">
