@@ -1,6 +1,7 @@
 import widgets/dialog
 import widgets/tooltips
 import ./counter/panel { Counter }
+import ./milestone { MilestoneDialog }
 import ./records/child_card { ChildCard }
 import ./records/records { Records }
 import ./rules/marbles { Seat }
@@ -37,6 +38,7 @@ view Page() {
       </footer>
     </main>
     if @inspected is some(seat) { <ChildCard seat={seat} on.close={@inspected = none}/> }
+    if state.milestone is some(milestone) { <MilestoneDialog milestone={milestone}/> }
     <tooltips.Tooltips/>
     <dialog.ConfirmDialog/>
   </div>

@@ -12,6 +12,8 @@ pub view Stage(on.pick: Seat) {
       <p id="caption" role="status">
         if state.is_showing_week {
           <strong>{state.yard.caption}</strong>
+        } else if state.has_closed {
+          <strong>"The shop has closed."</strong>
         } else {
           <strong>"Coming up: {outlook.label}. "</strong>
           {outlook.detail}

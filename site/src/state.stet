@@ -1,9 +1,9 @@
 // The game that's being played, which is saved in the browser, and the week that's being shown.
 import json { Json }
 import storage
-import ./records/report { Report }
-import ./rules/decision { Decision, carry_out }
-import ./rules/game { Game, Week }
+import ./rules/decision { Decision }
+import ./rules/game { Game }
+import ./saved { Saved }
 import ./yard/replay
 import ./yard/scene { Scene }
 
@@ -15,10 +15,6 @@ pub table Pace | label: Str | beat_ms: Int {
 }
 
 Pace is Json
-
-pub data Saved { game: Game, last_week: Report? = none }
-
-pub Saved is Json
 
 // A week is worked out and saved at once. While the yard acts it out, the page shows the game as it
 // was before.
@@ -34,10 +30,12 @@ live shown = @showing?.before else @store.value
 pub live pace = @pace_store.value
 pub live game = @shown.game
 pub live last_week = @shown.last_week
+pub live milestone = @shown.milestone
 pub live stock = @game.shop.stock(@game.school.marbles)
 pub live yard = @showing?.scene else scene.at_rest(@game.school)
 pub live is_showing_week = @showing is not none
-pub live is_open = not @is_showing_week
+pub live has_closed = @game.ending() is not none
+pub live is_open = not @is_showing_week and not @has_closed
 
 fn fresh_game() -> Saved { Saved { game: Game(Random.below(1_000_000_000)) } }
 
@@ -46,22 +44,17 @@ pub fn start_over() {
   @store.set(fresh_game())
 }
 
-pub fn decide(decision: Decision) { @store.change(saved => carry_out(edit saved.game, decision)) }
+pub fn decide(decision: Decision) { @store.change(saved => saved.decide(decision)) }
+
+pub fn dismiss_milestone() { @store.change(saved => saved.milestone = none) }
 
 pub fn set_pace(pace: Pace) { @pace_store.set(pace) }
-
-fn Saved.play_week(edit self) -> Week {
-  before = @game
-  week = @game.play_week()
-  @last_week = Report(before, week, @game)
-  week
-}
 
 pub action ring_bell() {
   skip if running
 
   (before, week) = @store.change(saved => (copy saved, saved.play_week()))
-  for scene in replay.scenes(before.game.school, week) {
+  for scene in replay.scenes(before.game.school, week else return) {
     if @pace == :instant { break }
     @showing = Showing { before, scene }
     await sleep(Duration.from_ms(@pace.beat_ms))

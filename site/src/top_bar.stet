@@ -23,7 +23,11 @@ pub view TopBar() {
       </div>
       <Craze/>
     </dl>
-    <Bell/>
+    if state.has_closed {
+      <button class="bell" on.click={state.start_over()}>"Try again"</button>
+    } else {
+      <Bell/>
+    }
   </header>
 }
 
