@@ -4,6 +4,7 @@ import ./counter/panel { Counter }
 import ./milestone { MilestoneDialog }
 import ./records/child_card { ChildCard }
 import ./records/records { Records }
+import ./rules/calendar
 import ./rules/marbles { Seat }
 import ./stage { Stage }
 import ./state
@@ -24,6 +25,13 @@ action ask_to_start_over() {
 
 view Page() {
   var inspected: Seat? = none
+
+  // After the summer, the seat may be another child's.
+  task close_card {
+    restart on calendar.year_of(state.game.week)
+
+    @inspected = none
+  }
 
   <div class="page light">
     <marble_art.Definitions/>

@@ -1,5 +1,6 @@
 import test_tabs { becomes_true, css, open_tab, wait }
 import ./page_helpers { open_game, text_of }
+import ./rules/calendar
 import ./rules/game { Game }
 import ./rules/helpers { give, plain_school }
 
@@ -150,7 +151,8 @@ test "a jar and its buyback show what the children think" {
     == "Liked | worth 12¢ in the yard | fair to 59 of 60"
   tab.click("Buybacks")
   expect text_of(tab, "#top-share") == "84%"
-  for words in ["not buying", "no sellers yet", "no sellers yet", "about 7, for 21¢"] {
+  expect text_of(tab, "#offer-cats_eye .sellers") == "none to spare"
+  for words in ["sellers from 3¢", "sellers from 3¢", "sellers from 3¢", "about 7, for 21¢"] {
     expect text_of(tab, "#offer-clay .sellers") == words
     tab.click("Raise Clay offer")
   }
@@ -170,4 +172,26 @@ test "Aunt Win walks a newcomer through the first week" {
   expect text_of(tab, "#advice").ends_with("Order a box.")
   tab.click("Order 10 Peppermint for 80¢")
   expect text_of(tab, "#advice").contains("ring the bell")
+}
+
+test "the help opens and closes" {
+  tab = open_tab("/")
+  tab.click("How to play")
+  expect tab.has_text(css("dialog"), "anyone they've beaten 3 times")
+  tab.click("Back to the shop")
+  expect tab.count(css("dialog")) == 0
+}
+
+test "a rainy week is foretold, and has just two recesses" {
+  week = List.filled_by(100, at => Size(at)).first_where(week => calendar.outlook(1, week) == :rain)
+    else panic("it rains")
+  tab = open_game(Game { ..Game(1), week })
+  expect text_of(tab, "#caption") == "Coming up: Rain. There will be only two recesses."
+  expect tab.count(css(".rain")) == 1
+  tab.click("Watch")
+  tab.click("Ring the bell")
+  wait(5s)
+  expect tab.has_text(css("#caption"), "Tuesday recess")
+  wait(2s)
+  expect tab.has_text(css("#caption"), "Coming up")
 }

@@ -35,7 +35,7 @@ view Summer(leavers: [Leaver]) {
   </p>
   <p>
     "Ten first graders are coming with empty pockets. The others will have cooled a little on "
-    "marbles, and forgiven a defeat or two."
+    "marbles, and forgiven each rival one defeat."
   </p>
   <footer><Dismiss label="Begin year {year}"/></footer>
 }

@@ -1,4 +1,4 @@
-import test_tabs { css }
+import test_tabs { css, wait }
 import ./page_helpers { open_game, text_of }
 import ./rules/child { Child }
 import ./rules/game { Game }
@@ -61,4 +61,15 @@ test "the emporium is celebrated once, and the game goes on" {
   tab.click("Jars")
   tab.click("Order 4 Dragon's Eye for $1.00")
   expect tab.count(css("dialog")) == 0 and text_of(tab, "#till") == "$4.00"
+}
+
+test "a card that was opened during the year's last week closes for the summer" {
+  tab = open_game(Game { ..Game(1), week: 11 })
+  tab.click("Watch")
+  tab.click("Ring the bell")
+  tab.click(css(".pupil:has(.crown)"))
+  wait(3s)
+  expect tab.count(css("#standing")) == 1
+  wait(1m)
+  expect tab.count(css("#standing")) == 0 and tab.is_visible("Begin year 2")
 }

@@ -6,7 +6,12 @@ import ./yard/yard { Yard }
 pub view Stage(on.pick: Seat) {
   outlook = state.game.outlook()
 
-  <section class="stage" aria-label="The yard" style.--beat="{max(state.pace.beat_ms, 800)}ms">
+  <section
+    id="stage"
+    class="stage"
+    aria-label="The yard"
+    style.--beat="{max(state.pace.beat_ms, 800)}ms"
+  >
     <Yard game={state.game} scene={state.yard} on.pick={on.pick(value)}/>
     <footer>
       <p id="caption" role="status">

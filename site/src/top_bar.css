@@ -11,7 +11,8 @@
   border-bottom: 3px solid var(--gold);
 }
 
-h1 { display: flex; align-items: center; gap: 0.5rem; margin: 0 auto 0 0; font-size: 1.4rem; color: var(--gold) }
+h1 { display: flex; align-items: center; gap: 0.5rem; margin: 0; font-size: 1.4rem; color: var(--gold) }
+.help { flex: none; width: 1.9rem; height: 1.9rem; min-height: 0; margin: 0 auto 0 -1rem; padding: 0; border: 1px solid #c5d8cf; border-radius: 50%; background: none; color: inherit; font-weight: 700 }
 dl { display: flex; gap: 2rem; margin: 0; white-space: nowrap }
 dt { font-size: 0.78rem; font-weight: 400; color: #c5d8cf }
 dd { margin: 0; font-size: 1.15rem; font-weight: 700; font-variant-numeric: tabular-nums }
@@ -42,6 +43,7 @@ dd { margin: 0; font-size: 1.15rem; font-weight: 700; font-variant-numeric: tabu
 @media (max-width: 1100px) {
   h1 { font-size: 1.05rem }
   .top-bar, dl { column-gap: 1.2rem }
+  .help { margin-left: -0.5rem }
 }
 
 /* On a phone the bar scrolls away, and the bell stays under the thumb. */
@@ -51,5 +53,5 @@ dd { margin: 0; font-size: 1.15rem; font-weight: 700; font-variant-numeric: tabu
   dt { font-size: 0.72rem }
   dd { font-size: 1rem }
   .meter { width: 3rem }
-  .bell { position: fixed; right: 1rem; bottom: 1rem; z-index: 5 }
+  .bell { position: fixed; inset: auto 0 0; z-index: 5; width: 100%; height: 3.2rem; border-radius: 0 }
 }

@@ -1,5 +1,6 @@
 // The bar along the top: the date, the till, the craze and the bell.
 import icons { Icon }
+import ./help { Help }
 import ./money { money }
 import ./rules/calendar
 import ./rules/child { Pastime }
@@ -8,17 +9,27 @@ import ./state
 import ./yard/marble_art { MarbleIcon }
 
 pub view TopBar() {
+  var shows_help = false
+
   week = state.game.week
 
   <header class="top-bar">
     <h1><MarbleIcon kind={:cats_eye}/>"The Shop by the Schoolyard"</h1>
+    <button
+      class="help"
+      aria-label="How to play"
+      data-tip="How to play"
+      on.click={@shows_help = true}
+    >
+      "?"
+    </button>
     <dl>
       <div>
         <dt>"Year {calendar.year_of(week)} · {calendar.term_of(week).label}"</dt>
         <dd id="date">"Week {calendar.week_in_year(week)} of {calendar.weeks_a_year}"</dd>
       </div>
       <div>
-        <dt>"In the till"</dt>
+        <dt>"Till · rent {money(state.game.shop.premises.rent)}"</dt>
         <dd id="till" class.owing={state.game.shop.till < 0}>{money(state.game.shop.till)}</dd>
       </div>
       <Craze/>
@@ -29,6 +40,7 @@ pub view TopBar() {
       <Bell/>
     }
   </header>
+  if @shows_help { <Help on.close={@shows_help = false}/> }
 }
 
 view Craze() {
@@ -54,10 +66,13 @@ view Craze() {
 
 // This is one button with two jobs, so that it keeps the focus from week to week.
 view Bell() {
-  <button
-    class="bell"
-    on.click={if state.is_showing_week { state.skip_ahead() } else { state.ring_bell() }}
-  >
+  fn press() {
+    if state.is_showing_week { return state.skip_ahead() }
+    state.ring_bell()
+    if state.is_showing_week { Window.scroll_into_view("stage") }
+  }
+
+  <button class="bell" on.click={press()}>
     if state.is_showing_week {
       <Icon name={icons.fast_forward}/>
       "Skip ahead"

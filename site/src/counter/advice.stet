@@ -65,7 +65,7 @@ fn playground_trouble(game: Game) -> Text? {
       "Order more {shop.bag_kind.label} for the bags"
     }
 
-    return "{skippers} children have no marbles, and they won't come in by themselves. {cure}."
+    return "{skippers} children have no marbles, and few of them will come in by themselves. {cure}."
   }
 
   share = top_five_share(school)

@@ -3,3 +3,4 @@ li { display: flex; align-items: center; gap: 0.6rem; padding: 0.45rem 0; border
 li :global(.marble-icon) { font-size: 1.4rem }
 small { display: block; color: var(--faint) }
 .sellers { margin-left: auto; font-size: 0.85rem; color: var(--faint); text-align: right }
+.sellers strong { color: #1c6b46 }

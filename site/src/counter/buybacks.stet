@@ -1,6 +1,6 @@
 // The shop's offers for the children's spare marbles.
 import ../money { money }
-import ../rules/counter { marbles_kept, spares_on_offer }
+import ../rules/counter { lowest_ask, marbles_kept, spares_on_offer }
 import ../rules/craze { fair_share, top_five_share }
 import ../rules/shop { max_price }
 import ../state
@@ -27,12 +27,12 @@ pub view Buybacks() {
           <small>"{money(kind.cost)} wholesale"</small>
         </div>
         <span class="sellers">
-          if offer == 0 {
-            "not buying"
-          } else if count == 0 {
-            "no sellers yet"
+          if count > 0 {
+            <strong>"about {count}, for {money(count * offer)}"</strong>
+          } else if lowest_ask(state.game.school, kind) is some(ask) {
+            "sellers from {money(ask)}"
           } else {
-            "about {count}, for {money(count * offer)}"
+            "none to spare"
           }
         </span>
         <Stepper

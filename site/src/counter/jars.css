@@ -1,6 +1,6 @@
 .jars { margin: 0; padding: 0; list-style: none }
 
-li { display: grid; grid-template-columns: 3.4rem minmax(0, 1fr); align-items: center; gap: 0.15rem 0.7rem; padding: 0.45rem 0 }
+li { display: grid; grid-template-columns: min(3.4rem, 12vw) minmax(0, 1fr); align-items: center; gap: 0.15rem 0.7rem; padding: 0.45rem 0 }
 li + li { border-top: 1px solid var(--line) }
 
 .jar { grid-row: span 3; width: 100% }
@@ -11,7 +11,8 @@ li + li { border-top: 1px solid var(--line) }
 .stock { fill: var(--ink); font-size: 13px; font-weight: 700; text-anchor: middle }
 
 .title, .controls, .small-print { display: flex; flex-wrap: wrap; align-items: center; gap: 0.2rem 0.5rem }
-.rate, .takers, .sold { font-size: 0.8rem; color: var(--faint) }
+.rate, .caption, .takers, .sold { font-size: 0.8rem; color: var(--faint) }
+.sold::before { content: "·"; margin-right: 0.5rem }
 .rate strong { color: var(--ink); font-size: 0.95rem }
 .rate, button { margin-left: auto }
 .takers.danger { color: #b8352d; font-weight: 600 }

@@ -1,6 +1,7 @@
 // The jars, where the shopkeeper orders marbles and sets their prices.
 import ../money { money }
 import ../rules/kinds { Kind }
+import ../rules/marbles { child_count }
 import ../rules/rarity { admirers, rarity_at }
 import ../rules/shop { max_price }
 import ../state
@@ -20,16 +21,18 @@ view JarRow(kind: Kind) {
   live stock = state.stock.of(kind)
   live price = state.game.shop.jar(kind).price
   live rate = state.game.school.going_rate(kind)
-  live takers = admirers(state.game.school, kind, @price)
 
   <li id="jar-{kind.name}">
     <JarPicture kind={kind} stock={@stock}/>
     <div class="title">
       <h3>{kind.label}</h3>
       <span class="rarity is-{rarity_at(@rate).name}">{rarity_at(@rate).label}</span>
-      <span class="rate">"worth " <strong>{money(@rate)}</strong> " in the yard"</span>
+      <span class="rate">
+        "worth " <strong>{money(@rate)}</strong> <span class="wide-only">" in the yard"</span>
+      </span>
     </div>
     <div class="controls">
+      <span class="caption">"Price"</span>
       <Stepper
         label="{kind.label} price"
         amount={@price}
@@ -38,7 +41,6 @@ view JarRow(kind: Kind) {
         unit="¢"
         on.pick={state.decide(:set_price(kind, value))}
       />
-      <span class="takers" class.danger={@takers < 10}>"fair to {@takers} of 60"</span>
       <button
         class="small"
         aria-label="Order {kind.box_size} {kind.label} for {money(kind.box_cost())}"
@@ -48,21 +50,35 @@ view JarRow(kind: Kind) {
         "Order {kind.box_size} for {money(kind.box_cost())}"
       </button>
     </div>
-    <div class="small-print">
-      if state.last_week is some(report) {
-        <span class="sold">"{report.sold.of(kind)} sold last week"</span>
-      }
-      <label>
-        <input
-          type="checkbox"
-          aria-label="Keep {kind.label} stocked"
-          checked={state.game.shop.jar(kind).is_kept_stocked}
-          on.change={state.decide(:keep_stocked(kind, checked))}
-        />
-        "Keep stocked"
-      </label>
-    </div>
+    <SmallPrint kind={kind}/>
   </li>
+}
+
+view SmallPrint(kind: Kind) {
+  live jar = state.game.shop.jar(kind)
+  live takers = admirers(state.game.school, kind, @jar.price)
+
+  <div class="small-print">
+    <span
+      class="takers"
+      class.danger={@takers < 10}
+      data-tip="Children who think it's worth your price"
+    >
+      "fair to {@takers} of {child_count}"
+    </span>
+    if state.last_week is some(report) {
+      <span class="sold">"{report.sold.of(kind)} just sold"</span>
+    }
+    <label data-tip="After each week, orders until the jar holds more than left it">
+      <input
+        type="checkbox"
+        aria-label="Keep {kind.label} stocked"
+        checked={@jar.is_kept_stocked}
+        on.change={state.decide(:keep_stocked(kind, checked))}
+      />
+      "Keep stocked"
+    </label>
+  </div>
 }
 
 view JarPicture(kind: Kind, stock: Int) {

@@ -44,8 +44,8 @@ pub view Ledger() {
           />
         }
       </Chart>
-      <Legend/>
     </div>
+    <Legend/>
   }
 }
 

@@ -27,6 +27,7 @@ pub view Pouches(on.pick: Seat) {
     for place, seat in @ranking key seat {
       <g
         class="bar"
+        role="presentation"
         transform="translate({place * 12} 0)"
         data-tip="{@school.children[seat].name()}: {@pouches[seat].total()}"
         on.click={on.pick(seat)}
@@ -66,9 +67,14 @@ pub view Legend() {
   </p>
 }
 
+// The marble that has been won most often, of each of the three most valued kinds.
 fn most_won(school: School) -> List<Marble> {
-  var marbles = school.marbles.all.filter(marble => marble.times_won > 0)
-  marbles.sort_by(marble => -marble.times_won)
+  won = school.marbles.all.filter(marble => marble.times_won > 0)
+  var marbles = Kind.all.filter_map(kind => {
+    won.filter(marble => marble.kind == kind).max_by(marble => marble.times_won)
+  })
+
+  marbles.sort_by(marble => -school.going_rate(marble.kind))
   marbles.truncate(3)
   marbles
 }

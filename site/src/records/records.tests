@@ -21,7 +21,7 @@ test "the receipt adds up to the change in the till" {
   expect text_of(tab, ".receipt dt") == "1 sold | Buybacks | Restocking | Rent | For the week"
   expect text_of(tab, ".receipt dd") == "15¢ | −8¢ | −80¢ | −60¢ | −$1.33"
   expect text_of(tab, "#till") == "$3.67"
-  expect text_of(tab, ".sold") == "0 sold last week | 0 sold last week | 1 sold last week"
+  expect text_of(tab, ".sold") == "0 just sold | 0 just sold | 1 just sold"
   expect text_of(tab, ".stories") == "Nobody had a word to say about marbles."
 }
 

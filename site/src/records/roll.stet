@@ -39,6 +39,8 @@ fn rows_of(school: School) -> List<Row> {
 }
 
 pub view Roll(on.pick: Seat) {
+  var query = data_table.Query { page_size: 10 }
+
   live columns = [
     data_table.column("name", "Name"),
     data_table.column("doing", "At recess"),
@@ -49,7 +51,14 @@ pub view Roll(on.pick: Seat) {
     data_table.column("refused_by", "Refused by", numeric: true),
   ]
   live rows = rows_of(state.game.school)
-  live table = data_table.table(@rows, row => row.name, @columns, default_sort: "-marbles")
+  live table = data_table.table(
+    @rows,
+    row => row.name,
+    @columns,
+    @query,
+    default_sort: "-marbles",
+    on.query: @query = value,
+  )
 
   <div class="roll">
     <data_table.Search table={@table} label="Find a child"/>

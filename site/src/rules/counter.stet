@@ -110,6 +110,15 @@ fn spares(child: Child, pouch: Tally, shop: Shop) -> List<Kind> {
   spares
 }
 
+// The least that anyone with marbles to spare would take for one of this kind.
+pub fn lowest_ask(school: School, kind: Kind) -> Int? {
+  pouches = school.marbles.pouches()
+  all_seats()
+    .filter(seat => pouches[seat].of(kind) > 0 and pouches[seat].total() > marbles_kept)
+    .map(seat => school.children[seat].worth_of(kind))
+    .min()
+}
+
 // What the children would sell back if they came in now.
 pub fn spares_on_offer(school: School, shop: Shop) -> Tally {
   var on_offer = Tally {}

@@ -7,6 +7,7 @@ import ./figure { Figure }
 import ./marble_art { Marble }
 import ./scene { Actor, Bubble, Ring, Scene, Toss, height, width }
 import ./scenery { Scenery }
+import ./weather { Weather }
 
 pub view Yard(game: Game, scene: Scene, on.pick: Seat) {
   live richest = scene.richest()
@@ -41,6 +42,7 @@ pub view Yard(game: Game, scene: Scene, on.pick: Seat) {
         </g>
       }
     </g>
+    <Weather outlook={game.outlook()}/>
   </svg>
 }
 
@@ -91,12 +93,14 @@ view ChalkRing(ring: Ring) {
 }
 
 // The place is a style, and not an attribute, so that the child runs there when it changes.
+// Without a pointer, a child's card is opened from the roll.
 view Pupil(child: Child, actor: Actor, marbles: Int, is_richest: Bool, on.pick) {
   stature = if actor.is_in_spotlight { 2.0 } else { 0.9 + F64(child.grade) * 0.04 }
   facing = if actor.faces_left { -1.0 } else { 1.0 }
 
   <g
     class="pupil"
+    role="presentation"
     data-pose={actor.pose}
     data-tip={child.name()}
     on.click={on.pick()}
