@@ -195,3 +195,22 @@ test "a rainy week is foretold, and has just two recesses" {
   wait(2s)
   expect tab.has_text(css("#caption"), "Coming up")
 }
+
+test "clicking, typing and reloading at random breaks nothing" {
+  set_time_limit(120s)
+  tab = open_tab("/")
+  tab.run_random_steps(150)
+}
+
+test "every drawer and record fits a phone, in the biggest shop" {
+  set_time_limit(120s)
+  var game = Game(1)
+  game.shop.premises = :emporium
+  tab = open_game(game)
+  tab.resize(360, 740)
+  tab.click("Ring the bell")
+  for name in ["Buybacks", "Playground", "Grow", "Jars", "Children", "Who owns what", "Ledger"] {
+    tab.click(name)
+    expect not tab.overflows_horizontally(css("html"))
+  }
+}

@@ -1,5 +1,8 @@
 import test_tabs { css, open_tab, wait }
-import ./page_helpers { text_of }
+import ./money { money }
+import ./page_helpers { open_game, text_of }
+import ./rules/balance { mind_the_jars, mind_the_playground }
+import ./rules/game { Game }
 
 with test_tabs
 
@@ -54,4 +57,23 @@ test "a save in which a child owes money is refused, and a new shop opens" {
   tab.store(:local, "marble-shop", saved.replace(`"purse":`, `"purse":-`))
   tab.reload()
   expect tab.is_visible("Week 1 of 12") and tab.count(css(".pupil")) == 60
+}
+
+test "a shop in its sixth year is read back whole, and plays on as the rules say" {
+  set_time_limit(120s)
+  var game = Game(2)
+  for _ in 0..66 {
+    mind_the_jars(edit game)
+    mind_the_playground(edit game)
+    _ = game.play_week()
+  }
+
+  tab = open_game(game)
+  tab.click("Ring the bell")
+  _ = game.play_week()
+  expect text_of(tab, "#till") == money(game.shop.till)
+  sizes = game.school.marbles.pouches().map(pouch => pouch.total()).filter(size => size > 0)
+  expect tab.texts(css(".count")) == sizes.map(size => "{size}")
+  tab.click("Raise Clay price")
+  expect tab.value("Clay price") == "{game.shop.jar(:clay).price + 1}"
 }

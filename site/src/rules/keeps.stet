@@ -29,6 +29,12 @@ pub fn play(edit school: School, a: Seat, b: Seat, edit rng: Rng) -> Bout? {
   claim if old school.children[a].refuses(b) or old school.children[b].refuses(a) { result is none }
   claim if result is none { identical(school, old school) }
 
+  // The loser remembers every defeat, so the same winner can't go on beating them.
+  claim if result is some(bout) {
+    school.children[bout.loser].defeats[bout.winner]
+      == (old school).children[bout.loser].defeats[bout.winner] + 1
+  }
+
   // Marbles go from the loser to the winner, and the rest stay where they are.
   claim if result is some(bout) {
     ((bout.winner, bout.loser) == (a, b) or (bout.winner, bout.loser) == (b, a))
