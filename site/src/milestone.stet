@@ -51,8 +51,7 @@ view Emporium() {
 
 view Closed(ending: Ending) {
   (title, reason) = match ending {
-    :craze_over =>
-      ("The craze is over", "The chalk rings have washed away, and nobody has drawn new ones.")
+    :craze_over => ("The craze is over", "Too few children still play to keep a marble shop open.")
     :in_debt => ("The landlord has the keys", "The rent has been owing for three weeks running.")
   }
 

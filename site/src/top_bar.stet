@@ -29,7 +29,7 @@ pub view TopBar() {
         <dd id="date">"Week {calendar.week_in_year(week)} of {calendar.weeks_a_year}"</dd>
       </div>
       <div>
-        <dt>"Till · rent {money(state.game.shop.premises.rent)}"</dt>
+        <dt>"Till ({money(state.game.shop.premises.rent)} rent)"</dt>
         <dd id="till" class.owing={state.game.shop.till < 0}>{money(state.game.shop.till)}</dd>
       </div>
       <Craze/>

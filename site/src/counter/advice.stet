@@ -11,6 +11,7 @@ pub data Advice { text: Text, is_urgent: Bool = false }
 pub fn advice(game: Game) -> Advice {
   if warning(game) is some(text) { return Advice { text, is_urgent: true } }
   text = welcome(game)
+    else bare_shelves(game)
     else pricing_mistake(game)
     else playground_trouble(game)
     else empty_jar(game)
@@ -37,7 +38,12 @@ fn welcome(game: Game) -> Text? {
     return "Good. Now ring the bell, and watch them play for keeps. Keep the craze going, and one day this counter will be an emporium."
   }
 
-  "The shop is yours, dear: the only marbles for sixty children. They pay the most for what they've seen the least, and none of them has seen a Peppermint. Order a box."
+  "The town's only marble shop is yours, dear. Children pay most for what they've seen least, and not one has seen a Peppermint. Order a box."
+}
+
+fn bare_shelves(game: Game) -> Text? {
+  if game.shop.stock(game.school.marbles).total() > 0 { return none }
+  "You have nothing to sell! Order some boxes, or tick “Keep stocked” and they'll come by themselves."
 }
 
 fn pricing_mistake(game: Game) -> Text? {

@@ -1,4 +1,5 @@
 import ../rules/helpers { give, plain_school }
+import ../rules/marbles { Register }
 
 // Everyone has marbles, thinks every kind is worth 30¢, and finds the jars full.
 fn thriving() -> Game {
@@ -33,6 +34,8 @@ test "trouble is pointed out ahead of chances" {
   expect says(game, "15 children have no marbles") and says(game, "Give out beginner bags")
   game.shop.jar(:cats_eye).price = 31
   expect says(game, "Cat's Eye is worth 31¢") and not advice(game).is_urgent
+  game.school.marbles = Register()
+  expect says(game, "nothing to sell")
   game.weeks_in_debt = 1
   expect says(game, "2 weeks to catch up") and advice(game).is_urgent
   game.quiet_weeks = 2

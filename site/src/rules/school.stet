@@ -9,15 +9,15 @@ pub type Roll = List<Child> where it.size == child_count
 
 pub data School { children: Roll, marbles: Register }
 
-// Most of the children start with a few plain marbles from home.
+// Most of the children start with a few plain marbles, which the shop sold them last year.
 pub fn School.open(edit rng: Rng) -> School {
   var children = List<Child>(), marbles = Register()
   for seat in 0..child_count {
     children.push(newcomer(children, 1 + seat % top_grade, edit rng))
     if rng.chance(0.6) {
       children[seat].cheer(55)
-      bring_from_home(edit marbles, seat, :clay, rng.between(5, 10))
-      bring_from_home(edit marbles, seat, :cats_eye, rng.between(0, 3))
+      sold_last_year(edit marbles, seat, :clay, rng.between(5, 10))
+      sold_last_year(edit marbles, seat, :cats_eye, rng.between(0, 3))
     }
   }
 
@@ -27,7 +27,7 @@ pub fn School.open(edit rng: Rng) -> School {
   school
 }
 
-fn bring_from_home(edit marbles: Register, seat: Seat, kind: Kind, count: Size) {
+fn sold_last_year(edit marbles: Register, seat: Seat, kind: Kind, count: Size) {
   for _ in 0..count {
     marbles.deliver(kind, 1)
     marbles.hand_over(marbles.all.size - 1, :child(seat))

@@ -71,7 +71,7 @@ fn playtime(recess: Recess, day: Str) -> Scene {
     scene.face_off(pair, patch(recess.bouts.size + recess.swaps.size + at), :standing)
   }
 
-  for refusal in recess.refusals { scene.actors[refusal.asker].bubble = :words("Anyone?") }
+  for refusal in recess.refusals { scene.actors[refusal.asker].bubble = :words("Play?") }
   scene.place_the_rest(recess.pastimes)
   scene
 }
