@@ -214,3 +214,20 @@ test "every drawer and record fits a phone, in the biggest shop" {
     expect not tab.overflows_horizontally(css("html"))
   }
 }
+
+test "the meter is split as the school is" {
+  var game = Game { ..Game(1), school: plain_school() }
+  for seat in 0..21 { give(edit game.school, seat, :clay, 1) }
+  for seat in 0..6 { game.school.children[seat].cheer(-100) }
+  tab = open_game(game)
+  for (pastime, percent) in [("marbles", 25), ("comics", 10), ("rope", 65)] {
+    expect (tab.attribute(css(".at-{pastime}"), "style") else "").contains(" {percent}%")
+  }
+}
+
+test "the bell keeps the focus, so Enter plays week after week" {
+  tab = open_tab("/")
+  tab.click("Ring the bell")
+  for _ in 0..3 { tab.press("enter") }
+  expect tab.is_visible("Week 3 of 12") and tab.is_focused("Ring the bell")
+}

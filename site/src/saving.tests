@@ -77,3 +77,13 @@ test "a shop in its sixth year is read back whole, and plays on as the rules say
   tab.click("Raise Clay price")
   expect tab.value("Clay price") == "{game.shop.jar(:clay).price + 1}"
 }
+
+test "the game goes on when the browser has no room to save it" {
+  tab = open_tab("/")
+  tab.click("Instant")
+  tab.set_storage_full(true)
+  tab.click("Order 10 Peppermint for 80¢")
+  expect text_of(tab, "#till") == "$4.20"
+  for _ in 0..2 { tab.click("Ring the bell") }
+  expect tab.is_visible("Week 3 of 12")
+}

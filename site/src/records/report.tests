@@ -44,3 +44,9 @@ test "a kind is talked about when its standing changes" {
   expect gossip(liked, [], rare)[0].contains("a treasure again")
   expect gossip(liked, [], liked).is_empty()
 }
+
+test "a treasure that changes hands is news" {
+  game = game_having_seen(0)
+  recess = Recess { ..Recess.begin(game.school), bouts: [bout(1, 2, 1)] }
+  expect gossip(game, [recess], game)[1] == "Child 2 lost a precious Clay to Child 1."
+}

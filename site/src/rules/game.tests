@@ -57,3 +57,43 @@ test "the ledger keeps the last ten years" {
   for _ in 0..130 { _ = game.play_week() }
   expect game.ledger.size == 121 and game.ledger[0].week == 10 and game.ledger[120].week == 130
 }
+
+// Nobody has a marble, there are none for sale, and everyone's keenness is 50.
+fn idle_game(outlook: calendar.Outlook) -> Game {
+  var game = Game { ..Game(1), school: plain_school() }
+  for edit child in game.school.children { child.cheer(-50) }
+  while game.outlook() != outlook or calendar.is_before_summer(game.week) { game.week += 1 }
+
+  game
+}
+
+test "each outlook does what it says" {
+  (outlook, recesses, purse, least_zeal) = each(
+    (calendar.Outlook.ordinary, 4, 18, 47),
+    (calendar.Outlook.sunshine, 5, 18, 48),
+    (calendar.Outlook.visitors, 4, 36, 47),
+    (calendar.Outlook.rope_team, 4, 18, 38),
+    (calendar.Outlook.newspaper, 4, 18, 53),
+  )
+  var game = idle_game(outlook)
+  expect game.play_week().recesses.size == recesses
+  expect game.school.children.all(child => child.purse == purse)
+  expect game.school.children.map(child => child.zeal).min() == least_zeal
+}
+
+test "restocking counts the marbles that went into bags" {
+  var game = idle_game(:ordinary)
+  game.school.marbles.deliver(:clay, 36)
+  game.shop.bags_a_week = 6
+  game.shop.jar(:clay).is_kept_stocked = true
+  expect game.play_week().restocking == 2 * 60
+}
+
+test "the ledger records the yard and the till as the next week begins" {
+  var game = Game(1)
+  _ = game.play_week()
+  entry = game.ledger[1]
+  expect entry.skippers == game.school.marbles.pouches().count(pouch => pouch.total() == 0)
+  expect entry.players == game.school.pastimes().count(pastime => pastime == :marbles)
+  expect entry.week == 1 and entry.till == game.shop.till and entry.rates[2] == 60
+}
