@@ -106,6 +106,11 @@ pub fn swap(edit school: School, first: Seat, second: Seat) -> Swap? {
       and other.worth_of(deal.first_gives) > other.worth_of(deal.second_gives)
   }
 
+  claim if result is some(deal) {
+    has_passed(old school.marbles.all, school.marbles.all, deal.first_gives, first, second)
+      and has_passed(old school.marbles.all, school.marbles.all, deal.second_gives, second, first)
+  }
+
   deal = try find_deal(school, first, second)
   given = try school.marbles.find(:child(first), deal.first_gives)
   taken = try school.marbles.find(:child(second), deal.second_gives)
@@ -114,6 +119,12 @@ pub fn swap(edit school: School, first: Seat, second: Seat) -> Swap? {
   school.children[first].enjoy_getting(deal.second_gives)
   school.children[second].enjoy_getting(deal.first_gives)
   deal
+}
+
+spec fn has_passed(before: [Marble], after: [Marble], kind: Kind, from: Seat, to: Seat) -> Bool {
+  any at in 0..before.size {
+    before[at].kind == kind and before[at].owner == :child(from) and after[at].owner == :child(to)
+  }
 }
 
 fn find_deal(school: School, first: Seat, second: Seat) -> Swap? {
