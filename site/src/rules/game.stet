@@ -85,11 +85,7 @@ fn hold_recesses(edit school: School, count: Int, edit rng: Rng) -> List<Recess>
   claim only_transfers(old school, school)
 
   var recesses = List<Recess>()
-  for _ in 0..count {
-    invariant only_transfers(old school, school)
-
-    recesses.push(recess.hold(edit school, edit rng))
-  }
+  for _ in 0..count { recesses.push(recess.hold(edit school, edit rng)) }
 
   recesses
 }

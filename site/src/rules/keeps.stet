@@ -69,8 +69,6 @@ fn pay_up(edit marbles: Register, winnings: [Kind], loser: Seat, winner: Seat) {
   claim only_passed(old marbles.all, marbles.all, loser, winner)
 
   for kind in winnings {
-    invariant only_passed(old marbles.all, marbles.all, loser, winner)
-
     marbles.award(marbles.find(:child(loser), kind) else panic("a stake is in the pouch"), winner)
   }
 }

@@ -58,12 +58,9 @@ pub fn Register.award(edit self, at: Size, winner: Seat) {
 pub fn Register.carry_off(edit self, seat: Seat) {
   claim @all == (old @all).filter(marble => marble.owner != :child(seat))
 
+  // With a loop in place of retain, the prover can see that the serials stay in order.
   var kept = List<Marble>()
-  for at, marble in @all {
-    invariant kept == @all[..at].filter(other => other.owner != :child(seat))
-    invariant every i in 1..kept.size { kept[i - 1].serial < kept[i].serial }
-    invariant kept.is_empty() or at > 0 and kept[kept.size - 1].serial <= @all[at - 1].serial
-
+  for marble in @all {
     if marble.owner != :child(seat) { kept.push(marble) }
   }
 

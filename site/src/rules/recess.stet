@@ -34,8 +34,6 @@ pub fn hold(edit school: School, edit rng: Rng) -> Recess {
   var recess = Recess.begin(school), waiting = school.seats_at(:marbles)
   rng.shuffle(edit waiting)
   while waiting.pop() is some(asker) {
-    invariant only_transfers(old school, school)
-
     asked = children_to_ask(school, asker, waiting)
     refuser = asked.first() else continue
     partner = asked.first_where(seat => not school.children[seat].refuses(asker)) else {

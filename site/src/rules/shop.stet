@@ -92,8 +92,6 @@ pub fn Shop.restock(edit self, edit marbles: Register, outflow: Tally) -> Int {
     invariant @till >= min(0, till_before)
 
     while @jar(kind).is_kept_stocked and @stock(marbles).of(kind) <= outflow.of(kind) {
-      invariant @till >= min(0, till_before)
-
       if not @order_box(edit marbles, kind) { break }
     }
   }

@@ -69,8 +69,6 @@ fn play_round(edit school: School, edit field: List<Seat>, edit rng: Rng) -> Rec
 
   var round = Recess.begin(school), survivors = List<Seat>()
   for pair in field.chunks(2) {
-    invariant only_transfers(old school, school)
-
     [a, b] = pair else {
       survivors.extend(pair)
       continue
