@@ -21,6 +21,16 @@ pub Register is Json
 
 pub fn Register.new() -> Register { Register {} }
 
+// How many marbles this owner has.
+pub spec fn Register.held_by(self, owner: Owner) -> Int {
+  @all.count(marble => marble.owner == owner)
+}
+
+// How many of them are of this kind.
+pub spec fn Register.held_of(self, owner: Owner, kind: Kind) -> Int {
+  @all.count(marble => marble.owner == owner and marble.kind == kind)
+}
+
 // Whether these are the same marbles, of which at most some have passed from one child to another.
 pub spec fn only_passed_among_children(before: [Marble], after: [Marble]) -> Bool {
   before.size == after.size and every at in 0..before.size {
@@ -44,6 +54,11 @@ pub fn Register.deliver(edit self, kind: Kind, count: Size) {
 
 // Returns the place in the register of one of this owner's marbles of this kind.
 pub fn Register.find(self, owner: Owner, kind: Kind) -> Size? {
+  claim (result is none) == (@held_of(owner, kind) == 0)
+  claim if result is some(at) {
+    at < @all.size and @all[at].owner == owner and @all[at].kind == kind
+  }
+
   @all.find_where(marble => marble.kind == kind and marble.owner == owner)
 }
 
@@ -68,6 +83,9 @@ pub fn Register.carry_off(edit self, seat: Seat) {
 }
 
 pub fn Register.tally(self, owner: Owner) -> Tally {
+  claim every kind: Kind { result.of(kind) == @held_of(owner, kind) }
+  claim result.total() == @held_by(owner)
+
   var tally = Tally {}
   for marble in @all {
     if marble.owner == owner { tally.add(marble.kind) }
@@ -78,8 +96,20 @@ pub fn Register.tally(self, owner: Owner) -> Tally {
 
 // Every child's marbles, by seat.
 pub fn Register.pouches(self) -> List<Tally> {
+  claim result.size == child_count
+  claim every seat: Seat, kind: Kind { result[seat].of(kind) == @held_of(:child(seat), kind) }
+  claim every seat: Seat { result[seat].total() == @held_by(:child(seat)) }
+
   var pouches = List.filled(child_count, Tally {})
-  for marble in @all {
+  for at, marble in @all {
+    invariant every seat: Seat, kind: Kind {
+      pouches[seat].of(kind) == @all[..at].count(it => it.owner == :child(seat) and it.kind == kind)
+    }
+
+    invariant every seat: Seat {
+      pouches[seat].total() == @all[..at].count(it => it.owner == :child(seat))
+    }
+
     if marble.owner is :child(seat) { pouches[seat].add(marble.kind) }
   }
 

@@ -65,11 +65,20 @@ pub fn School.pouch(self, seat: Seat) -> Tally { @marbles.tally(:child(seat)) }
 
 // What each child does at recess, by seat.
 pub fn School.pastimes(self) -> List<Pastime> {
+  claim result.size == child_count
+  claim every seat: Seat {
+    (result[seat] == :rope) == (@marbles.held_by(:child(seat)) == 0)
+  }
+
   pouches = @marbles.pouches()
   all_seats().map(seat => @children[seat].pastime(pouches[seat].total()))
 }
 
 pub fn School.seats_at(self, pastime: Pastime) -> List<Seat> {
+  claim every seat: Seat {
+    result.has(seat) == (@children[seat].pastime(@marbles.held_by(:child(seat))) == pastime)
+  }
+
   pastimes = @pastimes()
   all_seats().filter(seat => pastimes[seat] == pastime)
 }
