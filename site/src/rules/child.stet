@@ -97,6 +97,20 @@ pub proof fn rarer_is_never_worth_less(child: Child, rarer: Kind, commoner: Kind
   claim child.worth_of(rarer) >= child.worth_of(commoner)
 }
 
+// Without this, a child who valued every kind alike would keep the rule above.
+pub proof fn unseen_is_worth_more(child: Child, unseen: Kind, familiar: Kind) {
+  require child.seen.of(unseen) == 0, child.seen.of(familiar) > 0
+
+  claim child.worth_of(unseen) > child.worth_of(familiar)
+}
+
+// Neither the kind's cost nor anything else about the child comes into it.
+pub proof fn only_sightings_set_worth(one: Child, kind: Kind, other: Child, other_kind: Kind) {
+  require one.seen.of(kind) == other.seen.of(other_kind)
+
+  claim one.worth_of(kind) == other.worth_of(other_kind)
+}
+
 pub fn Child.prefers(self, kind: Kind, other: Kind) -> Bool { @worth_of(kind) > @worth_of(other) }
 
 pub fn Child.see(edit self, kind: Kind, count: Size) { @seen.add(kind, count) }
@@ -113,7 +127,12 @@ pub fn Child.forget_a_little(edit self) {
 
 // Games and grudges
 
-pub fn Child.refuses(self, opponent: Seat) -> Bool { @defeats[opponent] >= defeats_borne }
+pub fn Child.refuses(self, opponent: Seat) -> Bool {
+  // The three is written out, so that the rule doesn't move with the constant.
+  claim result == (@defeats[opponent] == 3)
+
+  @defeats[opponent] >= defeats_borne
+}
 
 pub fn Child.note_defeat(edit self, winner: Seat) {
   proved require not @refuses(winner)

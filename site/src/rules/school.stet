@@ -89,6 +89,8 @@ pub fn School.going_rate(self, kind: Kind) -> Int {
 }
 
 pub fn School.will_play(self, a: Seat, b: Seat) -> Bool {
+  claim result == (a != b and @children[a].defeats[b] < 3 and @children[b].defeats[a] < 3)
+
   a != b and not @children[a].refuses(b) and not @children[b].refuses(a)
 }
 
