@@ -2,8 +2,8 @@
 import random { Rng }
 import ./child { Child }
 import ./kinds { Kind, Tally }
-import ./marbles { Seat }
-import ./school { School, all_seats }
+import ./marbles { Register, Seat, are_same_marbles, only_passed, passed }
+import ./school { School, all_seats, grudges_stand, purses_stand }
 import ./shop { Shop }
 
 pub const bag_size = 6
@@ -30,14 +30,85 @@ pub fn Morning.sold(self) -> Tally {
 
 pub fn Morning.takings(self) -> Int { @sales.sum(sale => Int(sale.cents)) }
 
+// What the morning put into this child's purse, less what it took out.
+pub spec fn Morning.cents_gained(self, seat: Seat) -> Int {
+  cents_with(@buybacks, seat) - cents_with(@sales, seat)
+}
+
+// What the morning put into this child's pouch, less what it took out.
+pub spec fn Morning.marbles_gained(self, seat: Seat) -> Int {
+  trades_with(@sales, seat) - trades_with(@buybacks, seat) + bag_size * @bags.count_of(seat)
+}
+
+// The same, for one kind.
+spec fn Morning.gained_of(self, seat: Seat, kind: Kind, bag_kind: Kind) -> Int {
+  trades_of(@sales, seat, kind)
+    - trades_of(@buybacks, seat, kind)
+    + if kind == bag_kind { bag_size * @bags.count_of(seat) } else { 0 }
+}
+
+pub spec fn cents_in(trades: [Trade]) -> Int { trades.sum(trade => Int(trade.cents)) }
+
+pub spec fn cents_with(trades: [Trade], seat: Seat) -> Int {
+  trades.sum(trade => if trade.seat == seat { Int(trade.cents) } else { 0 })
+}
+
+spec fn trades_with(trades: [Trade], seat: Seat) -> Int {
+  trades.count(trade => trade.seat == seat)
+}
+
+spec fn trades_of(trades: [Trade], seat: Seat, kind: Kind) -> Int {
+  trades.count(trade => trade.seat == seat and trade.kind == kind)
+}
+
+// Whether each child's purse and pouch have changed by just what the morning's record says, and
+// nothing else of theirs has but their keenness and what they've seen.
+pub spec fn Morning.explains(self, before: School, after: School, bag_kind: Kind) -> Bool {
+  are_same_marbles(before.marbles, after.marbles)
+    and grudges_stand(before, after)
+    and (every seat: Seat {
+      after.children[seat].purse == before.children[seat].purse + @cents_gained(seat)
+    })
+    and (every seat: Seat {
+      after.marbles.held_by(:child(seat))
+        == before.marbles.held_by(:child(seat)) + @marbles_gained(seat)
+    })
+    and every seat: Seat, kind: Kind {
+      after.marbles.held_of(:child(seat), kind)
+        == before.marbles.held_of(:child(seat), kind) + @gained_of(seat, kind, bag_kind)
+    }
+}
+
 // The bags are filled first, so that the shoppers can't empty their jar.
 pub fn open_up(edit school: School, edit shop: Shop, edit rng: Rng) -> Morning {
   claim shop.till == old shop.till + cents_in(result.sales) - cents_in(result.buybacks)
+  claim identical(shop, Shop { ..old shop, till: shop.till })
+  claim result.explains(old school, school, shop.bag_kind)
+  claim every sale in result.sales { sale.cents == shop.jar(sale.kind).price }
+  claim every trade in result.buybacks { trade.cents == shop.jar(trade.kind).offer }
+
+  // No child spends more than they came to school with.
+  claim every seat: Seat {
+    cents_with(result.sales, seat) <= old school.children[seat].purse
+  }
 
   pastimes = school.pastimes()
   var morning = Morning { bags: give_bags(edit school, shop) }, queue = all_seats()
   rng.shuffle(edit queue)
-  for seat in queue {
+  prove queue.all_distinct(seat => seat)
+  for at, seat in queue {
+    invariant morning.explains(old school, school, shop.bag_kind)
+
+    // Each child comes in once, so those who are still in the queue have their own money.
+    invariant every later in at..queue.size {
+      cents_with(morning.sales, queue[later]) == 0
+        and cents_with(morning.buybacks, queue[later]) == 0
+    }
+
+    invariant every other: Seat {
+      cents_with(morning.sales, other) <= old school.children[other].purse
+    }
+
     zeal = school.children[seat].zeal
     is_interested = pastimes[seat] == :marbles or zeal >= zeal_to_take_it_up
     if is_interested and rng.below(100) < 30 + zeal {
@@ -50,17 +121,38 @@ pub fn open_up(edit school: School, edit shop: Shop, edit rng: Rng) -> Morning {
   morning
 }
 
-spec fn cents_in(trades: [Trade]) -> Int { trades.sum(trade => Int(trade.cents)) }
-
 // The child buys the best bargain that they can afford, and then looks again.
 pub fn serve(edit school: School, edit shop: Shop, seat: Seat) -> List<Trade> {
   claim cents_in(result) <= old school.children[seat].purse
   claim school.children[seat].purse == old school.children[seat].purse - cents_in(result)
+  claim every other: Seat {
+    cents_with(result, other) == if other == seat { cents_in(result) } else { 0 }
+  }
+
   claim shop.till == old shop.till + cents_in(result)
+  claim identical(shop, Shop { ..old shop, till: shop.till })
+  claim every sale in result {
+    sale.seat == seat and sale.cents == shop.jar(sale.kind).price
+  }
+
+  claim every sale in result {
+    sale.cents <= (old school).children[seat].worth_of(sale.kind)
+  }
+
+  claim only_passed(old school.marbles, school.marbles, :shop, :child(seat))
+  claim Morning { sales: result }.explains(old school, school, shop.bag_kind)
 
   var sales = List<Trade>(), stock = shop.stock(school.marbles)
   for _ in 0..most_bought {
     invariant school.children[seat].purse == old school.children[seat].purse - cents_in(sales)
+    invariant Morning { sales }.explains(old school, school, shop.bag_kind)
+    invariant every kind: Kind {
+      school.children[seat].worth_of(kind) <= (old school).children[seat].worth_of(kind)
+    }
+
+    invariant every sale in sales {
+      sale.cents <= (old school).children[seat].worth_of(sale.kind)
+    }
 
     kind = best_bargain(school.children[seat], shop, stock) else break
     sales.push(sell(edit school, edit shop, seat, kind) else break)
@@ -86,6 +178,16 @@ fn sell(edit school: School, edit shop: Shop, seat: Seat, kind: Kind) -> Trade? 
       and sale.cents <= old school.children[seat].worth_of(kind)
   }
 
+  claim if result is some(sale) {
+    (sale.seat, sale.kind) == (seat, kind)
+      and passed(old school.marbles, school.marbles, 1, kind, :shop, :child(seat))
+  }
+
+  claim if result is none { identical(school, old school) and identical(shop, old shop) }
+  claim every other: Kind {
+    school.children[seat].worth_of(other) <= (old school).children[seat].worth_of(other)
+  }
+
   price = shop.jar(kind).price
   if not would_buy(school.children[seat], kind, price) { return none }
   school.marbles.hand_over(try school.marbles.find(:shop, kind), :child(seat))
@@ -97,6 +199,8 @@ fn sell(edit school: School, edit shop: Shop, seat: Seat, kind: Kind) -> Trade? 
 
 // The kinds that the child would sell, one entry for each marble, if the shop could pay for them.
 fn spares(child: Child, pouch: Tally, shop: Shop) -> List<Kind> {
+  claim every kind in result { shop.jar(kind).offer >= child.worth_of(kind) }
+
   var spares = List<Kind>()
   for kind in pouch.kinds() {
     if shop.jar(kind).offer >= child.worth_of(kind) { spares.grow_by(pouch.of(kind), kind) }
@@ -129,11 +233,24 @@ pub fn spares_on_offer(school: School, shop: Shop) -> Tally {
 pub fn buy_back(edit school: School, edit shop: Shop, seat: Seat) -> List<Trade> {
   claim school.children[seat].purse == old school.children[seat].purse + cents_in(result)
   claim shop.till == old shop.till - cents_in(result)
+  claim identical(shop, Shop { ..old shop, till: shop.till })
   claim result.is_empty() or shop.till >= 0
+  claim every trade in result {
+    trade.seat == seat and trade.cents == shop.jar(trade.kind).offer
+  }
+
+  claim only_passed(old school.marbles, school.marbles, :child(seat), :shop)
+  claim Morning { buybacks: result }.explains(old school, school, shop.bag_kind)
+
+  // No child sells a marble for less than they think it's worth.
+  claim every trade in result {
+    trade.cents >= (old school).children[seat].worth_of(trade.kind)
+  }
 
   var buybacks = List<Trade>()
   for kind in spares(school.children[seat], school.pouch(seat), shop) {
     invariant school.children[seat].purse == old school.children[seat].purse + cents_in(buybacks)
+    invariant Morning { buybacks }.explains(old school, school, shop.bag_kind)
 
     offer = shop.jar(kind).offer
     if offer > shop.till { continue }
@@ -157,15 +274,27 @@ pub fn bag_takers(school: School, shop: Shop) -> List<Seat> {
 }
 
 fn give_bags(edit school: School, shop: Shop) -> List<Seat> {
-  takers = bag_takers(school, shop)
-  for seat in takers {
-    for _ in 0..bag_size {
-      at = school.marbles.find(:shop, shop.bag_kind) else panic("the bags were counted out")
-      school.marbles.hand_over(at, :child(seat))
-    }
+  claim Morning { bags: result }.explains(old school, school, shop.bag_kind)
+  claim every seat in result { (old school).marbles.held_by(:child(seat)) == 0 }
 
+  takers = bag_takers(school, shop)
+  for done, seat in takers {
+    invariant Morning { bags: takers[..done] }.explains(old school, school, shop.bag_kind)
+
+    give_bag(edit school.marbles, seat, shop.bag_kind)
     school.children[seat].cheer(55)
   }
 
   takers
+}
+
+fn give_bag(edit marbles: Register, seat: Seat, kind: Kind) {
+  claim passed(old marbles, marbles, bag_size, kind, :shop, :child(seat))
+
+  for given in 0..bag_size {
+    invariant passed(old marbles, marbles, given, kind, :shop, :child(seat))
+
+    at = marbles.find(:shop, kind) else panic("the bags were counted out")
+    marbles.hand_over(at, :child(seat))
+  }
 }

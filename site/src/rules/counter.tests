@@ -1,5 +1,6 @@
 import ./child { Nature }
 import ./helpers { give, plain_school }
+import ./shop { Sponsorship }
 
 fn stocked_school() -> School {
   var school = plain_school()
@@ -22,6 +23,8 @@ test "a child buys the best bargain first, and stops when their money runs out" 
   sales = serve(edit school, edit shop, 0)
   expect sales.map(sale => sale.kind) == [Kind.peppermint, :clay, :clay]
   expect school.children[0].purse == 5 and shop.till == 136 and school.pouch(0).total() == 3
+  expect school.pouch(0).of(:peppermint) == 1 and school.pouch(0).of(:clay) == 2
+  expect school.marbles.tally(:shop).kinds() == [Kind.clay]
 }
 
 test "a rich child won't pay more than a marble is worth to them" {
@@ -83,4 +86,15 @@ test "the spares on offer add up over the children" {
 
   // The first can spare 3, the second sells the most that anyone will, and the third has too few.
   expect spares_on_offer(school, shop).of(:clay) == 3 + 12
+}
+
+test "neither the bags nor the shoppers take the tournament's prize" {
+  (clay, bags, sales) = each((12, 1, 5), (13, 2, 0))
+  var school = plain_school(), shop = Shop { ..priced_shop(), bags_a_week: 8 }, rng = random.new(1)
+  school.marbles.deliver(:clay, clay)
+  for edit child in school.children { child.receive(50) }
+  shop.sponsor(school.marbles, Sponsorship { cup: :open, prize: :clay })
+  morning = open_up(edit school, edit shop, edit rng)
+  expect (morning.bags.size, morning.sales.size) == (bags, sales)
+  expect school.marbles.tally(:shop).of(:clay) == 1
 }

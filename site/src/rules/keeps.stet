@@ -2,7 +2,7 @@
 import random { Rng }
 import ./child { Child }
 import ./kinds { Kind, Tally }
-import ./marbles { Marble, Register, Seat, only_passed_among_children }
+import ./marbles { Marble, Register, Seat, only_passed, only_passed_among_children }
 import ./school { School }
 
 // In this share of games, the children dare each other to stake their best marbles.
@@ -17,14 +17,13 @@ pub data Swap { first: Seat, second: Seat, first_gives: Kind, second_gives: Kind
 
 // Whether no marble has been made, lost or taken from the shop, and no purse has changed.
 pub spec fn only_transfers(before: School, after: School) -> Bool {
-  only_passed_among_children(before.marbles.all, after.marbles.all)
+  only_passed_among_children(before.marbles, after.marbles)
     and every seat: Seat { after.children[seat].purse == before.children[seat].purse }
 }
 
 // Every game, in a tournament or not, is played here. There's none if either child refuses, or has
 // nothing to stake.
 pub fn play(edit school: School, a: Seat, b: Seat, edit rng: Rng) -> Bout? {
-  spec before = old school.marbles.all
   claim only_transfers(old school, school)
   claim if old school.children[a].refuses(b) or old school.children[b].refuses(a) { result is none }
   claim if result is none { identical(school, old school) }
@@ -38,7 +37,7 @@ pub fn play(edit school: School, a: Seat, b: Seat, edit rng: Rng) -> Bout? {
   // Marbles go from the loser to the winner, and the rest stay where they are.
   claim if result is some(bout) {
     ((bout.winner, bout.loser) == (a, b) or (bout.winner, bout.loser) == (b, a))
-      and only_passed(before, school.marbles.all, bout.loser, bout.winner)
+      and only_passed(old school.marbles, school.marbles, :child(bout.loser), :child(bout.winner))
   }
 
   if not school.will_play(a, b) { return none }
@@ -58,15 +57,8 @@ pub fn play(edit school: School, a: Seat, b: Seat, edit rng: Rng) -> Bout? {
   Bout { winner, loser, marbles_won, prize, is_last_marble }
 }
 
-spec fn only_passed(before: [Marble], after: [Marble], from: Seat, to: Seat) -> Bool {
-  only_passed_among_children(before, after) and every at in 0..before.size {
-    after[at].owner == before[at].owner
-      or before[at].owner == :child(from) and after[at].owner == :child(to)
-  }
-}
-
 fn pay_up(edit marbles: Register, winnings: [Kind], loser: Seat, winner: Seat) {
-  claim only_passed(old marbles.all, marbles.all, loser, winner)
+  claim only_passed(old marbles, marbles, :child(loser), :child(winner))
 
   for kind in winnings {
     marbles.award(marbles.find(:child(loser), kind) else panic("a stake is in the pouch"), winner)

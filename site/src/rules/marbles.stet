@@ -31,13 +31,51 @@ pub spec fn Register.held_of(self, owner: Owner, kind: Kind) -> Int {
   @all.count(marble => marble.owner == owner and marble.kind == kind)
 }
 
-// Whether these are the same marbles, of which at most some have passed from one child to another.
-pub spec fn only_passed_among_children(before: [Marble], after: [Marble]) -> Bool {
-  before.size == after.size and every at in 0..before.size {
-    after[at].serial == before[at].serial
-      and after[at].kind == before[at].kind
-      and (after[at].owner == :shop) == (before[at].owner == :shop)
+// Whether no marble has been made, lost or changed into another. Owners may have changed.
+pub spec fn are_same_marbles(before: Register, after: Register) -> Bool {
+  before.all.size == after.all.size and every at in 0..before.all.size {
+    after.all[at].serial == before.all[at].serial and after.all[at].kind == before.all[at].kind
   }
+}
+
+// Whether these are the same marbles, of which at most some have passed from one child to another.
+pub spec fn only_passed_among_children(before: Register, after: Register) -> Bool {
+  are_same_marbles(before, after) and every at in 0..before.all.size {
+    (after.all[at].owner == :shop) == (before.all[at].owner == :shop)
+  }
+}
+
+// Whether these are the same marbles, and any that changed hands went from the one to the other.
+pub spec fn only_passed(before: Register, after: Register, from: Owner, to: Owner) -> Bool {
+  are_same_marbles(before, after) and every at in 0..before.all.size {
+    after.all[at].owner == before.all[at].owner
+      or before.all[at].owner == from and after.all[at].owner == to
+  }
+}
+
+// Whether this many marbles of this kind, and no others, have gone from the one owner to the other.
+pub spec fn passed(
+  before: Register,
+  after: Register,
+  count: Int,
+  kind: Kind,
+  from: Owner,
+  to: Owner,
+) -> Bool {
+  only_passed(before, after, from, to)
+    and (every owner: Owner {
+      after.held_by(owner) == before.held_by(owner) + gain(owner, count, from, to)
+    })
+    and every owner: Owner, other: Kind {
+      after.held_of(owner, other)
+        == before.held_of(owner, other)
+          + if other == kind { gain(owner, count, from, to) } else { 0 }
+    }
+}
+
+// What this owner gains when so many marbles go from the one to the other.
+pub spec fn gain(owner: Owner, count: Int, from: Owner, to: Owner) -> Int {
+  (if owner == to { count } else { 0 }) - (if owner == from { count } else { 0 })
 }
 
 // This is the only way that a marble is made, and it starts in the shop.
@@ -62,9 +100,15 @@ pub fn Register.find(self, owner: Owner, kind: Kind) -> Size? {
   @all.find_where(marble => marble.kind == kind and marble.owner == owner)
 }
 
-pub fn Register.hand_over(edit self, at: Size, to: Owner) { @all[at].owner = to }
+pub fn Register.hand_over(edit self, at: Size, to: Owner) {
+  claim passed(old self, self, 1, old @all[at].kind, old @all[at].owner, to)
+
+  @all[at].owner = to
+}
 
 pub fn Register.award(edit self, at: Size, winner: Seat) {
+  claim passed(old self, self, 1, old @all[at].kind, old @all[at].owner, :child(winner))
+
   @all[at].owner = :child(winner)
   @all[at].times_won += 1
 }

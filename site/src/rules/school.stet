@@ -9,6 +9,24 @@ pub type Roll = List<Child> where it.size == child_count
 
 pub data School { children: Roll, marbles: Register }
 
+// Whether everyone is the same child as before, in the same grade and with the same grudges.
+pub spec fn grudges_stand(before: School, after: School) -> Bool {
+  are_same_children(before, after) and every seat: Seat {
+    after.children[seat].defeats == before.children[seat].defeats
+  }
+}
+
+pub spec fn are_same_children(before: School, after: School) -> Bool {
+  every seat: Seat {
+    after.children[seat].nature == before.children[seat].nature
+      and after.children[seat].grade == before.children[seat].grade
+  }
+}
+
+pub spec fn purses_stand(before: School, after: School) -> Bool {
+  every seat: Seat { after.children[seat].purse == before.children[seat].purse }
+}
+
 // Most of the children start with a few plain marbles, which the shop sold them last year.
 pub fn School.open(edit rng: Rng) -> School {
   var children = List<Child>(), marbles = Register()
@@ -49,7 +67,12 @@ pub fn newcomer(others: [Child], grade: Grade, edit rng: Rng) -> Child {
   Child(nature, grade, rng.between(5, 35))
 }
 
-pub fn all_seats() -> List<Seat> { List.filled_by(child_count, seat => Seat(seat)) }
+pub fn all_seats() -> List<Seat> {
+  claim result.size == child_count and every at, seat in result { seat == at }
+  claim result.all_distinct(seat => seat)
+
+  List.filled_by(child_count, seat => Seat(seat))
+}
 
 // The child peeks into some pouches at random.
 pub fn School.look_around(edit self, seat: Seat, peeks: Int, edit rng: Rng) {
