@@ -6,7 +6,7 @@ import ./counter { Morning }
 import ./craze { Leaver }
 import ./keeps { only_transfers }
 import ./kinds { Kind }
-import ./recess { Recess }
+import ./recess { Recess, bouts_in, swaps_in }
 import ./school { School }
 import ./shop { Shop }
 import ./tournament { Tournament }
@@ -82,7 +82,7 @@ pub fn Game.play_week(edit self) -> Week {
 }
 
 fn hold_recesses(edit school: School, count: Int, edit rng: Rng) -> List<Recess> {
-  claim only_transfers(old school, school)
+  claim only_transfers(old school, school, bouts_in(result), swaps_in(result))
 
   var recesses = List<Recess>()
   for _ in 0..count { recesses.push(recess.hold(edit school, edit rng)) }

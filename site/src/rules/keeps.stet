@@ -2,8 +2,8 @@
 import random { Rng }
 import ./child { Child }
 import ./kinds { Kind, Tally }
-import ./marbles { Marble, Register, Seat, only_passed, only_passed_among_children }
-import ./school { School }
+import ./marbles { Owner, Register, Seat, gain, only_passed, only_passed_among_children }
+import ./school { School, are_same_children, purses_stand }
 
 // In this share of games, the children dare each other to stake their best marbles.
 const dare_chance = 0.2
@@ -15,16 +15,56 @@ pub data Bout { winner: Seat, loser: Seat, marbles_won: Size, prize: Kind, is_la
 
 pub data Swap { first: Seat, second: Seat, first_gives: Kind, second_gives: Kind }
 
-// Whether no marble has been made, lost or taken from the shop, and no purse has changed.
-pub spec fn only_transfers(before: School, after: School) -> Bool {
+// Whether these games and swaps, and nothing else, have changed the children's pouches and grudges.
+pub spec fn only_transfers(before: School, after: School, bouts: [Bout], swaps: [Swap]) -> Bool {
   only_passed_among_children(before.marbles, after.marbles)
-    and every seat: Seat { after.children[seat].purse == before.children[seat].purse }
+    and are_same_children(before, after)
+    and purses_stand(before, after)
+    // A marble leaves only a child who lost or swapped, and goes only to one who won or swapped.
+    and (every at, marble in before.marbles.all {
+      after.marbles.all[at].owner == marble.owner
+        or may_give(marble.owner, bouts, swaps)
+          and may_get(after.marbles.all[at].owner, bouts, swaps)
+    })
+    and (every seat: Seat {
+      after.marbles.held_by(:child(seat))
+        == before.marbles.held_by(:child(seat)) + winnings_in(bouts, seat)
+    })
+    and (every loser: Seat, winner: Seat {
+      after.children[loser].defeats[winner]
+        == before.children[loser].defeats[winner] + defeats_in(bouts, loser, winner)
+    })
+    and every bout in bouts { before.will_play(bout.winner, bout.loser) }
+}
+
+// How many marbles this child won, less how many they lost.
+pub spec fn winnings_in(bouts: [Bout], seat: Seat) -> Int {
+  bouts.sum(bout => gain(:child(seat), bout.marbles_won, :child(bout.loser), :child(bout.winner)))
+}
+
+pub spec fn defeats_in(bouts: [Bout], loser: Seat, winner: Seat) -> Int {
+  bouts.count(bout => bout.loser == loser and bout.winner == winner)
+}
+
+spec fn may_give(owner: Owner, bouts: [Bout], swaps: [Swap]) -> Bool {
+  bouts.any(bout => owner == :child(bout.loser)) or has_swapped(owner, swaps)
+}
+
+spec fn may_get(owner: Owner, bouts: [Bout], swaps: [Swap]) -> Bool {
+  bouts.any(bout => owner == :child(bout.winner)) or has_swapped(owner, swaps)
+}
+
+spec fn has_swapped(owner: Owner, swaps: [Swap]) -> Bool {
+  swaps.any(deal => owner == :child(deal.first) or owner == :child(deal.second))
 }
 
 // Every game, in a tournament or not, is played here. There's none if either child refuses, or has
 // nothing to stake.
 pub fn play(edit school: School, a: Seat, b: Seat, edit rng: Rng) -> Bout? {
-  claim only_transfers(old school, school)
+  spec smaller_pouch =
+    min((old school).marbles.held_by(:child(a)), (old school).marbles.held_by(:child(b)))
+  claim if result is some(bout) { only_transfers(old school, school, [bout], []) }
+  claim (result is not none) == (old school.will_play(a, b) and smaller_pouch > 0)
   claim if old school.children[a].refuses(b) or old school.children[b].refuses(a) { result is none }
   claim if result is none { identical(school, old school) }
 
@@ -38,6 +78,12 @@ pub fn play(edit school: School, a: Seat, b: Seat, edit rng: Rng) -> Bout? {
   claim if result is some(bout) {
     ((bout.winner, bout.loser) == (a, b) or (bout.winner, bout.loser) == (b, a))
       and only_passed(old school.marbles, school.marbles, :child(bout.loser), :child(bout.winner))
+  }
+
+  // The stake is a third of the smaller pouch, rounded up, and at most ten.
+  claim if result is some(bout) {
+    bout.marbles_won == min(10, (smaller_pouch + 2) / 3)
+      and bout.is_last_marble == (school.marbles.held_by(:child(bout.loser)) == 0)
   }
 
   if not school.will_play(a, b) { return none }
@@ -59,6 +105,10 @@ pub fn play(edit school: School, a: Seat, b: Seat, edit rng: Rng) -> Bout? {
 
 fn pay_up(edit marbles: Register, winnings: [Kind], loser: Seat, winner: Seat) {
   claim only_passed(old marbles, marbles, :child(loser), :child(winner))
+  claim every owner: Owner {
+    marbles.held_by(owner)
+      == (old marbles).held_by(owner) + gain(owner, winnings.size, :child(loser), :child(winner))
+  }
 
   for kind in winnings {
     marbles.award(marbles.find(:child(loser), kind) else panic("a stake is in the pouch"), winner)
@@ -76,7 +126,15 @@ fn chance_to_beat(child: Child, rival: Child) -> F64 {
 
 // A child stakes what they would miss the least, unless it's a dare.
 fn stake(child: Child, pouch: Tally, size: Size, is_dare: Bool) -> List<Kind> {
-  var marbles = pouch.kinds().flat_map(kind => List.filled(pouch.of(kind), kind))
+  claim result.size == min(size, pouch.total())
+
+  var marbles = List<Kind>()
+  for at, kind in Kind.all {
+    invariant marbles.size == pouch.counts[..at].sum(count => Int(count))
+
+    marbles.grow_by(pouch.of(kind), kind)
+  }
+
   marbles.sort_by(kind => child.worth_of(kind))
   if is_dare { marbles.reverse() }
   marbles.truncate(size)
@@ -87,7 +145,7 @@ fn stake(child: Child, pouch: Tally, size: Size, is_dare: Bool) -> List<Kind> {
 pub fn swap(edit school: School, first: Seat, second: Seat) -> Swap? {
   spec one = old school.children[first]
   spec other = old school.children[second]
-  claim only_transfers(old school, school)
+  claim if result is some(deal) { only_transfers(old school, school, [], [deal]) }
   claim if result is none { identical(school, old school) }
 
   // Each of them thinks that they've got the better of it.
@@ -97,8 +155,8 @@ pub fn swap(edit school: School, first: Seat, second: Seat) -> Swap? {
   }
 
   claim if result is some(deal) {
-    has_passed(old school.marbles.all, school.marbles.all, deal.first_gives, first, second)
-      and has_passed(old school.marbles.all, school.marbles.all, deal.second_gives, second, first)
+    (deal.first, deal.second) == (first, second)
+      and just_swapped(old school.marbles, school.marbles, deal)
   }
 
   deal = try find_deal(school, first, second)
@@ -111,9 +169,16 @@ pub fn swap(edit school: School, first: Seat, second: Seat) -> Swap? {
   deal
 }
 
-spec fn has_passed(before: [Marble], after: [Marble], kind: Kind, from: Seat, to: Seat) -> Bool {
-  any at in 0..before.size {
-    before[at].kind == kind and before[at].owner == :child(from) and after[at].owner == :child(to)
+// Whether two marbles of the agreed kinds have changed places, and no other has moved.
+spec fn just_swapped(before: Register, after: Register, deal: Swap) -> Bool {
+  before.all.size == after.all.size and any given, one in before.all {
+    any taken, other in before.all {
+      (one.owner, one.kind) == (Owner.child(deal.first), deal.first_gives)
+        and (other.owner, other.kind) == (Owner.child(deal.second), deal.second_gives)
+        and after.all[given].owner == other.owner
+        and after.all[taken].owner == one.owner
+        and every at, marble in before.all { at == given or at == taken or after.all[at] == marble }
+    }
   }
 }
 

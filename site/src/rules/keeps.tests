@@ -82,3 +82,15 @@ test "children swap only when each gets a kind that they've seen less of" {
   expect swap(edit school, 0, 1) is not none
   expect school.pouch(0).kinds() == [Kind.steelie] and school.pouch(1).kinds() == [Kind.clay]
 }
+
+test "a swap moves one marble each way, and leaves the rest of both pouches" {
+  var school = plain_school()
+  give(edit school, 0, :clay, 3)
+  give(edit school, 1, :steelie, 4)
+  school.children[0].see(:clay, 30)
+  school.children[1].see(:steelie, 30)
+  expect swap(edit school, 0, 1)
+    == Swap { first: 0, second: 1, first_gives: :clay, second_gives: :steelie }
+  expect (school.pouch(0).of(:clay), school.pouch(0).of(:steelie)) == (2, 1)
+  expect (school.pouch(1).of(:clay), school.pouch(1).of(:steelie)) == (1, 3)
+}

@@ -24,12 +24,16 @@ pub data Recess {
   refusals: List<Refusal> = [],
 }
 
+pub spec fn bouts_in(recesses: [Recess]) -> [Bout] { recesses.flat_map(recess => recess.bouts) }
+
+pub spec fn swaps_in(recesses: [Recess]) -> [Swap] { recesses.flat_map(recess => recess.swaps) }
+
 pub fn Recess.begin(school: School) -> Recess {
   Recess { pouches: school.marbles.pouches(), pastimes: school.pastimes() }
 }
 
 pub fn hold(edit school: School, edit rng: Rng) -> Recess {
-  claim only_transfers(old school, school)
+  claim only_transfers(old school, school, result.bouts, result.swaps)
 
   var recess = Recess.begin(school), waiting = school.seats_at(:marbles)
   rng.shuffle(edit waiting)

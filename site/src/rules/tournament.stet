@@ -65,7 +65,7 @@ fn excite(edit school: School, plan: Sponsorship, field: [Seat], weeks_rested: I
 
 // Leaves the field with those who go through to the next round.
 fn play_round(edit school: School, edit field: List<Seat>, edit rng: Rng) -> Recess {
-  claim only_transfers(old school, school)
+  claim only_transfers(old school, school, result.bouts, []) and result.swaps.is_empty()
 
   var round = Recess.begin(school), survivors = List<Seat>()
   for pair in field.chunks(2) {
