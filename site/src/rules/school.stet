@@ -27,6 +27,13 @@ pub spec fn purses_stand(before: School, after: School) -> Bool {
   every seat: Seat { after.children[seat].purse == before.children[seat].purse }
 }
 
+// Whether nothing has changed but how keen the children are, and what they've seen.
+pub spec fn only_moods_changed(before: School, after: School) -> Bool {
+  identical(after.marbles, before.marbles)
+    and grudges_stand(before, after)
+    and purses_stand(before, after)
+}
+
 // Most of the children start with a few plain marbles, which the shop sold them last year.
 pub fn School.open(edit rng: Rng) -> School {
   var children = List<Child>(), marbles = Register()
@@ -70,6 +77,7 @@ pub fn newcomer(others: [Child], grade: Grade, edit rng: Rng) -> Child {
 pub fn all_seats() -> List<Seat> {
   claim result.size == child_count and every at, seat in result { seat == at }
   claim result.all_distinct(seat => seat)
+  claim every seat: Seat { result.count_of(seat) == 1 }
 
   List.filled_by(child_count, seat => Seat(seat))
 }

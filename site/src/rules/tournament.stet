@@ -2,9 +2,9 @@
 import random { Rng }
 import ./keeps { only_transfers }
 import ./kinds { Tally }
-import ./marbles { Seat }
-import ./recess { Recess, Refusal }
-import ./school { School, all_seats }
+import ./marbles { Seat, passed }
+import ./recess { Recess, Refusal, bouts_in }
+import ./school { School, all_seats, only_moods_changed }
 import ./shop { Cup, Sponsorship }
 
 const most_entrants = 8
@@ -20,12 +20,37 @@ pub data Tournament {
   pouches: List<Tally>,
 }
 
+// Whether the games on record were played, and then one marble of the prize's kind went from the
+// shop to the champion.
+pub spec fn Tournament.explains(self, before: School, after: School) -> Bool {
+  any played: School {
+    only_transfers(before, played, bouts_in(@rounds), [])
+      and passed(played.marbles, after.marbles, 1, @plan.prize, :shop, :child(@champion))
+      and identical(after.children, played.children)
+  }
+}
+
+// A child is knocked out by losing, or by refusing to play.
+spec fn knockouts(round: Recess, seat: Seat) -> Int {
+  round.bouts.count(bout => bout.loser == seat)
+    + round.refusals.count(refusal => refusal.refuser == seat)
+}
+
+spec fn knockouts_in(rounds: [Recess], seat: Seat) -> Int {
+  rounds.sum(round => knockouts(round, seat))
+}
+
 // The Open Cup draws the best shots who have a marble, and the Beginners' Cup the worst.
 pub fn entrants(school: School, cup: Cup) -> List<Seat> {
+  claim every seat: Seat { result.count_of(seat) <= 1 }
+  claim every seat in result { school.marbles.held_by(:child(seat)) > 0 }
+
   pouches = school.marbles.pouches()
   var seats = all_seats().filter(seat => pouches[seat].total() > 0)
+  prove every seat: Seat { seats.count_of(seat) <= 1 }
   seats.sort_by(seat => school.children[seat].aim())
   if cup == :open { seats.reverse() }
+  prove every seat: Seat { seats.count_of(seat) <= 1 }
   seats.truncate(most_entrants)
   seats
 }
@@ -37,20 +62,44 @@ pub fn hold(
   weeks_rested: Int,
   edit rng: Rng,
 ) -> Tournament? {
+  spec entered = entrants(old school, plan.cup)
+  claim (result is none)
+    == (entered.size < 2 or (old school).marbles.held_of(:shop, plan.prize) == 0)
+  claim if result is none { identical(school, old school) }
+  claim if result is some(cup) { cup.plan == plan and cup.explains(old school, school) }
+
+  // The champion is the one entrant who was never knocked out.
+  claim if result is some(cup) {
+    entered.has(cup.champion) and every seat: Seat {
+      knockouts_in(cup.rounds, seat) == Int(entered.has(seat) and seat != cup.champion)
+    }
+  }
+
   prize = try school.marbles.find(:shop, plan.prize)
   var field = entrants(school, plan.cup), rounds = List<Recess>()
   if field.size < 2 { return none }
   excite(edit school, plan, field, min(weeks_rested, weeks_to_rest))
   rng.shuffle(edit field)
-  while field.size > 1 { rounds.push(play_round(edit school, edit field, edit rng)) }
+  while field.size > 1 {
+    invariant only_transfers(old school, school, bouts_in(rounds), [])
+    invariant every seat: Seat {
+      field.count_of(seat) + knockouts_in(rounds, seat) == entered.count_of(seat)
+    }
 
+    rounds.push(play_round(edit school, edit field, edit rng))
+  }
+
+  spec played = school
   school.marbles.award(prize, field[0])
+  prove passed(played.marbles, school.marbles, 1, plan.prize, :shop, :child(field[0]))
   Tournament { plan, rounds, champion: field[0], pouches: school.marbles.pouches() }
 }
 
 // Everyone comes to watch, even from the jump ropes, and a rare prize is what they come for. The
 // Open Cup is the better show, but the Beginners' Cup means more to those who are in it.
 fn excite(edit school: School, plan: Sponsorship, field: [Seat], weeks_rested: Int) {
+  claim only_moods_changed(old school, school)
+
   for seat in all_seats() {
     edit child = school.children[seat]
     spectacle = match plan.cup {
@@ -66,14 +115,19 @@ fn excite(edit school: School, plan: Sponsorship, field: [Seat], weeks_rested: I
 // Leaves the field with those who go through to the next round.
 fn play_round(edit school: School, edit field: List<Seat>, edit rng: Rng) -> Recess {
   claim only_transfers(old school, school, result.bouts, []) and result.swaps.is_empty()
+  claim every seat: Seat {
+    field.count_of(seat) + knockouts(result, seat) == (old field).count_of(seat)
+  }
 
   var round = Recess.begin(school), survivors = List<Seat>()
-  for pair in field.chunks(2) {
-    [a, b] = pair else {
-      survivors.extend(pair)
-      continue
+  pairs = field.size / 2
+  for pair in 0..pairs {
+    invariant only_transfers(old school, school, round.bouts, [])
+    invariant every seat: Seat {
+      survivors.count_of(seat) + knockouts(round, seat) == field[..2 * pair].count_of(seat)
     }
 
+    (a, b) = (field[2 * pair], field[2 * pair + 1])
     if keeps.play(edit school, a, b, edit rng) is some(bout) {
       survivors.push(bout.winner)
       round.bouts.push(bout)
@@ -85,6 +139,8 @@ fn play_round(edit school: School, edit field: List<Seat>, edit rng: Rng) -> Rec
     }
   }
 
+  // An odd one out goes through without playing.
+  survivors.extend(field[2 * pairs..])
   field = survivors
   round
 }

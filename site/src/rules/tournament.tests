@@ -23,9 +23,9 @@ test "each cup draws its own eight" {
 }
 
 test "a knockout of any size has one champion, who gets the prize" {
-  count = each(2..=8)
+  (count, plan) = (each(2..=8), Sponsorship { cup: each(Cup.open, :beginners), prize: :galaxy })
   var school = school_with_players(count), rng = random.new(1)
-  cup = hold(edit school, open_cup, 3, edit rng) else panic("there were enough entrants")
+  cup = hold(edit school, plan, 3, edit rng) else panic("there were enough entrants")
   expect cup.rounds.sum(round => round.bouts.size) == count - 1
   expect school.pouch(cup.champion).of(:galaxy) == 1 and school.children[cup.champion].losses == 0
 }
