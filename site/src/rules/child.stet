@@ -169,6 +169,9 @@ pub fn Child.forget_rival(edit self, seat: Seat) { @defeats[seat] = 0 }
 pub fn Child.move_up(edit self) {
   require @grade < top_grade
 
+  claim identical(self, Child { ..old self, grade: old @grade + 1, defeats: @defeats })
+  claim every rival: Seat { @defeats[rival] == max(0, (old self).defeats[rival] - 1) }
+
   @grade += 1
   for seat in 0..child_count { @defeats[seat] = max(0, @defeats[seat] - 1) }
 }

@@ -1,8 +1,8 @@
 // How the craze feeds itself or fades from week to week, and from year to year.
 import random { Rng }
-import ./child { top_grade }
-import ./marbles { Seat, child_count }
-import ./school { School, all_seats, newcomer }
+import ./child { Child, top_grade }
+import ./marbles { Marble, Owner, Seat, child_count }
+import ./school { School, all_seats, newcomer, only_moods_changed }
 
 // When the five biggest pouches hold more than this percent of the marbles, the rest lose heart.
 pub const fair_share = 30
@@ -12,6 +12,8 @@ const weekly_fading = 3
 const summer_fading = 15
 
 pub data Leaver { name: Text, marbles: Int }
+
+pub spec fn carried_off(leavers: [Leaver]) -> Int { leavers.sum(leaver => leaver.marbles) }
 
 // The percent of the children's marbles that are in the five biggest pouches.
 pub fn top_five_share(school: School) -> Int {
@@ -27,6 +29,8 @@ pub fn mood(players: Int, top_share: Int) -> Int {
 
 // Over the weekend each child pores over their own pouch, and shows it to a friend or two.
 pub fn weekend(edit school: School, extra_zeal: Int, edit rng: Rng) {
+  claim only_moods_changed(old school, school)
+
   change = mood(school.seats_at(:marbles).size, top_five_share(school)) + extra_zeal
   pouches = school.marbles.pouches()
   for seat in all_seats() {
@@ -42,23 +46,134 @@ pub fn weekend(edit school: School, extra_zeal: Int, edit rng: Rng) {
   }
 }
 
+// Whether this owner is a child who goes at the end of this school year.
+pub spec fn is_leaving(school: School, owner: Owner) -> Bool {
+  owner is :child(seat) and school.children[seat].grade == 6
+}
+
+// Whether the sixth grade has gone with its marbles, its seats have gone to children who start with
+// nothing, and everyone else has moved up with all that they had, less one defeat by each rival.
+pub spec fn is_summer_between(before: School, after: School) -> Bool {
+  after.marbles.all == before.marbles.all.filter(marble => not is_leaving(before, marble.owner))
+    and (every seat: Seat {
+      (was, now) = (before.children[seat], after.children[seat])
+      if is_leaving(before, :child(seat)) {
+        now.grade == 1 and now.purse == 0
+      } else {
+        now.nature == was.nature and now.grade == was.grade + 1 and now.purse == was.purse
+      }
+    })
+    and every seat: Seat, rival: Seat {
+      after.children[seat].defeats[rival]
+        == if is_leaving(before, :child(seat)) or is_leaving(before, :child(rival)) {
+          0
+        } else {
+          max(0, before.children[seat].defeats[rival] - 1)
+        }
+    }
+}
+
 // The top grade leaves with its marbles, and a new first grade takes its seats.
 pub fn summer(edit school: School, edit rng: Rng) -> List<Leaver> {
+  claim is_summer_between(old school, school)
+  claim school.marbles.all.size == old school.marbles.all.size - carried_off(result)
+  claim every owner: Owner {
+    school.marbles.held_by(owner)
+      == if is_leaving(old school, owner) { 0 } else { (old school).marbles.held_by(owner) }
+  }
+
   leaving = all_seats().filter(seat => school.children[seat].grade == top_grade)
-  for edit child in school.children {
-    if child.grade < top_grade { child.move_up() }
-    child.cheer(-summer_fading)
+  prove every seat: Seat { leaving.has(seat) == is_leaving(school, :child(seat)) }
+  for edit child in school.children { spend_summer(edit child) }
+
+  spec moved_up = school
+  prove every seat: Seat {
+    (was, now) = ((old school).children[seat], school.children[seat])
+    if was.grade < top_grade {
+      (now.nature, now.grade, now.purse) == (was.nature, was.grade + 1, was.purse)
+        and every rival: Seat { now.defeats[rival] == max(0, was.defeats[rival] - 1) }
+    }
   }
 
   var leavers = List<Leaver>()
-  for seat in leaving { leavers.push(replace_leaver(edit school, seat, edit rng)) }
-  for seat in leaving { school.look_around(seat, 24, edit rng) }
+  for done, seat in leaving {
+    invariant have_left(moved_up, school, leaving[..done])
+    invariant school.marbles.all.size == old school.marbles.all.size - carried_off(leavers)
+
+    leavers.push(replace_leaver(edit school, seat, edit rng))
+    proof carried_off_in_turn(moved_up.marbles.all, leaving[..done], seat)
+    prove leaving[..done + 1] == leaving[..done] + [seat]
+  }
+
+  prove have_left(moved_up, school, leaving)
+  proof filter_same(
+    moved_up.marbles.all,
+    marble => not is_among(marble.owner, leaving),
+    marble => not is_leaving(old school, marble.owner),
+  )
+  prove is_summer_between(old school, school)
+  spec replaced = school
+  for seat in leaving {
+    invariant only_moods_changed(replaced, school)
+
+    school.look_around(seat, 24, edit rng)
+  }
 
   leavers.sort_by(leaver => -leaver.marbles)
   leavers
 }
 
+fn spend_summer(edit child: Child) {
+  claim if old child.grade < top_grade {
+    (child.nature, child.grade, child.purse)
+        == (old child.nature, old child.grade + 1, old child.purse)
+      and every rival: Seat {
+        child.defeats[rival] == max(0, (old child).defeats[rival] - 1)
+      }
+  }
+
+  if child.grade < top_grade { child.move_up() }
+  child.cheer(-summer_fading)
+}
+
+// Whether newcomers have taken these seats, and all else stands.
+spec fn have_left(before: School, after: School, seats: [Seat]) -> Bool {
+  after.marbles.all == before.marbles.all.filter(marble => not is_among(marble.owner, seats))
+    and (every owner: Owner {
+      after.marbles.held_by(owner)
+        == if is_among(owner, seats) { 0 } else { before.marbles.held_by(owner) }
+    })
+    and (every seat: Seat {
+      (was, now) = (before.children[seat], after.children[seat])
+      if seats.has(seat) {
+        now.grade == 1 and now.purse == 0
+      } else {
+        now.nature == was.nature and now.grade == was.grade and now.purse == was.purse
+      }
+    })
+    and every seat: Seat, rival: Seat {
+      after.children[seat].defeats[rival]
+        == if seats.has(seat) or seats.has(rival) {
+          0
+        } else {
+          before.children[seat].defeats[rival]
+        }
+    }
+}
+
+spec fn is_among(owner: Owner, seats: [Seat]) -> Bool { owner is :child(seat) and seats.has(seat) }
+
+proof fn carried_off_in_turn(marbles: [Marble], seats: [Seat], seat: Seat) {
+  claim marbles
+      .filter(marble => not is_among(marble.owner, seats))
+      .filter(marble => not is_among(marble.owner, [seat]))
+    == marbles.filter(marble => not is_among(marble.owner, seats + [seat]))
+}
+
 fn replace_leaver(edit school: School, seat: Seat, edit rng: Rng) -> Leaver {
+  claim have_left(old school, school, [seat])
+  claim school.marbles.all.size == old school.marbles.all.size - result.marbles
+
   leaver = Leaver { name: school.children[seat].name(), marbles: school.pouch(seat).total() }
   school.marbles.carry_off(seat)
   school.children[seat] = newcomer(school.children, 1, edit rng)

@@ -38,3 +38,16 @@ test "in summer ten children leave with their marbles, and ten start with a clea
     expect school.children.count(child => child.grade == grade) == 10
   }
 }
+
+test "a summer forgives each rival one defeat, and the purses of those who stay are kept" {
+  var rng = random.new(2)
+  var school = School.open(edit rng)
+  for rival in 1..=3 {
+    for _ in 0..rival { school.children[0].note_defeat(rival) }
+  }
+
+  for seat in [Seat(0), 5] { school.children[seat].receive(40) }
+  _ = summer(edit school, edit rng)
+  expect school.children[0].defeats[..5] == [0, 0, 1, 2, 0]
+  expect school.children[0].purse == 40 and school.children[5].purse == 0
+}

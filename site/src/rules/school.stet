@@ -60,6 +60,9 @@ fn sold_last_year(edit marbles: Register, seat: Seat, kind: Kind, count: Size) {
 }
 
 pub fn newcomer(others: [Child], grade: Grade, edit rng: Rng) -> Child {
+  claim result.grade == grade and result.purse == 0
+  claim every rival: Seat { result.defeats[rival] == 0 }
+
   free_names = names.all.filter(name => not others.any(other => other.name() == name))
 
   // Squaring the luck makes most children middling shots, and a few of them very good.
@@ -84,6 +87,8 @@ pub fn all_seats() -> List<Seat> {
 
 // The child peeks into some pouches at random.
 pub fn School.look_around(edit self, seat: Seat, peeks: Int, edit rng: Rng) {
+  claim only_moods_changed(old self, self)
+
   pouches = @marbles.pouches()
   for _ in 0..peeks { @children[seat].peek_into(pouches[rng.below(child_count)]) }
 }
