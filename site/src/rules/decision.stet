@@ -1,6 +1,7 @@
 // Everything that the shopkeeper can do between weeks.
 import ./game { Game }
 import ./kinds { Kind }
+import ./marbles { only_delivered }
 import ./shop { BagCount, Offer, Price, Sponsorship }
 
 pub type Decision =
@@ -21,6 +22,17 @@ pub fn carry_out(edit game: Game, decision: Decision) {
   claim identical(game.school.children, old game.school.children)
   claim every at, marble in old game.school.marbles.all {
     game.school.marbles.all.get(at) == marble
+  }
+
+  // Only an order brings new marbles. They go to the shop, which pays for them.
+  claim if decision is :order_box(_) {
+    only_delivered(
+      old game.school.marbles,
+      game.school.marbles,
+      old game.shop.till - game.shop.till,
+    )
+  } else {
+    identical(game.school.marbles, old game.school.marbles)
   }
 
   edit shop = game.shop

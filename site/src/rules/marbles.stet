@@ -78,9 +78,20 @@ pub spec fn gain(owner: Owner, count: Int, from: Owner, to: Owner) -> Int {
   (if owner == to { count } else { 0 }) - (if owner == from { count } else { 0 })
 }
 
+// Whether every marble is as it was, and any new ones are in the shop and cost this much in all.
+pub spec fn only_delivered(before: Register, after: Register, cents: Int) -> Bool {
+  before.all.size <= after.all.size
+    and after.all[..before.all.size] == before.all
+    and (every marble in after.all[before.all.size..] { marble.owner == :shop })
+    and cost_of(after.all[before.all.size..]) == cents
+}
+
+pub spec fn cost_of(marbles: [Marble]) -> Int { marbles.sum(marble => marble.kind.cost) }
+
 // This is the only way that a marble is made, and it starts in the shop.
 pub fn Register.deliver(edit self, kind: Kind, count: Size) {
   claim @all.size == old @all.size + count
+  claim only_delivered(old self, self, count * kind.cost)
   claim every at in 0..old @all.size { @all[at] == (old @all)[at] }
   claim every at in old @all.size..@all.size { @all[at].kind == kind and @all[at].owner == :shop }
 

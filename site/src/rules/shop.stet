@@ -1,6 +1,6 @@
 // The shop's own affairs: its till, its premises, and what the shopkeeper has decided.
 import ./kinds { Kind, Tally, kind_count }
-import ./marbles { Register }
+import ./marbles { Register, only_delivered }
 
 pub const max_price = 99
 pub const max_bags = 8
@@ -73,6 +73,7 @@ pub fn Shop.order_box(edit self, edit marbles: Register, kind: Kind) -> ignorabl
   }
 
   claim if result { marbles.all.size == old marbles.all.size + kind.box_size }
+  claim only_delivered(old marbles, marbles, old @till - @till)
   claim if not result {
     identical(self, old self) and identical(marbles, old marbles)
   }
@@ -86,6 +87,7 @@ pub fn Shop.order_box(edit self, edit marbles: Register, kind: Kind) -> ignorabl
 // Tops up each jar that's kept stocked, until it has more than left it this week. Returns the cost.
 pub fn Shop.restock(edit self, edit marbles: Register, outflow: Tally) -> Int {
   claim result == old @till - @till and @till >= min(0, old @till)
+  claim only_delivered(old marbles, marbles, result)
 
   till_before = @till
   for kind in @premises.kinds() {
