@@ -176,6 +176,7 @@ fn replace_leaver(edit school: School, seat: Seat, edit rng: Rng) -> Leaver {
 
   leaver = Leaver { name: school.children[seat].name(), marbles: school.pouch(seat).total() }
   school.marbles.carry_off(seat)
+  prove school.marbles.all.size == old school.marbles.all.size - leaver.marbles
   school.children[seat] = newcomer(school.children, 1, edit rng)
   for edit child in school.children { child.forget_rival(seat) }
 

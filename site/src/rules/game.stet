@@ -1,14 +1,16 @@
 // The whole game, and the order of things in a week.
 import json { Json }
 import random { Rng }
+import ./accounts { pocket_money }
 import ./calendar
 import ./counter { Morning }
 import ./craze { Leaver }
-import ./keeps { only_transfers }
+import ./keeps { defeats_in, only_transfers }
 import ./kinds { Kind }
+import ./marbles { Seat, only_delivered }
 import ./recess { Recess, bouts_in, swaps_in }
-import ./school { School }
-import ./shop { Shop }
+import ./school { School, grudges_stand }
+import ./shop { Shop, tournament_fee }
 import ./tournament { Tournament }
 
 // The shop closes after this many weeks in a row in debt, or with too few children playing.
@@ -64,21 +66,45 @@ pub fn Game.ending(self) -> Ending? {
 
 // The luck of each week comes from the seed, so reloading the page can't change it.
 pub fn Game.play_week(edit self) -> Week {
+  claim accounts.purses_add_up(old self, self, result)
+  claim accounts.nobody_overspends(old self, result)
+  claim accounts.till_adds_up(old self, self, result)
+  claim accounts.pouches_add_up(old self, self, result)
+  claim accounts.shop_is_the_only_source(old self, self, result)
+  claim accounts.ends_the_year(old self) or accounts.no_marble_is_lost(old self, self)
+  claim accounts.grudges_add_up(old self, self, result)
+  claim accounts.refusals_are_respected(old self, result)
+  claim @week == old @week + 1
+
   var rng = random.stream(@seed, @week)
   outlook = @outlook()
-  for edit child in @school.children {
-    for _ in 0..outlook.allowances { child.collect_allowance() }
-  }
-
+  pay_allowances(edit @school, outlook.allowances)
   morning = counter.open_up(edit @school, edit @shop, edit rng)
   recesses = hold_recesses(edit @school, outlook.recesses, edit rng)
   var week = Week { morning, recesses, tournament: @hold_tournament(edit rng) }
+  prove every seat: Seat, rival: Seat {
+    @school.children[seat].defeats[rival]
+      == (old self).school.children[seat].defeats[rival]
+        + defeats_in(accounts.bouts_of(week), seat, rival)
+  }
+
+  prove accounts.refusals_are_respected(old self, week)
+
   craze.weekend(edit @school, outlook.zeal, edit rng)
   if calendar.is_before_summer(@week) { week.leavers = craze.summer(edit @school, edit rng) }
   @shop.till -= @shop.premises.rent
   week.restocking = @restock(week.morning)
   @close_the_books()
   week
+}
+
+fn pay_allowances(edit school: School, count: Size) {
+  claim identical(school.marbles, old school.marbles) and grudges_stand(old school, school)
+  claim every seat: Seat {
+    school.children[seat].purse == pocket_money((old school).children[seat], count)
+  }
+
+  for edit child in school.children { child.collect_allowance(times: count) }
 }
 
 fn hold_recesses(edit school: School, count: Int, edit rng: Rng) -> List<Recess> {
@@ -91,6 +117,17 @@ fn hold_recesses(edit school: School, count: Int, edit rng: Rng) -> List<Recess>
 }
 
 fn Game.hold_tournament(edit self, edit rng: Rng) -> Tournament? {
+  claim if result is some(cup) {
+    cup.explains(old @school, @school) and old @shop.sponsorship == cup.plan
+  } else {
+    identical(@school, old @school)
+  }
+
+  claim @shop.till
+    == old @shop.till
+      + if result is none and old @shop.sponsorship is not none { tournament_fee } else { 0 }
+  claim @shop.sponsorship is none and @shop.premises == old @shop.premises and @week == old @week
+
   weeks_rested = @weeks_since_cup
   @weeks_since_cup += 1
   held = tournament.hold(edit @school, try @shop.sponsorship, weeks_rested, edit rng)
@@ -105,12 +142,18 @@ fn Game.hold_tournament(edit self, edit rng: Rng) -> Tournament? {
 }
 
 fn Game.restock(edit self, morning: Morning) -> Int {
+  claim only_delivered(old @school.marbles, @school.marbles, result)
+  claim identical(@school.children, old @school.children)
+  claim @shop.till == old @shop.till - result and @week == old @week
+
   var outflow = morning.sold()
   outflow.add(@shop.bag_kind, morning.bags.size * counter.bag_size)
   @shop.restock(edit @school.marbles, outflow)
 }
 
 fn Game.close_the_books(edit self) {
+  claim identical(@school, old @school) and identical(@shop, old @shop) and @week == old @week + 1
+
   is_quiet = @school.seats_at(:marbles).size < fewest_players
   @quiet_weeks = if is_quiet { @quiet_weeks + 1 } else { 0 }
   @weeks_in_debt = if @shop.till < 0 { @weeks_in_debt + 1 } else { 0 }

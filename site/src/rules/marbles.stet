@@ -127,6 +127,7 @@ pub fn Register.award(edit self, at: Size, winner: Seat) {
 // A child who leaves the school takes their marbles, and that's the only way that any go.
 pub fn Register.carry_off(edit self, seat: Seat) {
   claim @all == (old @all).filter(marble => marble.owner != :child(seat))
+  claim @all.size == old @all.size - (old self).held_by(:child(seat))
 
   // With a loop in place of retain, the prover can see that the serials stay in order.
   var kept = List<Marble>()

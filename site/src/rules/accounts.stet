@@ -1,0 +1,105 @@
+// What a whole week may do to the money, the marbles and the grudges. Each of these compares the
+// game before and after with the week's record, and `Game.play_week` is proved to keep them all.
+import ./child { Child }
+import ./counter { cents_in, cents_with }
+import ./craze { carried_off }
+import ./game { Game, Week }
+import ./keeps { Bout, defeats_in, winnings_in }
+import ./marbles { Marble, Seat, cost_of }
+import ./recess { bouts_in }
+import ./shop { tournament_fee }
+
+// Every game of the week, at recess or in the tournament.
+pub spec fn bouts_of(week: Week) -> [Bout] {
+  bouts_in(week.recesses) + if week.tournament is some(cup) { bouts_in(cup.rounds) } else { [] }
+}
+
+pub spec fn ends_the_year(before: Game) -> Bool { before.week % 12 == 11 }
+
+spec fn leaves(before: Game, seat: Seat) -> Bool {
+  ends_the_year(before) and before.school.children[seat].grade == 6
+}
+
+// What a child brings to school: their savings and the week's allowance, up to four allowances.
+pub spec fn pocket_money(child: Child, allowances: Int) -> Int {
+  min(child.purse + allowances * child.allowance(), 4 * child.allowance())
+}
+
+// A purse gains its allowance and its buybacks, and loses what it spent. A newcomer's is empty.
+pub spec fn purses_add_up(before: Game, after: Game, week: Week) -> Bool {
+  every seat: Seat {
+    brought = pocket_money(before.school.children[seat], before.outlook().allowances)
+    after.school.children[seat].purse
+      == if leaves(before, seat) { 0 } else { brought + week.morning.cents_gained(seat) }
+  }
+}
+
+pub spec fn nobody_overspends(before: Game, week: Week) -> Bool {
+  every seat: Seat {
+    cents_with(week.morning.sales, seat)
+      <= pocket_money(before.school.children[seat], before.outlook().allowances)
+  }
+}
+
+// The fee comes back if the tournament that it paid for wasn't held.
+pub spec fn till_adds_up(before: Game, after: Game, week: Week) -> Bool {
+  is_refunded = before.shop.sponsorship is not none and week.tournament is none
+  income = cents_in(week.morning.sales) + if is_refunded { tournament_fee } else { 0 }
+  costs = cents_in(week.morning.buybacks) + before.shop.premises.rent + week.restocking
+  after.shop.till == before.shop.till + income - costs
+}
+
+// A pouch changes by what passed over the counter, what was won and lost, and any prize.
+pub spec fn pouches_add_up(before: Game, after: Game, week: Week) -> Bool {
+  every seat: Seat {
+    prizes = Int(week.tournament is some(cup) and cup.champion == seat)
+    gained = week.morning.marbles_gained(seat) + winnings_in(bouts_of(week), seat) + prizes
+    after.school.marbles.held_by(:child(seat))
+      == if leaves(before, seat) { 0 } else { before.school.marbles.held_by(:child(seat)) + gained }
+  }
+}
+
+// The register holds the marbles that it had, less those that the leavers took. Any after those are
+// new, and they're in the shop, which has paid for them.
+pub spec fn shop_is_the_only_source(before: Game, after: Game, week: Week) -> Bool {
+  (was, now) = (before.school.marbles.all, after.school.marbles.all)
+  kept = was.size - carried_off(week.leavers)
+  0 <= kept <= now.size
+    and (every marble in now[..kept] {
+      any earlier in was { is_same(earlier, marble) }
+    })
+    and (every marble in now[kept..] { marble.owner == :shop })
+    and cost_of(now[kept..]) == week.restocking
+}
+
+pub spec fn no_marble_is_lost(before: Game, after: Game) -> Bool {
+  (was, now) = (before.school.marbles.all, after.school.marbles.all)
+  was.size <= now.size and every at, marble in was { is_same(marble, now[at]) }
+}
+
+spec fn is_same(one: Marble, other: Marble) -> Bool {
+  one.serial == other.serial and one.kind == other.kind
+}
+
+// Each defeat is remembered. Only a summer forgives one, and a newcomer has a clean slate.
+pub spec fn grudges_add_up(before: Game, after: Game, week: Week) -> Bool {
+  every seat: Seat, rival: Seat {
+    defeats = before.school.children[seat].defeats[rival] + defeats_in(bouts_of(week), seat, rival)
+    after.school.children[seat].defeats[rival]
+      == if leaves(before, seat) or leaves(before, rival) {
+        0
+      } else if ends_the_year(before) {
+        max(0, defeats - 1)
+      } else {
+        defeats
+      }
+  }
+}
+
+// Nobody plays a child whom they refused as the week began, or loses to anyone a fourth time.
+pub spec fn refusals_are_respected(before: Game, week: Week) -> Bool {
+  (every bout in bouts_of(week) { before.school.will_play(bout.winner, bout.loser) })
+    and every seat: Seat, rival: Seat {
+      before.school.children[seat].defeats[rival] + defeats_in(bouts_of(week), seat, rival) <= 3
+    }
+}
