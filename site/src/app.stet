@@ -5,11 +5,42 @@ import ./milestone { MilestoneDialog }
 import ./records/child_card { ChildCard }
 import ./records/records { Records }
 import ./rules/calendar
-import ./rules/marbles { Seat }
+import ./rules/child { Child }
+import ./rules/counter
+import ./rules/craze
+import ./rules/game { Game }
+import ./rules/keeps
+import ./rules/marbles { Register, Seat }
+import ./rules/shop { Shop }
+import ./rules/tournament
+import ./saved { Saved }
 import ./stage { Stage }
 import ./state
 import ./top_bar { TopBar }
 import ./yard/marble_art
+
+// The claims about a week or a decision say nothing of other code. These cover every handler, and
+// leave each way of changing a marble, a purse or a grudge to the functions that account for it.
+claim never uses Register.deliver except [Game.new, Shop.order_box]
+claim never uses Register.hand_over except [Game.new, counter.open_up, keeps.swap]
+claim never uses Register.award except [keeps.play, tournament.hold]
+claim never uses Register.carry_off except [craze.summer]
+claim never uses Child.collect_allowance except [Game.play_week]
+claim never uses Child.pay except [counter.serve]
+claim never uses Child.receive except [counter.buy_back]
+claim never uses Child.note_defeat except [keeps.play]
+claim never uses Child.forget_rival except [craze.summer]
+claim never uses Child.move_up except [craze.summer]
+
+// And those run only as part of a week, which is played only by way of the saved game.
+claim never uses counter.open_up except [Game.play_week]
+claim never uses counter.serve except [Game.play_week]
+claim never uses counter.buy_back except [Game.play_week]
+claim never uses keeps.play except [Game.play_week]
+claim never uses keeps.swap except [Game.play_week]
+claim never uses tournament.hold except [Game.play_week]
+claim never uses craze.summer except [Game.play_week]
+claim never uses Game.play_week except [Saved.play_week]
 
 action ask_to_start_over() {
   skip if running

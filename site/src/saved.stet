@@ -1,6 +1,7 @@
 // What's kept in the browser between visits.
 import json { Json }
 import ./records/report { Report }
+import ./rules/accounts
 import ./rules/craze { Leaver }
 import ./rules/decision { Decision, carry_out }
 import ./rules/game { Ending, Game, Week }
@@ -13,13 +14,28 @@ pub data Saved { game: Game, last_week: Report? = none, milestone: Milestone? = 
 pub Saved is Json
 
 pub fn Saved.decide(edit self, decision: Decision) {
+  claim identical(@game, decided(old @game, decision))
+
   premises = @game.shop.premises
   carry_out(edit @game, decision)
   if premises != :emporium and @game.shop.premises == :emporium { @milestone = :emporium }
 }
 
+fn decided(game: Game, decision: Decision) -> Game {
+  var after = game
+  carry_out(edit after, decision)
+  after
+}
+
 // No week is played once the shop has closed.
 pub fn Saved.play_week(edit self) -> Week? {
+  claim (result is none) == (old @game.ending() is not none)
+  claim if result is some(week) {
+    accounts.all_add_up(old @game, @game, week)
+  } else {
+    identical(self, old self)
+  }
+
   if @game.ending() is not none { return none }
   before = @game
   week = @game.play_week()

@@ -1,8 +1,11 @@
+import json
 import test_tabs { css, open_tab, wait }
 import ./money { money }
 import ./page_helpers { open_game, text_of }
 import ./rules/balance { mind_the_jars, mind_the_playground }
+import ./rules/decision { carry_out }
 import ./rules/game { Game }
+import ./saved { Saved }
 
 with test_tabs
 
@@ -86,4 +89,19 @@ test "the game goes on when the browser has no room to save it" {
   expect text_of(tab, "#till") == "$4.20"
   for _ in 0..2 { tab.click("Ring the bell") }
   expect tab.is_visible("Week 3 of 12")
+}
+
+test "the page changes the game just as the rules do, through a summer and a reload" {
+  var game = Game { ..Game(3), week: 10 }
+  tab = open_game(game)
+  for _ in 0..3 {
+    tab.click("Order 30 Clay for 60¢")
+    carry_out(edit game, :order_box(:clay))
+    tab.click("Ring the bell")
+    _ = game.play_week()
+    if tab.count(css("dialog")) > 0 { tab.press("escape") }
+    tab.reload()
+    stored = tab.stored(:local, "marble-shop") else panic("the game should be saved")
+    expect json.decode<Saved>(stored).game == game
+  }
 }

@@ -9,6 +9,17 @@ import ./marbles { Marble, Seat, cost_of }
 import ./recess { bouts_in }
 import ./shop { tournament_fee }
 
+pub spec fn all_add_up(before: Game, after: Game, week: Week) -> Bool {
+  purses_add_up(before, after, week)
+    and nobody_overspends(before, week)
+    and till_adds_up(before, after, week)
+    and pouches_add_up(before, after, week)
+    and shop_is_the_only_source(before, after, week)
+    and (ends_the_year(before) or no_marble_is_lost(before, after))
+    and grudges_add_up(before, after, week)
+    and refusals_are_respected(before, week)
+}
+
 // Every game of the week, at recess or in the tournament.
 pub spec fn bouts_of(week: Week) -> [Bout] {
   bouts_in(week.recesses) + if week.tournament is some(cup) { bouts_in(cup.rounds) } else { [] }

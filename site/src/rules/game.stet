@@ -66,14 +66,7 @@ pub fn Game.ending(self) -> Ending? {
 
 // The luck of each week comes from the seed, so reloading the page can't change it.
 pub fn Game.play_week(edit self) -> Week {
-  claim accounts.purses_add_up(old self, self, result)
-  claim accounts.nobody_overspends(old self, result)
-  claim accounts.till_adds_up(old self, self, result)
-  claim accounts.pouches_add_up(old self, self, result)
-  claim accounts.shop_is_the_only_source(old self, self, result)
-  claim accounts.ends_the_year(old self) or accounts.no_marble_is_lost(old self, self)
-  claim accounts.grudges_add_up(old self, self, result)
-  claim accounts.refusals_are_respected(old self, result)
+  claim accounts.all_add_up(old self, self, result)
   claim @week == old @week + 1
 
   var rng = random.stream(@seed, @week)
