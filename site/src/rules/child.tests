@@ -46,3 +46,7 @@ test "a child with no marbles skips, and one who has lost interest reads" {
   child.cheer(-41)
   expect child.pastime(0) == :rope and child.pastime(1) == :comics
 }
+
+test "an older child gets more pocket money" {
+  expect [1, 6].map(grade => Child(ada().nature, grade, 60).allowance()) == [16, 26]
+}

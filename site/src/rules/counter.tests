@@ -98,3 +98,9 @@ test "neither the bags nor the shoppers take the tournament's prize" {
   expect (morning.bags.size, morning.sales.size) == (bags, sales)
   expect school.marbles.tally(:shop).of(:clay) == 1
 }
+
+test "a child buys at most four marbles in a visit" {
+  var school = stocked_school(), shop = priced_shop()
+  school.children[0].receive(500)
+  expect serve(edit school, edit shop, 0).size == 4
+}

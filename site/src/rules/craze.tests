@@ -51,3 +51,22 @@ test "a summer forgives each rival one defeat, and the purses of those who stay 
   expect school.children[0].defeats[..5] == [0, 0, 1, 2, 0]
   expect school.children[0].purse == 40 and school.children[5].purse == 0
 }
+
+test "a newcomer looks around the yard, and so knows what's common" {
+  var school = plain_school(), rng = random.new(1)
+  for seat in all_seats() { give(edit school, seat, :clay, 1) }
+  school.children[7] = Child(school.children[7].nature, 6, 50)
+  _ = summer(edit school, edit rng)
+
+  // There are 24 peeks, and only the newcomer's own pouch is empty.
+  expect 20 <= school.children[7].seen.of(:clay) <= 24 and school.children[8].seen.total() == 0
+}
+
+test "over a weekend old sightings fade, and a child sees their own pouch and two others" {
+  var school = plain_school(), rng = random.new(1)
+  for seat in all_seats() { give(edit school, seat, :clay, 8) }
+  school.children[3].see(:galaxy, 60)
+  weekend(edit school, 0, edit rng)
+  expect school.children[3].seen.of(:galaxy) == 50
+  expect school.children.all(child => child.seen.of(:clay) == 8 + 2 * 5)
+}

@@ -93,4 +93,18 @@ test "a swap moves one marble each way, and leaves the rest of both pouches" {
     == Swap { first: 0, second: 1, first_gives: :clay, second_gives: :steelie }
   expect (school.pouch(0).of(:clay), school.pouch(0).of(:steelie)) == (2, 1)
   expect (school.pouch(1).of(:clay), school.pouch(1).of(:steelie)) == (1, 3)
+
+  // Each has now seen the kind that they got.
+  expect (school.children[0].seen.of(:clay), school.children[0].seen.of(:steelie)) == (30, 2)
+  expect (school.children[1].seen.of(:clay), school.children[1].seen.of(:steelie)) == (2, 30)
+}
+
+test "the winner sees the prize twice over, and each child gets a peek at the other's pouch" {
+  var school = plain_school(), rng = random.new(each(0..4))
+  kinds = [Kind.clay, :galaxy]
+  for seat, kind in kinds { give(edit school, seat, kind, 3) }
+  bout = play(edit school, 0, 1, edit rng) else panic("they should have played")
+  (winner, loser) = (school.children[bout.winner], school.children[bout.loser])
+  expect winner.seen.of(kinds[bout.loser]) == 2 + 3 and winner.seen.total() == 5
+  expect loser.seen.of(kinds[bout.winner]) == 3 and loser.seen.total() == 3
 }

@@ -32,3 +32,9 @@ test "an empty yard has a quiet recess" {
   recess = hold(edit school, edit rng)
   expect recess.bouts.is_empty() and recess.swaps.is_empty() and recess.refusals.is_empty()
 }
+
+test "a child doesn't ask someone whom they refuse, and finds another game" {
+  var school = plain_school()
+  for _ in 0..3 { school.children[0].note_defeat(1) }
+  expect children_to_ask(school, 0, [1, 2]) == [2] and children_to_ask(school, 1, [0, 2]) == [0, 2]
+}

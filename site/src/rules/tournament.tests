@@ -51,3 +51,12 @@ test "the crowd is stirred less by a common prize, or soon after another tournam
   _ = hold(edit school, open_cup, weeks_rested, edit rng)
   expect school.children[40].zeal == zeal
 }
+
+test "everyone sees the prize, and the Beginners' Cup thrills only those who are in it" {
+  var school = school_with_players(4)
+  excite(edit school, Sponsorship { cup: :beginners, prize: :galaxy }, [0, 1, 2, 3], 3)
+  expect school.children.all(child => child.seen.of(:galaxy) == 1)
+
+  // A prize that's worth 60¢ adds 12.
+  expect school.children[2].zeal == 40 + 12 and school.children[4].zeal == 1 + 12
+}
