@@ -2,7 +2,7 @@
 import ./game { Game }
 import ./kinds { Kind }
 import ./marbles { only_delivered }
-import ./shop { BagCount, Offer, Price, Sponsorship }
+import ./shop { BagCount, Offer, Price, Shop, Sponsorship, tournament_fee }
 
 pub type Decision =
   | order_box(Kind)
@@ -35,6 +35,12 @@ pub fn carry_out(edit game: Game, decision: Decision) {
     identical(game.school.marbles, old game.school.marbles)
   }
 
+  // Apart from orders, only a move costs anything for good.
+  claim if decision is not :order_box(_) {
+    has_moved = game.shop.premises != old game.shop.premises
+    funds(game.shop) == funds(old game.shop) - if has_moved { game.shop.premises.price } else { 0 }
+  }
+
   edit shop = game.shop
   match decision {
     :order_box(kind) => shop.order_box(edit game.school.marbles, kind)
@@ -47,4 +53,9 @@ pub fn carry_out(edit game: Game, decision: Decision) {
     :call_off_tournament => shop.call_off_tournament()
     :expand => shop.expand()
   }
+}
+
+// The till, with the fee that calling off a tournament would bring back.
+spec fn funds(shop: Shop) -> Int {
+  shop.till + if shop.sponsorship is not none { tournament_fee } else { 0 }
 }

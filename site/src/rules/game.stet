@@ -59,6 +59,8 @@ pub fn Game.new(seed: Int) -> Game {
 pub fn Game.outlook(self) -> calendar.Outlook { calendar.outlook(@seed, @week) }
 
 pub fn Game.ending(self) -> Ending? {
+  claim (result is none) == (@quiet_weeks < 3 and @weeks_in_debt < 3)
+
   if @quiet_weeks >= weeks_of_grace { return :craze_over }
   if @weeks_in_debt >= weeks_of_grace { return :in_debt }
   none
@@ -68,6 +70,8 @@ pub fn Game.ending(self) -> Ending? {
 pub fn Game.play_week(edit self) -> Week {
   claim accounts.all_add_up(old self, self, result)
   claim @week == old @week + 1
+  claim @weeks_in_debt == if @shop.till < 0 { old @weeks_in_debt + 1 } else { 0 }
+  claim @quiet_weeks == if @school.seats_at(:marbles).size < 8 { old @quiet_weeks + 1 } else { 0 }
 
   var rng = random.stream(@seed, @week)
   outlook = @outlook()
@@ -119,7 +123,13 @@ fn Game.hold_tournament(edit self, edit rng: Rng) -> Tournament? {
   claim @shop.till
     == old @shop.till
       + if result is none and old @shop.sponsorship is not none { tournament_fee } else { 0 }
-  claim @shop.sponsorship is none and @shop.premises == old @shop.premises and @week == old @week
+  claim @shop.sponsorship is none and @shop.premises == old @shop.premises
+  claim identical(self, Game {
+    ..old self,
+    school: @school,
+    shop: @shop,
+    weeks_since_cup: @weeks_since_cup,
+  })
 
   weeks_rested = @weeks_since_cup
   @weeks_since_cup += 1
@@ -137,7 +147,8 @@ fn Game.hold_tournament(edit self, edit rng: Rng) -> Tournament? {
 fn Game.restock(edit self, morning: Morning) -> Int {
   claim only_delivered(old @school.marbles, @school.marbles, result)
   claim identical(@school.children, old @school.children)
-  claim @shop.till == old @shop.till - result and @week == old @week
+  claim @shop.till == old @shop.till - result
+  claim identical(self, Game { ..old self, school: @school, shop: @shop })
 
   var outflow = morning.sold()
   outflow.add(@shop.bag_kind, morning.bags.size * counter.bag_size)
@@ -146,6 +157,8 @@ fn Game.restock(edit self, morning: Morning) -> Int {
 
 fn Game.close_the_books(edit self) {
   claim identical(@school, old @school) and identical(@shop, old @shop) and @week == old @week + 1
+  claim @weeks_in_debt == if @shop.till < 0 { old @weeks_in_debt + 1 } else { 0 }
+  claim @quiet_weeks == if @school.seats_at(:marbles).size < 8 { old @quiet_weeks + 1 } else { 0 }
 
   is_quiet = @school.seats_at(:marbles).size < fewest_players
   @quiet_weeks = if is_quiet { @quiet_weeks + 1 } else { 0 }

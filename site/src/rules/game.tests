@@ -1,5 +1,5 @@
 import ./balance { mind_the_jars, mind_the_playground }
-import ./helpers { plain_school }
+import ./helpers { give, plain_school }
 import ./shop { Sponsorship }
 
 test "every week's marbles and money are accounted for, and the skippers have none" {
@@ -96,4 +96,25 @@ test "the ledger records the yard and the till as the next week begins" {
   expect entry.skippers == game.school.marbles.pouches().count(pouch => pouch.total() == 0)
   expect entry.players == game.school.pastimes().count(pastime => pastime == :marbles)
   expect entry.week == 1 and entry.till == game.shop.till and entry.rates[2] == 60
+}
+
+test "three weeks with fewer than eight playing end the craze, but an eighth starts the count again" {
+  var game = Game { ..Game(1), school: plain_school() }
+  for seat in 0..7 { give(edit game.school, seat, :clay, 200) }
+  for _ in 0..2 { _ = game.play_week() }
+  var rescued = copy game
+  expect game.ending() is none
+  _ = game.play_week()
+  expect game.ending() == :craze_over
+  give(edit rescued.school, 7, :clay, 200)
+  _ = rescued.play_week()
+  expect rescued.quiet_weeks == 0
+}
+
+test "an empty till isn't a debt" {
+  (till, weeks_in_debt) = each((60, 0), (59, 1))
+  var game = idle_game(:ordinary)
+  game.shop.till = till
+  _ = game.play_week()
+  expect game.weeks_in_debt == weeks_in_debt
 }
