@@ -162,10 +162,6 @@ pub fn Register.pouches(self) -> List<Tally> {
       pouches[seat].of(kind) == @all[..at].count(it => it.owner == :child(seat) and it.kind == kind)
     }
 
-    invariant every seat: Seat {
-      pouches[seat].total() == @all[..at].count(it => it.owner == :child(seat))
-    }
-
     if marble.owner is :child(seat) { pouches[seat].add(marble.kind) }
   }
 

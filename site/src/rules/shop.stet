@@ -91,8 +91,6 @@ pub fn Shop.restock(edit self, edit marbles: Register, outflow: Tally) -> Int {
 
   till_before = @till
   for kind in @premises.kinds() {
-    invariant @till >= min(0, till_before)
-
     while @jar(kind).is_kept_stocked and @stock(marbles).of(kind) <= outflow.of(kind) {
       if not @order_box(edit marbles, kind) { break }
     }

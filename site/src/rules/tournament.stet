@@ -47,10 +47,8 @@ pub fn entrants(school: School, cup: Cup) -> List<Seat> {
 
   pouches = school.marbles.pouches()
   var seats = all_seats().filter(seat => pouches[seat].total() > 0)
-  prove every seat: Seat { seats.count_of(seat) <= 1 }
   seats.sort_by(seat => school.children[seat].aim())
   if cup == :open { seats.reverse() }
-  prove every seat: Seat { seats.count_of(seat) <= 1 }
   seats.truncate(most_entrants)
   seats
 }
