@@ -3,7 +3,7 @@ import random { Rng }
 import ./child { Child }
 import ./kinds { Kind, Tally }
 import ./marbles { Register, Seat, are_same_marbles, only_passed, passed }
-import ./school { School, all_seats, grudges_stand, purses_stand }
+import ./school { School, all_seats, grudges_stand }
 import ./shop { Shop }
 
 pub const bag_size = 6
@@ -61,8 +61,8 @@ spec fn trades_of(trades: [Trade], seat: Seat, kind: Kind) -> Int {
   trades.count(trade => trade.seat == seat and trade.kind == kind)
 }
 
-// Whether each child's purse and pouch have changed by just what the morning's record says, and
-// nothing else of theirs has but their keenness and what they've seen.
+// Whether each child's purse and pouch have changed by just what the morning's record says, with no
+// marble made or lost, and no grudge changed.
 pub spec fn Morning.explains(self, before: School, after: School, bag_kind: Kind) -> Bool {
   are_same_marbles(before.marbles, after.marbles)
     and grudges_stand(before, after)

@@ -1,6 +1,6 @@
 // How the craze feeds itself or fades from week to week, and from year to year.
 import random { Rng }
-import ./child { Child, top_grade }
+import ./child { top_grade }
 import ./marbles { Marble, Owner, Seat, child_count }
 import ./school { School, all_seats, newcomer, only_moods_changed }
 
@@ -84,34 +84,17 @@ pub fn summer(edit school: School, edit rng: Rng) -> List<Leaver> {
 
   leaving = all_seats().filter(seat => school.children[seat].grade == top_grade)
   prove every seat: Seat { leaving.has(seat) == is_leaving(school, :child(seat)) }
-  for edit child in school.children { spend_summer(edit child) }
+  move_everyone_up(edit school)
+  var leavers = replace_leavers(edit school, leaving, edit rng)
 
-  spec moved_up = school
-  prove every seat: Seat {
-    (was, now) = ((old school).children[seat], school.children[seat])
-    if was.grade < top_grade {
-      (now.nature, now.grade, now.purse) == (was.nature, was.grade + 1, was.purse)
-        and every rival: Seat { now.defeats[rival] == max(0, was.defeats[rival] - 1) }
-    }
-  }
-
-  var leavers = List<Leaver>()
-  for done, seat in leaving {
-    invariant have_left(moved_up, school, leaving[..done])
-    invariant school.marbles.all.size == old school.marbles.all.size - carried_off(leavers)
-
-    leavers.push(replace_leaver(edit school, seat, edit rng))
-    proof carried_off_in_turn(moved_up.marbles.all, leaving[..done], seat)
-    prove leaving[..done + 1] == leaving[..done] + [seat]
-  }
-
-  prove have_left(moved_up, school, leaving)
+  // The marbles that went from those seats are the sixth grade's.
   proof filter_same(
-    moved_up.marbles.all,
+    (old school).marbles.all,
     marble => not is_among(marble.owner, leaving),
     marble => not is_leaving(old school, marble.owner),
   )
   prove is_summer_between(old school, school)
+
   spec replaced = school
   for seat in leaving {
     invariant only_moods_changed(replaced, school)
@@ -123,17 +106,37 @@ pub fn summer(edit school: School, edit rng: Rng) -> List<Leaver> {
   leavers
 }
 
-fn spend_summer(edit child: Child) {
-  claim if old child.grade < top_grade {
-    (child.nature, child.grade, child.purse)
-        == (old child.nature, old child.grade + 1, old child.purse)
-      and every rival: Seat {
-        child.defeats[rival] == max(0, (old child).defeats[rival] - 1)
-      }
+fn move_everyone_up(edit school: School) {
+  claim identical(school.marbles, old school.marbles)
+  claim every seat: Seat {
+    (was, now) = ((old school).children[seat], school.children[seat])
+    if was.grade < top_grade {
+      (now.nature, now.grade, now.purse) == (was.nature, was.grade + 1, was.purse)
+        and every rival: Seat { now.defeats[rival] == max(0, was.defeats[rival] - 1) }
+    }
   }
 
-  if child.grade < top_grade { child.move_up() }
-  child.cheer(-summer_fading)
+  for edit child in school.children {
+    if child.grade < top_grade { child.move_up() }
+    child.cheer(-summer_fading)
+  }
+}
+
+fn replace_leavers(edit school: School, seats: [Seat], edit rng: Rng) -> List<Leaver> {
+  claim have_left(old school, school, seats)
+  claim school.marbles.all.size == old school.marbles.all.size - carried_off(result)
+
+  var leavers = List<Leaver>()
+  for done, seat in seats {
+    invariant have_left(old school, school, seats[..done])
+    invariant school.marbles.all.size == old school.marbles.all.size - carried_off(leavers)
+
+    leavers.push(replace_leaver(edit school, seat, edit rng))
+    proof carried_off_in_turn((old school).marbles.all, seats[..done], seat)
+    prove seats[..done + 1] == seats[..done] + [seat]
+  }
+
+  leavers
 }
 
 // Whether newcomers have taken these seats, and all else stands.

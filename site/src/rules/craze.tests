@@ -55,7 +55,7 @@ test "a summer forgives each rival one defeat, and the purses of those who stay 
 test "a newcomer looks around the yard, and so knows what's common" {
   var school = plain_school(), rng = random.new(1)
   for seat in all_seats() { give(edit school, seat, :clay, 1) }
-  school.children[7] = Child(school.children[7].nature, 6, 50)
+  school.children[7] = child.Child(school.children[7].nature, 6, 50)
   _ = summer(edit school, edit rng)
 
   // There are 24 peeks, and only the newcomer's own pouch is empty.

@@ -27,7 +27,7 @@ pub spec fn purses_stand(before: School, after: School) -> Bool {
   every seat: Seat { after.children[seat].purse == before.children[seat].purse }
 }
 
-// Whether nothing has changed but how keen the children are, and what they've seen.
+// Whether the marbles, purses and grudges all stand. Keenness and sightings may have changed.
 pub spec fn only_moods_changed(before: School, after: School) -> Bool {
   identical(after.marbles, before.marbles)
     and grudges_stand(before, after)
