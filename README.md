@@ -22,38 +22,76 @@ eight children playing. The game is saved in the browser after every move.
 
 ## The rules that it keeps
 
-**Every marble has exactly one owner.** Each is an entry in one register, with one owner, and the jars
-and pouches are counted from there. It's proved that the serial numbers always rise, so no marble is
-listed twice. The counting is only tested.
+A week keeps a record of its sales, buybacks, bags, games, swaps and prize. What's proved of a whole week
+is in site/src/rules/accounts.stet, and compares the game before and after with that record.
 
-**Games only transfer marbles.** It's proved that no game, swap, recess or tournament round makes or
-loses a marble, changes its kind, takes one from the shop or touches a purse, and that a game moves
-marbles only from its loser to its winner. That games do get played, for the right stake, is only tested.
-So is the count over whole weeks, with their sales, prizes and summers.
+**Every marble has exactly one owner.** Each is an entry in one register, with one owner. It's proved that
+the serial numbers always rise, so no marble is listed twice, and that the pouches and the shop's marbles
+are counted rightly from there. Keeping a tournament's prize out of the jars is only tested.
 
-**Children value each kind by how rarely they have seen it.** It's proved that a kind which a child has
-seen less of is never worth less to them, that a sale is at the jar's price and no more than the buyer's
-valuation, and that a swap happens only if both children value what they get above what they give. The
-exact figures, and how sightings are counted and fade, are only tested.
+**The shop is the only source of new marbles.** It's proved that any marble which is new after a week or a
+decision belongs to the shop, and that the shop has paid its cost. It's also proved that no marble goes
+missing except in summer, and that a summer takes just the sixth grade's. The marbles that a new game
+begins with, in the jars and the pouches, are outside these proofs.
 
-**Children never spend beyond their pocket money.** It's proved that a purse is never below nothing, that
-a visit to the shop costs no more than the purse held, and that the till gains exactly what the purse
-loses. A purse holds savings and the proceeds of buybacks too. Paying the allowance once a week is only
+**The counter moves just the marbles that it names.** It's proved that a sale, a buyback or a bag moves the
+kind and number on record between the shop and that child, and no others, and that bags go only to
+children who have no marbles. Who comes in, what they choose and who is first for a bag are only tested.
+
+**Games only transfer marbles.** It's proved that:
+
+- No game, swap, recess or tournament round makes or loses a marble, changes its kind, takes one from the
+  shop or touches a purse.
+- Two children who meet for a game do play, if both have marbles and neither refuses. The stake goes from
+  the loser to the winner, and is a third of the smaller pouch, rounded up, and at most ten.
+- A swap moves one marble of each agreed kind, and no other.
+- In a recess or a round, a marble leaves only a child who lost or swapped, and goes only to one who won or
+  swapped.
+- A tournament's prize goes from the shop to the one entrant who was never knocked out.
+- Over a whole week, the size of each pouch changes by just what's on record.
+
+Over a recess or a week, those proofs count marbles and don't follow each kind. A test does, against a plain
+model. Who meets whom, who enters a tournament, who wins, which kinds are staked, and that a swap is found
+when there is one, are only tested.
+
+**Children value each kind by how rarely they have seen it.** It's proved that worth depends on sightings
+alone, that a kind which a child has seen less of is never worth less to them, and that one they haven't
+seen is worth more than one they have. It's also proved that a sale is at the jar's price and no more than
+the buyer's valuation, that a buyback is at the shop's offer and no less than the seller's, and that a swap
+happens only if both children value what they get above what they give. The exact figures, and how
+sightings are counted and fade, are only tested.
+
+**Children never spend beyond their pocket money.** It's proved that a purse is never below nothing, and
+that in a week no child spends more than they brought to school. That's their savings, which include
+earlier buybacks, and the week's allowance, up to four allowances in all. It's proved that each purse ends
+the week with just that, less its purchases and plus its buybacks, and that a newcomer's is empty. The
+till is accounted for in the same way. The size of an allowance, and which weeks double it, are only
 tested.
 
-**Children refuse opponents who have beaten them too often.** It's proved that every game adds one to the
-loser's count of defeats by that winner, that no count passes three, and that there's no game if either
-child refuses. Tournaments use the same function for their games. Each summer forgives one defeat, which
-is only tested.
+**Children refuse opponents who have beaten them too often.** It's proved that a child refuses exactly
+those against whom they count three defeats, and that there's no game, at recess or in a tournament,
+if either child refuses. Over a whole week, it's proved that each game adds one to the loser's count, that
+no count passes three, and that only a summer lowers one. A summer forgives each rival one defeat, and
+clears the counts of those who leave and against them.
 
-**Children who lose everything take up jump rope.** It's proved that a child's pastime is the rope exactly
-when the number of marbles that it's given is 0. Passing it the right number is only tested.
+**Children who lose everything take up jump rope.** It's proved that the school counts a child as jumping
+rope exactly when the register has no marble of theirs. When a child is bored is only tested.
 
 It's also proved that nothing the shopkeeper decides between weeks takes the till into debt, or changes a
-child or a marble that already exists.
+child or a marble that already exists, and that a decision moves money only for a box, a tournament's fee
+or new premises. It's proved that the shop closes after three weeks in a row in debt, or with fewer than
+eight playing, and that no week is played after that.
 
-All that the page shows is only tested, and so is the game's balance. Whole games are played by a
-shopkeeper who only sells, and loses, and by one who looks after the playground, and wins.
+### Where the proofs stop
+
+- They're about calls that return. That a week never panics is only tested, with generated decisions.
+- They reach as far as the saved game's two methods, in saved.stet. The compiler checks, by the claims in
+  app.stet, that no handler moves a marble, pays a child or changes a grudge by calling the rules out of
+  turn. A handler could still assign to the till or replace a child, and that none does is only tested.
+- A save is checked at run time, as it's read, for its serial numbers, purses and counts of defeats. Nothing
+  checks that honest play could have led to it.
+- All that the page shows is only tested, and so are keenness and the game's balance. Whole games are played
+  by a shopkeeper who only sells, and loses, and by one who looks after the playground, and wins.
 
 ## Where the brief was silent
 
@@ -69,6 +107,7 @@ shopkeeper who only sells, and loses, and by one who looks after the playground,
 
 In site/src, rules/ is the simulation, and has no vars or views. yard/ draws it, counter/ has the
 shopkeeper's controls, and records/ has the gossip, the roll and the charts. state.stet holds the game.
+proofs/found keeps the proofs that took a long search, and `stet prove` writes it.
 
 The page uses Stet's look, icons, tabs, dialogs, tooltips and data table. It leaves out toasts, since the
 week's news has to stay while you plan, and shortcuts, since the bell keeps the focus and Enter rings it
