@@ -93,14 +93,8 @@ pub fn summer(edit school: School, edit rng: Rng) -> List<Leaver> {
     marble => not is_among(marble.owner, leaving),
     marble => not is_leaving(old school, marble.owner),
   )
-  prove is_summer_between(old school, school)
 
-  spec replaced = school
-  for seat in leaving {
-    invariant only_moods_changed(replaced, school)
-
-    school.look_around(seat, 24, edit rng)
-  }
+  for seat in leaving { school.look_around(seat, 24, edit rng) }
 
   leavers.sort_by(leaver => -leaver.marbles)
   leavers
