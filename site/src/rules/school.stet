@@ -111,6 +111,7 @@ pub fn School.pastimes(self) -> List<Pastime> {
 }
 
 pub fn School.seats_at(self, pastime: Pastime) -> List<Seat> {
+  claim every seat: Seat { result.count_of(seat) <= 1 }
   claim every seat: Seat {
     result.has(seat) == (@children[seat].pastime(@marbles.held_by(:child(seat))) == pastime)
   }
