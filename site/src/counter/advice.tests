@@ -41,3 +41,8 @@ test "trouble is pointed out ahead of chances" {
   game.quiet_weeks = 2
   expect says(game, "1 week to get 8 children")
 }
+
+test "a dying craze doesn't hide the last week to pay the rent" {
+  game = Game { ..thriving(), weeks_in_debt: 2, quiet_weeks: 1 }
+  expect advice(game).text.starts_with("You're behind with the rent, and have 1 week to catch up.")
+}
