@@ -46,3 +46,25 @@ test "a dying craze doesn't hide the last week to pay the rent" {
   game = Game { ..thriving(), weeks_in_debt: 2, quiet_weeks: 1 }
   expect advice(game).text.starts_with("You're behind with the rent, and have 1 week to catch up.")
 }
+
+test "each threat is named with its deadline, and the first deadline is the day the shop closes" {
+  (weeks_in_debt, quiet_weeks) = (each(0..3), each(0..3))
+  var game = Game { ..thriving(), weeks_in_debt, quiet_weeks }
+  note = advice(game)
+  (to_pay, to_revive) = (3 - weeks_in_debt, 3 - quiet_weeks)
+  expect note.text.contains("{to_pay.with_noun("week", "weeks")} to catch up") == (to_pay < 3)
+  expect note.text.contains("{to_revive.with_noun("week", "weeks")} to get 8") == (to_revive < 3)
+  expect note.is_urgent == (to_pay < 3 or to_revive < 3)
+  if not note.is_urgent { return }
+
+  // Nothing gets better from here on.
+  game.school = plain_school()
+  game.shop.till = -1000
+  var weeks_left = 0
+  while game.ending() is none {
+    _ = game.play_week()
+    weeks_left += 1
+  }
+
+  expect note.text.words().list().filter_map(word => word.to_int()).first() == weeks_left
+}
