@@ -20,16 +20,19 @@ pub fn advice(game: Game) -> Advice {
   Advice { text }
 }
 
+// With two threats there's no room for their cures, and the one that's nearer comes first.
 fn warning(game: Game) -> Text? {
   if game.ending() is not none { return "The shutters are down. Shall we try another corner?" }
-  if game.quiet_weeks > 0 {
-    weeks = (weeks_of_grace - game.quiet_weeks).with_noun("week", "weeks")
-    return "The craze is dying! You have {weeks} to get {fewest_players} children playing. Try beginner bags and a tournament."
+  to_revive = (weeks_of_grace - game.quiet_weeks).with_noun("week", "weeks")
+  to_pay = (weeks_of_grace - game.weeks_in_debt).with_noun("week", "weeks")
+  craze = "The craze is dying! You have {to_revive} to get {fewest_players} children playing."
+  rent = "You're behind with the rent, and have {to_pay} to catch up."
+  match (game.quiet_weeks, game.weeks_in_debt) {
+    (0, 0) => none
+    (_, 0) => "{craze} Try beginner bags and a tournament."
+    (0, _) => "{rent} Sell what's in the jars, cheaply if you must."
+    (quiet, in_debt) => if in_debt > quiet { "{rent} {craze}" } else { "{craze} {rent}" }
   }
-
-  if game.weeks_in_debt == 0 { return none }
-  weeks = (weeks_of_grace - game.weeks_in_debt).with_noun("week", "weeks")
-  "You're behind with the rent, and have {weeks} to catch up. Sell what's in the jars, cheaply if you must."
 }
 
 fn welcome(game: Game) -> Text? {
