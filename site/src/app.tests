@@ -3,6 +3,7 @@ import ./page_helpers { open_game, text_of }
 import ./rules/calendar
 import ./rules/game { Game }
 import ./rules/helpers { give, plain_school }
+import ./rules/kinds { Kind }
 
 with test_tabs
 
@@ -156,6 +157,24 @@ test "a jar and its buyback show what the children think" {
     expect text_of(tab, "#offer-clay .sellers") == words
     tab.click("Raise Clay offer")
   }
+}
+
+test "the offer that's quoted for a kind allows for what its sellers would sooner part with" {
+  // She can spare two marbles. Both kinds are worth 12¢ to her, and Clay already fetches 20¢.
+  var game = Game { ..Game(1), school: plain_school() }
+  for kind in [Kind.clay, :cats_eye] {
+    give(edit game.school, 0, kind, 6)
+    game.school.children[0].see(kind, 48)
+  }
+
+  game.shop.jar(:clay).offer = 20
+  game.shop.jar(:cats_eye).offer = 12
+  tab = open_game(game)
+  tab.click("Buybacks")
+  expect text_of(tab, "#offer-cats_eye .sellers") == "sellers from 21¢"
+  tab.type("Cat's Eye offer", "21")
+  tab.press("enter")
+  expect text_of(tab, "#offer-cats_eye .sellers") == "about 2, for 42¢"
 }
 
 test "a jar that's kept stocked is refilled after the week, and the others aren't" {
