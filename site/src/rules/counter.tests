@@ -1,6 +1,6 @@
 import ./child { Nature }
 import ./helpers { give, plain_school }
-import ./shop { Sponsorship }
+import ./shop { Offer, Sponsorship }
 
 fn stocked_school() -> School {
   var school = plain_school()
@@ -103,4 +103,28 @@ test "a child buys at most four marbles in a visit" {
   var school = stocked_school(), shop = priced_shop()
   school.children[0].receive(500)
   expect serve(edit school, edit shop, 0).size == 4
+}
+
+data Holding { owner: Int, kind: Kind, count: u8, sightings: u8, offer: Offer } where 0 <= owner < 3
+
+fn is_bought_at(school: School, shop: Shop, kind: Kind, offer: Offer) -> Bool {
+  var yard = school, buyer = Shop { ..shop, till: 1_000_000 }
+  buyer.jar(kind).offer = offer
+  all_seats().flat_map(seat => buy_back(edit yard, edit buyer, seat)).any(it => it.kind == kind)
+}
+
+test "the lowest ask is the least offer that really buys a marble" (holdings: List<Holding>) {
+  var school = plain_school(), shop = Shop.open()
+  for holding in holdings {
+    give(edit school, holding.owner, holding.kind, holding.count % 16)
+    school.children[holding.owner].see(holding.kind, holding.sightings)
+    shop.jar(holding.kind).offer = holding.offer
+  }
+
+  kind = holdings.first()?.kind else Kind.clay
+  if lowest_ask(school, kind) is some(ask) {
+    expect is_bought_at(school, shop, kind, ask) and not is_bought_at(school, shop, kind, ask - 1)
+  } else {
+    expect not is_bought_at(school, shop, kind, 99)
+  }
 }
