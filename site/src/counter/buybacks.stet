@@ -29,7 +29,7 @@ pub view Buybacks() {
         <span class="sellers">
           if count > 0 {
             <strong>"about {count}, for {money(count * offer)}"</strong>
-          } else if lowest_ask(state.game.school, kind) is some(ask) {
+          } else if lowest_ask(state.game.school, state.game.shop, kind) is some(ask) {
             "sellers from {money(ask)}"
           } else {
             "none to spare"

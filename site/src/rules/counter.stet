@@ -4,7 +4,7 @@ import ./child { Child }
 import ./kinds { Kind, Tally }
 import ./marbles { Register, Seat, are_same_marbles, only_passed, passed }
 import ./school { School, all_seats, grudges_stand }
-import ./shop { Shop }
+import ./shop { Offer, Shop, max_price }
 
 pub const bag_size = 6
 
@@ -211,13 +211,16 @@ fn spares(child: Child, pouch: Tally, shop: Shop) -> List<Kind> {
   spares
 }
 
-// The least that anyone with marbles to spare would take for one of this kind.
-pub fn lowest_ask(school: School, kind: Kind) -> Int? {
-  pouches = school.marbles.pouches()
-  all_seats()
-    .filter(seat => pouches[seat].of(kind) > 0 and pouches[seat].total() > marbles_kept)
-    .map(seat => school.children[seat].worth_of(kind))
-    .min()
+// The least offer that would bring in one of this kind. A child sells only so many, and first those
+// that pay best, so it depends on the other offers too.
+pub fn lowest_ask(school: School, shop: Shop, kind: Kind) -> Offer? {
+  offers = List.filled_by(max_price, at => Offer(at + 1))
+  offers.get(offers.partition_point(offer => not has_sellers(school, shop, kind, offer)))
+}
+
+fn has_sellers(school: School, take shop: Shop, kind: Kind, offer: Offer) -> Bool {
+  shop.jar(kind).offer = offer
+  spares_on_offer(school, shop).of(kind) > 0
 }
 
 // What the children would sell back if they came in now.

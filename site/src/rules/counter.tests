@@ -1,6 +1,6 @@
 import ./child { Nature }
 import ./helpers { give, plain_school }
-import ./shop { Offer, Sponsorship }
+import ./shop { Sponsorship }
 
 fn stocked_school() -> School {
   var school = plain_school()
@@ -122,7 +122,7 @@ test "the lowest ask is the least offer that really buys a marble" (holdings: Li
   }
 
   kind = holdings.first()?.kind else Kind.clay
-  if lowest_ask(school, kind) is some(ask) {
+  if lowest_ask(school, shop, kind) is some(ask) {
     expect is_bought_at(school, shop, kind, ask) and not is_bought_at(school, shop, kind, ask - 1)
   } else {
     expect not is_bought_at(school, shop, kind, 99)
