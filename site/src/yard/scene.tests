@@ -28,3 +28,11 @@ test "there's one crown at most, even in a tie" {
   give(edit school, 3, :clay, 3)
   expect at_rest(school).richest() == 8
 }
+
+test "between weeks, a child isn't shown playing someone whom they refuse" {
+  var school = plain_school()
+  for seat in [Seat(0), 1] { give(edit school, seat, :clay, 1) }
+  for _ in 0..3 { school.children[0].note_defeat(1) }
+  scene = at_rest(school)
+  expect scene.rings.is_empty() and scene.actors.all(actor => actor.pose != :shooting)
+}
