@@ -36,3 +36,29 @@ test "between weeks, a child isn't shown playing someone whom they refuse" {
   scene = at_rest(school)
   expect scene.rings.is_empty() and scene.actors.all(actor => actor.pose != :shooting)
 }
+
+type Few = Int where 0 <= it < 8
+
+test "whatever the grudges, those at a ring would play, and only a grudge keeps a pair from one" (
+  players: List<Few>,
+  grudges: List<(Few, Few)>,
+) {
+  var school = plain_school()
+  for seat in players { give(edit school, seat, :clay, 1) }
+  for (seat, rival) in grudges {
+    while not school.children[seat].refuses(rival) { school.children[seat].note_defeat(rival) }
+  }
+
+  scene = at_rest(school)
+  expect has_room_for_everyone(scene)
+  for a in players {
+    for b in players {
+      (left, right) = (scene.actors[a], scene.actors[b])
+      if right.spot != Spot { x: left.spot.x + 80, y: left.spot.y } { continue }
+      are_willing = school.children[a].defeats[b] < 3 and school.children[b].defeats[a] < 3
+      has_ring = scene.rings.any(ring => ring.spot == Spot { x: left.spot.x + 40, y: left.spot.y })
+      expect has_ring == are_willing
+      expect [left, right].all(actor => (actor.pose == :shooting) == are_willing)
+    }
+  }
+}
