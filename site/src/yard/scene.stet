@@ -47,7 +47,13 @@ pub data Scene {
 // The yard between one week and the next.
 pub fn at_rest(school: School) -> Scene {
   var scene = Scene { caption: "Before school", pouches: school.marbles.pouches() }
-  for at, pair in school.seats_at(:marbles).chunks(2) { scene.chalk_ring(pair, patch(at)) }
+  for at, pair in school.seats_at(:marbles).chunks(2) {
+    if pair is [a, b] and not school.will_play(a, b) {
+      scene.face_off(pair, patch(at), :standing)
+    } else {
+      scene.chalk_ring(pair, patch(at))
+    }
+  }
 
   scene.place_the_rest(school.pastimes())
   scene
