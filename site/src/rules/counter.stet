@@ -215,12 +215,11 @@ fn spares(child: Child, pouch: Tally, shop: Shop) -> List<Kind> {
 // that pay best, so it depends on the other offers too.
 pub fn lowest_ask(school: School, shop: Shop, kind: Kind) -> Offer? {
   offers = List.filled_by(max_price, at => Offer(at + 1))
-  offers.get(offers.partition_point(offer => not has_sellers(school, shop, kind, offer)))
-}
-
-fn has_sellers(school: School, take shop: Shop, kind: Kind, offer: Offer) -> Bool {
-  shop.jar(kind).offer = offer
-  spares_on_offer(school, shop).of(kind) > 0
+  var trial = copy shop
+  offers.get(offers.partition_point(offer => {
+    trial.jar(kind).offer = offer
+    spares_on_offer(school, trial).of(kind) == 0
+  }))
 }
 
 // What the children would sell back if they came in now.
