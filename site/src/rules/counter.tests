@@ -67,6 +67,17 @@ test "bags go to the youngest who have no marbles, while the jar lasts" {
   expect school.pastimes()[50] == :marbles
 }
 
+test "a child who has just been given six of a kind doesn't pay for it as one they've never seen" {
+  var school = plain_school(), rng = random.new(1)
+  var shop = Shop { ..priced_shop(), bags_a_week: 1, bag_kind: :peppermint }
+  school.marbles.deliver(:peppermint, 10)
+  school.children[0].receive(60)
+  shop.jar(:peppermint).price = 60
+  morning = open_up(edit school, edit shop, edit rng)
+  expect morning.bags == [0] and morning.sales.is_empty()
+  expect school.children[0].worth_of(:peppermint) == 40
+}
+
 test "a child who has given up doesn't come in" {
   var school = stocked_school(), shop = priced_shop(), rng = random.new(1)
   for edit child in school.children {
