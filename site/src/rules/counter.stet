@@ -62,7 +62,8 @@ spec fn trades_of(trades: [Trade], seat: Seat, kind: Kind) -> Int {
 }
 
 // Whether each child's purse and pouch have changed by just what the morning's record says, with no
-// marble made or lost, and no grudge changed.
+// marble made or lost, and no grudge changed, and whether they've seen each marble that they
+// gained.
 pub spec fn Morning.explains(self, before: School, after: School, bag_kind: Kind) -> Bool {
   are_same_marbles(before.marbles, after.marbles)
     and grudges_stand(before, after)
@@ -72,6 +73,10 @@ pub spec fn Morning.explains(self, before: School, after: School, bag_kind: Kind
     and (every seat: Seat {
       after.marbles.held_by(:child(seat))
         == before.marbles.held_by(:child(seat)) + @marbles_gained(seat)
+    })
+    and (every seat: Seat, kind: Kind {
+      after.children[seat].seen.of(kind)
+        >= before.children[seat].seen.of(kind) + @gained_of(seat, kind, bag_kind)
     })
     and every seat: Seat, kind: Kind {
       after.marbles.held_of(:child(seat), kind)

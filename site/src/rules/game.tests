@@ -118,3 +118,27 @@ test "an empty till isn't a debt" {
   _ = game.play_week()
   expect game.weeks_in_debt == weeks_in_debt
 }
+
+fn have_seen_what_they_hold(school: School) -> Bool {
+  school.marbles.all.all(marble => match marble.owner {
+    :child(seat) => school.children[seat].seen.of(marble.kind) > 0
+    :shop => true
+  })
+}
+
+test "however a child comes by a marble, they have seen its kind from then on" (
+  seed: u32,
+  bag_kind: Kind,
+  plan: Sponsorship,
+) {
+  var school = plain_school(), rng = random.new(seed)
+  var shop = Shop { ..Shop.open(), bags_a_week: 8, bag_kind, sponsorship: plan }
+  for kind in Kind.all { school.marbles.deliver(kind, 13) }
+  pay_allowances(edit school, 2)
+  _ = counter.open_up(edit school, edit shop, edit rng)
+  expect have_seen_what_they_hold(school)
+  _ = hold_recesses(edit school, 1, edit rng)
+  expect have_seen_what_they_hold(school)
+  expect tournament.hold(edit school, plan, 3, edit rng) is not none
+  expect have_seen_what_they_hold(school)
+}
