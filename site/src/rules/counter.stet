@@ -289,6 +289,7 @@ fn give_bags(edit school: School, shop: Shop) -> List<Seat> {
     invariant Morning { bags: takers[..done] }.explains(old school, school, shop.bag_kind)
 
     give_bag(edit school.marbles, seat, shop.bag_kind)
+    school.children[seat].see(shop.bag_kind, bag_size)
     school.children[seat].cheer(55)
   }
 
