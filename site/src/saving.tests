@@ -52,6 +52,18 @@ test "starting over asks first, and works in the middle of a week" {
   expect text_of(tab, "#till") == "$5.00" and tab.is_visible("Week 1 of 12")
 }
 
+test "a new shop isn't left with a prize that only the old one had" {
+  var game = Game(1)
+  game.shop.premises = :emporium
+  tab = open_game(game)
+  tab.click("Playground")
+  tab.type("Prize", "Galaxy")
+  tab.click("Start over")
+  tab.click("Open a new shop")
+  tab.click("Playground")
+  expect tab.value("Prize") == "cats_eye" and not tab.is_disabled("Sponsor it for 75¢")
+}
+
 test "a save in which a child owes money is refused, and a new shop opens" {
   tab = open_tab("/")
   tab.click("Instant")
