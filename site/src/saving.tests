@@ -64,6 +64,26 @@ test "a new shop isn't left with a prize that only the old one had" {
   expect tab.value("Prize") == "cats_eye" and not tab.is_disabled("Sponsor it for 75¢")
 }
 
+test "however a new shop is opened, nothing of the old one is left on the page" {
+  var game = Game(1)
+  game.shop.premises = :emporium
+  (tab, other) = (open_game(game), open_tab("/"))
+  tab.click("Playground")
+  tab.type("Tournament", "Beginners' Cup")
+  tab.type("Prize", "Galaxy")
+  tab.click("Children")
+  tab.type("Find a child", "a")
+  wait(1s)
+  is_from_other_tab = each(false, true)
+  if is_from_other_tab { tab.click(css(".pupil:has(.crown)")) }
+  starter = if is_from_other_tab { other } else { tab }
+  starter.click("Start over")
+  starter.click("Open a new shop")
+  shown = tab.screen()
+  tab.reload()
+  expect shown == tab.screen()
+}
+
 test "a save in which a child owes money is refused, and a new shop opens" {
   tab = open_tab("/")
   tab.click("Instant")
