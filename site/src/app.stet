@@ -57,9 +57,9 @@ action ask_to_start_over() {
 view Page() {
   var inspected: Seat? = none
 
-  // After the summer, the seat may be another child's.
+  // After the summer, or in a new game, the seat may be another child's.
   task close_card {
-    restart on calendar.year_of(state.game.week)
+    restart on calendar.year_of(state.game.week), state.game.seed
 
     @inspected = none
   }
@@ -69,8 +69,9 @@ view Page() {
     <TopBar/>
     <main>
       <Stage on.pick={@inspected = value}/>
-      <Counter/>
-      <Records on.pick={@inspected = value}/>
+      // The keys clear what was chosen or typed for one shop when another opens.
+      <Counter key={state.game.seed}/>
+      <Records key={state.game.seed} on.pick={@inspected = value}/>
       <footer>
         "Your shop is saved in this browser. "
         <button class="link" on.click={ask_to_start_over()}>"Start over"</button>
