@@ -84,6 +84,16 @@ test "however a new shop is opened, nothing of the old one is left on the page" 
   expect shown == tab.screen()
 }
 
+test "trying again in a tab that's out of date doesn't wipe the shop that has opened since" {
+  tab = open_game(Game { ..Game(1), quiet_weeks: 3 })
+  newer = json.encode(Saved { game: Game { ..Game(2), week: 40 } })
+  tab.store(:local, "marble-shop", newer, is_heard: false)
+  tab.click("Try again")
+  expect tab.is_visible("Year 4 · Winter")
+  tab.reload()
+  expect tab.is_visible("Year 4 · Winter")
+}
+
 test "a save in which a child owes money is refused, and a new shop opens" {
   tab = open_tab("/")
   tab.click("Instant")
