@@ -42,6 +42,9 @@ claim never uses tournament.hold except [Game.play_week]
 claim never uses craze.summer except [Game.play_week]
 claim never uses Game.play_week except [Saved.play_week]
 
+// The save is replaced outright only if the player has just agreed to lose it.
+claim before state.start_over() { dialog.confirm returned true }
+
 action ask_to_start_over() {
   skip if running
 
