@@ -63,7 +63,7 @@ view Closed(ending: Ending) {
   </p>
   <footer>
     <button autofocus on.click={state.dismiss_milestone()}>"Look around"</button>
-    <button class="primary" on.click={state.start_over()}>"Try again"</button>
+    <button class="primary" on.click={state.try_again()}>"Try again"</button>
   </footer>
 }
 

@@ -13,6 +13,15 @@ pub data Saved { game: Game, last_week: Report? = none, milestone: Milestone? = 
 
 pub Saved is Json
 
+pub fn Saved.new(seed: Int) -> Saved { Saved { game: Game(seed) } }
+
+// Another tab may have opened a new shop already, and that one is kept.
+pub fn Saved.try_again(edit self, seed: Int) {
+  claim if old @game.ending() is none { identical(self, old self) } else { @game.week == 0 }
+
+  if @game.ending() is not none { self = Saved(seed) }
+}
+
 pub fn Saved.decide(edit self, decision: Decision) {
   claim identical(@game, decided(old @game, decision))
 

@@ -2,7 +2,6 @@
 import json { Json }
 import storage
 import ./rules/decision { Decision }
-import ./rules/game { Game }
 import ./saved { Saved }
 import ./yard/replay
 import ./yard/scene { Scene }
@@ -20,7 +19,7 @@ Pace is Json
 // was before.
 data Showing { before: Saved, scene: Scene }
 
-var first_game = fresh_game()
+var first_game = Saved(new_seed())
 var showing: Showing? = none
 
 live store = storage.slot("marble-shop", @first_game, on.outside_change: skip_ahead())
@@ -37,11 +36,16 @@ pub live is_showing_week = @showing is not none
 pub live has_closed = @game.ending() is not none
 pub live is_open = not @is_showing_week and not @has_closed
 
-fn fresh_game() -> Saved { Saved { game: Game(Random.below(1_000_000_000)) } }
+fn new_seed() -> Int { Random.below(1_000_000_000) }
 
 pub fn start_over() {
   skip_ahead()
-  @store.set(fresh_game())
+  @store.set(Saved(new_seed()))
+}
+
+pub fn try_again() {
+  seed = new_seed()
+  @store.change(saved => saved.try_again(seed))
 }
 
 pub fn decide(decision: Decision) { @store.change(saved => saved.decide(decision)) }

@@ -35,7 +35,7 @@ pub view TopBar() {
       <Craze/>
     </dl>
     if state.has_closed {
-      <button class="bell" on.click={state.start_over()}>"Try again"</button>
+      <button class="bell" on.click={state.try_again()}>"Try again"</button>
     } else {
       <Bell/>
     }
