@@ -104,6 +104,19 @@ test "a save in which a child owes money is refused, and a new shop opens" {
   expect tab.is_visible("Week 1 of 12") and tab.count(css(".pupil")) == 60
 }
 
+test "a player whose save can't be read is told so, until they play on" {
+  tab = open_game(Game { ..Game(1), week: 40 })
+  expect tab.count(css("#unreadable")) == 0
+  saved = tab.stored(:local, "marble-shop") else panic("the game should be saved")
+  damaged = saved.replace(`"premises":"counter"`, `"premises":"arcade"`)
+  tab.store(:local, "marble-shop", damaged)
+  tab.reload()
+  expect text_of(tab, "#unreadable").starts_with("Your saved shop couldn't be read")
+  expect tab.stored(:local, "marble-shop") == damaged
+  tab.click("Raise Clay price")
+  expect tab.count(css("#unreadable")) == 0 and tab.stored(:local, "marble-shop.unread") == damaged
+}
+
 test "a shop in its sixth year is read back whole, and plays on as the rules say" {
   set_time_limit(120s)
   var game = Game(2)
