@@ -5,6 +5,7 @@ import ./page_helpers { open_game, text_of }
 import ./rules/balance { mind_the_jars, mind_the_playground }
 import ./rules/decision { carry_out }
 import ./rules/game { Game }
+import ./rules/shop { Sponsorship }
 import ./saved { Saved }
 
 with test_tabs
@@ -115,6 +116,23 @@ test "a player whose save can't be read is told so, until they play on" {
   expect tab.stored(:local, "marble-shop") == damaged
   tab.click("Raise Clay price")
   expect tab.count(css("#unreadable")) == 0 and tab.stored(:local, "marble-shop.unread") == damaged
+}
+
+test "a save that breaks any of its checks is reported, and never played" {
+  var game = Game { ..Game(1), week: 40 }
+  game.shop.sponsor(game.school.marbles, Sponsorship { cup: :open, prize: :clay })
+  tab = open_game(game)
+  saved = tab.stored(:local, "marble-shop") else panic("the game should be saved")
+  (sound, damaged) = each(
+    (`"serial":2,`, `"serial":1,`),
+    (`"purse":0`, `"purse":-1`),
+    (`"defeats":[0,`, `"defeats":[4,`),
+    (`"price":6`, `"price":0`),
+    (`"ledger":[`, `"ledger":`),
+  )
+  tab.store(:local, "marble-shop", saved.replace(sound, damaged))
+  tab.reload()
+  expect tab.count(css("#unreadable")) == 1 and tab.is_visible("Week 1 of 12")
 }
 
 test "a shop in its sixth year is read back whole, and plays on as the rules say" {
