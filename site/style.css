@@ -33,6 +33,8 @@ main {
 
 main > footer { grid-column: 1 / -1; font-size: 0.85rem; color: var(--faint); text-align: center }
 
+#unreadable { margin: 0; padding: 0.6rem 1rem; background: #ffd5cc; text-align: center }
+
 .sheet { min-width: 0; padding: 0.3rem 1rem 0.8rem; border-radius: 14px; background: var(--sheet); box-shadow: var(--lift) }
 .counter { grid-row: span 2 }
 .sheet [role=tabpanel] { margin: 0; padding: 0.3rem 0 0 }

@@ -70,6 +70,11 @@ view Page() {
   <div class="page light">
     <marble_art.Definitions/>
     <TopBar/>
+    if state.is_save_unreadable {
+      <p id="unreadable" role="alert">
+        "Your saved shop couldn't be read, so this is a new one. Your first move will replace it."
+      </p>
+    }
     <main>
       <Stage on.pick={@inspected = value}/>
       // The keys clear what was chosen or typed for one shop when another opens.

@@ -27,6 +27,7 @@ live pace_store = storage.slot("pace", Pace.easy)
 live shown = @showing?.before else @store.value
 
 pub live pace = @pace_store.value
+pub live is_save_unreadable = @store.is_unreadable
 pub live game = @shown.game
 pub live last_week = @shown.last_week
 pub live milestone = @shown.milestone
