@@ -1,14 +1,13 @@
-import json
 import test_tabs { BrowserTab, css, open_tab }
 import ./rules/game { Game }
-import ./saved { Saved }
+import ./saved { save_of }
 
 pub fn text_of(tab: BrowserTab, selector: Str) -> Text { tab.texts(css(selector)).join(" | ") }
 
 // Opens the page with this game saved in it, at the instant pace.
 pub fn open_game(game: Game) -> BrowserTab {
   tab = open_tab("/")
-  tab.store(:local, "marble-shop", json.encode(Saved { game }))
+  tab.store(:local, "marble-shop", save_of(game))
   tab.click("Instant")
   tab
 }

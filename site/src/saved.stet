@@ -8,8 +8,13 @@ import ./rules/game { Ending, Game, Week }
 
 pub type Milestone = summer(List<Leaver>) | emporium | closed(Ending)
 
-// The milestone stays until it has been read.
-pub data Saved { game: Game, last_week: Report? = none, milestone: Milestone? = none }
+// Only the methods here can change the game, so no handler can go around their claims.
+pub type Saved {
+  pub readonly game: Game,
+  pub readonly last_week: Report? = none,
+  // It stays until it has been read.
+  pub readonly milestone: Milestone? = none,
+}
 
 pub Saved is Json
 
@@ -20,6 +25,12 @@ pub fn Saved.try_again(edit self, seed: Int) {
   claim if old @game.ending() is none { identical(self, old self) } else { @game.week == 0 }
 
   if @game.ending() is not none { self = Saved(seed) }
+}
+
+pub fn Saved.dismiss_milestone(edit self) {
+  claim identical(@game, old @game)
+
+  @milestone = none
 }
 
 pub fn Saved.decide(edit self, decision: Decision) {

@@ -6,7 +6,7 @@ import ./rules/balance { mind_the_jars, mind_the_playground }
 import ./rules/decision { carry_out }
 import ./rules/game { Game }
 import ./rules/shop { Sponsorship }
-import ./saved { Saved }
+import ./saved { Saved, save_of }
 
 with test_tabs
 
@@ -87,7 +87,7 @@ test "however a new shop is opened, nothing of the old one is left on the page" 
 
 test "trying again in a tab that's out of date doesn't wipe the shop that has opened since" {
   tab = open_game(Game { ..Game(1), quiet_weeks: 3 })
-  newer = json.encode(Saved { game: Game { ..Game(2), week: 40 } })
+  newer = save_of(Game { ..Game(2), week: 40 })
   tab.store(:local, "marble-shop", newer, is_heard: false)
   tab.click("Try again")
   expect tab.is_visible("Year 4 · Winter")

@@ -51,7 +51,7 @@ pub fn try_again() {
 
 pub fn decide(decision: Decision) { @store.change(saved => saved.decide(decision)) }
 
-pub fn dismiss_milestone() { @store.change(saved => saved.milestone = none) }
+pub fn dismiss_milestone() { @store.change(saved => saved.dismiss_milestone()) }
 
 pub fn set_pace(pace: Pace) { @pace_store.set(pace) }
 
