@@ -7,7 +7,7 @@ import ./game { Game, Week }
 import ./keeps { Bout, defeats_in, winnings_in }
 import ./marbles { Marble, Seat, cost_of }
 import ./recess { bouts_in }
-import ./shop { tournament_fee }
+import ./shop { Shop, tournament_fee }
 
 pub spec fn all_add_up(before: Game, after: Game, week: Week) -> Bool {
   purses_add_up(before, after, week)
@@ -18,6 +18,8 @@ pub spec fn all_add_up(before: Game, after: Game, week: Week) -> Bool {
     and (ends_the_year(before) or no_marble_is_lost(before, after))
     and grudges_add_up(before, after, week)
     and refusals_are_respected(before, week)
+    and shop_stands(before, after)
+    and bad_weeks_are_counted(before, after)
 }
 
 // Every game of the week, at recess or in the tournament.
@@ -113,4 +115,17 @@ pub spec fn refusals_are_respected(before: Game, week: Week) -> Bool {
     and every seat: Seat, rival: Seat {
       before.school.children[seat].defeats[rival] + defeats_in(bouts_of(week), seat, rival) <= 3
     }
+}
+
+// The premises, prices and standing orders are as the shopkeeper left them. A tournament is over.
+pub spec fn shop_stands(before: Game, after: Game) -> Bool {
+  identical(after.shop, Shop { ..before.shop, till: after.shop.till, sponsorship: none })
+}
+
+// A week that ends in debt, or with fewer than eight playing, brings the shop's closing nearer.
+pub spec fn bad_weeks_are_counted(before: Game, after: Game) -> Bool {
+  is_quiet = after.school.seats_at(:marbles).size < 8
+  after.week == before.week + 1
+    and after.weeks_in_debt == (if after.shop.till < 0 { before.weeks_in_debt + 1 } else { 0 })
+    and after.quiet_weeks == (if is_quiet { before.quiet_weeks + 1 } else { 0 })
 }

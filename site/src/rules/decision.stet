@@ -24,13 +24,20 @@ pub fn carry_out(edit game: Game, decision: Decision) {
     game.school.marbles.all.get(at) == marble
   }
 
+  // No decision turns back the clock, or puts off the shop's closing.
+  claim identical(game, Game { ..old game, school: game.school, shop: game.shop })
+
+  // The shop moves only when that's what was decided, and then only one step up.
+  claim game.shop.premises == old game.shop.premises
+    or decision == :expand and Int(game.shop.premises) == Int(old game.shop.premises) + 1
+
   // Only an order brings new marbles. They go to the shop, which pays for them.
   claim if decision is :order_box(_) {
     only_delivered(
       old game.school.marbles,
       game.school.marbles,
       old game.shop.till - game.shop.till,
-    )
+    ) and identical(game.shop, Shop { ..old game.shop, till: game.shop.till })
   } else {
     identical(game.school.marbles, old game.school.marbles)
   }

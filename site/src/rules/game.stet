@@ -69,9 +69,6 @@ pub fn Game.ending(self) -> Ending? {
 // The luck of each week comes from the seed, so reloading the page can't change it.
 pub fn Game.play_week(edit self) -> Week {
   claim accounts.all_add_up(old self, self, result)
-  claim @week == old @week + 1
-  claim @weeks_in_debt == if @shop.till < 0 { old @weeks_in_debt + 1 } else { 0 }
-  claim @quiet_weeks == if @school.seats_at(:marbles).size < 8 { old @quiet_weeks + 1 } else { 0 }
 
   var rng = random.stream(@seed, @week)
   outlook = @outlook()
@@ -123,7 +120,7 @@ fn Game.hold_tournament(edit self, edit rng: Rng) -> Tournament? {
   claim @shop.till
     == old @shop.till
       + if result is none and old @shop.sponsorship is not none { tournament_fee } else { 0 }
-  claim @shop.sponsorship is none and @shop.premises == old @shop.premises
+  claim identical(@shop, Shop { ..old @shop, till: @shop.till, sponsorship: none })
   claim identical(self, Game {
     ..old self,
     school: @school,
@@ -147,7 +144,7 @@ fn Game.hold_tournament(edit self, edit rng: Rng) -> Tournament? {
 fn Game.restock(edit self, morning: Morning) -> Int {
   claim only_delivered(old @school.marbles, @school.marbles, result)
   claim identical(@school.children, old @school.children)
-  claim @shop.till == old @shop.till - result
+  claim identical(@shop, Shop { ..old @shop, till: old @shop.till - result })
   claim identical(self, Game { ..old self, school: @school, shop: @shop })
 
   var outflow = morning.sold()

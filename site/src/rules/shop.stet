@@ -87,6 +87,7 @@ pub fn Shop.order_box(edit self, edit marbles: Register, kind: Kind) -> ignorabl
 // Tops up each jar that's kept stocked, until it has more than left it this week. Returns the cost.
 pub fn Shop.restock(edit self, edit marbles: Register, outflow: Tally) -> Int {
   claim result == old @till - @till and @till >= min(0, old @till)
+  claim identical(self, Shop { ..old self, till: @till })
   claim only_delivered(old marbles, marbles, result)
 
   till_before = @till
