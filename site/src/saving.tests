@@ -135,6 +135,18 @@ test "a save that breaks any of its checks is reported, and never played" {
   expect tab.count(css("#unreadable")) == 1 and tab.is_visible("Week 1 of 12")
 }
 
+test "a save is refused if its tournament has no prize, or its ledger lacks a rate" {
+  var game = Game { ..Game(1), week: 40 }
+  game.shop.sponsor(game.school.marbles, Sponsorship { cup: :open, prize: :clay })
+  tab = open_game(game)
+  saved = tab.stored(:local, "marble-shop") else panic("the game should be saved")
+  (sound, damaged) =
+    each((`"prize":"clay"`, `"prize":"peppermint"`), (`,60,60,60,60,60,60,60,60]`, "]"))
+  tab.store(:local, "marble-shop", saved.replace(sound, damaged))
+  tab.reload()
+  expect tab.count(css("#unreadable")) == 1 and tab.is_enabled("Raise Clay price")
+}
+
 test "a shop in its sixth year is read back whole, and plays on as the rules say" {
   set_time_limit(120s)
   var game = Game(2)
