@@ -15,6 +15,9 @@ pub type Saved {
   // It stays until it has been read.
   pub readonly milestone: Milestone? = none,
 }
+  // The page can't be drawn without these, and a save is checked for them as it's read.
+  claim @game.shop.has_its_prize(@game.school.marbles)
+  claim @game.has_every_rate()
 
 pub Saved is Json
 

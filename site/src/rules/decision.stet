@@ -31,6 +31,11 @@ pub fn carry_out(edit game: Game, decision: Decision) {
   claim game.shop.premises == old game.shop.premises
     or decision == :expand and Int(game.shop.premises) == Int(old game.shop.premises) + 1
 
+  // A tournament is sponsored only for a prize that the shop has.
+  claim if old game.shop.has_its_prize(game.school.marbles) {
+    game.shop.has_its_prize(game.school.marbles)
+  }
+
   // Only an order brings new marbles. They go to the shop, which pays for them.
   claim if decision is :order_box(_) {
     only_delivered(

@@ -6,7 +6,7 @@ import ./calendar
 import ./counter { Morning }
 import ./craze { Leaver }
 import ./keeps { defeats_in, only_transfers }
-import ./kinds { Kind }
+import ./kinds { Kind, kind_count }
 import ./marbles { Seat, only_delivered }
 import ./recess { Recess, bouts_in, swaps_in }
 import ./school { School, grudges_stand }
@@ -58,6 +58,8 @@ pub fn Game.new(seed: Int) -> Game {
 
 pub fn Game.outlook(self) -> calendar.Outlook { calendar.outlook(@seed, @week) }
 
+pub fn Game.has_every_rate(self) -> Bool { @ledger.all(entry => entry.rates.size == kind_count) }
+
 pub fn Game.ending(self) -> Ending? {
   claim (result is none) == (@quiet_weeks < 3 and @weeks_in_debt < 3)
 
@@ -69,6 +71,7 @@ pub fn Game.ending(self) -> Ending? {
 // The luck of each week comes from the seed, so reloading the page can't change it.
 pub fn Game.play_week(edit self) -> Week {
   claim accounts.all_add_up(old self, self, result)
+  claim if (old self).has_every_rate() { @has_every_rate() }
 
   var rng = random.stream(@seed, @week)
   outlook = @outlook()
@@ -153,6 +156,7 @@ fn Game.restock(edit self, morning: Morning) -> Int {
 }
 
 fn Game.close_the_books(edit self) {
+  claim if (old self).has_every_rate() { @has_every_rate() }
   claim identical(@school, old @school) and identical(@shop, old @shop) and @week == old @week + 1
   claim @weeks_in_debt == if @shop.till < 0 { old @weeks_in_debt + 1 } else { 0 }
   claim @quiet_weeks == if @school.seats_at(:marbles).size < 8 { old @quiet_weeks + 1 } else { 0 }

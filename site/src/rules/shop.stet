@@ -55,6 +55,12 @@ pub fn Shop.open() -> Shop {
 
 pub fn Shop.jar(self, kind: Kind) -> edit Jar { @jars[Int(kind)] }
 
+// Whether the prize is at hand for any tournament that has been paid for.
+pub fn Shop.has_its_prize(self, marbles: Register) -> Bool {
+  plan = @sponsorship else return true
+  marbles.all.any(marble => marble.owner == :shop and marble.kind == plan.prize)
+}
+
 // What's in the jars. A tournament's prize is kept under the counter.
 pub fn Shop.stock(self, marbles: Register) -> Tally {
   var stock = marbles.tally(:shop)
