@@ -92,6 +92,9 @@ pub fn open_up(edit school: School, edit shop: Shop, edit rng: Rng) -> Morning {
   claim every sale in result.sales { sale.cents == shop.jar(sale.kind).price }
   claim every trade in result.buybacks { trade.cents == shop.jar(trade.kind).offer }
 
+  // A tournament's prize is neither sold nor put in a bag.
+  claim if (old shop).has_its_prize(old school.marbles) { shop.has_its_prize(school.marbles) }
+
   // No child spends more than they came to school with.
   claim every seat: Seat {
     cents_with(result.sales, seat) <= old school.children[seat].purse
@@ -144,6 +147,7 @@ pub fn serve(edit school: School, edit shop: Shop, seat: Seat) -> List<Trade> {
     sale.cents <= (old school).children[seat].worth_of(sale.kind)
   }
 
+  claim if (old shop).has_its_prize(old school.marbles) { shop.has_its_prize(school.marbles) }
   claim only_passed(old school.marbles, school.marbles, :shop, :child(seat))
   claim Morning { sales: result }.explains(old school, school, shop.bag_kind)
 
@@ -151,6 +155,7 @@ pub fn serve(edit school: School, edit shop: Shop, seat: Seat) -> List<Trade> {
   for _ in 0..most_bought {
     invariant school.children[seat].purse == old school.children[seat].purse - cents_in(sales)
     invariant Morning { sales }.explains(old school, school, shop.bag_kind)
+    invariant every kind: Kind { stock.of(kind) == shop.for_sale(school.marbles, kind) }
     invariant every kind: Kind {
       school.children[seat].worth_of(kind) <= (old school).children[seat].worth_of(kind)
     }
@@ -274,6 +279,8 @@ pub fn buy_back(edit school: School, edit shop: Shop, seat: Seat) -> List<Trade>
 
 // The children who will get a bag. They have no marbles, and the youngest come first.
 pub fn bag_takers(school: School, shop: Shop) -> List<Seat> {
+  claim result.size * bag_size <= shop.for_sale(school.marbles, shop.bag_kind)
+
   var skippers = school.seats_at(:rope)
   skippers.sort_by(seat => (school.children[seat].grade, school.children[seat].losses))
   skippers.truncate(min(shop.bags_a_week, shop.stock(school.marbles).of(shop.bag_kind) / bag_size))
@@ -283,10 +290,16 @@ pub fn bag_takers(school: School, shop: Shop) -> List<Seat> {
 fn give_bags(edit school: School, shop: Shop) -> List<Seat> {
   claim Morning { bags: result }.explains(old school, school, shop.bag_kind)
   claim every seat in result { (old school).marbles.held_by(:child(seat)) == 0 }
+  claim if shop.has_its_prize(old school.marbles) { shop.has_its_prize(school.marbles) }
 
   takers = bag_takers(school, shop)
   for done, seat in takers {
     invariant Morning { bags: takers[..done] }.explains(old school, school, shop.bag_kind)
+    invariant every kind: Kind {
+      school.marbles.held_of(:shop, kind)
+        == (old school).marbles.held_of(:shop, kind)
+          - if kind == shop.bag_kind { done * bag_size } else { 0 }
+    }
 
     give_bag(edit school.marbles, seat, shop.bag_kind)
     school.children[seat].see(shop.bag_kind, bag_size)

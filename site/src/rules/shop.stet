@@ -61,8 +61,15 @@ pub fn Shop.has_its_prize(self, marbles: Register) -> Bool {
   marbles.all.any(marble => marble.owner == :shop and marble.kind == plan.prize)
 }
 
+// How many of this kind the shop has, apart from any prize.
+pub spec fn Shop.for_sale(self, marbles: Register, kind: Kind) -> Int {
+  marbles.held_of(:shop, kind) - Int(@sponsorship is some(plan) and plan.prize == kind)
+}
+
 // What's in the jars. A tournament's prize is kept under the counter.
 pub fn Shop.stock(self, marbles: Register) -> Tally {
+  claim every kind: Kind { result.of(kind) == @for_sale(marbles, kind) }
+
   var stock = marbles.tally(:shop)
   if @sponsorship is some(plan) { stock.set(plan.prize, stock.of(plan.prize) - 1) }
 
