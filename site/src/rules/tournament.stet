@@ -36,6 +36,17 @@ spec fn knockouts(round: Recess, seat: Seat) -> Int {
     + round.refusals.count(refusal => refusal.refuser == seat)
 }
 
+// Whether each child who dropped out really does refuse the one whom they were drawn against.
+spec fn are_grudges(refusals: [Refusal], school: School) -> Bool {
+  every refusal in refusals { school.children[refusal.refuser].defeats[refusal.asker] == 3 }
+}
+
+spec fn can_all_stake(seats: [Seat], school: School) -> Bool {
+  every seat: Seat {
+    not seats.has(seat) or school.marbles.held_by(:child(seat)) > 0
+  }
+}
+
 spec fn knockouts_in(rounds: [Recess], seat: Seat) -> Int {
   rounds.sum(round => knockouts(round, seat))
 }
@@ -66,6 +77,10 @@ pub fn hold(
   claim if result is none { identical(school, old school) }
   claim if result is some(cup) { cup.plan == plan and cup.explains(old school, school) }
 
+  claim if result is some(cup) {
+    every round in cup.rounds { are_grudges(round.refusals, school) }
+  }
+
   // The champion is the one entrant who was never knocked out.
   claim if result is some(cup) {
     entered.has(cup.champion) and every seat: Seat {
@@ -80,6 +95,7 @@ pub fn hold(
   rng.shuffle(edit field)
   while field.size > 1 {
     invariant only_transfers(old school, school, bouts_in(rounds), [])
+    invariant can_all_stake(field, school)
     invariant every seat: Seat {
       field.count_of(seat) + knockouts_in(rounds, seat) == entered.count_of(seat)
     }
@@ -112,7 +128,12 @@ fn excite(edit school: School, plan: Sponsorship, field: [Seat], weeks_rested: I
 
 // Leaves the field with those who go through to the next round.
 fn play_round(edit school: School, edit field: List<Seat>, edit rng: Rng) -> Recess {
+  proved require can_all_stake(field, school)
+  proved require every seat: Seat { field.count_of(seat) <= 1 }
+
+  claim can_all_stake(field, school)
   claim only_transfers(old school, school, result.bouts, []) and result.swaps.is_empty()
+  claim are_grudges(result.refusals, school)
   claim every seat: Seat {
     field.count_of(seat) + knockouts(result, seat) == (old field).count_of(seat)
   }
@@ -121,11 +142,21 @@ fn play_round(edit school: School, edit field: List<Seat>, edit rng: Rng) -> Rec
   pairs = field.size / 2
   for pair in 0..pairs {
     invariant only_transfers(old school, school, round.bouts, [])
+    invariant are_grudges(round.refusals, school)
+    invariant can_all_stake(survivors, school) and can_all_stake(field[2 * pair..], school)
     invariant every seat: Seat {
       survivors.count_of(seat) + knockouts(round, seat) == field[..2 * pair].count_of(seat)
     }
 
     (a, b) = (field[2 * pair], field[2 * pair + 1])
+    prove every seat: Seat {
+      field.count_of(seat)
+        == field[..2 * pair].count_of(seat)
+          + Int(seat == a)
+          + Int(seat == b)
+          + field[2 * pair + 2..].count_of(seat)
+    }
+
     if keeps.play(edit school, a, b, edit rng) is some(bout) {
       survivors.push(bout.winner)
       round.bouts.push(bout)
