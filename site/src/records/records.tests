@@ -25,6 +25,18 @@ test "the receipt adds up to the change in the till" {
   expect text_of(tab, ".stories") == "Nobody had a word to say about marbles."
 }
 
+test "the receipt shows the fee that comes back from a tournament which wasn't held" {
+  var game = Game { ..Game(1), school: plain_school() }
+  game.school.marbles.deliver(:clay, 1)
+  tab = open_game(game)
+  tab.click("Playground")
+  tab.click("Sponsor it for 75¢")
+  expect text_of(tab, "#till") == "$4.25"
+  tab.click("Ring the bell")
+  expect text_of(tab, "#till") == "$4.40" and text_of(tab, ".receipt dd") == "0¢ | 75¢ | −60¢ | 15¢"
+  expect text_of(tab, ".receipt dt") == "0 sold | Fee refunded | Rent | For the week"
+}
+
 // Child 7 has beaten Child 2 three times, and has seen a good deal of Clay.
 fn game_with_a_champion() -> Game {
   var game = Game { ..Game(1), school: plain_school() }
