@@ -59,6 +59,11 @@ pub fn Saved.play_week(edit self) -> Week? {
     identical(self, old self)
   }
 
+  // The receipt's last line is what the week did to the till.
+  claim if result is not none {
+    @last_week is some(report) and report.net() == @game.shop.till - old @game.shop.till
+  }
+
   if @game.ending() is not none { return none }
   before = @game
   week = @game.play_week()
