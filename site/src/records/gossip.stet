@@ -30,6 +30,7 @@ pub view Gossip() {
 view Receipt(report: Report) {
   <dl class="receipt">
     <Line label="{report.sold.total()} sold" cents={report.takings}/>
+    if report.refund > 0 { <Line label="Fee refunded" cents={report.refund}/> }
     if report.buybacks > 0 { <Line label="Buybacks" cents={-report.buybacks}/> }
     if report.restocking > 0 { <Line label="Restocking" cents={-report.restocking}/> }
     <Line label="Rent" cents={-report.rent}/>

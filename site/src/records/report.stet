@@ -7,6 +7,7 @@ import ../rules/marbles { Seat }
 import ../rules/rarity { rarity_at }
 import ../rules/recess { Recess }
 import ../rules/school { School, all_seats }
+import ../rules/shop { tournament_fee }
 
 // A child is pictured by their look, since their seat may be someone else's after the summer.
 pub type Picture = marble(Kind) | child(u16)
@@ -17,6 +18,8 @@ pub data Story { picture: Picture, text: Text }
 pub data Report {
   sold: Tally,
   takings: Int,
+  // The fee for a tournament that wasn't held.
+  refund: Int = 0,
   buybacks: Int,
   restocking: Int,
   rent: Int,
@@ -33,9 +36,11 @@ pub fn Report.new(before: Game, week: Week, after: Game) -> Report {
     bag_story(before.school, week),
   ]
 
+  is_called_off = before.shop.sponsorship is not none and week.tournament is none
   Report {
     sold: week.morning.sold(),
     takings: week.morning.takings(),
+    refund: if is_called_off { tournament_fee } else { 0 },
     buybacks: week.morning.buybacks.sum(trade => Int(trade.cents)),
     restocking: week.restocking,
     rent: before.shop.premises.rent,
@@ -43,7 +48,7 @@ pub fn Report.new(before: Game, week: Week, after: Game) -> Report {
   }
 }
 
-pub fn Report.net(self) -> Int { @takings - @buybacks - @restocking - @rent }
+pub fn Report.net(self) -> Int { @takings + @refund - @buybacks - @restocking - @rent }
 
 fn about(school: School, seat: Seat, text: Str) -> Story {
   Story { picture: :child(school.children[seat].nature.look), text }
