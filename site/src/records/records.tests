@@ -77,6 +77,17 @@ test "a child's card opens from the yard or the roll" {
   expect tab.count(css("dialog")) == 0
 }
 
+test "a card that's opened in the middle of a week says that it's behind the yard" {
+  tab = open_game(Game(1))
+  tab.click("Watch")
+  tab.click("Ring the bell")
+  wait(9s)
+  tab.click(css(".pupil:has(.crown)"))
+  expect text_of(tab, "#behind") == "This is how things stood when the week began."
+  wait(3s)
+  expect tab.count(css("#standing")) == 1 and tab.count(css("#behind")) == 0
+}
+
 test "the bars are in order of size, and stack each kind to scale" {
   var game = game_with_a_champion()
   give(edit game.school, 7, :clay, 18)
