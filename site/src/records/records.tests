@@ -88,6 +88,21 @@ test "a card that's opened in the middle of a week says that it's behind the yar
   expect tab.count(css("#standing")) == 1 and tab.count(css("#behind")) == 0
 }
 
+test "at every scene, a card agrees with the yard, or says that it's from before the week" {
+  tab = open_game(Game(each(1, 2)))
+  tab.click("Watch")
+  tab.click("Ring the bell")
+  for _ in 0..6 {
+    wait(2200ms)
+    tab.click(css(".pupil:has(.crown)"))
+    on_card = tab.texts(css("dialog li strong")).filter_map(it => it.cut(' ').0.to_int()).sum()
+    is_behind = tab.count(css("#behind")) == 1
+    expect is_behind or text_of(tab, ".pupil:has(.crown) .count") == "{on_card}"
+    tab.click("Close")
+    expect not is_behind or tab.is_visible("Skip ahead")
+  }
+}
+
 test "the bars are in order of size, and stack each kind to scale" {
   var game = game_with_a_champion()
   give(edit game.school, 7, :clay, 18)
