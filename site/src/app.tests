@@ -186,6 +186,12 @@ test "a jar that's kept stocked is refilled after the week, and the others aren'
   expect tab.is_checked("Keep Peppermint stocked")
 }
 
+test "the jars' small print is explained without a pointer" {
+  tab = open_tab("/")
+  expect tab.has_text(css(".counter"), "think that a marble is worth it")
+  expect tab.has_text(css(".counter"), "until it holds more than left it")
+}
+
 test "Aunt Win walks a newcomer through the first week" {
   tab = open_tab("/")
   expect text_of(tab, "#advice").ends_with("Order a box.")
