@@ -192,6 +192,17 @@ test "the jars' small print is explained without a pointer" {
   expect tab.has_text(css(".counter"), "until it holds more than left it")
 }
 
+// In the pictures, a tip gives a child's name or the size of their pouch, which the roll has too.
+test "every tip outside the pictures is on something that the keyboard can reach" {
+  tab = open_game(Game(1))
+  tab.click("Ring the bell")
+  for name in ["Buybacks", "Playground", "Grow", "Jars", "Children", "Who owns what", "Ledger"] {
+    tab.click(name)
+    expect tab.count(css("button[data-tip]")) > 0
+    expect tab.count(css("[data-tip]:not(svg *, button, input, select, a, [tabindex='0'])")) == 0
+  }
+}
+
 test "Aunt Win walks a newcomer through the first week" {
   tab = open_tab("/")
   expect text_of(tab, "#advice").ends_with("Order a box.")
