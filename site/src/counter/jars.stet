@@ -15,6 +15,10 @@ pub view Jars() {
   <ul class="jars">
     for kind in state.game.shop.premises.kinds() key kind { <JarRow kind={kind}/> }
   </ul>
+  <p class="hint">
+    "A price is fair to the children who think that a marble is worth it. "
+    "A jar that's kept stocked is topped up after each week, until it holds more than left it."
+  </p>
 }
 
 view JarRow(kind: Kind) {
@@ -62,14 +66,13 @@ view SmallPrint(kind: Kind) {
     <span
       class="takers"
       class.danger={@takers < 10}
-      data-tip="Children who think it's worth your price"
     >
       "fair to {@takers} of {child_count}"
     </span>
     if state.last_week is some(report) {
       <span class="sold">"{report.sold.of(kind)} just sold"</span>
     }
-    <label data-tip="After each week, orders until the jar holds more than left it">
+    <label>
       <input
         type="checkbox"
         aria-label="Keep {kind.label} stocked"
