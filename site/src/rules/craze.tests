@@ -39,6 +39,13 @@ test "in summer ten children leave with their marbles, and ten start with a clea
   }
 }
 
+test "no newcomer has the name of a child who has just left" {
+  var rng = random.new(1)
+  var school = School.open(edit rng)
+  leavers = summer(edit school, edit rng)
+  expect leavers.filter(leaver => school.children.any(child => child.name() == leaver.name)) == []
+}
+
 test "a summer forgives each rival one defeat, and the purses of those who stay are kept" {
   var rng = random.new(2)
   var school = School.open(edit rng)
