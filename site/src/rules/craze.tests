@@ -46,6 +46,15 @@ test "no newcomer has the name of a child who has just left" {
   expect leavers.filter(leaver => school.children.any(child => child.name() == leaver.name)) == []
 }
 
+test "over any summer, a name that's in the news or on the roll means just one child" (seed: u32) {
+  var rng = random.new(seed)
+  var school = School.open(edit rng)
+  for _ in 0..3 {
+    names = summer(edit school, edit rng).map(leaver => leaver.name) + school.names_of(all_seats())
+    expect Set.of(names).size == 70
+  }
+}
+
 test "a summer forgives each rival one defeat, and the purses of those who stay are kept" {
   var rng = random.new(2)
   var school = School.open(edit rng)
