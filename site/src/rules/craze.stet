@@ -2,7 +2,7 @@
 import random { Rng }
 import ./child { top_grade }
 import ./marbles { Marble, Owner, Seat, child_count }
-import ./school { School, all_seats, newcomer, only_moods_changed }
+import ./school { School, all_seats, are_same_children, newcomer, only_moods_changed, purses_stand }
 
 // When the five biggest pouches hold more than this percent of the marbles, the rest lose heart.
 pub const fair_share = 30
@@ -125,7 +125,7 @@ fn replace_leavers(edit school: School, seats: [Seat], edit rng: Rng) -> List<Le
     invariant have_left(old school, school, seats[..done])
     invariant school.marbles.all.size == old school.marbles.all.size - carried_off(leavers)
 
-    leavers.push(replace_leaver(edit school, seat, edit rng))
+    leavers.push(replace_leaver(edit school, seat, leavers, edit rng))
     proof carried_off_in_turn((old school).marbles.all, seats[..done], seat)
     prove seats[..done + 1] == seats[..done] + [seat]
   }
@@ -167,15 +167,27 @@ proof fn carried_off_in_turn(marbles: [Marble], seats: [Seat], seat: Seat) {
     == marbles.filter(marble => not is_among(marble.owner, seats + [seat]))
 }
 
-fn replace_leaver(edit school: School, seat: Seat, edit rng: Rng) -> Leaver {
+// Those who have gone are still in the news, so the newcomer can't have one of their names.
+fn replace_leaver(edit school: School, seat: Seat, gone: [Leaver], edit rng: Rng) -> Leaver {
   claim have_left(old school, school, [seat])
   claim school.marbles.all.size == old school.marbles.all.size - result.marbles
 
   leaver = Leaver { name: school.children[seat].name(), marbles: school.pouch(seat).total() }
   school.marbles.carry_off(seat)
   prove school.marbles.all.size == old school.marbles.all.size - leaver.marbles
-  school.children[seat] = newcomer(school.children, 1, edit rng)
-  for edit child in school.children { child.forget_rival(seat) }
-
+  taken_names = school.names_of(all_seats()) + gone.map(other => other.name)
+  school.children[seat] = newcomer(taken_names, 1, edit rng)
+  forget_rival(edit school, seat)
   leaver
+}
+
+fn forget_rival(edit school: School, gone: Seat) {
+  claim identical(school.marbles, old school.marbles)
+  claim are_same_children(old school, school) and purses_stand(old school, school)
+  claim every seat: Seat, rival: Seat {
+    school.children[seat].defeats[rival]
+      == if rival == gone { 0 } else { (old school).children[seat].defeats[rival] }
+  }
+
+  for edit child in school.children { child.forget_rival(gone) }
 }

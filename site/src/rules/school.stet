@@ -38,7 +38,8 @@ pub spec fn only_moods_changed(before: School, after: School) -> Bool {
 pub fn School.open(edit rng: Rng) -> School {
   var children = List<Child>(), marbles = Register()
   for seat in 0..child_count {
-    children.push(newcomer(children, 1 + seat % top_grade, edit rng))
+    taken_names = children.map(child => child.nature.name)
+    children.push(newcomer(taken_names, 1 + seat % top_grade, edit rng))
     if rng.chance(0.6) {
       children[seat].cheer(55)
       sold_last_year(edit marbles, seat, :clay, rng.between(5, 10))
@@ -59,11 +60,11 @@ fn sold_last_year(edit marbles: Register, seat: Seat, kind: Kind, count: Size) {
   }
 }
 
-pub fn newcomer(others: [Child], grade: Grade, edit rng: Rng) -> Child {
+pub fn newcomer(taken_names: [Text], grade: Grade, edit rng: Rng) -> Child {
   claim result.grade == grade and result.purse == 0
   claim every rival: Seat { result.defeats[rival] == 0 }
 
-  free_names = names.all.filter(name => not others.any(other => other.name() == name))
+  free_names = names.all.filter(name => not taken_names.has(name))
 
   // Squaring the luck makes most children middling shots, and a few of them very good.
   luck = rng.below(101)
