@@ -63,12 +63,7 @@ view SmallPrint(kind: Kind) {
   live takers = admirers(state.game.school, kind, @jar.price)
 
   <div class="small-print">
-    <span
-      class="takers"
-      class.danger={@takers < 10}
-    >
-      "fair to {@takers} of {child_count}"
-    </span>
+    <span class="takers" class.danger={@takers < 10}>"fair to {@takers} of {child_count}"</span>
     if state.last_week is some(report) {
       <span class="sold">"{report.sold.of(kind)} just sold"</span>
     }

@@ -30,7 +30,9 @@ pub view ChildCard(seat: Seat, on.close) {
       </div>
       <button class="small" on.click={on.close()}>"Close"</button>
     </header>
-    if state.is_showing_week { <p id="behind">"This is how things stood when the week began."</p> }
+    if state.is_showing_week {
+      <p id="behind">"This is how things stood when the week began."</p>
+    }
     <Traits child={@child}/>
     <ul class="pouch">
       for kind in state.game.shop.premises.kinds() key kind {

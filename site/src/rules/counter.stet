@@ -200,7 +200,8 @@ fn sell(edit school: School, edit shop: Shop, seat: Seat, kind: Kind) -> Trade? 
 
   price = shop.jar(kind).price
   if not would_buy(school.children[seat], kind, price) { return none }
-  school.marbles.hand_over(try school.marbles.find(:shop, kind), :child(seat))
+  at = school.marbles.find(:shop, kind) else panic("a bargain is in stock")
+  school.marbles.hand_over(at, :child(seat))
   school.children[seat].pay(price)
   school.children[seat].enjoy_getting(kind)
   shop.till += price

@@ -160,8 +160,8 @@ pub fn swap(edit school: School, first: Seat, second: Seat) -> Swap? {
   }
 
   deal = try find_deal(school, first, second)
-  given = try school.marbles.find(:child(first), deal.first_gives)
-  taken = try school.marbles.find(:child(second), deal.second_gives)
+  given = school.marbles.find(:child(first), deal.first_gives) else panic("it was on offer")
+  taken = school.marbles.find(:child(second), deal.second_gives) else panic("it was on offer")
   school.marbles.hand_over(given, :child(second))
   school.marbles.hand_over(taken, :child(first))
   school.children[first].enjoy_getting(deal.second_gives)
