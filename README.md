@@ -10,6 +10,22 @@ It's written in Stet, whose pages are experimental. It has been tried only in Ch
     stet test           # runs the tests, two of which need Chromium
     stet prove          # proves the claims
 
+## Questions for the owner
+
+The brief doesn't settle these. Each says what the game does today.
+
+1. **Should a child keep what you pay for their marbles?** A child sells after they've shopped, and next
+   week their purse is cut to four allowances. So about 73% of buyback money goes on sweets before it can be
+   spent in the shop, and the purse on their card drops with no word of why. The alternative is to cap only
+   what an allowance adds. With that, the tests' careful shopkeeper reached the emporium in 55 to 69 weeks,
+   where today it takes 49 to 66.
+2. **Should the grandparents' visit go over that cap?** The page says that pocket money is doubled, but about
+   a third of the children are so near the cap that they get nothing extra.
+3. **Should a bye move on?** With exactly five entrants, the same child sits out two rounds, and reaches the
+   final without playing. The alternative is to give all the byes in the first round.
+4. **Should the week's games be listed somewhere?** Only a pointer can get a child's name from the yard, so
+   with a keyboard alone, finding out who played whom means matching faces with the roll.
+
 ## How to play
 
 Order boxes and set prices under **Jars**, then **ring the bell** to watch a week in the yard. Give
@@ -17,8 +33,9 @@ beginner bags and sponsor tournaments under **Playground**, thin out the hoards 
 move to bigger premises under **Grow**. Click a child to see their pouch and their grudges. Aunt Win says
 what matters most each week, and the records under the yard have the gossip and the charts.
 
-A school year has twelve weeks. The shop closes after three weeks in a row in debt, or with fewer than
-eight children playing. The game is saved in the browser after every move.
+A school year has twelve weeks. The shop closes after three weeks in a row in debt, or three in a row with
+fewer than eight children playing. The game is saved in the browser after every move. If a save can't be
+read, the page says so and offers a new shop, and the old text is kept under "marble-shop.unread".
 
 ## The rules that it keeps
 
@@ -27,7 +44,8 @@ is in site/src/rules/accounts.stet, and compares the game before and after with 
 
 **Every marble has exactly one owner.** Each is an entry in one register, with one owner. It's proved that
 the serial numbers always rise, so no marble is listed twice, and that the pouches and the shop's marbles
-are counted rightly from there. Keeping a tournament's prize out of the jars is only tested.
+are counted rightly from there. It's also proved that a tournament is sponsored only for a prize that the
+shop has, and that the counter neither sells that prize nor puts it in a bag.
 
 **The shop is the only source of new marbles.** It's proved that any marble which is new after a week or a
 decision belongs to the shop, and that the shop has paid its cost. It's also proved that no marble goes
@@ -47,7 +65,8 @@ children who have no marbles. Who comes in, what they choose and who is first fo
 - A swap moves one marble of each agreed kind, and no other.
 - In a recess or a round, a marble leaves only a child who lost or swapped, and goes only to one who won or
   swapped.
-- A tournament's prize goes from the shop to the one entrant who was never knocked out.
+- A tournament's prize goes from the shop to the one entrant who was never knocked out, and a child is
+  knocked out only by losing, or by refusing someone who has beaten them three times.
 - Over a whole week, the size of each pouch changes by just what's on record.
 
 Over a recess or a week, those proofs count marbles and don't follow each kind. A test does, against a plain
@@ -58,15 +77,16 @@ when there is one, are only tested.
 alone, that a kind which a child has seen less of is never worth less to them, and that one they haven't
 seen is worth more than one they have. It's also proved that a sale is at the jar's price and no more than
 the buyer's valuation, that a buyback is at the shop's offer and no less than the seller's, and that a swap
-happens only if both children value what they get above what they give. The exact figures, and how
-sightings are counted and fade, are only tested.
+happens only if both children value what they get above what they give. It's proved that each marble which
+a child gains at the counter, bought or in a bag, counts as a sighting. The exact figures, the other
+sightings and how they fade are only tested.
 
 **Children never spend beyond their pocket money.** It's proved that a purse is never below nothing, and
 that in a week no child spends more than they brought to school. That's their savings, which include
 earlier buybacks, and the week's allowance, up to four allowances in all. It's proved that each purse ends
-the week with just that, less its purchases and plus its buybacks, and that a newcomer's is empty. The
-till is accounted for in the same way. The size of an allowance, and which weeks double it, are only
-tested.
+the week with just that, less its purchases and plus its buybacks, and that a newcomer's is empty. The till
+is accounted for in the same way, and the receipt's total is what the week did to it. The size of an
+allowance, and which weeks double it, are only tested.
 
 **Children refuse opponents who have beaten them too often.** It's proved that a child refuses exactly
 those against whom they count three defeats, and that there's no game, at recess or in a tournament,
@@ -79,17 +99,22 @@ rope exactly when the register has no marble of theirs. When a child is bored is
 
 It's also proved that nothing the shopkeeper decides between weeks takes the till into debt, or changes a
 child or a marble that already exists, and that a decision moves money only for a box, a tournament's fee
-or new premises. It's proved that the shop closes after three weeks in a row in debt, or with fewer than
-eight playing, and that no week is played after that.
+or new premises. The shop moves only when that's what was decided, and a week leaves its prices and standing
+orders alone. It's proved that the shop closes after three weeks in a row in debt, or three with fewer than
+eight playing, that no decision puts that off, and that no week is played afterward. It's proved that
+"Start over" needs a yes first, and that "Try again" leaves a shop that's open alone.
 
 ### Where the proofs stop
 
 - They're about calls that return. That a week never panics is only tested, with generated decisions.
-- They reach as far as the saved game's two methods, in saved.stet. The compiler checks, by the claims in
-  app.stet, that no handler moves a marble, pays a child or changes a grudge by calling the rules out of
-  turn. A handler could still assign to the till or replace a child, and that none does is only tested.
-- A save is checked at run time, as it's read, for its serial numbers, purses and counts of defeats. Nothing
-  checks that honest play could have led to it.
+- They reach as far as the saved game's methods, in saved.stet, and nothing else can change a part of it.
+  The compiler also checks, by the claims in app.stet, that no handler calls the rules out of turn or makes a
+  new game unasked. state.stet could still put back a whole save from earlier, and that it doesn't is only
+  tested.
+- A save is checked at run time, as it's read, for its serial numbers, purses, counts of defeats, the
+  tournament's prize and the ledger's rows. Nothing checks that honest play could have led to it, so a player
+  who edits it can cheat, or overflow a sum.
+- That a decision does what was asked, and isn't just ignored, is only tested.
 - All that the page shows is only tested, and so are keenness and the game's balance. Whole games are played
   by a shopkeeper who only sells, and loses, and by one who looks after the playground, and wins.
 
@@ -101,6 +126,10 @@ eight playing, and that no week is played after that.
   shots never pulled ahead.
 - Each summer the sixth grade leaves with its marbles, which is the only way that any leave the game.
 - A child saves up to four weeks' pocket money, and the rest goes on sweets.
+- A child sells at most twelve marbles a week, and first those whose offer is furthest above their worth. So
+  the offer that brings in one kind can depend on the offers for the others.
+- While a week is acted out, only the yard follows it. The rest of the page shows the week's start.
+- A newcomer never has the name of a child who left that summer.
 - A child who has marbles but has lost interest reads comics, and is counted as bored.
 
 ## The code
