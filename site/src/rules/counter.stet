@@ -193,6 +193,13 @@ fn sell(edit school: School, edit shop: Shop, seat: Seat, kind: Kind) -> Trade? 
       and passed(old school.marbles, school.marbles, 1, kind, :shop, :child(seat))
   }
 
+  claim if result is not none {
+    every child: Seat, other: Kind {
+      school.children[child].seen.of(other)
+        >= (old school).children[child].seen.of(other) + Int(child == seat and other == kind)
+    }
+  }
+
   claim if result is none { identical(school, old school) and identical(shop, old shop) }
   claim every other: Kind {
     school.children[seat].worth_of(other) <= (old school).children[seat].worth_of(other)
