@@ -10,22 +10,6 @@ It's written in Stet, whose pages are experimental. It has been tried only in Ch
     stet test           # runs the tests, two of which need Chromium
     stet prove          # proves the claims
 
-## Questions for the owner
-
-The brief doesn't settle these. Each says what the game does today.
-
-1. **Should a child keep what you pay for their marbles?** A child sells after they've shopped, and next
-   week their purse is cut to four allowances. So about 73% of buyback money goes on sweets before it can be
-   spent in the shop, and the purse on their card drops with no word of why. The alternative is to cap only
-   what an allowance adds. With that, the tests' careful shopkeeper reached the emporium in 55 to 69 weeks,
-   where today it takes 49 to 66.
-2. **Should the grandparents' visit go over that cap?** The page says that pocket money is doubled, but about
-   a third of the children are so near the cap that they get nothing extra.
-3. **Should a bye move on?** With exactly five entrants, the same child sits out two rounds, and reaches the
-   final without playing. The alternative is to give all the byes in the first round.
-4. **Should the week's games be listed somewhere?** Only a pointer can get a child's name from the yard, so
-   with a keyboard alone, finding out who played whom means matching faces with the roll.
-
 ## How to play
 
 Order boxes and set prices under **Jars**, then **ring the bell** to watch a week in the yard. Give
@@ -36,6 +20,26 @@ what matters most each week, and the records under the yard have the gossip and 
 A school year has twelve weeks. The shop closes after three weeks in a row in debt, or three in a row with
 fewer than eight children playing. The game is saved in the browser after every move. If a save can't be
 read, the page says so and offers a new shop, and the old text is kept under "marble-shop.unread".
+
+## The owner's rules
+
+- **Savings.** An allowance tops a purse up to four allowances at most, and the rest of it goes on sweets. A
+  purse that's at that cap or above it, as buybacks can leave it, stays as it is. A purse goes down only when
+  its child buys something, and never below nothing.
+- **The grandparents' visit.** Each child gets their allowance as usual, and then one more in full, whatever
+  the cap.
+- **Byes.** The odd one out in a round goes through without playing. With five entrants, the same child does
+  so twice, and reaches the final unplayed.
+- **Last week's games.** A child's card lists them in order, each with its day or cup, the opponent and the
+  marbles won or lost. An opponent who has left keeps their name, and a newcomer has no games. There's no list
+  in a new shop, or in a save from before there were lists, until a week is played.
+- **The receipt.** "For the week" is exactly the change in the till since the week before ended, or the shop
+  opened. A tournament that you called off gets no line, and one that wasn't held shows its fee and its
+  refund. In a save from before the receipt had boxes and moves, the next one leaves out those already paid for.
+- **Decisions.** One that the shop can afford does just what was asked, so any standing order can be taken back.
+- **Beginner bags** hold the kind that was chosen. Among the children with no marbles, they go to the lowest
+  grade first, and within a grade to the fewest losses.
+- **A child who gets no game** at recess is shown as left out. No bubble covers the crown or another bubble.
 
 ## The rules that it keeps
 
@@ -125,7 +129,6 @@ eight playing, that no decision puts that off, and that no week is played afterw
 - Both children stake a third of the smaller pouch, up to ten marbles. With one marble a game, the best
   shots never pulled ahead.
 - Each summer the sixth grade leaves with its marbles, which is the only way that any leave the game.
-- A child saves up to four weeks' pocket money, and the rest goes on sweets.
 - A child sells at most twelve marbles a week, and first those whose offer is furthest above their worth. So
   the offer that brings in one kind can depend on the offers for the others.
 - While a week is acted out, only the yard follows it. The rest of the page shows the week's start.
