@@ -37,6 +37,42 @@ test "the receipt shows the fee that comes back from a tournament which wasn't h
   expect text_of(tab, ".receipt dt") == "0 sold | Fee refunded | Rent | For the week"
 }
 
+test "the receipt has what was spent before the bell, and nothing for a cup that was called off" {
+  tab = open_game(Game(1))
+  tab.click("Order 10 Peppermint for 80¢")
+  tab.click("Playground")
+  tab.click("Sponsor it for 75¢")
+  tab.reload()
+  tab.click("Ring the bell")
+  expect text_of(tab, "#till") == "$8.97"
+  expect text_of(tab, ".receipt dt")
+    == "55 sold | Boxes ordered | Tournament fee | Rent | For the week"
+  expect text_of(tab, ".receipt dd") == "$6.12 | −80¢ | −75¢ | −60¢ | $3.97"
+  tab.click("Sponsor it for 75¢")
+  tab.click("Call it off")
+  tab.click("Ring the bell")
+  expect tab.texts(css(".receipt dt"))[1..] == ["Rent", "For the week"]
+}
+
+test "the receipt has a move, and both the fee and the refund of a cup that wasn't held" {
+  var game = Game { ..Game(1), school: plain_school() }
+  for edit child in game.school.children { child.cheer(-100) }
+  game.school.marbles.deliver(:clay, 1)
+  game.shop.till = 2560
+  tab = open_game(game)
+  tab.click("Ring the bell")
+  expect text_of(tab, "#till") == "$25.00"
+  tab.click("Grow")
+  tab.click("Move in for $20.00")
+  tab.click("Playground")
+  tab.click("Sponsor it for 75¢")
+  tab.click("Ring the bell")
+  expect text_of(tab, ".receipt dt")
+    == "0 sold | Moving | Tournament fee | Fee refunded | Rent | For the week"
+  expect text_of(tab, ".receipt dd") == "0¢ | −$20.00 | −75¢ | 75¢ | −$1.00 | −$21.00"
+  expect text_of(tab, "#till") == "$4.00"
+}
+
 // Child 7 has beaten Child 2 three times, and has seen a good deal of Clay.
 fn game_with_a_champion() -> Game {
   var game = Game { ..Game(1), school: plain_school() }
