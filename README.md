@@ -89,8 +89,12 @@ sightings and how they fade are only tested.
 that in a week no child spends more than they brought to school. That's their savings, which include
 earlier buybacks, and the week's allowance, up to four allowances in all. It's proved that each purse ends
 the week with just that, less its purchases and plus its buybacks, and that a newcomer's is empty. The till
-is accounted for in the same way, and the receipt's total is what the week did to it. The size of an
+is accounted for in the same way. The size of an
 allowance, and which weeks double it, are only tested.
+
+**The receipt adds up.** It's proved that its total is the change in the till since the week before ended, or
+the shop opened, whatever was decided in between. Which line each sum goes on, and that the spending so far
+survives a reload, are only tested.
 
 **Children refuse opponents who have beaten them too often.** It's proved that a child refuses exactly
 those against whom they count three defeats, and that there's no game, at recess or in a tournament,

@@ -1,6 +1,6 @@
 // What's kept in the browser between visits.
 import json { Json }
-import ./records/report { Report }
+import ./records/report { Report, Spending }
 import ./rules/accounts
 import ./rules/craze { Leaver }
 import ./rules/decision { Decision, carry_out }
@@ -12,6 +12,8 @@ pub type Milestone = summer(List<Leaver>) | emporium | closed(Ending)
 pub type Saved {
   pub readonly game: Game,
   pub readonly last_week: Report? = none,
+  // It goes on the next receipt.
+  spent: Spending = Spending {},
   // It stays until it has been read.
   pub readonly milestone: Milestone? = none,
 }
@@ -21,26 +23,43 @@ pub type Saved {
 
 pub Saved is Json
 
-pub fn Saved.new(seed: Int) -> Saved { Saved { game: Game(seed) } }
+// What the next receipt counts from. The claims below say that a new shop or a week's end sets it
+// to what's in the till, and that nothing else moves it.
+spec fn Saved.opening_till(self) -> Int {
+  @game.shop.till + @spent.boxes + @spent.moving + @game.shop.fee_paid()
+}
+
+pub fn Saved.new(seed: Int) -> Saved {
+  claim result.opening_till() == result.game.shop.till
+
+  Saved { game: Game(seed) }
+}
 
 // Another tab may have opened a new shop already, and that one is kept.
 pub fn Saved.try_again(edit self, seed: Int) {
-  claim if old @game.ending() is none { identical(self, old self) } else { @game.week == 0 }
+  claim if old @game.ending() is none {
+    identical(self, old self)
+  } else {
+    @game.week == 0 and @opening_till() == @game.shop.till
+  }
 
   if @game.ending() is not none { self = Saved(seed) }
 }
 
 pub fn Saved.dismiss_milestone(edit self) {
-  claim identical(@game, old @game)
+  claim identical(self, Saved { ..old self, milestone: none })
 
   @milestone = none
 }
 
 pub fn Saved.decide(edit self, decision: Decision) {
   claim identical(@game, decided(old @game, decision))
+  claim @opening_till() == (old self).opening_till()
 
-  premises = @game.shop.premises
+  (premises, till) = (@game.shop.premises, @game.shop.till)
   carry_out(edit @game, decision)
+  if decision is :order_box(_) { @spent.boxes += till - @game.shop.till }
+  if decision == :expand { @spent.moving += till - @game.shop.till }
   if premises != :emporium and @game.shop.premises == :emporium { @milestone = :emporium }
 }
 
@@ -59,15 +78,18 @@ pub fn Saved.play_week(edit self) -> Week? {
     identical(self, old self)
   }
 
-  // The receipt's last line is what the week did to the till.
+  // The receipt's last line is the change in the till since the week before ended.
   claim if result is not none {
-    @last_week is some(report) and report.net() == @game.shop.till - old @game.shop.till
+    @last_week is some(report) and report.net() == @game.shop.till - (old self).opening_till()
   }
+
+  claim if result is not none { @opening_till() == @game.shop.till }
 
   if @game.ending() is not none { return none }
   before = @game
   week = @game.play_week()
-  @last_week = Report(before, week, @game)
+  @last_week = Report(@spent, before, week, @game)
+  @spent = Spending {}
   if not week.leavers.is_empty() { @milestone = :summer(week.leavers) }
   if @game.ending() is some(ending) { @milestone = :closed(ending) }
   week

@@ -3,6 +3,13 @@ import ./rules/shop { Premises }
 // The text that the browser would keep for this game.
 pub fn save_of(game: Game) -> Text { json.encode(Saved { game }) }
 
+// The same as an earlier release wrote it, with a report that has only the fields of that time.
+pub fn early_save_of(game: Game) -> Text {
+  sold = `"sold":{"counts":[5,0,0,0,0,0,0,0,0,0]}`
+  sums = `"takings":30,"refund":75,"buybacks":0,"restocking":0,"rent":60`
+  `{"game":` + json.encode(game) + `,"last_week":{` + sold + "," + sums + `,"stories":[]}}`
+}
+
 type Plans = List<List<Decision>> where it.size <= 3
 
 test "whatever is decided, a receipt is the change in the till since the week before ended" (

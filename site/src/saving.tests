@@ -6,7 +6,7 @@ import ./rules/balance { mind_the_jars, mind_the_playground }
 import ./rules/decision { carry_out }
 import ./rules/game { Game }
 import ./rules/shop { Sponsorship }
-import ./saved { Saved, save_of }
+import ./saved { Saved, early_save_of, save_of }
 
 with test_tabs
 
@@ -145,6 +145,20 @@ test "a save is refused if its tournament has no prize, or its ledger lacks a ra
   tab.store(:local, "marble-shop", saved.replace(sound, damaged))
   tab.reload()
   expect tab.count(css("#unreadable")) == 1 and tab.is_enabled("Raise Clay price")
+}
+
+test "an early save keeps its receipt, and the next has its fee and all that's spent from then on" {
+  var game = Game { ..Game(1), week: 1 }
+  carry_out(edit game, :sponsor(Sponsorship { cup: :open, prize: :clay }))
+  tab = open_game(Game(2))
+  tab.store(:local, "marble-shop", early_save_of(game))
+  tab.reload()
+  expect text_of(tab, ".receipt dd") == "30¢ | 75¢ | −60¢ | 45¢"
+  tab.click("Order 30 Clay for 60¢")
+  tab.click("Ring the bell")
+  carry_out(edit game, :order_box(:clay))
+  _ = game.play_week()
+  expect tab.texts(css(".receipt dd"))[1..] == ["−60¢", "−75¢", "−60¢", money(game.shop.till - 500)]
 }
 
 test "a shop in its sixth year is read back whole, and plays on as the rules say" {

@@ -1,4 +1,4 @@
-import test_tabs { css, wait }
+import test_tabs { css, open_tab, wait }
 import ../page_helpers { open_game, text_of }
 import ../rules/game { Entry, Game }
 import ../rules/helpers { give, plain_school }
@@ -33,8 +33,10 @@ test "the receipt shows the fee that comes back from a tournament which wasn't h
   tab.click("Sponsor it for 75¢")
   expect text_of(tab, "#till") == "$4.25"
   tab.click("Ring the bell")
-  expect text_of(tab, "#till") == "$4.40" and text_of(tab, ".receipt dd") == "0¢ | 75¢ | −60¢ | 15¢"
-  expect text_of(tab, ".receipt dt") == "0 sold | Fee refunded | Rent | For the week"
+  expect text_of(tab, "#till") == "$4.40"
+  expect text_of(tab, ".receipt dd") == "0¢ | −75¢ | 75¢ | −60¢ | −60¢"
+  expect text_of(tab, ".receipt dt")
+    == "0 sold | Tournament fee | Fee refunded | Rent | For the week"
 }
 
 test "the receipt has what was spent before the bell, and nothing for a cup that was called off" {
@@ -48,10 +50,24 @@ test "the receipt has what was spent before the bell, and nothing for a cup that
   expect text_of(tab, ".receipt dt")
     == "55 sold | Boxes ordered | Tournament fee | Rent | For the week"
   expect text_of(tab, ".receipt dd") == "$6.12 | −80¢ | −75¢ | −60¢ | $3.97"
+  tab.click("Playground")
   tab.click("Sponsor it for 75¢")
   tab.click("Call it off")
   tab.click("Ring the bell")
   expect tab.texts(css(".receipt dt"))[1..] == ["Rent", "For the week"]
+}
+
+test "boxes that were ordered in two tabs add up on one line, apart from the restocking" {
+  var game = Game { ..Game(1), school: plain_school() }
+  for edit child in game.school.children { child.cheer(-100) }
+  game.shop.jar(:cats_eye).is_kept_stocked = true
+  (tab, other) = (open_game(game), open_tab("/"))
+  tab.click("Order 10 Peppermint for 80¢")
+  other.click("Order 30 Clay for 60¢")
+  tab.click("Ring the bell")
+  expect text_of(other, ".receipt dt")
+    == "0 sold | Boxes ordered | Restocking | Rent | For the week"
+  expect text_of(other, ".receipt dd") == "0¢ | −$1.40 | −80¢ | −60¢ | −$2.80"
 }
 
 test "the receipt has a move, and both the fee and the refund of a cup that wasn't held" {

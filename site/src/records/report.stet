@@ -7,17 +7,22 @@ import ../rules/marbles { Seat }
 import ../rules/rarity { rarity_at }
 import ../rules/recess { Recess }
 import ../rules/school { School, all_seats }
-import ../rules/shop { tournament_fee }
 
 // A child is pictured by their look, since their seat may be someone else's after the summer.
 pub type Picture = marble(Kind) | child(u16)
 
 pub data Story { picture: Picture, text: Text }
 
+// What the shopkeeper has paid for good between one week and the next, in cents.
+pub data Spending { boxes: Int = 0, moving: Int = 0 }
+
 // The sums are in cents.
 pub data Report {
   sold: Tally,
   takings: Int,
+  spent: Spending = Spending {},
+  // The fee for a tournament that was still on when the bell rang.
+  fee: Int = 0,
   // The fee for a tournament that wasn't held.
   refund: Int = 0,
   buybacks: Int,
@@ -26,7 +31,7 @@ pub data Report {
   stories: List<Story>,
 }
 
-pub fn Report.new(before: Game, week: Week, after: Game) -> Report {
+pub fn Report.new(spent: Spending, before: Game, week: Week, after: Game) -> Report {
   stories = [
     cup_story(before, week),
     winner_story(before.school, week),
@@ -36,11 +41,13 @@ pub fn Report.new(before: Game, week: Week, after: Game) -> Report {
     bag_story(before.school, week),
   ]
 
-  is_called_off = before.shop.sponsorship is not none and week.tournament is none
+  fee = before.shop.fee_paid()
   Report {
     sold: week.morning.sold(),
     takings: week.morning.takings(),
-    refund: if is_called_off { tournament_fee } else { 0 },
+    spent,
+    fee,
+    refund: if week.tournament is none { fee } else { 0 },
     buybacks: week.morning.buybacks.sum(trade => Int(trade.cents)),
     restocking: week.restocking,
     rent: before.shop.premises.rent,
@@ -48,7 +55,9 @@ pub fn Report.new(before: Game, week: Week, after: Game) -> Report {
   }
 }
 
-pub fn Report.net(self) -> Int { @takings + @refund - @buybacks - @restocking - @rent }
+pub fn Report.net(self) -> Int {
+  @takings + @refund - @spent.boxes - @spent.moving - @fee - @buybacks - @restocking - @rent
+}
 
 fn about(school: School, seat: Seat, text: Str) -> Story {
   Story { picture: :child(school.children[seat].nature.look), text }

@@ -8,7 +8,7 @@ fn bout(winner: Seat, loser: Seat, marbles_won: Size, is_last_marble: Bool = fal
 
 fn gossip(before: Game, recesses: List<Recess>, after: Game) -> List<Text> {
   week = Week { morning: Morning {}, recesses, tournament: none }
-  Report(before, week, after).stories.map(story => story.text)
+  Report(Spending {}, before, week, after).stories.map(story => story.text)
 }
 
 fn game_having_seen(clay: Size) -> Game {

@@ -136,6 +136,11 @@ pub fn Shop.sponsor(edit self, marbles: Register, plan: Sponsorship) {
   @sponsorship = plan
 }
 
+// What calling off this week's tournament would bring back.
+pub fn Shop.fee_paid(self) -> Int {
+  if @sponsorship is none { 0 } else { tournament_fee }
+}
+
 pub fn Shop.call_off_tournament(edit self) {
   if @sponsorship.take() is not none { @till += tournament_fee }
 }
