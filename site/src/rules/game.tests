@@ -1,4 +1,5 @@
 import ./balance { mind_the_jars, mind_the_playground }
+import ./child { Child }
 import ./helpers { give, plain_school }
 import ./shop { Sponsorship }
 
@@ -79,6 +80,22 @@ test "each outlook does what it says" {
   expect game.play_week().recesses.size == recesses
   expect game.school.children.all(child => child.purse == purse)
   expect game.school.children.map(child => child.zeal).min() == least_zeal
+}
+
+// What children who get 20¢ a week come to school with, if they have saved this much.
+fn purses_after(outlook: calendar.Outlook, savings: [Size]) -> List<Int> {
+  var game = idle_game(outlook)
+  for seat, cents in savings {
+    game.school.children[seat] = Child(game.school.children[seat].nature, 3, 0)
+    game.school.children[seat].receive(cents)
+  }
+
+  _ = game.play_week()
+  game.school.children[..savings.size].map(child => child.purse)
+}
+
+test "an allowance stops at the cap, and a purse that's over it stays as it is" {
+  expect purses_after(:ordinary, [50, 70, 80, 125]) == [70, 80, 80, 125]
 }
 
 test "restocking counts the marbles that went into bags" {
