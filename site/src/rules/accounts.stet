@@ -12,6 +12,7 @@ import ./shop { Shop, tournament_fee }
 pub spec fn all_add_up(before: Game, after: Game, week: Week) -> Bool {
   purses_add_up(before, after, week)
     and nobody_overspends(before, week)
+    and only_purchases_cost(before, after, week)
     and till_adds_up(before, after, week)
     and pouches_add_up(before, after, week)
     and shop_is_the_only_source(before, after, week)
@@ -51,6 +52,16 @@ pub spec fn nobody_overspends(before: Game, week: Week) -> Bool {
   every seat: Seat {
     cents_with(week.morning.sales, seat)
       <= pocket_money(before.school.children[seat], before.outlook().allowances)
+  }
+}
+
+// Whatever allowances and caps there are, a child keeps all that they had or were paid, and didn't
+// spend.
+pub spec fn only_purchases_cost(before: Game, after: Game, week: Week) -> Bool {
+  every seat: Seat {
+    leaves(before, seat)
+      or after.school.children[seat].purse
+        >= before.school.children[seat].purse + week.morning.cents_gained(seat)
   }
 }
 

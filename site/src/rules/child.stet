@@ -67,7 +67,7 @@ pub fn Child.cheer(edit self, change: Int) { @zeal = (@zeal + change).clamp(0, 1
 pub fn Child.allowance(self) -> Int { Int(@nature.base_allowance) + @grade * 2 }
 
 pub fn Child.collect_allowance(edit self, times: Size = 1) {
-  claim @purse <= old @purse + times * @allowance()
+  claim old @purse <= @purse <= old @purse + times * @allowance()
 
   @purse = min(@purse + times * @allowance(), @allowance() * weeks_of_savings)
 }
