@@ -57,6 +57,9 @@ view Traits(child: Child) {
     <div><dt>"Purse"</dt><dd>{money(child.purse)}</dd></div>
     <div><dt>"Each week"</dt><dd>{money(child.allowance())}</dd></div>
   </dl>
+  <p id="savings">
+    "Saves up to {money(child.savings_cap())}. The rest of an allowance goes on sweets."
+  </p>
 }
 
 view Gauge(percent: Int) {

@@ -1,7 +1,9 @@
 import test_tabs { css, open_tab, wait }
 import ../page_helpers { open_game, text_of }
+import ../rules/child { Child }
 import ../rules/game { Entry, Game }
 import ../rules/helpers { give, plain_school }
+import ../rules/shop { Jar }
 
 with test_tabs
 
@@ -117,6 +119,7 @@ test "a child's card opens from the yard or the roll" {
   tab = open_game(game_with_a_champion())
   tab.click(css(".pupil[data-tip='Child 7']"))
   expect text_of(tab, "dialog dd") == "44 | 100 | $1.25 | 18¢"
+  expect text_of(tab, "#savings") == "Saves up to 72¢. The rest of an allowance goes on sweets."
   expect text_of(tab, "dialog li strong") == "30 Clay | 0 Cat's Eye | 2 Peppermint"
   expect text_of(tab, "dialog li:first-child small") == "seen 48 lately, so worth 12¢"
   expect text_of(tab, ".grudges") == "Won't play: nobody | Refused by: Child 2"
@@ -127,6 +130,22 @@ test "a child's card opens from the yard or the roll" {
   expect text_of(tab, ".grudges") == "Won't play: Child 7 | Refused by: nobody"
   tab.press("escape")
   expect tab.count(css("dialog")) == 0
+}
+
+test "a hoarder still has what the shop paid them a week later, and their card gives their cap" {
+  var game = Game { ..Game(1), school: plain_school() }
+  game.school.children[0] = Child(game.school.children[0].nature, 3, 0)
+  give(edit game.school, 0, :clay, 22)
+  game.school.children[0].see(:clay, 228)
+  game.shop.jar(:clay) = Jar { price: 99, offer: 20 }
+  tab = open_game(game)
+  for _ in 0..2 {
+    tab.click("Ring the bell")
+    tab.click(css(".pupil[data-tip='Child 0']"))
+    expect tab.texts(css("dialog dd"))[2..] == ["$2.60", "20¢"]
+    expect text_of(tab, "#savings").starts_with("Saves up to 80¢.")
+    tab.click("Close")
+  }
 }
 
 test "a card that's opened in the middle of a week says that it's behind the yard" {

@@ -34,9 +34,11 @@ spec fn leaves(before: Game, seat: Seat) -> Bool {
   ends_the_year(before) and before.school.children[seat].grade == 6
 }
 
-// What a child brings to school: their savings and the week's allowance, up to four allowances.
+// What a child brings to school: their savings, and as much of the week's allowance as fits under a
+// cap of four.
 pub spec fn pocket_money(child: Child, allowances: Int) -> Int {
-  min(child.purse + allowances * child.allowance(), 4 * child.allowance())
+  room = max(0, 4 * child.allowance() - child.purse)
+  child.purse + min(allowances * child.allowance(), room)
 }
 
 // A purse gains its allowance and its buybacks, and loses what it spent. A newcomer's is empty.

@@ -8,7 +8,7 @@ pub const top_grade = 6
 // A child refuses an opponent who has beaten them this many times.
 pub const defeats_borne = 3
 
-// Money that isn't spent on marbles within this many weeks goes on sweets.
+// A child saves up to this many allowances, and the rest of an allowance goes on sweets.
 const weeks_of_savings = 4
 
 // A child who is less keen than this leaves their marbles in their pocket.
@@ -66,10 +66,12 @@ pub fn Child.cheer(edit self, change: Int) { @zeal = (@zeal + change).clamp(0, 1
 
 pub fn Child.allowance(self) -> Int { Int(@nature.base_allowance) + @grade * 2 }
 
+pub fn Child.savings_cap(self) -> Int { @allowance() * weeks_of_savings }
+
 pub fn Child.collect_allowance(edit self, times: Size = 1) {
   claim old @purse <= @purse <= old @purse + times * @allowance()
 
-  @purse = min(@purse + times * @allowance(), @allowance() * weeks_of_savings)
+  if @purse < @savings_cap() { @purse = min(@purse + times * @allowance(), @savings_cap()) }
 }
 
 pub fn Child.pay(edit self, cents: Size) {
