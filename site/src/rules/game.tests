@@ -98,6 +98,10 @@ test "an allowance stops at the cap, and a purse that's over it stays as it is" 
   expect purses_after(:ordinary, [50, 70, 80, 125]) == [70, 80, 80, 125]
 }
 
+test "the grandparents give one more allowance in full, whatever the cap" {
+  expect purses_after(:visitors, [50, 70, 80, 125]) == [90, 100, 100, 145]
+}
+
 test "restocking counts the marbles that went into bags" {
   var game = idle_game(:ordinary)
   game.school.marbles.deliver(:clay, 36)
