@@ -102,6 +102,14 @@ test "the grandparents give one more allowance in full, whatever the cap" {
   expect purses_after(:visitors, [50, 70, 80, 125]) == [90, 100, 100, 145]
 }
 
+test "whatever a child has saved, only a visit brings more than an ordinary week, by one allowance" (
+  savings: u8,
+  outlook: calendar.Outlook,
+) {
+  extra = purses_after(outlook, [savings])[0] - purses_after(:ordinary, [savings])[0]
+  expect extra == if outlook == :visitors { 20 } else { 0 }
+}
+
 test "restocking counts the marbles that went into bags" {
   var game = idle_game(:ordinary)
   game.school.marbles.deliver(:clay, 36)
