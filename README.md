@@ -86,11 +86,11 @@ a child gains at the counter, bought or in a bag, counts as a sighting. The exac
 sightings and how they fade are only tested.
 
 **Children never spend beyond their pocket money.** It's proved that a purse is never below nothing, and
-that in a week no child spends more than they brought to school. That's their savings, which include
-earlier buybacks, and the week's allowance, up to four allowances in all. It's proved that each purse ends
-the week with just that, less its purchases and plus its buybacks, and that a newcomer's is empty. The till
-is accounted for in the same way. The size of an
-allowance, and which weeks double it, are only tested.
+that in a week no child spends more than they brought to school. That's all of their savings, as much of the
+allowance as fits under the cap, and one more allowance if the grandparents visit. It's proved that each purse
+ends the week with just that, less its purchases and plus its buybacks, so that nothing but a purchase lowers
+it, and that a newcomer's is empty. The till is accounted for in the same way. The size of an allowance, and
+which weeks have a visit, are only tested.
 
 **The receipt adds up.** It's proved that its total is the change in the till since the week before ended, or
 the shop opened, whatever was decided in between. Which line each sum goes on, and that the spending so far

@@ -232,6 +232,13 @@ test "a rainy week is foretold, and has just two recesses" {
   expect tab.has_text(css("#caption"), "Coming up")
 }
 
+test "the outlook says what the grandparents give" {
+  var game = Game(1)
+  while game.outlook() != :visitors { game.week += 1 }
+  expect text_of(open_game(game), "#caption")
+    == "Coming up: Grandparents visit. Each child gets their usual allowance, and one more in full, however much they've saved."
+}
+
 test "clicking, typing and reloading at random breaks nothing" {
   set_time_limit(120s)
   tab = open_tab("/")

@@ -1,5 +1,6 @@
 // What a whole week may do to the money, the marbles and the grudges. Each of these compares the
 // game before and after with the week's record, and `Game.play_week` is proved to keep them all.
+import ./calendar { Outlook }
 import ./child { Child }
 import ./counter { cents_in, cents_with }
 import ./craze { carried_off }
@@ -34,17 +35,19 @@ spec fn leaves(before: Game, seat: Seat) -> Bool {
   ends_the_year(before) and before.school.children[seat].grade == 6
 }
 
-// What a child brings to school: their savings, and as much of the week's allowance as fits under a
-// cap of four.
-pub spec fn pocket_money(child: Child, allowances: Int) -> Int {
+// What a child brings to school: their savings, as much of the week's allowance as fits under a cap
+// of four, and a whole one from any grandparents.
+pub spec fn pocket_money(child: Child, outlook: Outlook) -> Int {
   room = max(0, 4 * child.allowance() - child.purse)
-  child.purse + min(allowances * child.allowance(), room)
+  child.purse
+    + min(child.allowance(), room)
+    + if outlook == :visitors { child.allowance() } else { 0 }
 }
 
 // A purse gains its allowance and its buybacks, and loses what it spent. A newcomer's is empty.
 pub spec fn purses_add_up(before: Game, after: Game, week: Week) -> Bool {
   every seat: Seat {
-    brought = pocket_money(before.school.children[seat], before.outlook().allowances)
+    brought = pocket_money(before.school.children[seat], before.outlook())
     after.school.children[seat].purse
       == if leaves(before, seat) { 0 } else { brought + week.morning.cents_gained(seat) }
   }
@@ -53,7 +56,7 @@ pub spec fn purses_add_up(before: Game, after: Game, week: Week) -> Bool {
 pub spec fn nobody_overspends(before: Game, week: Week) -> Bool {
   every seat: Seat {
     cents_with(week.morning.sales, seat)
-      <= pocket_money(before.school.children[seat], before.outlook().allowances)
+      <= pocket_money(before.school.children[seat], before.outlook())
   }
 }
 

@@ -9,14 +9,15 @@ pub table Term | label: Str {
   spring       | "Spring"
 }
 
-// What sets a week apart. `zeal` is how much keener it leaves every child.
-pub table Outlook | label: Str                   | detail: Str                        | recesses: Int | allowances: Int | zeal: Int {
-  ordinary        | "An ordinary week"           | "There will be four recesses."     | 4             | 1               | 0
-  rain            | "Rain"                       | "There will be only two recesses." | 2             | 1               | -1
-  sunshine        | "Sunshine"                   | "There will be a fifth recess."    | 5             | 1               | 1
-  visitors        | "Grandparents visit"         | "Pocket money is doubled."         | 4             | 2               | 0
-  rope_team       | "The jump rope team visits"  | "Marbles will lose some shine."    | 4             | 1               | -9
-  newspaper       | "Marbles make the newspaper" | "Everyone will be a bit keener."   | 4             | 1               | 6
+// What sets a week apart. `gifts` is how many extra allowances each child gets, and `zeal` is how
+// much keener it leaves them.
+pub table Outlook | label: Str                   | detail: Str                        | recesses: Int | gifts: Int | zeal: Int {
+  ordinary        | "An ordinary week"           | "There will be four recesses."     | 4             | 0          | 0
+  rain            | "Rain"                       | "There will be only two recesses." | 2             | 0          | -1
+  sunshine        | "Sunshine"                   | "There will be a fifth recess."    | 5             | 0          | 1
+  visitors        | "Grandparents visit"         | "Each child gets their usual allowance, and one more in full, however much they've saved." | 4 | 1 | 0
+  rope_team       | "The jump rope team visits"  | "Marbles will lose some shine."    | 4             | 0          | -9
+  newspaper       | "Marbles make the newspaper" | "Everyone will be a bit keener."   | 4             | 0          | 6
 }
 
 pub fn year_of(week: Size) -> Int { week / weeks_a_year + 1 }

@@ -68,10 +68,12 @@ pub fn Child.allowance(self) -> Int { Int(@nature.base_allowance) + @grade * 2 }
 
 pub fn Child.savings_cap(self) -> Int { @allowance() * weeks_of_savings }
 
-pub fn Child.collect_allowance(edit self, times: Size = 1) {
-  claim old @purse <= @purse <= old @purse + times * @allowance()
+// Each gift is one more allowance, and none of it goes on sweets.
+pub fn Child.collect_allowance(edit self, gifts: Size = 0) {
+  claim gifts * @allowance() <= @purse - old @purse <= (1 + gifts) * @allowance()
 
-  if @purse < @savings_cap() { @purse = min(@purse + times * @allowance(), @savings_cap()) }
+  if @purse < @savings_cap() { @purse = min(@purse + @allowance(), @savings_cap()) }
+  @purse += gifts * @allowance()
 }
 
 pub fn Child.pay(edit self, cents: Size) {

@@ -75,7 +75,7 @@ pub fn Game.play_week(edit self) -> Week {
 
   var rng = random.stream(@seed, @week)
   outlook = @outlook()
-  pay_allowances(edit @school, outlook.allowances)
+  pay_allowances(edit @school, outlook)
   morning = counter.open_up(edit @school, edit @shop, edit rng)
   recesses = hold_recesses(edit @school, outlook.recesses, edit rng)
   var week = Week { morning, recesses, tournament: @hold_tournament(edit rng) }
@@ -95,13 +95,13 @@ pub fn Game.play_week(edit self) -> Week {
   week
 }
 
-fn pay_allowances(edit school: School, count: Size) {
+fn pay_allowances(edit school: School, outlook: calendar.Outlook) {
   claim identical(school.marbles, old school.marbles) and grudges_stand(old school, school)
   claim every seat: Seat {
-    school.children[seat].purse == pocket_money((old school).children[seat], count)
+    school.children[seat].purse == pocket_money((old school).children[seat], outlook)
   }
 
-  for edit child in school.children { child.collect_allowance(times: count) }
+  for edit child in school.children { child.collect_allowance(gifts: outlook.gifts) }
 }
 
 fn hold_recesses(edit school: School, count: Int, edit rng: Rng) -> List<Recess> {

@@ -163,7 +163,7 @@ test "however a child comes by a marble, they have seen its kind from then on" (
   var school = plain_school(), rng = random.new(seed)
   var shop = Shop { ..Shop.open(), bags_a_week: 8, bag_kind, sponsorship: plan }
   for kind in Kind.all { school.marbles.deliver(kind, 13) }
-  pay_allowances(edit school, 2)
+  pay_allowances(edit school, :visitors)
   _ = counter.open_up(edit school, edit shop, edit rng)
   expect have_seen_what_they_hold(school)
   _ = hold_recesses(edit school, 1, edit rng)
