@@ -105,6 +105,12 @@ clears the counts of those who leave and against them.
 **Children who lose everything take up jump rope.** It's proved that the school counts a child as jumping
 rope exactly when the register has no marble of theirs. When a child is bored is only tested.
 
+**A decision that the shop can afford does just what was asked.** It's proved that a price, an offer, "Keep
+stocked", the number of bags and their kind each become what was chosen, and that nothing else changes. It's
+proved that an order brings one box of that kind if there's a jar for it, that a move goes to the next
+premises, that a tournament is the one that was chosen if its prize is in stock and no other is on, and that
+one which is called off is gone.
+
 It's also proved that nothing the shopkeeper decides between weeks takes the till into debt, or changes a
 child or a marble that already exists, and that a decision moves money only for a box, a tournament's fee
 or new premises. The shop moves only when that's what was decided, and a week leaves its prices and standing
@@ -122,7 +128,8 @@ eight playing, that no decision puts that off, and that no week is played afterw
 - A save is checked at run time, as it's read, for its serial numbers, purses, counts of defeats, the
   tournament's prize and the ledger's rows. Nothing checks that honest play could have led to it, so a player
   who edits it can cheat, or overflow a sum.
-- That a decision does what was asked, and isn't just ignored, is only tested.
+- That each control on the page makes the decision that it names is only tested, and so is which jars are
+  topped up after a week.
 - All that the page shows is only tested, and so are keenness and the game's balance. Whole games are played
   by a shopkeeper who only sells, and loses, and by one who looks after the playground, and wins.
 

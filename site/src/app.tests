@@ -1,9 +1,10 @@
 import test_tabs { becomes_true, css, open_tab, wait }
-import ./page_helpers { open_game, text_of }
+import ./page_helpers { open_game, stored_game, text_of }
 import ./rules/calendar
 import ./rules/game { Game }
 import ./rules/helpers { give, plain_school }
 import ./rules/kinds { Kind }
+import ./rules/shop { Jar, Premises }
 
 with test_tabs
 
@@ -91,6 +92,26 @@ test "the bags go to the children who were named, and a short jar is pointed out
     and promise.ends_with("You need 36 Clay to fill 6 bags.")
   tab.click("Ring the bell")
   expect tab.count(css(".gift")) == 5
+}
+
+test "a bag holds six of the kind that was chosen, and the bags can be stopped" {
+  (premises, kind) = each((Premises.shelves, Kind.bluebottle), (Premises.emporium, Kind.dragon))
+  var game = Game { ..Game(1), school: plain_school() }
+  for edit child in game.school.children { child.cheer(-100) }
+  game.shop.premises = premises
+  game.shop.jar(kind).price = 99
+  for stocked in [Kind.clay, kind] { game.school.marbles.deliver(stocked, 20) }
+  game.shop.jar(:clay).price = 99
+  tab = open_game(game)
+  tab.click("Playground")
+  tab.type("Marbles for the bags", kind.label)
+  for button in ["Raise bags a week", "Lower bags a week"] {
+    tab.click(button)
+    tab.click("Ring the bell")
+    given = stored_game(tab).school.marbles.all.filter(marble => marble.owner != :shop)
+    expect given.size == 6
+      and given.all(marble => marble.kind == kind and marble.owner == :child(0))
+  }
 }
 
 test "a tournament sets its prize aside, and calling it off gives everything back" {
@@ -184,6 +205,44 @@ test "a jar that's kept stocked is refilled after the week, and the others aren'
   expect text_of(tab, "#jar-peppermint .stock") == "10"
     and text_of(tab, "#jar-cats_eye .stock") == "0"
   expect tab.is_checked("Keep Peppermint stocked")
+}
+
+test "standing orders that were taken back neither restock nor buy back" {
+  // Child 0 has tired of their 30 Clay, and the others will buy the shop's five.
+  var game = Game { ..Game(1), school: plain_school() }
+  give(edit game.school, 0, :clay, 30)
+  game.school.children[0].see(:clay, 228)
+  game.school.marbles.deliver(:clay, 5)
+  tab = open_game(game)
+  for _ in 0..2 { tab.click("Keep Clay stocked") }
+  tab.click("Buybacks")
+  for (offer, sellers) in [("9", "about 12, for $1.08"), ("0", "sellers from 3¢")] {
+    tab.type("Clay offer", offer)
+    tab.press("enter")
+    expect text_of(tab, "#offer-clay .sellers") == sellers
+  }
+
+  tab.click("Ring the bell")
+  tab.click("Jars")
+  expect text_of(tab, ".receipt dt") == "5 sold | Rent | For the week"
+  expect text_of(tab, "#jar-clay .stock") == "0" and text_of(tab, "#till") == "$4.70"
+}
+
+// The claims stop at a decision. This is about the controls that make one.
+test "each kind's controls set its own jar and no other, up and then down again" {
+  var game = Game(1)
+  game.shop.premises = :emporium
+  (tab, kind) = (open_game(game), each(Kind.all))
+  for jar in [Jar { price: 98, offer: 97, is_kept_stocked: true }, Jar { price: 1 }] {
+    tab.click("Jars")
+    tab.type("{kind.label} price", "{jar.price}")
+    tab.click("Keep {kind.label} stocked")
+    tab.click("Buybacks")
+    tab.type("{kind.label} offer", "{jar.offer}")
+    tab.press("enter")
+    game.shop.jar(kind) = jar
+    expect stored_game(tab).shop == game.shop
+  }
 }
 
 test "the jars' small print is explained without a pointer" {

@@ -1,6 +1,7 @@
+import json
 import test_tabs { BrowserTab, css, open_tab }
 import ./rules/game { Game }
-import ./saved { save_of }
+import ./saved { Saved, save_of }
 
 pub fn text_of(tab: BrowserTab, selector: Str) -> Text { tab.texts(css(selector)).join(" | ") }
 
@@ -10,4 +11,8 @@ pub fn open_game(game: Game) -> BrowserTab {
   tab.store(:local, "marble-shop", save_of(game))
   tab.click("Instant")
   tab
+}
+
+pub fn stored_game(tab: BrowserTab) -> Game {
+  json.decode<Saved>(tab.stored(:local, "marble-shop") else panic("the game should be saved")).game
 }

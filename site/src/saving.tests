@@ -1,12 +1,11 @@
-import json
 import test_tabs { css, open_tab, wait }
 import ./money { money }
-import ./page_helpers { open_game, text_of }
+import ./page_helpers { open_game, stored_game, text_of }
 import ./rules/balance { mind_the_jars, mind_the_playground }
 import ./rules/decision { carry_out }
 import ./rules/game { Game }
 import ./rules/shop { Sponsorship }
-import ./saved { Saved, early_save_of, save_of }
+import ./saved { early_save_of, save_of }
 
 with test_tabs
 
@@ -200,7 +199,6 @@ test "the page changes the game just as the rules do, through a summer and a rel
     _ = game.play_week()
     if tab.count(css("dialog")) > 0 { tab.press("escape") }
     tab.reload()
-    stored = tab.stored(:local, "marble-shop") else panic("the game should be saved")
-    expect json.decode<Saved>(stored).game == game
+    expect stored_game(tab) == game
   }
 }

@@ -2,7 +2,7 @@
 import ./game { Game }
 import ./kinds { Kind }
 import ./marbles { only_delivered }
-import ./shop { BagCount, Offer, Price, Shop, Sponsorship, tournament_fee }
+import ./shop { BagCount, Jar, Offer, Premises, Price, Shop, Sponsorship, tournament_fee }
 
 pub type Decision =
   | order_box(Kind)
@@ -17,6 +17,8 @@ pub type Decision =
 
 // A decision that the shop can't afford does nothing.
 pub fn carry_out(edit game: Game, decision: Decision) {
+  claim is_done_as_asked(old game, game, decision)
+
   // The shopkeeper can't spend the till into debt, or touch a child's purse or marbles.
   claim game.shop.till >= min(0, old game.shop.till)
   claim identical(game.school.children, old game.school.children)
@@ -64,6 +66,42 @@ pub fn carry_out(edit game: Game, decision: Decision) {
     :sponsor(plan) => shop.sponsor(game.school.marbles, plan)
     :call_off_tournament => shop.call_off_tournament()
     :expand => shop.expand()
+  }
+}
+
+// Whether the shop is just as the shopkeeper asked, whatever they had asked for before.
+spec fn is_done_as_asked(before: Game, after: Game, decision: Decision) -> Bool {
+  (was, now) = (before.shop, after.shop)
+  match decision {
+    :set_price(kind, price) => has_jar(was, now, kind, Jar { ..was.jar(kind), price })
+    :set_offer(kind, offer) => has_jar(was, now, kind, Jar { ..was.jar(kind), offer })
+    :keep_stocked(kind, is_kept_stocked) => has_jar(was, now, kind, Jar { ..was.jar(kind), is_kept_stocked })
+    :set_bags(bags_a_week) => now == Shop { ..was, bags_a_week }
+    :set_bag_kind(bag_kind) => now == Shop { ..was, bag_kind }
+    :call_off_tournament => now == Shop { ..was, till: now.till, sponsorship: none }
+    :sponsor(plan) => {
+      has_prize = before.school.marbles.held_of(:shop, plan.prize) > 0
+      can_afford = was.sponsorship is none and has_prize and tournament_fee <= was.till
+      now == if can_afford { Shop { ..was, till: now.till, sponsorship: plan } } else { was }
+    }
+    :expand => if Premises.all.get(Int(was.premises) + 1) is some(next) and next.price <= was.till {
+      now == Shop { ..was, till: now.till, premises: next }
+    } else {
+      now == was
+    }
+    :order_box(kind) => {
+      can_afford = Int(kind) < was.premises.jar_count and kind.cost * kind.box_size <= was.till
+      delivered = after.school.marbles.all[before.school.marbles.all.size..]
+      delivered.size == (if can_afford { kind.box_size } else { 0 })
+        and every marble in delivered { marble.kind == kind }
+    }
+  }
+}
+
+// Whether this kind's jar is now so, and the rest of the shop stands.
+spec fn has_jar(was: Shop, now: Shop, kind: Kind, jar: Jar) -> Bool {
+  now == Shop { ..was, jars: now.jars } and every other: Kind {
+    now.jar(other) == if other == kind { jar } else { was.jar(other) }
   }
 }
 
