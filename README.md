@@ -57,8 +57,10 @@ missing except in summer, and that a summer takes just the sixth grade's. The ma
 begins with, in the jars and the pouches, are outside these proofs.
 
 **The counter moves just the marbles that it names.** It's proved that a sale, a buyback or a bag moves the
-kind and number on record between the shop and that child, and no others, and that bags go only to
-children who have no marbles. Who comes in, what they choose and who is first for a bag are only tested.
+kind and number on record between the shop and that child, and no others. It's proved that bags are of the
+chosen kind, and go only to children who have no marbles, one each. Such a child is passed over only when the
+week's bags or their jar have run out, and never for one in a higher grade, or in theirs with more losses. Who
+comes in and what they choose are only tested.
 
 **Games only transfer marbles.** It's proved that:
 

@@ -89,6 +89,7 @@ pub fn open_up(edit school: School, edit shop: Shop, edit rng: Rng) -> Morning {
   claim shop.till == old shop.till + cents_in(result.sales) - cents_in(result.buybacks)
   claim identical(shop, Shop { ..old shop, till: shop.till })
   claim result.explains(old school, school, shop.bag_kind)
+  claim are_first_for_bags(result.bags, old school, old shop)
   claim every sale in result.sales { sale.cents == shop.jar(sale.kind).price }
   claim every trade in result.buybacks { trade.cents == shop.jar(trade.kind).offer }
 
@@ -285,8 +286,27 @@ pub fn buy_back(edit school: School, edit shop: Shop, seat: Seat) -> List<Trade>
   buybacks
 }
 
-// The children who will get a bag. They have no marbles, and the youngest come first.
+// Whether these children have no marbles, and any other who has none is passed over only because
+// the bags have run out, and for nobody in a higher grade, or in theirs with more losses.
+pub spec fn are_first_for_bags(takers: [Seat], school: School, shop: Shop) -> Bool {
+  bags = min(shop.bags_a_week, shop.for_sale(school.marbles, shop.bag_kind) / 6)
+  takers.size <= bags and every seat: Seat {
+    has_none = school.marbles.held_by(:child(seat)) == 0
+    if takers.has(seat) {
+      has_none and takers.count_of(seat) == 1
+    } else if has_none {
+      takers.size == bags and every taker in takers {
+        (served, waiting) = (school.children[taker], school.children[seat])
+        served.grade < waiting.grade
+          or served.grade == waiting.grade and served.losses <= waiting.losses
+      }
+    }
+  }
+}
+
+// The children who will get a bag.
 pub fn bag_takers(school: School, shop: Shop) -> List<Seat> {
+  claim are_first_for_bags(result, school, shop)
   claim result.size * bag_size <= shop.for_sale(school.marbles, shop.bag_kind)
 
   var skippers = school.seats_at(:rope)
@@ -298,6 +318,7 @@ pub fn bag_takers(school: School, shop: Shop) -> List<Seat> {
 fn give_bags(edit school: School, shop: Shop) -> List<Seat> {
   claim Morning { bags: result }.explains(old school, school, shop.bag_kind)
   claim every seat in result { (old school).marbles.held_by(:child(seat)) == 0 }
+  claim are_first_for_bags(result, old school, shop)
   claim if shop.has_its_prize(old school.marbles) { shop.has_its_prize(school.marbles) }
 
   takers = bag_takers(school, shop)

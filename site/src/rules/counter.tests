@@ -1,4 +1,4 @@
-import ./child { Nature }
+import ./child { Grade, Nature }
 import ./helpers { give, plain_school }
 import ./shop { Sponsorship }
 
@@ -65,6 +65,30 @@ test "bags go to the youngest who have no marbles, while the jar lasts" {
   expect give_bags(edit school, shop) == [50, 1, 2]
   expect school.pouch(50).of(:clay) == 6 and school.marbles.tally(:shop).of(:clay) == 2
   expect school.pastimes()[50] == :marbles
+}
+
+// A child with no marbles who has lost this many games, to as many rivals as it takes.
+fn veteran(nature: Nature, grade: Grade, losses: Int) -> Child {
+  var child = Child(nature, grade, 0)
+  for lost in 0..losses { child.note_defeat(lost / 3) }
+
+  child
+}
+
+test "bags go to the lowest grade first, and within a grade to the fewest losses" {
+  (first, second, third) = each((Seat(40), Seat(41), Seat(42)), (Seat(42), Seat(41), Seat(40)))
+  var school = plain_school(), shop = Shop { ..priced_shop(), bags_a_week: 2 }, rng = random.new(1)
+  school.marbles.deliver(:clay, 12)
+  for seat in all_seats().filter(seat => seat < 40 or seat > 42) {
+    give(edit school, seat, :clay, 1)
+  }
+
+  for (seat, grade, losses) in [(first, 4, 95), (second, 5, 4), (third, 5, 9)] {
+    school.children[seat] = veteran(school.children[seat].nature, grade, losses)
+  }
+
+  expect open_up(edit school, edit shop, edit rng).bags == [first, second]
+  expect [first, second, third].map(seat => school.pouch(seat).total()) == [6, 6, 0]
 }
 
 test "a child who has just been given six of a kind doesn't pay for it as one they've never seen" {

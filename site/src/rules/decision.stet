@@ -75,7 +75,8 @@ spec fn is_done_as_asked(before: Game, after: Game, decision: Decision) -> Bool 
   match decision {
     :set_price(kind, price) => has_jar(was, now, kind, Jar { ..was.jar(kind), price })
     :set_offer(kind, offer) => has_jar(was, now, kind, Jar { ..was.jar(kind), offer })
-    :keep_stocked(kind, is_kept_stocked) => has_jar(was, now, kind, Jar { ..was.jar(kind), is_kept_stocked })
+    :keep_stocked(kind, is_kept_stocked) =>
+      has_jar(was, now, kind, Jar { ..was.jar(kind), is_kept_stocked })
     :set_bags(bags_a_week) => now == Shop { ..was, bags_a_week }
     :set_bag_kind(bag_kind) => now == Shop { ..was, bag_kind }
     :call_off_tournament => now == Shop { ..was, till: now.till, sponsorship: none }

@@ -71,6 +71,7 @@ pub fn Game.ending(self) -> Ending? {
 // The luck of each week comes from the seed, so reloading the page can't change it.
 pub fn Game.play_week(edit self) -> Week {
   claim accounts.all_add_up(old self, self, result)
+  claim counter.are_first_for_bags(result.morning.bags, old @school, old @shop)
   claim if (old self).has_every_rate() { @has_every_rate() }
 
   var rng = random.stream(@seed, @week)
@@ -97,6 +98,10 @@ pub fn Game.play_week(edit self) -> Week {
 
 fn pay_allowances(edit school: School, outlook: calendar.Outlook) {
   claim identical(school.marbles, old school.marbles) and grudges_stand(old school, school)
+  claim every seat: Seat {
+    school.children[seat].losses == (old school).children[seat].losses
+  }
+
   claim every seat: Seat {
     school.children[seat].purse == pocket_money((old school).children[seat], outlook)
   }
