@@ -12,7 +12,10 @@ dd { margin: 0; font-size: 1.1rem; font-weight: 700 }
 .gauge span { background: var(--playing) }
 
 .pouch { margin: 0 0 0.8rem; padding: 0; list-style: none }
-li { display: flex; align-items: center; gap: 0.5rem; padding: 0.25rem 0; border-top: 1px solid var(--line) }
+.pouch li { display: flex; align-items: center; gap: 0.5rem; padding: 0.25rem 0; border-top: 1px solid var(--line) }
 li small { margin-left: auto; text-align: right }
 .has-none strong { color: var(--faint); font-weight: 400 }
+#games { margin-bottom: 0.8rem; font-size: 0.9rem }
+h3 { margin: 0; font: inherit; font-weight: 700 }
+ol { margin: 0; padding: 0; list-style: none }
 .grudges { margin-top: 0.3rem; font-size: 0.9rem }

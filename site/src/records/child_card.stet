@@ -1,4 +1,5 @@
-// Everything about one child: their pouch, what they think of each kind, and their grudges.
+// Everything about one child: their pouch, what they think of each kind, their games and their
+// grudges.
 import widgets/dialog
 import ../money { money }
 import ../rules/child { Child, Pastime }
@@ -7,6 +8,7 @@ import ../rules/school { all_seats }
 import ../state
 import ../yard/figure { Portrait }
 import ../yard/marble_art { MarbleIcon }
+import ./report { Played }
 
 pub table doing(pastime: Pastime) -> Str {
   :marbles => "Playing"
@@ -45,6 +47,7 @@ pub view ChildCard(seat: Seat, on.close) {
         </li>
       }
     </ul>
+    if state.last_week?.games_of(seat) is some(games) { <Games games={games}/> }
     <Grudges title="Won't play" seats={all_seats().filter(other => @child.refuses(other))}/>
     <Grudges title="Refused by" seats={@school.refused_by(seat)}/>
   </dialog.Dialog>
@@ -65,6 +68,28 @@ view Traits(child: Child) {
 view Gauge(percent: Int) {
   "{percent}"
   <span class="gauge"><span style.width="{percent}%"></span></span>
+}
+
+view Games(games: [Played]) {
+  <section id="games">
+    <h3>"Last week's games"</h3>
+    if games.is_empty() {
+      <p>"No games last week."</p>
+    } else {
+      <ol>
+        for at, game in games key at { <li>"{game.occasion}: {outcome(game)}"</li> }
+      </ol>
+    }
+  </section>
+}
+
+fn outcome(game: Played) -> Text {
+  marbles = game.gain.abs().with_noun("marble", "marbles")
+  if game.gain > 0 {
+    "won {marbles} from {game.opponent}"
+  } else {
+    "lost {marbles} to {game.opponent}"
+  }
 }
 
 view Grudges(title: Str, seats: [Seat]) {

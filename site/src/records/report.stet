@@ -1,5 +1,7 @@
-// What's remembered of the last week: the shop's receipt, and the playground's gossip.
+// What's remembered of the last week: the shop's receipt, the playground's gossip and each child's
+// games.
 import ../money { money }
+import ../rules/calendar { days }
 import ../rules/game { Game, Week }
 import ../rules/keeps { Bout }
 import ../rules/kinds { Kind, Tally }
@@ -12,6 +14,10 @@ import ../rules/school { School, all_seats }
 pub type Picture = marble(Kind) | child(u16)
 
 pub data Story { picture: Picture, text: Text }
+
+// One child's side of a game, on a day or in a cup. The gain is in marbles, and is negative for a
+// loss. The opponent is kept by name, since they may leave in the summer.
+pub data Played { seat: Seat, occasion: Text, opponent: Text, gain: Int }
 
 // What the shopkeeper has paid for good between one week and the next, in cents.
 pub data Spending { boxes: Int = 0, moving: Int = 0 }
@@ -29,6 +35,8 @@ pub data Report {
   restocking: Int,
   rent: Int,
   stories: List<Story>,
+  // In the order that they were played. It's none in a save from before they were kept.
+  games: List<Played>? = none,
 }
 
 pub fn Report.new(spent: Spending, before: Game, week: Week, after: Game) -> Report {
@@ -52,11 +60,48 @@ pub fn Report.new(spent: Spending, before: Game, week: Week, after: Game) -> Rep
     restocking: week.restocking,
     rent: before.shop.premises.rent,
     stories: rarity_stories(before, after) + stories.filter_map(story => story),
+    games: games_played(before.school, week).filter(game => has_stayed(before, after, game.seat)),
   }
 }
 
 pub fn Report.net(self) -> Int {
   @takings + @refund - @spent.boxes - @spent.moving - @fee - @buybacks - @restocking - @rent
+}
+
+pub fn Report.games_of(self, seat: Seat) -> List<Played>? {
+  (try @games).filter(game => game.seat == seat)
+}
+
+fn games_played(school: School, week: Week) -> List<Played> {
+  var games = List<Played>()
+  for day, recess in week.recesses { games.append(both_sides(school, recess, days[day])) }
+  if week.tournament is some(cup) {
+    for round in cup.rounds { games.append(both_sides(school, round, cup.plan.cup.label)) }
+  }
+
+  games
+}
+
+fn both_sides(school: School, recess: Recess, occasion: Str) -> List<Played> {
+  recess.bouts.flat_map(bout => [
+    Played {
+      seat: bout.winner,
+      occasion,
+      opponent: name(school, bout.loser),
+      gain: bout.marbles_won,
+    },
+    Played {
+      seat: bout.loser,
+      occasion,
+      opponent: name(school, bout.winner),
+      gain: -bout.marbles_won,
+    },
+  ])
+}
+
+// A newcomer takes a leaver's seat, but not their games.
+fn has_stayed(before: Game, after: Game, seat: Seat) -> Bool {
+  after.school.children[seat].nature == before.school.children[seat].nature
 }
 
 fn about(school: School, seat: Seat, text: Str) -> Story {

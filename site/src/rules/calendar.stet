@@ -3,6 +3,9 @@ import random
 
 pub const weeks_a_year = 12
 
+// A week's recesses are on these days, from the first on.
+pub const days: [Str] = ["Monday", "Tuesday", "Wednesday", "Thursday", "Friday"]
+
 pub table Term | label: Str {
   autumn       | "Autumn"
   winter       | "Winter"

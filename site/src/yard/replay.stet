@@ -1,5 +1,6 @@
 // Turns what happened in a week into scenes for the yard to show, one after another.
 import ../money { money }
+import ../rules/calendar { days }
 import ../rules/counter { Morning }
 import ../rules/game { Week }
 import ../rules/keeps { Bout, Swap }
@@ -9,8 +10,6 @@ import ../rules/recess { Recess, Refusal }
 import ../rules/school { School, all_seats }
 import ../rules/tournament { Tournament }
 import ./scene { Actor, Bubble, Scene, Spot, Toss, patch, width }
-
-const days: [Str] = ["Monday", "Tuesday", "Wednesday", "Thursday", "Friday"]
 
 // The line across the yard on which a tournament is played.
 const arena_y = 476

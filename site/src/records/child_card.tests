@@ -1,0 +1,83 @@
+import test_tabs { BrowserTab, css, wait }
+import ../page_helpers { open_game, stored_game, text_of }
+import ../rules/child { Nature }
+import ../rules/game { Game }
+import ../rules/helpers { give, plain_school }
+import ../rules/kinds { Kind }
+import ../rules/shop { Sponsorship }
+import ../saved { early_save_of }
+
+with test_tabs
+
+// It's a year's last week. Ada and Bea play at recess, and Cass comes out only for the cup.
+fn game_of_three(seed: Int) -> Game {
+  var game = Game { ..Game(1), seed, school: plain_school(), week: 11 }
+  for edit child in game.school.children { child.cheer(-100) }
+  for (seat, name, grade, zeal, kind, count) in [
+    (0, "Ada", 2, 100, Kind.clay, 6),
+    (1, "Bea", 2, 100, Kind.cats_eye, 6),
+    (2, "Cass", 6, 0, Kind.clay, 9),
+  ] {
+    game.school.children[seat] =
+      Child(Nature { ..game.school.children[seat].nature, name }, grade, zeal)
+    give(edit game.school, seat, kind, count)
+    game.school.children[seat].see(kind, 48)
+  }
+
+  game.school.marbles.deliver(:peppermint, 1)
+  game.shop.sponsor(game.school.marbles, Sponsorship { cup: :open, prize: :peppermint })
+  game
+}
+
+// With this seed it rains, and Ada and Bea play on Monday and swap on Tuesday.
+const rainy_seed = 667
+
+fn tab_to(tab: BrowserTab, target: Str) {
+  for _ in 0..100 {
+    if tab.is_focused(target) { return }
+    tab.press("tab")
+  }
+
+  panic("the keyboard can't reach {target}")
+}
+
+// Opens a card from the roll by the keyboard, and reads its games.
+fn games_on_card(tab: BrowserTab, name: Str) -> Text {
+  tab_to(tab, "Find a child")
+  tab.type("Find a child", name)
+  wait(1s)
+  tab_to(tab, name)
+  tab.press("enter")
+  games = text_of(tab, "#games :is(li, p)")
+  tab.press("escape")
+  games
+}
+
+test "a card's games outlast a summer and a reload, and the keyboard can reach them" {
+  set_time_limit(120s)
+  tab = open_game(game_of_three(rainy_seed))
+  tab.click("Ring the bell")
+  tab.reload()
+  tab_to(tab, "Begin year 2")
+  tab.press("enter")
+  tab_to(tab, "Last week")
+  tab.press("right")
+  expect games_on_card(tab, "Ada")
+    == "Monday: won 2 marbles from Bea | Open Cup: lost 3 marbles to Cass"
+  expect games_on_card(tab, "Bea")
+    == "Monday: lost 2 marbles to Ada | Open Cup: lost 2 marbles to Cass"
+  newcomer = stored_game(tab).school.children[2].nature.name
+  expect newcomer != "Cass" and games_on_card(tab, newcomer) == "No games last week."
+  expect games_on_card(tab, "Child 30") == "No games last week."
+}
+
+test "a new shop and an early save have no list of games until a week is played" {
+  tab = open_game(Game(1))
+  if each(false, true) { tab.store(:local, "marble-shop", early_save_of(Game(1))) }
+  for lists in [0, 1] {
+    tab.click(css(".pupil:has(.crown)"))
+    expect tab.count(css("#standing")) == 1 and tab.count(css("#games")) == lists
+    tab.click("Close")
+    tab.click("Ring the bell")
+  }
+}
