@@ -1,0 +1,53 @@
+import test_tabs { BrowserTab, css, wait }
+import ../page_helpers { open_game, text_of }
+import ../rules/helpers { give, plain_school }
+
+with test_tabs
+
+// Child 0 has the crown, and only Child 1 will play them. Nobody will play Children 2 to 5.
+fn game_with_outcasts(seed: Int) -> Game {
+  var game = Game { ..Game(1), seed, school: plain_school() }
+  game.school.children[0] = Child(game.school.children[0].nature, 6, 100)
+  for seat in 0..6 {
+    give(edit game.school, seat, :clay, if seat == 0 { 90 } else { 30 })
+    for outcast in 2..6 {
+      if outcast == seat { continue }
+      for _ in 0..3 { game.school.children[seat].note_defeat(outcast) }
+    }
+  }
+
+  game
+}
+
+// With this seed, all four ask for a game on Monday, and Child 0 wins.
+const outcasts_seed = 5
+
+fn open_on_monday() -> BrowserTab {
+  tab = open_game(game_with_outcasts(outcasts_seed))
+  tab.set_reduced_motion(true)
+  tab.click("Watch")
+  tab.click("Ring the bell")
+  wait(2300ms)
+  expect text_of(tab, "#caption") == "Monday recess: 1 game and 0 swaps"
+  tab
+}
+
+fn expect_bubbles_and_crown_whole(tab: BrowserTab) {
+  (yard, boxes) = (tab.bounding_box(css(".yard")), tab.bounding_boxes(css(".bubble, .crown")))
+  for at, box in boxes {
+    expect yard.x <= box.x and box.x + box.width <= yard.x + yard.width
+    expect boxes[..at].filter(other => other.overlaps(box)) == []
+  }
+}
+
+test "four children who are turned away are shown as left out" {
+  set_time_limit(120s)
+  tab = open_on_monday()
+  expect text_of(tab, ".bubble") == "+10 | Left out | Left out | Left out | Left out"
+  expect tab.count(css(".pupil[data-pose=moping]")) == 4
+}
+
+test "the crown can be seen whole when its wearer wins 10" {
+  set_time_limit(120s)
+  expect_bubbles_and_crown_whole(open_on_monday())
+}
