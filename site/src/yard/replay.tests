@@ -1,4 +1,5 @@
 import ../rules/balance { mind_the_jars, mind_the_playground }
+import ../rules/child { Pastime }
 import ../rules/game { Game }
 import ../rules/shop { Sponsorship }
 import ./scene { has_room_for_everyone }
@@ -38,4 +39,38 @@ test "the captions give the takings, and name each round of a tournament" {
   expect captions[0] == "The shop opens: 49 marbles sold, for $4.08"
   expect captions[5..8]
     == ["Open Cup: the first round", "Open Cup: the semifinals", "Open Cup: the final"]
+}
+
+type Headcount = Int where 0 <= it <= 60
+
+test "however a recess turns out, those with no game are marked, and no two of them face each other" (
+  players: Headcount,
+  readers: Headcount,
+  games: Headcount,
+) {
+  pastimes = all_seats().map(seat => {
+    if seat < players {
+      Pastime.marbles
+    } else if seat < players + readers {
+      :comics
+    } else {
+      :rope
+    }
+  })
+
+  bouts = List.filled_by(min(games, players / 2), at => {
+    Bout { winner: 2 * at, loser: 2 * at + 1, marbles_won: 1, prize: :clay, is_last_marble: false }
+  })
+
+  scene = playtime(Recess { pouches: List.filled(60, Tally {}), pastimes, bouts }, "Monday")
+  expect has_room_for_everyone(scene)
+  unmatched = scene.actors[2 * bouts.size..players]
+  for one in unmatched {
+    expect one.faces_left
+      or not unmatched.any(other => other.faces_left and other.spot.x > one.spot.x)
+  }
+
+  for seat, actor in scene.actors {
+    expect (actor.bubble == :words("Left out")) == (2 * bouts.size <= seat < players)
+  }
 }

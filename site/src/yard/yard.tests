@@ -1,6 +1,9 @@
 import test_tabs { BrowserTab, css, wait }
 import ../page_helpers { open_game, text_of }
 import ../rules/helpers { give, plain_school }
+import ../rules/kinds { Kind }
+import ../rules/shop { Sponsorship }
+import ../saved { save_of }
 
 with test_tabs
 
@@ -50,4 +53,42 @@ test "four children who are turned away are shown as left out" {
 test "the crown can be seen whole when its wearer wins 10" {
   set_time_limit(120s)
   expect_bubbles_and_crown_whole(open_on_monday())
+}
+
+// Everyone plays. A third can lose all in a game, and a third are rich and widely refused.
+fn crowded_game(seed: Int, crowned_grade: Int) -> Game {
+  var game = Game { ..Game(1), seed, school: plain_school() }
+  game.school.children[0] = Child(game.school.children[0].nature, crowned_grade, 100)
+  give(edit game.school, 0, :clay, 60)
+  for seat in 0..60 {
+    kind = Kind.all[seat % 2]
+    give(edit game.school, seat, kind, [30, 1, 4][seat % 3])
+    game.school.children[seat].see(kind, 48)
+    for rival in 0..60 by 3 {
+      if rival == seat or (seat + seed) % 4 == 0 { continue }
+      for _ in 0..3 { game.school.children[seat].note_defeat(rival) }
+    }
+  }
+
+  game.school.marbles.deliver(:peppermint, 200)
+  game.shop.jar(:peppermint).price = 18
+  game.shop.sponsor(game.school.marbles, Sponsorship { cup: :open, prize: :peppermint })
+  game
+}
+
+test "in every scene of a crowded week, each bubble and the crown can be seen whole" {
+  set_time_limit(120s)
+  tab = open_game(Game(1))
+  tab.set_reduced_motion(true)
+  tab.click("Watch")
+  for seed in 0..8 {
+    tab.store(:local, "marble-shop", save_of(crowded_game(seed, if seed < 6 { 6 } else { 1 })))
+    tab.click("Ring the bell")
+    wait(100ms)
+    for _ in 0..9 {
+      expect tab.count(css(".bubble")) > 0
+      expect_bubbles_and_crown_whole(tab)
+      wait(2200ms)
+    }
+  }
 }
