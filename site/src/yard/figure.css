@@ -3,7 +3,7 @@
 .arms { stroke-width: 3.6 }
 .face { stroke: #2b1a12; stroke-width: 1.5 }
 .comic { fill: #fff3b8; stroke: #c2364d; stroke-width: 1.2 }
-.shooting .body, .reading .body { translate: 0 7px }
+.shooting .body, .reading .body, .moping .body { translate: 0 7px }
 
 .own-rope { stroke: #ff9ec4; stroke-width: 1.8; transform-origin: 0 -20px }
 

@@ -66,12 +66,8 @@ fn playtime(recess: Recess, day: Str) -> Scene {
   var scene = Scene { caption, pouches: recess.pouches }
   for at, bout in recess.bouts { show_bout(edit scene, bout, patch(at)) }
   for at, deal in recess.swaps { show_swap(edit scene, deal, patch(recess.bouts.size + at)) }
-  for at, pair in left_out(recess).chunks(2) {
-    scene.face_off(pair, patch(recess.bouts.size + recess.swaps.size + at), :standing)
-  }
-
-  for refusal in recess.refusals { scene.actors[refusal.asker].bubble = :words("Play?") }
-  scene.place_the_rest(recess.pastimes)
+  patches = scene.place_the_rest(recess.pastimes)
+  scene.leave_out(left_out(recess), recess.bouts.size + recess.swaps.size, patches)
   scene
 }
 

@@ -14,7 +14,7 @@ const rows = 4
 
 pub data Spot { x: Int = 0, y: Int = 0 }
 
-pub type Pose = standing | shooting | turning | jumping | skipping | reading
+pub type Pose = standing | shooting | turning | jumping | skipping | reading | moping
 
 // What shows above a child's head.
 pub type Bubble = marble(Kind) | bag | coins | words(Text)
@@ -86,13 +86,26 @@ pub fn Scene.face_off(edit self, pair: [Seat], middle: Spot, pose: Pose, reach: 
   }
 }
 
-// Places everyone who isn't playing marbles, in threes.
-pub fn Scene.place_the_rest(edit self, pastimes: [Pastime]) {
+// Places everyone who isn't playing marbles, in threes. Returns how many patches that leaves.
+pub fn Scene.place_the_rest(edit self, pastimes: [Pastime]) -> ignorable Int {
   var at = columns * rows
   for pastime in [Pastime.rope, :comics] {
     for group in all_seats().filter(seat => pastimes[seat] == pastime).chunks(3) {
       at -= 1
       @place_group(group, patch(at), pastime)
+    }
+  }
+
+  at
+}
+
+// They sit alone if there's room in these patches. They all look toward the games, so that no two are face to face.
+pub fn Scene.leave_out(edit self, seats: [Seat], from: Int, to: Int) {
+  for at, group in seats.chunks(if seats.size <= to - from { 1 } else { 2 }) {
+    middle = patch(from + at)
+    for place, seat in group {
+      spot = Spot { x: middle.x + (place * 2 + 1 - group.size) * 38, y: middle.y }
+      @actors[seat] = Actor { spot, pose: :moping, faces_left: true, bubble: :words("Left out") }
     }
   }
 }

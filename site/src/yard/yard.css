@@ -16,6 +16,7 @@
 .coin { fill: var(--gold); stroke: #a87400 }
 .coin-text { fill: #6b4a00; font-size: 14px; font-weight: 700; text-anchor: middle }
 .words { fill: #ffe9a0; stroke: #2c3539; stroke-width: 4; paint-order: stroke; font-size: 17px; font-weight: 800; text-anchor: middle }
+.glum .words { fill: #cfe2f5; font-size: 14px; font-weight: 700 }
 .bubble.large { scale: 2.4 }
 .toss { opacity: 0 }
 

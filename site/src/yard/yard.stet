@@ -38,7 +38,7 @@ pub view Yard(game: Game, scene: Scene, on.pick: Seat) {
         bubble = actor.bubble else continue
         rise = headroom(actor, @richest == seat)
         <g transform="translate({actor.spot.x} {actor.spot.y - rise})">
-          <Thought bubble={bubble} is_large={actor.is_in_spotlight}/>
+          <Thought bubble={bubble} is_large={actor.is_in_spotlight} is_glum={actor.pose == :moping}/>
         </g>
       }
     </g>
@@ -47,7 +47,7 @@ pub view Yard(game: Game, scene: Scene, on.pick: Seat) {
 }
 
 fn headroom(actor: Actor, has_crown: Bool) -> Int {
-  head = (if actor.pose == :shooting { 60 } else { 66 }) + (if has_crown { 12 } else { 0 })
+  head = (if actor.pose is :shooting | :moping { 60 } else { 66 }) + (if has_crown { 12 } else { 0 })
   if actor.is_in_spotlight { head * 2 + 16 } else { head }
 }
 
@@ -69,8 +69,8 @@ view FlyingMarble(toss: Toss, actors: [Actor]) {
   </g>
 }
 
-view Thought(bubble: Bubble, is_large: Bool) {
-  <g class="bubble" class.large={is_large}>
+view Thought(bubble: Bubble, is_large: Bool, is_glum: Bool) {
+  <g class="bubble" class.large={is_large} class.glum={is_glum}>
     match bubble {
       :marble(kind) => <Marble kind={kind} radius={9.0}/>
       :bag => <path class="gift" d="M-3-6l-3-6h12l-3 6C14 1 13 11 0 11S-14 1-3-6Zh6"/>
