@@ -2,6 +2,7 @@
 .legs { stroke: #27324a; stroke-width: 4.5 }
 .arms { stroke-width: 3.6 }
 .face { stroke: #2b1a12; stroke-width: 1.5 }
+.crown { fill: #ffd23f; stroke: #a87400; stroke-linejoin: round }
 .comic { fill: #fff3b8; stroke: #c2364d; stroke-width: 1.2 }
 .shooting .body, .reading .body, .moping .body { translate: 0 7px }
 

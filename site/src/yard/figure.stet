@@ -27,7 +27,7 @@ table limbs(pose: Pose) -> (Literal, Literal) {
 }
 
 // The look is a number whose digits, in mixed bases, choose each feature.
-pub view Figure(look: Int, pose: Pose = :standing) {
+pub view Figure(look: Int, pose: Pose = :standing, has_crown: Bool = false) {
   skin = skins[look % skins.size]
   shirt = shirts[look / 5 % shirts.size]
   (legs, arms) = limbs(pose)
@@ -44,6 +44,7 @@ pub view Figure(look: Int, pose: Pose = :standing) {
         fill={hair_colors[look / 270 % hair_colors.size]}
       />
       <path class="face" d={if pose == :moping { "M0-37v1M6-37v1M.5-31.5q2.5-2.5 5 0" } else { "M0-38v1M6-38v1M1-33q2 1.5 4 0" }}/>
+      if has_crown { <path class="crown" d="M-8-46l-2-13 6 5 4-8 4 8 6-5-2 13Z"/> }
       if pose == :reading {
         <path class="comic" d="M-5-27l9 2 9-3v12l-9 3-9-2ZM4-25v12"/>
       }

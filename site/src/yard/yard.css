@@ -8,7 +8,6 @@
 .long-rope, .toss, .bubble { pointer-events: none }
 .shadow { fill: #00000030 }
 .pouch { fill: #c79a5b; stroke: #6d4a22; stroke-width: 1.2; vector-effect: non-scaling-stroke }
-.crown { fill: #ffd23f; stroke: #a87400; stroke-linejoin: round }
 .count { fill: #ffffffe0; font-size: 13px; font-weight: 600; text-anchor: middle }
 .long-rope { fill: none; stroke: #ff9ec4; stroke-width: 2; vector-effect: non-scaling-stroke }
 

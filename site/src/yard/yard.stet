@@ -37,8 +37,12 @@ pub view Yard(game: Game, scene: Scene, on.pick: Seat) {
       for seat, actor in scene.actors key seat {
         bubble = actor.bubble else continue
         rise = headroom(actor, @richest == seat)
-        <g transform="translate({actor.spot.x} {actor.spot.y - rise})">
-          <Thought bubble={bubble} is_large={actor.is_in_spotlight} is_glum={actor.pose == :moping}/>
+        <g transform="translate({within_view(actor.spot.x, bubble)} {actor.spot.y - rise})">
+          <Thought
+            bubble={bubble}
+            is_large={actor.is_in_spotlight}
+            is_glum={actor.pose == :moping}
+          />
         </g>
       }
     </g>
@@ -46,9 +50,18 @@ pub view Yard(game: Game, scene: Scene, on.pick: Seat) {
   </svg>
 }
 
+// How far above a child's feet their bubble is. It has to clear the crown on the tallest of them.
 fn headroom(actor: Actor, has_crown: Bool) -> Int {
-  head = (if actor.pose is :shooting | :moping { 60 } else { 66 }) + (if has_crown { 12 } else { 0 })
+  head =
+    (if actor.pose is :shooting | :moping { 60 } else { 66 }) + (if has_crown { 17 } else { 0 })
   if actor.is_in_spotlight { head * 2 + 16 } else { head }
+}
+
+// Words are moved in from the yard's edges, so that they aren't cut off.
+fn within_view(x: Int, bubble: Bubble) -> Int {
+  :words(words) = bubble else return x
+  half_width = words.size * 5
+  x.clamp(half_width, width - half_width)
 }
 
 view Bunting() {
@@ -110,8 +123,7 @@ view Pupil(child: Child, actor: Actor, marbles: Int, is_richest: Bool, on.pick) 
     <ellipse class="shadow" rx="13" ry="4"/>
     <g transform="scale({stature * facing} {stature})">
       if marbles > 0 { <Pouch marbles={marbles}/> }
-      <Figure look={child.nature.look} pose={actor.pose}/>
-      if is_richest { <path class="crown" d="M-8-46l-2-13 6 5 4-8 4 8 6-5-2 13Z"/> }
+      <Figure look={child.nature.look} pose={actor.pose} has_crown={is_richest}/>
     </g>
     if marbles > 0 and not actor.is_in_crowd { <text class="count" y="19">{marbles}</text> }
   </g>
