@@ -35,6 +35,8 @@ pub view Ledger() {
       <Chart title="In the till" top={money(@till_scale.high)} bottom={money(@till_scale.low)}>
         <polyline class="till" points={points(@tills, @till_scale)}/>
       </Chart>
+    </div>
+    <div class="worth">
       <Chart title="What each kind is worth in the yard" top={money(rates.high)} bottom="0¢">
         for kind in state.game.shop.premises.kinds() key kind {
           <polyline
@@ -44,8 +46,8 @@ pub view Ledger() {
           />
         }
       </Chart>
+      <Legend/>
     </div>
-    <Legend/>
   }
 }
 
@@ -61,18 +63,16 @@ fn points(values: [Int], scale: Scale) -> Text {
   List.filled_by(values.size, at => "{x_at(at, values.size)},{heights[at]}").join(" ")
 }
 
+// The lines stretch to whatever size the chart is given, and the labels keep theirs.
 view Chart(title: Str, top: Str, bottom: Str, children: view()) {
   <figure>
     <figcaption>{title}</figcaption>
-    <svg viewBox="-52 -8 360 148" role="img" aria-label={title}>
-      <path
-        class="grid"
-        d="M0 0H{plot_width}M0 {plot_height / 2}H{plot_width}M0 {plot_height}H{plot_width}"
-      />
-      <text class="axis" x="-5" y="4">{top}</text>
-      <text class="axis" x="-5" y={plot_height + 4}>{bottom}</text>
+    <svg class="chart" role="img" aria-label={title}>
+      for percent in [0, 50, 100] { <line class="grid" x2="100%" y1="{percent}%" y2="{percent}%"/> }
+      <text class="axis" x="-5" dy="4">{top}</text>
+      <text class="axis" x="-5" y="100%" dy="4">{bottom}</text>
       <YearMarks entries={state.game.ledger}/>
-      children()
+      <svg viewBox="0 0 {plot_width} {plot_height}" preserveAspectRatio="none">children()</svg>
     </svg>
   </figure>
 }
@@ -80,9 +80,9 @@ view Chart(title: Str, top: Str, bottom: Str, children: view()) {
 view YearMarks(entries: [Entry]) {
   for at, entry in entries key entry.week {
     if calendar.week_in_year(entry.week) != 1 { continue }
-    x = x_at(at, entries.size)
-    <path class="grid" d="M{x} 0V{plot_height + 4}"/>
-    <text class="year" x={x} y={plot_height + 16}>"Y{calendar.year_of(entry.week)}"</text>
+    percent = F64(x_at(at, entries.size) * 100) / F64(plot_width)
+    <line class="grid" x1="{percent}%" x2="{percent}%" y2="100%"/>
+    <text class="year" x="{percent}%" y="100%" dy="16">"Y{calendar.year_of(entry.week)}"</text>
   }
 }
 

@@ -212,6 +212,27 @@ test "the ledger draws each line from its own figures" {
   expect text_of(tab, ".year") == "Y2 | Y2 | Y2"
 }
 
+test "the chart of worth spans its panel above its legend, and the other two line up" {
+  set_time_limit(120s)
+  var game = Game(1)
+  game.shop.premises = :emporium
+  tab = open_game(game)
+  tab.click("Ring the bell")
+  tab.click("Ledger")
+
+  // At 1080, the two are side by side, and only the first has a caption of two lines.
+  for (width, is_side_by_side) in [(1366, true), (1080, true), (390, false)] {
+    tab.resize(width, 768)
+    panel = tab.bounding_box(css("[role=tabpanel]:has(.chart)"))
+    [craze, till, worth] = tab.bounding_boxes(css(".chart")) else panic("there are three charts")
+    expect (worth.x, worth.width) == (panel.x, panel.width) and worth.height > 2.0 * till.height
+    expect tab.bounding_box(css(".rate[stroke='#b9774e']")).width > 0.85 * panel.width
+    expect tab.bounding_box(css(".legend")).y >= worth.y + worth.height
+    expect (craze.width, craze.height) == (till.width, till.height)
+    expect if is_side_by_side { craze.y == till.y } else { craze.x == till.x }
+  }
+}
+
 test "every record can be opened when nobody has a marble" {
   tab = open_game(Game { ..Game(1), school: plain_school() })
   tab.click("Ledger")
