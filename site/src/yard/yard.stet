@@ -52,8 +52,8 @@ pub view Yard(game: Game, scene: Scene, on.pick: Seat) {
 
 // How far above a child's feet their bubble is. It has to clear the crown on the tallest of them.
 fn headroom(actor: Actor, has_crown: Bool) -> Int {
-  head =
-    (if actor.pose is :shooting | :moping { 60 } else { 66 }) + (if has_crown { 17 } else { 0 })
+  (bare, crowned) = if actor.pose is :shooting | :moping { (60, 74) } else { (66, 83) }
+  head = if has_crown { crowned } else { bare }
   if actor.is_in_spotlight { head * 2 + 16 } else { head }
 }
 
