@@ -68,7 +68,9 @@ view Chart(title: Str, top: Str, bottom: Str, children: view()) {
   <figure>
     <figcaption>{title}</figcaption>
     <svg class="chart" role="img" aria-label={title}>
-      for percent in [0, 50, 100] { <line class="grid" x2="100%" y1="{percent}%" y2="{percent}%"/> }
+      for percent in [0, 50, 100] {
+        <line class="grid" x2="100%" y1="{percent}%" y2="{percent}%"/>
+      }
       <text class="axis" x="-5" dy="4">{top}</text>
       <text class="axis" x="-5" y="100%" dy="4">{bottom}</text>
       <YearMarks entries={state.game.ledger}/>

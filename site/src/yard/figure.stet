@@ -23,7 +23,7 @@ table limbs(pose: Pose) -> (Literal, Literal) {
   :turning              => ("M-3-12l-2 11M3-12l2 11", "M-6-26l-4 11M5-25l9 3")
   :jumping or :skipping => ("M-3-12V-1M3-12V-1", "M-6-26l-9 6M6-26l9 6")
   :reading              => ("M-2-12l-7 2 12 1M2-12l9 2-10 1", "M-6-26l2 8M6-26l6 6")
-  :moping => ("M-2-12l-7 2 12 1M2-12l9 2-10 1", "M-6-26l-2 9 8 1M6-26l3 9-7 1")
+  :moping               => ("M-2-12l-7 2 12 1M2-12l9 2-10 1", "M-6-26l-2 9 8 1M6-26l3 9-7 1")
 }
 
 // The look is a number whose digits, in mixed bases, choose each feature.
@@ -43,7 +43,16 @@ pub view Figure(look: Int, pose: Pose = :standing, has_crown: Bool = false) {
         d={hairstyles[look / 45 % hairstyles.size]}
         fill={hair_colors[look / 270 % hair_colors.size]}
       />
-      <path class="face" d={if pose == :moping { "M0-37v1M6-37v1M.5-31.5q2.5-2.5 5 0" } else { "M0-38v1M6-38v1M1-33q2 1.5 4 0" }}/>
+      <path
+        class="face"
+        d={
+          if pose == :moping {
+            "M0-37v1M6-37v1M.5-31.5q2.5-2.5 5 0"
+          } else {
+            "M0-38v1M6-38v1M1-33q2 1.5 4 0"
+          }
+        }
+      />
       if has_crown { <path class="crown" d="M-8-46l-2-13 6 5 4-8 4 8 6-5-2 13Z"/> }
       if pose == :reading {
         <path class="comic" d="M-5-27l9 2 9-3v12l-9 3-9-2ZM4-25v12"/>

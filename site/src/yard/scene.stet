@@ -99,7 +99,8 @@ pub fn Scene.place_the_rest(edit self, pastimes: [Pastime]) -> ignorable Int {
   at
 }
 
-// They sit alone if there's room in these patches. They all look toward the games, so that no two are face to face.
+// They sit alone if there's room in these patches. They all look toward the games, so that no two
+// are face to face.
 pub fn Scene.leave_out(edit self, seats: [Seat], from: Int, to: Int) {
   for at, group in seats.chunks(if seats.size <= to - from { 1 } else { 2 }) {
     middle = patch(from + at)
