@@ -7,15 +7,16 @@ jump rope, and the craze dies. Keep it alive, and the counter can grow into an e
 It's written in Stet, whose pages are experimental. It has been tried only in Chromium.
 
     stet run --watch    # serves it at http://127.0.0.1:8080, and needs Node 22.15 or later
-    stet test           # runs the tests, two of which need Chromium
+    stet test           # runs the tests, some of which need Chromium
     stet prove          # proves the claims
 
 ## How to play
 
 Order boxes and set prices under **Jars**, then **ring the bell** to watch a week in the yard. Give
 beginner bags and sponsor tournaments under **Playground**, thin out the hoards under **Buybacks**, and
-move to bigger premises under **Grow**. Click a child to see their pouch and their grudges. Aunt Win says
-what matters most each week, and the records under the yard have the gossip and the charts.
+move to bigger premises under **Grow**. Click a child, or choose them under **Children**, to see their pouch,
+their games and their grudges. Aunt Win says what matters most each week, and the records under the yard have
+the gossip, the receipt and the charts.
 
 A school year has twelve weeks. The shop closes after three weeks in a row in debt, or three in a row with
 fewer than eight children playing. The game is saved in the browser after every move. If a save can't be
@@ -95,8 +96,8 @@ it, and that a newcomer's is empty. The till is accounted for in the same way. T
 which weeks have a visit, are only tested.
 
 **The receipt adds up.** It's proved that its total is the change in the till since the week before ended, or
-the shop opened, whatever was decided in between. Which line each sum goes on, and that the spending so far
-survives a reload, are only tested.
+the shop opened, whatever was decided in between. That leaves out the first receipt after an early save, as
+above. Which line each sum goes on, and that the spending so far survives a reload, are only tested.
 
 **Children refuse opponents who have beaten them too often.** It's proved that a child refuses exactly
 those against whom they count three defeats, and that there's no game, at recess or in a tournament,
@@ -132,8 +133,9 @@ eight playing, that no decision puts that off, and that no week is played afterw
   who edits it can cheat, or overflow a sum.
 - That each control on the page makes the decision that it names is only tested, and so is which jars are
   topped up after a week.
-- All that the page shows is only tested, and so are keenness and the game's balance. Whole games are played
-  by a shopkeeper who only sells, and loses, and by one who looks after the playground, and wins.
+- All that the page shows is only tested, with the lists of games and the bubbles' places, and so are keenness
+  and the game's balance. Whole games are played by a shopkeeper who only sells, and loses, and by one who
+  looks after the playground, and wins.
 
 ## Where the brief was silent
 
@@ -145,6 +147,9 @@ eight playing, that no decision puts that off, and that no week is played afterw
 - A child sells at most twelve marbles a week, and first those whose offer is furthest above their worth. So
   the offer that brings in one kind can depend on the offers for the others.
 - While a week is acted out, only the yard follows it. The rest of the page shows the week's start.
+- Children who tie for a bag, with the same grade and losses, get one in the order of their seats.
+- A swap, a bye and a walkover aren't games, so a card doesn't list them. Nor does it count a cup's prize.
+- Anyone who wanted a game at recess and got none is "Left out", whether they were refused or the odd one out.
 - A newcomer never has the name of a child who left that summer.
 - A child who has marbles but has lost interest reads comics, and is counted as bored.
 
