@@ -41,6 +41,38 @@ read, the page says so and offers a new shop, and the old text is kept under "ma
 - **Beginner bags** hold the kind that was chosen. Among the children with no marbles, they go to the lowest
   grade first, and within a grade to the fewest losses.
 - **A child who gets no game** at recess is shown as left out. No bubble covers the crown or another bubble.
+- **Two who won't play each other** stand back to back between weeks.
+
+### Editions
+
+**Editions** offers these in order, one a school year at most. An unused year isn't saved up.
+
+| Edition | Costs | Needs at least | Good weeks |
+|-|-|-|-|
+| Moonstone | $6 | Parlor | 2 |
+| Firefly | $12 | Parlor | 3 |
+| Sea Glass | $18 | Parlor | 4 |
+| Harlequin | $24 | Emporium | 5 |
+| Comet | $30 | Emporium | 6 |
+| Phoenix | $36 | Emporium | 7 |
+
+- **A commission** is paid from the till, goes on the receipt as "Edition", and at once brings a jar of 24,
+  numbered 1 to 24, at 60¢ with no offer. The tab says why when there can't be one. Until then, an edition
+  appears only there and in Aunt Win's advice.
+- **In play** it's a kind like any other, except that it can't be ordered, kept stocked or put in bags, and
+  isn't on the chart of worth. Whoever parts with one, the shop included, gives up their lowest number first.
+- **Only 24 are ever made.** Each keeps its number, and is always in exactly one place: the shop, one child's
+  pouch, or gone with a leaver.
+- **A good week** ends, after any summer, with at least 14 children owning one, and the edition still a Treasure
+  in the yard. Good weeks needn't be in a row.
+- **A Classic** is an edition that has had its good weeks. It stays one, and has a rosette on the shop's front.
+  One that isn't a Classic is **Lost** once fewer than 14 remain in the shop and the pouches, and the gossip
+  says so. Both stay in play.
+- **Dialogs** that fall due together come in turn: each Classic, the tally once all six are Classic or Lost, and
+  summer. The tally comes once. A shop that closes shows only its closing.
+- **Aunt Win** mentions an edition that you could commission, warns when one that still needs good weeks is in
+  stock below its worth in the yard, and never urges restocking one.
+- **Old saves** open with none commissioned, and a game without editions plays out as it did before them.
 
 ## The rules that it keeps
 
