@@ -49,7 +49,7 @@ pub fn at_rest(school: School) -> Scene {
   var scene = Scene { caption: "Before school", pouches: school.marbles.pouches() }
   for at, pair in school.seats_at(:marbles).chunks(2) {
     if pair is [a, b] and not school.will_play(a, b) {
-      scene.face_off(pair, patch(at), :standing)
+      scene.back_to_back(pair, patch(at))
     } else {
       scene.chalk_ring(pair, patch(at))
     }
@@ -84,6 +84,11 @@ pub fn Scene.face_off(edit self, pair: [Seat], middle: Spot, pose: Pose, reach: 
     spot = Spot { x: middle.x + (side * 2 - 1) * reach, y: middle.y }
     @actors[seat] = Actor { spot, pose, faces_left: side == 1 }
   }
+}
+
+fn Scene.back_to_back(edit self, pair: [Seat], middle: Spot) {
+  @face_off(pair, middle, :standing, reach: 22)
+  for side, seat in pair { @actors[seat].faces_left = side == 0 }
 }
 
 // Places everyone who isn't playing marbles, in threes. Returns how many patches that leaves.

@@ -35,6 +35,10 @@ test "between weeks, a child isn't shown playing someone whom they refuse" {
   for _ in 0..3 { school.children[0].note_defeat(1) }
   scene = at_rest(school)
   expect scene.rings.is_empty() and scene.actors.all(actor => actor.pose != :shooting)
+
+  // They stand back to back.
+  (left, right) = (scene.actors[0], scene.actors[1])
+  expect left.spot.x < right.spot.x and left.faces_left and not right.faces_left
 }
 
 type Few = Int where 0 <= it < 8
@@ -54,11 +58,12 @@ test "whatever the grudges, those at a ring would play, and only a grudge keeps 
   for a in players {
     for b in players {
       (left, right) = (scene.actors[a], scene.actors[b])
-      if right.spot != Spot { x: left.spot.x + 80, y: left.spot.y } { continue }
+      if right.spot.y != left.spot.y or not 0 < right.spot.x - left.spot.x <= 80 { continue }
       are_willing = school.children[a].defeats[b] < 3 and school.children[b].defeats[a] < 3
       has_ring = scene.rings.any(ring => ring.spot == Spot { x: left.spot.x + 40, y: left.spot.y })
       expect has_ring == are_willing
       expect [left, right].all(actor => (actor.pose == :shooting) == are_willing)
+      expect (left.faces_left, right.faces_left) == (not are_willing, are_willing)
     }
   }
 }
