@@ -4,8 +4,9 @@ import ./page_helpers { open_game, stored_game, text_of }
 import ./rules/balance { mind_the_jars, mind_the_playground }
 import ./rules/decision { carry_out }
 import ./rules/game { Game }
-import ./rules/shop { Sponsorship }
+import ./rules/shop { Jar, Sponsorship }
 import ./saved { early_save_of, save_of }
+import ./rules/kinds
 
 with test_tabs
 
@@ -201,4 +202,31 @@ test "the page changes the game just as the rules do, through a summer and a rel
     tab.reload()
     expect stored_game(tab) == game
   }
+}
+
+// The release before editions wrote this, at an emporium whose summer dialog hadn't been read.
+const save_before_editions: Str = embed "save_before_editions.json"
+
+test "a save from before editions keeps its marbles, sightings, jars, ledger and dialog" {
+  tab = open_game(Game(1))
+  tab.store(:local, "marble-shop", save_before_editions)
+  tab.reload()
+  expect tab.has_text(css("dialog"), "taken 94 marbles with them. Rafi had the most, with 36.")
+  tab.click("Begin year 2")
+  tab.reload()
+  expect text_of(tab, "#till, #jar-dragon :is(.stock, .sold)") == "$16.20 | 12 | 8 just sold"
+  game = stored_game(tab)
+  expect game.shop.jar(:dragon) == Jar { price: 25, is_kept_stocked: true }
+  expect game.shop.jar(:clay) == Jar { price: 6, offer: 3 }
+  kinds = [kinds.Kind.clay, :cats_eye, :dragon]
+  pouches = game.school.marbles.pouches()
+  expect kinds.map(kind => pouches.sum(pouch => Int(pouch.of(kind)))) == [196, 53, 3]
+  seen = game.school.children.map(child => child.seen)
+  expect kinds.map(kind => seen.sum(tally => Int(tally.of(kind)))) == [3854, 1374, 45]
+  expect seen.sum(tally => tally.total()) == 3854 + 1374 + 45
+  expect game.ledger.map(entry => (entry.till, entry.rates[1]))
+    == [(500, 24), (1970, 21), (1620, 22)]
+  tab.click("Ring the bell")
+  tab.click("Ledger")
+  expect tab.count(css("polyline.rate")) == 10 and tab.is_visible("Week 2 of 12")
 }

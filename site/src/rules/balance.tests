@@ -64,3 +64,24 @@ test "a treasure that's sold cheaply by the box becomes common" {
 
   expect game.school.going_rate(:peppermint) < 20
 }
+
+// The figures come from the release before editions. The digest covers every week's till and
+// pouches.
+test "with no edition, sixty weeks play out as they did before there were any" {
+  set_time_limit(120s)
+  (seed, till, expected) = each((1, 984, 815606033), (2, 3077, 705950474), (3, 9052, 348704460))
+  var game = Game(seed), digest = 0
+  for _ in 0..60 {
+    mind_the_jars(edit game)
+    mind_the_playground(edit game)
+    _ = game.play_week()
+    digest = (digest * 31 + game.shop.till) % 1_000_000_007
+    for pouch in game.school.marbles.pouches() {
+      for kind in game.shop.premises.kinds() {
+        digest = (digest * 31 + pouch.of(kind)) % 1_000_000_007
+      }
+    }
+  }
+
+  expect (game.shop.till, digest) == (till, expected)
+}
