@@ -232,7 +232,7 @@ test "standing orders that were taken back neither restock nor buy back" {
 test "each kind's controls set its own jar and no other, up and then down again" {
   var game = Game(1)
   game.shop.premises = :emporium
-  (tab, kind) = (open_game(game), each(Kind.all))
+  (tab, kind) = (open_game(game), each(Premises.emporium.kinds()))
   for jar in [Jar { price: 98, offer: 97, is_kept_stocked: true }, Jar { price: 1 }] {
     tab.click("Jars")
     tab.type("{kind.label} price", "{jar.price}")

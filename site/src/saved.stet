@@ -21,7 +21,7 @@ pub type Saved {
   claim @game.shop.has_its_prize(@game.school.marbles)
   claim @game.has_every_rate()
 
-pub Saved is Json
+pub Saved is Json { is_saved = true }
 
 // What the next receipt counts from. The claims below say that a new shop or a week's end sets it
 // to what's in the till, and that nothing else moves it.

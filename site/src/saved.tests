@@ -7,7 +7,8 @@ pub fn save_of(game: Game) -> Text { json.encode(Saved { game }) }
 pub fn early_save_of(game: Game) -> Text {
   sold = `"sold":{"counts":[5,0,0,0,0,0,0,0,0,0]}`
   sums = `"takings":30,"refund":75,"buybacks":0,"restocking":0,"rent":60`
-  `{"game":` + json.encode(game) + `,"last_week":{` + sold + "," + sums + `,"stories":[]}}`
+  unclosed = save_of(game).strip_suffix("}") else panic("a save is an object")
+  unclosed + `,"last_week":{` + sold + "," + sums + `,"stories":[]}}`
 }
 
 type Plans = List<List<Decision>> where it.size <= 3

@@ -6,7 +6,7 @@ import ./rules/decision { carry_out }
 import ./rules/game { Game }
 import ./rules/shop { Jar, Sponsorship }
 import ./saved { early_save_of, save_of }
-import ./rules/kinds
+import ./rules/kinds { Kind }
 
 with test_tabs
 
@@ -218,7 +218,7 @@ test "a save from before editions keeps its marbles, sightings, jars, ledger and
   game = stored_game(tab)
   expect game.shop.jar(:dragon) == Jar { price: 25, is_kept_stocked: true }
   expect game.shop.jar(:clay) == Jar { price: 6, offer: 3 }
-  kinds = [kinds.Kind.clay, :cats_eye, :dragon]
+  kinds = [Kind.clay, :cats_eye, :dragon]
   pouches = game.school.marbles.pouches()
   expect kinds.map(kind => pouches.sum(pouch => Int(pouch.of(kind)))) == [196, 53, 3]
   seen = game.school.children.map(child => child.seen)

@@ -6,7 +6,7 @@ import ./calendar
 import ./counter { Morning }
 import ./craze { Leaver }
 import ./keeps { defeats_in, only_transfers }
-import ./kinds { Kind, kind_count }
+import ./kinds { Kind, wholesale_count }
 import ./marbles { Seat, only_delivered }
 import ./recess { Recess, bouts_in, swaps_in }
 import ./school { School, grudges_stand }
@@ -20,7 +20,7 @@ pub const fewest_players = 8
 // The ledger goes back ten years.
 const weeks_in_ledger = 10 * calendar.weeks_a_year
 
-// How things stood when a week began. The going rates are in the order of the kinds.
+// How things stood when a week began. The going rates are the wholesale kinds', in their order.
 pub data Entry { week: Size, till: Int, players: Int, skippers: Int, rates: List<Int> }
 
 pub type Ending = in_debt | craze_over
@@ -58,7 +58,9 @@ pub fn Game.new(seed: Int) -> Game {
 
 pub fn Game.outlook(self) -> calendar.Outlook { calendar.outlook(@seed, @week) }
 
-pub fn Game.has_every_rate(self) -> Bool { @ledger.all(entry => entry.rates.size == kind_count) }
+pub fn Game.has_every_rate(self) -> Bool {
+  @ledger.all(entry => entry.rates.size == wholesale_count)
+}
 
 pub fn Game.ending(self) -> Ending? {
   claim (result is none) == (@quiet_weeks < 3 and @weeks_in_debt < 3)
@@ -179,7 +181,7 @@ fn Game.write_ledger(edit self) {
     till: @shop.till,
     players: @school.seats_at(:marbles).size,
     skippers: @school.seats_at(:rope).size,
-    rates: Kind.all.map(kind => @school.going_rate(kind)),
+    rates: Kind.all[..wholesale_count].map(kind => @school.going_rate(kind)),
   })
 
   if @ledger.size > weeks_in_ledger + 1 { @ledger.remove(0) }

@@ -1,5 +1,6 @@
 // The shop's own affairs: its till, its premises, and what the shopkeeper has decided.
-import ./kinds { Kind, Tally, kind_count }
+import json { Json }
+import ./kinds { Kind, Tally, edition_count, kind_count, wholesale_count }
 import ./marbles { Register, only_delivered }
 
 pub const max_price = 99
@@ -28,6 +29,8 @@ pub type BagCount = Int where 0 <= it <= max_bags
 // The offer is what the shop pays to buy a marble back, and at 0 it buys none.
 pub data Jar { price: Price, offer: Offer = 0, is_kept_stocked: Bool = false }
 
+pub const edition_jar = Jar { price: 60 }
+
 pub table Cup | label: Str {
   open        | "Open Cup"
   beginners   | "Beginners' Cup"
@@ -48,9 +51,37 @@ pub data Shop {
   sponsorship: Sponsorship? = none,
 }
 
+pub Shop is Json {
+  version = 2
+  fn upgrade(take old: ShopV1) -> Shop {
+    Shop {
+      till: old.till,
+      premises: old.premises,
+      jars: old.jars + List.filled(edition_count, edition_jar),
+      bags_a_week: old.bags_a_week,
+      bag_kind: old.bag_kind,
+      sponsorship: old.sponsorship,
+    }
+  }
+}
+
+type JarsV1 = List<Jar> where it.size == 10
+
+// A shop as it was saved before there were editions.
+data ShopV1 {
+  till: Int,
+  premises: Premises,
+  jars: JarsV1,
+  bags_a_week: BagCount = 0,
+  bag_kind: Kind = :clay,
+  sponsorship: Sponsorship? = none,
+}
+
+pub ShopV1 is Json
+
 pub fn Shop.open() -> Shop {
-  jars = List.filled_by(kind_count, at => Jar { price: Kind.all[at].cost * 3 })
-  Shop { till: 500, premises: :counter, jars }
+  jars = List.filled_by(wholesale_count, at => Jar { price: Kind.all[at].cost * 3 })
+  Shop { till: 500, premises: :counter, jars: jars + List.filled(edition_count, edition_jar) }
 }
 
 pub fn Shop.jar(self, kind: Kind) -> edit Jar { @jars[Int(kind)] }

@@ -19,7 +19,7 @@ test "the shop grows one step at a time, up to the emporium" {
   shop.till = Premises.all.sum(premises => premises.price) + 7
   expect shop.expand() and shop.premises.kinds().last() == Kind.bumblebee
   for _ in 0..3 { expect shop.expand() }
-  expect shop.premises == :emporium and shop.premises.kinds().size == kind_count
+  expect shop.premises == :emporium and shop.premises.kinds().size == 10
   expect not shop.expand() and shop.till == 7
 }
 
