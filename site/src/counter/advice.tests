@@ -30,7 +30,7 @@ test "trouble is pointed out ahead of chances" {
   expect says(game, "A tournament")
   give(edit game.school, 0, :clay, 40)
   expect says(game, "Five children hold 45%")
-  for seat in 45..60 { game.school.marbles.carry_off(seat) }
+  for seat in 45..60 { game.school.marbles.carry_off(seat, "Cass") }
   expect says(game, "15 children have no marbles") and says(game, "Give out beginner bags")
   game.shop.jar(:cats_eye).price = 31
   expect says(game, "Cat's Eye is worth 31¢") and not advice(game).is_urgent

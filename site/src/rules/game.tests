@@ -1,6 +1,6 @@
 import ./balance { mind_the_jars, mind_the_playground }
 import ./child { Child }
-import ./helpers { give, plain_school }
+import ./helpers { give, make_editions_through, plain_school }
 import ./shop { Sponsorship }
 
 test "every week's marbles and money are accounted for, and the skippers have none" {
@@ -162,7 +162,8 @@ test "however a child comes by a marble, they have seen its kind from then on" (
 ) {
   var school = plain_school(), rng = random.new(seed)
   var shop = Shop { ..Shop.open(), bags_a_week: 8, bag_kind, sponsorship: plan }
-  for kind in Kind.all { school.marbles.deliver(kind, 13) }
+  for kind in Kind.all[..wholesale_count] { school.marbles.deliver(kind, 13) }
+  make_editions_through(edit school.marbles, :phoenix)
   pay_allowances(edit school, :visitors)
   _ = counter.open_up(edit school, edit shop, edit rng)
   expect have_seen_what_they_hold(school)

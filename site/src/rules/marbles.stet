@@ -1,7 +1,8 @@
 // The register of every marble and its owner. The shop's jars and the children's pouches aren't
 // stored anywhere else. They are counted from here, so they can't disagree.
 import json { Json }
-import ./kinds { Kind, Tally }
+import ./editions { Edition, Number, edition_size }
+import ./kinds { Kind, Tally, edition_count }
 
 pub const child_count = 60
 
@@ -10,9 +11,27 @@ pub type Seat = Int where 0 <= it < child_count
 
 pub type Owner = shop | child(Seat)
 
-pub data Marble { serial: Int, kind: Kind, owner: Owner, times_won: Int = 0 }
+// Only an edition's marbles have a number.
+pub data Marble {
+  serial: Int,
+  kind: Kind,
+  owner: Owner,
+  times_won: Int = 0,
+  number: Number? = none,
+}
 
-pub type Register { pub readonly all: List<Marble> = [], next_serial: Int = 1 }
+// One of an edition, which left the school with this child.
+pub data Keepsake { kind: Kind, number: Number, leaver: Text }
+
+type EditionCount = Int where 0 <= it <= edition_count
+
+pub type Register {
+  pub readonly all: List<Marble> = [],
+  next_serial: Int = 1,
+  // They're made in order, so this says which.
+  pub readonly editions_made: EditionCount = 0,
+  pub readonly gone: List<Keepsake> = [],
+}
   // A marble has one owner in its entry, and the serials rise, so it never has a second entry.
   claim every at in 1..@all.size { @all[at - 1].serial < @all[at].serial }
   claim every marble in @all { marble.serial < @next_serial }
@@ -88,8 +107,10 @@ pub spec fn only_delivered(before: Register, after: Register, cents: Int) -> Boo
 
 pub spec fn cost_of(marbles: [Marble]) -> Int { marbles.sum(marble => marble.kind.cost) }
 
-// This is the only way that a marble is made, and it starts in the shop.
+// This is the only way that a wholesale marble is made, and it starts in the shop.
 pub fn Register.deliver(edit self, kind: Kind, count: Size) {
+  require not kind.is_edition()
+
   claim @all.size == old @all.size + count
   claim only_delivered(old self, self, count * kind.cost)
   claim every at in 0..old @all.size { @all[at] == (old @all)[at] }
@@ -101,7 +122,32 @@ pub fn Register.deliver(edit self, kind: Kind, count: Size) {
   }
 }
 
-// Returns the place in the register of one of this owner's marbles of this kind.
+pub fn Register.has_made(self, edition: Edition) -> Bool { Int(edition) < @editions_made }
+
+pub fn Register.editions(self) -> List<Edition> {
+  Edition.all.filter(edition => @has_made(edition))
+}
+
+pub fn Register.next_edition(self) -> Edition? { Edition.all.get(@editions_made) }
+
+// All of an edition is made at once, and starts in the shop.
+pub fn Register.make_edition(edit self, edition: Edition) {
+  require Int(edition) == @editions_made
+
+  claim @editions_made == old @editions_made + 1 and @all.size == old @all.size + 24
+  claim only_delivered(old self, self, edition.kind.box_cost())
+  claim every at in old @all.size..@all.size { @all[at].kind == edition.kind }
+
+  for at in 0..edition_size {
+    @all.push(Marble { serial: @next_serial, kind: edition.kind, owner: :shop, number: at + 1 })
+    @next_serial += 1
+  }
+
+  @editions_made += 1
+}
+
+// Returns the place in the register of this owner's first marble of this kind. Of an edition,
+// that's their lowest number.
 pub fn Register.find(self, owner: Owner, kind: Kind) -> Size? {
   claim (result is none) == (@held_of(owner, kind) == 0)
   claim if result is some(at) {
@@ -125,14 +171,18 @@ pub fn Register.award(edit self, at: Size, winner: Seat) {
 }
 
 // A child who leaves the school takes their marbles, and that's the only way that any go.
-pub fn Register.carry_off(edit self, seat: Seat) {
+pub fn Register.carry_off(edit self, seat: Seat, leaver: Str) {
   claim @all == (old @all).filter(marble => marble.owner != :child(seat))
   claim @all.size == old @all.size - (old self).held_by(:child(seat))
 
   // With a loop in place of retain, the prover can see that the serials stay in order.
   var kept = List<Marble>()
   for marble in @all {
-    if marble.owner != :child(seat) { kept.push(marble) }
+    if marble.owner != :child(seat) {
+      kept.push(marble)
+    } else if marble.number is some(number) {
+      @gone.push(Keepsake { kind: marble.kind, number, leaver })
+    }
   }
 
   @all = kept
@@ -148,6 +198,15 @@ pub fn Register.tally(self, owner: Owner) -> Tally {
   }
 
   tally
+}
+
+// The numbers that this owner has of an edition, from the lowest up.
+pub fn Register.numbers(self, owner: Owner, kind: Kind) -> List<Number> {
+  @all.filter_map(marble => if marble.owner == owner and marble.kind == kind {
+    marble.number
+  } else {
+    none
+  })
 }
 
 // Every child's marbles, by seat.
