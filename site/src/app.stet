@@ -22,6 +22,7 @@ import ./yard/marble_art
 // The claims about a week or a decision say nothing of other code. These cover every handler, and
 // leave each way of changing a marble, a purse or a grudge to the functions that account for it.
 claim never uses Register.deliver except [Game.new, Shop.order_box]
+claim never uses Register.make_edition except [Game.commission]
 claim never uses Register.hand_over except [Game.new, counter.open_up, keeps.swap]
 claim never uses Register.award except [keeps.play, tournament.hold]
 claim never uses Register.carry_off except [craze.summer]

@@ -20,13 +20,15 @@ pub type Saved {
   // The page can't be drawn without these, and a save is checked for them as it's read.
   claim @game.shop.has_its_prize(@game.school.marbles)
   claim @game.has_every_rate()
+  // No edition is ever put in bags.
+  claim not @game.shop.bag_kind.is_edition()
 
 pub Saved is Json { is_saved = true }
 
 // What the next receipt counts from. The claims below say that a new shop or a week's end sets it
 // to what's in the till, and that nothing else moves it.
 spec fn Saved.opening_till(self) -> Int {
-  @game.shop.till + @spent.boxes + @spent.moving + @game.shop.fee_paid()
+  @game.shop.till + @spent.boxes + @spent.moving + @spent.edition + @game.shop.fee_paid()
 }
 
 pub fn Saved.new(seed: Int) -> Saved {
@@ -60,6 +62,7 @@ pub fn Saved.decide(edit self, decision: Decision) {
   carry_out(edit @game, decision)
   if decision is :order_box(_) { @spent.boxes += till - @game.shop.till }
   if decision == :expand { @spent.moving += till - @game.shop.till }
+  if decision is :commission(_) { @spent.edition += till - @game.shop.till }
   if premises != :emporium and @game.shop.premises == :emporium { @milestone = :emporium }
 }
 

@@ -32,6 +32,7 @@ view Receipt(report: Report) {
     <Line label="{report.sold.total()} sold" cents={report.takings}/>
     if report.spent.boxes > 0 { <Line label="Boxes ordered" cents={-report.spent.boxes}/> }
     if report.spent.moving > 0 { <Line label="Moving" cents={-report.spent.moving}/> }
+    if report.spent.edition > 0 { <Line label="Edition" cents={-report.spent.edition}/> }
     if report.fee > 0 { <Line label="Tournament fee" cents={-report.fee}/> }
     if report.refund > 0 { <Line label="Fee refunded" cents={report.refund}/> }
     if report.buybacks > 0 { <Line label="Buybacks" cents={-report.buybacks}/> }

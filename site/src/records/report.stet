@@ -20,7 +20,7 @@ pub data Story { picture: Picture, text: Text }
 pub data Played { seat: Seat, occasion: Text, opponent: Text, gain: Int }
 
 // What the shopkeeper has paid for good between one week and the next, in cents.
-pub data Spending { boxes: Int = 0, moving: Int = 0 }
+pub data Spending { boxes: Int = 0, moving: Int = 0, edition: Int = 0 }
 
 // The sums are in cents.
 pub data Report {
@@ -65,7 +65,8 @@ pub fn Report.new(spent: Spending, before: Game, week: Week, after: Game) -> Rep
 }
 
 pub fn Report.net(self) -> Int {
-  @takings + @refund - @spent.boxes - @spent.moving - @fee - @buybacks - @restocking - @rent
+  spent = @spent.boxes + @spent.moving + @spent.edition
+  @takings + @refund - spent - @fee - @buybacks - @restocking - @rent
 }
 
 pub fn Report.games_of(self, seat: Seat) -> List<Played>? {

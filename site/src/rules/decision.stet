@@ -1,4 +1,5 @@
 // Everything that the shopkeeper can do between weeks.
+import ./editions { Edition }
 import ./game { Game }
 import ./kinds { Kind }
 import ./marbles { only_delivered }
@@ -14,6 +15,7 @@ pub type Decision =
   | sponsor(Sponsorship)
   | call_off_tournament
   | expand
+  | commission(Edition)
 
 // A decision that the shop can't afford does nothing.
 pub fn carry_out(edit game: Game, decision: Decision) {
@@ -27,7 +29,14 @@ pub fn carry_out(edit game: Game, decision: Decision) {
   }
 
   // No decision turns back the clock, or puts off the shop's closing.
-  claim identical(game, Game { ..old game, school: game.school, shop: game.shop })
+  claim identical(game, Game {
+    ..old game,
+    school: game.school,
+    shop: game.shop,
+    edition_year: game.edition_year,
+  })
+
+  claim decision is :commission(_) or game.edition_year == old game.edition_year
 
   // The shop moves only when that's what was decided, and then only one step up.
   claim game.shop.premises == old game.shop.premises
@@ -38,19 +47,23 @@ pub fn carry_out(edit game: Game, decision: Decision) {
     game.shop.has_its_prize(game.school.marbles)
   }
 
-  // Only an order brings new marbles. They go to the shop, which pays for them.
-  claim if decision is :order_box(_) {
+  // Only an order or a commission brings new marbles. They go to the shop, which pays for them.
+  claim if decision is :order_box(_) | :commission(_) {
     only_delivered(
       old game.school.marbles,
       game.school.marbles,
       old game.shop.till - game.shop.till,
-    ) and identical(game.shop, Shop { ..old game.shop, till: game.shop.till })
+    )
   } else {
     identical(game.school.marbles, old game.school.marbles)
   }
 
-  // Apart from orders, only a move costs anything for good.
-  claim if decision is not :order_box(_) {
+  claim if decision is :order_box(_) {
+    identical(game.shop, Shop { ..old game.shop, till: game.shop.till })
+  }
+
+  // Apart from those, only a move costs anything for good.
+  claim if decision is not :order_box(_) and decision is not :commission(_) {
     has_moved = game.shop.premises != old game.shop.premises
     funds(game.shop) == funds(old game.shop) - if has_moved { game.shop.premises.price } else { 0 }
   }
@@ -60,12 +73,15 @@ pub fn carry_out(edit game: Game, decision: Decision) {
     :order_box(kind) => shop.order_box(edit game.school.marbles, kind)
     :set_price(kind, price) => shop.jar(kind).price = price
     :set_offer(kind, offer) => shop.jar(kind).offer = offer
-    :keep_stocked(kind, is_kept) => shop.jar(kind).is_kept_stocked = is_kept
+    :keep_stocked(kind, is_kept) => if not kind.is_edition() {
+      shop.jar(kind).is_kept_stocked = is_kept
+    }
     :set_bags(count) => shop.bags_a_week = count
-    :set_bag_kind(kind) => shop.bag_kind = kind
+    :set_bag_kind(kind) => if not kind.is_edition() { shop.bag_kind = kind }
     :sponsor(plan) => shop.sponsor(game.school.marbles, plan)
     :call_off_tournament => shop.call_off_tournament()
     :expand => shop.expand()
+    :commission(edition) => game.commission(edition)
   }
 }
 
@@ -75,6 +91,7 @@ spec fn is_done_as_asked(before: Game, after: Game, decision: Decision) -> Bool 
   match decision {
     :set_price(kind, price) => has_jar(was, now, kind, Jar { ..was.jar(kind), price })
     :set_offer(kind, offer) => has_jar(was, now, kind, Jar { ..was.jar(kind), offer })
+    :keep_stocked(kind, _) | :set_bag_kind(kind) if kind.is_edition() => now == was
     :keep_stocked(kind, is_kept_stocked) =>
       has_jar(was, now, kind, Jar { ..was.jar(kind), is_kept_stocked })
     :set_bags(bags_a_week) => now == Shop { ..was, bags_a_week }
@@ -96,7 +113,26 @@ spec fn is_done_as_asked(before: Game, after: Game, decision: Decision) -> Bool 
       delivered.size == (if can_afford { kind.box_size } else { 0 })
         and every marble in delivered { marble.kind == kind }
     }
+    :commission(edition) => if may_commission(before, edition) {
+      made = after.school.marbles.all[before.school.marbles.all.size..]
+      made.size == 24
+        and (every marble in made { marble.kind == edition.kind })
+        and after.school.marbles.editions_made == Int(edition) + 1
+        and after.edition_year == before.week / 12 + 1
+        and now.till == was.till - 600 * (Int(edition) + 1)
+        and has_jar(Shop { ..was, till: now.till }, now, edition.kind, Jar { price: 60 })
+    } else {
+      identical(after, before)
+    }
   }
+}
+
+// They come in order, one a year, and each costs $6 more. The first three need just the parlor.
+spec fn may_commission(game: Game, edition: Edition) -> Bool {
+  Int(edition) == game.school.marbles.editions_made
+    and game.edition_year != game.week / 12 + 1
+    and game.shop.till >= 600 * (Int(edition) + 1)
+    and (game.shop.premises == :emporium or game.shop.premises == :parlor and Int(edition) < 3)
 }
 
 // Whether this kind's jar is now so, and the rest of the shop stands.

@@ -5,12 +5,13 @@ import ./accounts { pocket_money }
 import ./calendar
 import ./counter { Morning }
 import ./craze { Leaver }
+import ./editions { Edition }
 import ./keeps { defeats_in, only_transfers }
 import ./kinds { Kind, wholesale_count }
 import ./marbles { Seat, only_delivered }
 import ./recess { Recess, bouts_in, swaps_in }
 import ./school { School, grudges_stand }
-import ./shop { Shop, tournament_fee }
+import ./shop { Shop, edition_jar, tournament_fee }
 import ./tournament { Tournament }
 
 // The shop closes after this many weeks in a row in debt, or with too few children playing.
@@ -25,6 +26,9 @@ pub data Entry { week: Size, till: Int, players: Int, skippers: Int, rates: List
 
 pub type Ending = in_debt | craze_over
 
+// What stands in the way of a commission.
+pub type Obstacle = out_of_turn | premises | one_a_year | money
+
 pub data Game {
   seed: Int,
   school: School,
@@ -34,6 +38,8 @@ pub data Game {
   weeks_in_debt: Int = 0,
   quiet_weeks: Int = 0,
   ledger: List<Entry> = [],
+  // The school year in which the latest edition was commissioned.
+  edition_year: Int? = none,
 }
 
 pub Game is Json
@@ -68,6 +74,22 @@ pub fn Game.ending(self) -> Ending? {
   if @quiet_weeks >= weeks_of_grace { return :craze_over }
   if @weeks_in_debt >= weeks_of_grace { return :in_debt }
   none
+}
+
+pub fn Game.obstacle_to(self, edition: Edition) -> Obstacle? {
+  if @school.marbles.next_edition() != edition { return :out_of_turn }
+  if Int(@shop.premises) < Int(edition.premises) { return :premises }
+  if @edition_year == calendar.year_of(@week) { return :one_a_year }
+  if @shop.till < edition.kind.box_cost() { return :money }
+  none
+}
+
+pub fn Game.commission(edit self, edition: Edition) {
+  if @obstacle_to(edition) is not none { return }
+  @shop.till -= edition.kind.box_cost()
+  @shop.jar(edition.kind) = edition_jar
+  @school.marbles.make_edition(edition)
+  @edition_year = calendar.year_of(@week)
 }
 
 // The luck of each week comes from the seed, so reloading the page can't change it.
