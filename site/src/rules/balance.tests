@@ -1,7 +1,7 @@
 // These play whole games, to check that the choices matter in the way that the page says they do.
 import ./craze
 import ./game { Game }
-import ./shop { Sponsorship }
+import ./shop { Price, Sponsorship }
 
 // A shopkeeper who keeps the jars filled, and asks a little under the going rate.
 pub fn mind_the_jars(edit game: Game) {
@@ -84,4 +84,29 @@ test "with no edition, sixty weeks play out as they did before there were any" {
   }
 
   expect (game.shop.till, digest) == (till, expected)
+}
+
+fn mind_the_shop_until(edit game: Game, week: Int) {
+  while game.week < week {
+    mind_the_jars(edit game)
+    mind_the_playground(edit game)
+    _ = game.play_week()
+  }
+}
+
+fn is_classic_in_a_year(take game: Game, price: Price) -> Bool {
+  game.commission(:moonstone)
+  expect game.standing(:moonstone) == :hopeful
+  game.shop.jar(:moonstone).price = price
+  mind_the_shop_until(edit game, game.week + 12)
+  game.standing(:moonstone) == :classic
+}
+
+test "Moonstone mostly becomes a Classic within its year at 55¢, and seldom at 30¢" {
+  set_time_limit(120s)
+  var games = List.filled_by(10, at => Game(at + 1))
+  for edit game in games { mind_the_shop_until(edit game, 36) }
+
+  expect games.count(game => is_classic_in_a_year(game, 55)) >= 6
+  expect games.count(game => is_classic_in_a_year(game, 30)) <= 2
 }

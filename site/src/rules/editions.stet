@@ -1,8 +1,13 @@
 // The limited editions that a shop can commission, and what each takes to become a Classic.
 import ./kinds { Kind, edition_count }
+import ./rarity { rarity_at }
+import ./school { School, all_seats }
 import ./shop { Premises }
 
 pub const edition_size = 24
+
+// A good week needs this many children to own one.
+pub const owners_needed = 14
 
 // Which of its edition's marbles one is.
 pub type Number = Int where 1 <= it <= edition_size
@@ -15,6 +20,24 @@ pub table Edition | kind: Kind | premises: Premises | weeks_needed: Int {
   harlequin       | :harlequin | :emporium          | 5
   comet           | :comet     | :emporium          | 6
   phoenix         | :phoenix   | :emporium          | 7
+}
+
+// A hopeful edition still needs good weeks, and could yet have them.
+pub type Standing = uncommissioned | hopeful | classic | lost
+
+// How many children have one.
+pub fn Edition.owners(self, school: School) -> Int {
+  pouches = school.marbles.pouches()
+  all_seats().count(seat => pouches[seat].of(@kind) > 0)
+}
+
+// How many are in the shop and the pouches together.
+pub fn Edition.remaining(self, school: School) -> Int {
+  school.marbles.all.count(marble => marble.kind == @kind)
+}
+
+pub fn Edition.has_good_week(self, school: School) -> Bool {
+  @owners(school) >= owners_needed and rarity_at(school.going_rate(@kind)) == :treasure
 }
 
 expect Edition.all.size == edition_count

@@ -1,9 +1,11 @@
 import random
 import ./counter { buy_back, serve }
-import ./helpers { give, give_moonstones, plain_school }
+import ./game { Game }
+import ./helpers {
+  aim_for_worth, game_before_cass_leaves, game_with_editions, give, give_moonstones, plain_school,
+}
 import ./keeps
 import ./marbles { Owner }
-import ./school { School }
 import ./shop { Shop, Sponsorship }
 import ./tournament
 
@@ -70,4 +72,49 @@ test "a child sells back their lowest number at its worth, and it's the next to 
   school.children[1].receive(60)
   _ = serve(edit school, edit shop, 1)
   expect moonstones(school, :child(1)) == [5]
+}
+
+fn end_week_of_firefly(edit game: Game, owners: Int, worth: Int) {
+  for seat in all_seats() {
+    if game.school.marbles.find(:child(seat), :firefly) is some(at) {
+      game.school.marbles.hand_over(at, :shop)
+    }
+  }
+
+  for seat in 0..owners { give(edit game.school, seat, :firefly, 1) }
+  aim_for_worth(edit game, :firefly, worth)
+  _ = game.play_week()
+}
+
+test "a good week needs fourteen owners and a treasure, and enough of them make a Classic for good" {
+  var game = game_with_editions(:firefly, 0)
+  for (owners, worth, good_weeks) in [
+    (14, 36, 1), (13, 48, 1), (20, 34, 1), (14, 36, 2), (15, 40, 3),
+  ] {
+    expect game.standing(:firefly) == :hopeful
+    end_week_of_firefly(edit game, owners, worth)
+    expect game.good_weeks_of(:firefly) == good_weeks
+  }
+
+  expect game.editions_at(:classic) == [Edition.firefly]
+  give(edit game.school, 0, :firefly, 9)
+  for seat in 0..10 { game.school.marbles.carry_off(seat, "Cass") }
+  end_week_of_firefly(edit game, 5, 20)
+  expect Edition.firefly.remaining(game.school) == 5 and game.standing(:firefly) == :classic
+}
+
+test "a year's last week is judged after the summer" {
+  (does_another_leave, standing) = each((false, Standing.classic), (true, Standing.lost))
+  var game = game_before_cass_leaves(does_another_leave)
+  _ = game.play_week()
+  expect game.standing(:moonstone) == standing and game.standing(:firefly) == :uncommissioned
+}
+
+test "those in the shop, even a prize, keep an edition from being Lost" {
+  (taken, standing) = each((10, Standing.hopeful), (11, Standing.lost))
+  var game = game_with_editions(:moonstone, 0)
+  give(edit game.school, 0, :moonstone, taken)
+  game.school.marbles.carry_off(0, "Cass")
+  game.shop.sponsor(game.school.marbles, Sponsorship { cup: :open, prize: :moonstone })
+  expect game.standing(:moonstone) == standing
 }

@@ -5,9 +5,9 @@ import ./accounts { pocket_money }
 import ./calendar
 import ./counter { Morning }
 import ./craze { Leaver }
-import ./editions { Edition }
+import ./editions { Edition, Standing, owners_needed }
 import ./keeps { defeats_in, only_transfers }
-import ./kinds { Kind, wholesale_count }
+import ./kinds { Kind, edition_count, wholesale_count }
 import ./marbles { Seat, only_delivered }
 import ./recess { Recess, bouts_in, swaps_in }
 import ./school { School, grudges_stand }
@@ -40,6 +40,8 @@ pub data Game {
   ledger: List<Entry> = [],
   // The school year in which the latest edition was commissioned.
   edition_year: Int? = none,
+  // How many each edition has had, in the editions' order.
+  good_weeks: [Size; edition_count] = [0; edition_count],
 }
 
 pub Game is Json
@@ -92,6 +94,27 @@ pub fn Game.commission(edit self, edition: Edition) {
   @edition_year = calendar.year_of(@week)
 }
 
+pub fn Game.good_weeks_of(self, edition: Edition) -> Size { @good_weeks[Int(edition)] }
+
+pub fn Game.standing(self, edition: Edition) -> Standing {
+  if not @school.marbles.has_made(edition) { return :uncommissioned }
+  if @good_weeks_of(edition) >= edition.weeks_needed { return :classic }
+  if edition.remaining(@school) < owners_needed { :lost } else { :hopeful }
+}
+
+pub fn Game.editions_at(self, standing: Standing) -> List<Edition> {
+  Edition.all.filter(edition => @standing(edition) == standing)
+}
+
+// Those that have come to this standing since the earlier game.
+pub fn Game.editions_newly_at(self, standing: Standing, earlier: Game) -> List<Edition> {
+  @editions_at(standing).filter(edition => earlier.standing(edition) != standing)
+}
+
+pub fn Game.are_editions_settled(self) -> Bool {
+  Edition.all.all(edition => @standing(edition) is :classic | :lost)
+}
+
 // The luck of each week comes from the seed, so reloading the page can't change it.
 pub fn Game.play_week(edit self) -> Week {
   claim accounts.all_add_up(old self, self, result)
@@ -116,6 +139,7 @@ pub fn Game.play_week(edit self) -> Week {
   if calendar.is_before_summer(@week) { week.leavers = craze.summer(edit @school, edit rng) }
   @shop.till -= @shop.premises.rent
   week.restocking = @restock(week.morning)
+  @count_good_weeks()
   @close_the_books()
   week
 }
@@ -182,6 +206,12 @@ fn Game.restock(edit self, morning: Morning) -> Int {
   var outflow = morning.sold()
   outflow.add(@shop.bag_kind, morning.bags.size * counter.bag_size)
   @shop.restock(edit @school.marbles, outflow)
+}
+
+fn Game.count_good_weeks(edit self) {
+  for at in 0..@school.marbles.editions_made {
+    if Edition.all[at].has_good_week(@school) { @good_weeks[at] += 1 }
+  }
 }
 
 fn Game.close_the_books(edit self) {

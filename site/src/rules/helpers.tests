@@ -1,5 +1,6 @@
 import ./child { Child, Nature }
 import ./editions { Number }
+import ./game { Game }
 import ./kinds { Kind }
 import ./marbles { Register, Seat }
 import ./school { School, all_seats }
@@ -40,4 +41,48 @@ pub fn give_moonstones(edit school: School, seat: Seat, numbers: [Int]) {
     )
     school.marbles.hand_over(at else panic("it hasn't left"), :child(seat))
   }
+}
+
+// An emporium that has made the editions up to this one, and asks too much to sell any. The last
+// twenty children have enough Clay to keep the craze alive.
+pub fn game_with_editions(last: Kind, week: Size) -> Game {
+  var game = Game { ..Game(1), school: plain_school(), week }
+  (game.shop.premises, game.shop.till) = (:emporium, 20_000)
+  make_editions_through(edit game.school.marbles, last)
+  for edition in game.school.marbles.editions() { game.shop.jar(edition.kind).price = 99 }
+  for seat in 40..60 { give(edit game.school, seat, :clay, 30) }
+
+  game
+}
+
+// Sets up the coming week so that the first forty children sit it out, and the kind ends it at this
+// worth.
+pub fn aim_for_worth(edit game: Game, kind: Kind, worth: Int) {
+  for sightings in 0..40 {
+    for seat in all_seats() {
+      edit child = game.school.children[seat]
+      child = Child(child.nature, child.grade, if seat < 40 { 0 } else { 100 })
+      child.see(kind, sightings)
+    }
+
+    var trial = copy game
+    _ = trial.play_week()
+    if trial.school.going_rate(kind) == worth { return }
+  }
+
+  panic("no sightings give that worth")
+}
+
+// It's a year's last week, and Moonstone has had one good week. Cass, who is about to leave, has
+// Nos. 1 to 10, and fourteen others have one each.
+pub fn game_before_cass_leaves(does_another_leave: Bool) -> Game {
+  var game = game_with_editions(:moonstone, 11)
+  game.good_weeks[0] = 1
+  edit children = game.school.children
+  children[0] = Child(Nature { ..children[0].nature, name: "Cass" }, 6, 0)
+  if does_another_leave { children[14] = Child(children[14].nature, 6, 0) }
+  give(edit game.school, 0, :moonstone, 10)
+  for seat in 1..=14 { give(edit game.school, seat, :moonstone, 1) }
+  aim_for_worth(edit game, :moonstone, 36)
+  game
 }
