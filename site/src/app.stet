@@ -80,7 +80,7 @@ view Page() {
     <main>
       <Stage on.pick={@inspected = value}/>
       // The keys clear what was chosen or typed for one shop when another opens.
-      <Counter key={state.game.seed}/>
+      <Counter key={state.game.seed} on.pick={@inspected = value}/>
       <Records key={state.game.seed} on.pick={@inspected = value}/>
       <footer>
         "Your shop is saved in this browser. "

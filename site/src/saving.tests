@@ -207,7 +207,7 @@ test "the page changes the game just as the rules do, through a summer and a rel
 // The release before editions wrote this, at an emporium whose summer dialog hadn't been read.
 const save_before_editions: Str = embed "save_before_editions.json"
 
-test "a save from before editions keeps its marbles, sightings, jars, ledger and dialog" {
+test "a save from before editions keeps its marbles, sightings, jars, ledger and dialog, and offers Moonstone" {
   tab = open_game(Game(1))
   tab.store(:local, "marble-shop", save_before_editions)
   tab.reload()
@@ -226,6 +226,8 @@ test "a save from before editions keeps its marbles, sightings, jars, ledger and
   expect seen.sum(tally => tally.total()) == 3854 + 1374 + 45
   expect game.ledger.map(entry => (entry.till, entry.rates[1]))
     == [(500, 24), (1970, 21), (1620, 22)]
+  tab.click("Editions")
+  tab.click("Commission Moonstone for $6.00")
   tab.click("Ring the bell")
   tab.click("Ledger")
   expect tab.count(css("polyline.rate")) == 10 and tab.is_visible("Week 2 of 12")

@@ -17,14 +17,14 @@ pub view Buybacks() {
     "{marbles_kept} will sell you the kinds they're tired of, and those go back in your jars."
   </p>
   <ul class="offers">
-    for kind in state.game.shop.premises.kinds() key kind {
+    for kind in state.game.kinds() key kind {
       offer = state.game.shop.jar(kind).offer
       count = @on_offer.of(kind)
       <li id="offer-{kind.name}">
         <MarbleIcon kind={kind}/>
         <div>
           <strong>{kind.label}</strong>
-          <small>"{money(kind.cost)} wholesale"</small>
+          <small>if kind.is_edition() { "Limited edition" } else { "{money(kind.cost)} wholesale" }</small>
         </div>
         <span class="sellers">
           if count > 0 {

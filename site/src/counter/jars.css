@@ -11,10 +11,10 @@ li + li { border-top: 1px solid var(--line) }
 .stock { fill: var(--ink); font-size: 13px; font-weight: 700; text-anchor: middle }
 
 .title, .controls, .small-print { display: flex; flex-wrap: wrap; align-items: center; gap: 0.2rem 0.5rem }
-.rate, .caption, .takers, .sold { font-size: 0.8rem; color: var(--faint) }
+.rate, .caption, .limited, .takers, .sold { font-size: 0.8rem; color: var(--faint) }
 .sold::before { content: "·"; margin-right: 0.5rem }
 .rate strong { color: var(--ink); font-size: 0.95rem }
-.rate, button { margin-left: auto }
+.rate, .limited, button { margin-left: auto }
 .takers.danger { color: #b8352d; font-weight: 600 }
 button { height: 2.1rem; padding-inline: 0.55rem }
 

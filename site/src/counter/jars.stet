@@ -13,7 +13,7 @@ const jar_capacity = 28
 
 pub view Jars() {
   <ul class="jars">
-    for kind in state.game.shop.premises.kinds() key kind { <JarRow kind={kind}/> }
+    for kind in state.game.kinds() key kind { <JarRow kind={kind}/> }
   </ul>
   <p class="hint">
     "A price is fair to the children who think that a marble is worth it. "
@@ -45,14 +45,18 @@ view JarRow(kind: Kind) {
         unit="¢"
         on.pick={state.decide(:set_price(kind, value))}
       />
-      <button
-        class="small"
-        aria-label="Order {kind.box_size} {kind.label} for {money(kind.box_cost())}"
-        disabled={not state.game.shop.can_order(kind)}
-        on.click={state.decide(:order_box(kind))}
-      >
-        "Order {kind.box_size} for {money(kind.box_cost())}"
-      </button>
+      if kind.is_edition() {
+        <span class="limited">"Limited edition"</span>
+      } else {
+        <button
+          class="small"
+          aria-label="Order {kind.box_size} {kind.label} for {money(kind.box_cost())}"
+          disabled={not state.game.shop.can_order(kind)}
+          on.click={state.decide(:order_box(kind))}
+        >
+          "Order {kind.box_size} for {money(kind.box_cost())}"
+        </button>
+      }
     </div>
     <SmallPrint kind={kind}/>
   </li>
@@ -67,15 +71,17 @@ view SmallPrint(kind: Kind) {
     if state.last_week is some(report) {
       <span class="sold">"{report.sold.of(kind)} just sold"</span>
     }
-    <label>
-      <input
-        type="checkbox"
-        aria-label="Keep {kind.label} stocked"
-        checked={@jar.is_kept_stocked}
-        on.change={state.decide(:keep_stocked(kind, checked))}
-      />
-      "Keep stocked"
-    </label>
+    if not kind.is_edition() {
+      <label>
+        <input
+          type="checkbox"
+          aria-label="Keep {kind.label} stocked"
+          checked={@jar.is_kept_stocked}
+          on.change={state.decide(:keep_stocked(kind, checked))}
+        />
+        "Keep stocked"
+      </label>
+    }
   </div>
 }
 

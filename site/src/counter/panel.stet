@@ -1,8 +1,10 @@
 // The shopkeeper's side of the counter, where every decision is made.
 import widgets/tabs
+import ../rules/marbles { Seat }
 import ../state
 import ./advice { advice }
 import ./buybacks { Buybacks }
+import ./editions { Editions }
 import ./growth { Growth }
 import ./jars { Jars }
 import ./playground { Playground }
@@ -12,9 +14,10 @@ table Drawer | label: Str {
   buybacks   | "Buybacks"
   playground | "Playground"
   premises   | "Grow"
+  editions   | "Editions"
 }
 
-pub view Counter() {
+pub view Counter(on.pick: Seat) {
   var drawer = Drawer.jars
 
   <section class="sheet counter" aria-label="Your counter">
@@ -29,12 +32,14 @@ pub view Counter() {
       view label(drawer) { {drawer.label} }
     </tabs.Tabs>
     <tabs.Panel id="counter">
-      <fieldset class="bare" disabled={not state.is_open}>
+      // An owner's card can be opened at any time, so Editions disables its own button.
+      <fieldset class="bare" disabled={not state.is_open and @drawer != :editions}>
         match @drawer {
           :jars => <Jars/>
           :buybacks => <Buybacks/>
           :playground => <Playground/>
           :premises => <Growth/>
+          :editions => <Editions on.pick={on.pick(value)}/>
         }
       </fieldset>
     </tabs.Panel>

@@ -37,6 +37,7 @@ view Bags() {
       "a week, of"
       <KindChoice
         label="Marbles for the bags"
+        kinds={@shop.premises.kinds()}
         chosen={@shop.bag_kind}
         on.pick={state.decide(:set_bag_kind(value))}
       />
@@ -89,7 +90,7 @@ view SponsorForm() {
       for choice in Cup.all { <option value={choice.name}>{choice.label}</option> }
     </select>
     "for one"
-    <KindChoice label="Prize" chosen={@prize} on.pick={@chosen_prize = value}/>
+    <KindChoice label="Prize" kinds={state.game.kinds()} chosen={@prize} on.pick={@chosen_prize = value}/>
   </div>
   <p id="entrants" class="outcome">
     "Likely entrants: {names_of(entrants(state.game.school, @cup))}."
@@ -112,9 +113,9 @@ view SponsorForm() {
   </div>
 }
 
-view KindChoice(label: Str, chosen: Kind, on.pick: Kind) {
+view KindChoice(label: Str, kinds: [Kind], chosen: Kind, on.pick: Kind) {
   <select aria-label={label} value={chosen} on.change={on.pick(value)}>
-    for kind in state.game.shop.premises.kinds() key kind {
+    for kind in kinds key kind {
       <option value={kind.name}>{kind.label}</option>
     }
   </select>

@@ -78,6 +78,11 @@ pub fn Game.ending(self) -> Ending? {
   none
 }
 
+// The kinds that the shop has jars for.
+pub fn Game.kinds(self) -> List<Kind> {
+  @shop.premises.kinds() + @school.marbles.editions().map(edition => edition.kind)
+}
+
 pub fn Game.obstacle_to(self, edition: Edition) -> Obstacle? {
   if @school.marbles.next_edition() != edition { return :out_of_turn }
   if Int(@shop.premises) < Int(edition.premises) { return :premises }

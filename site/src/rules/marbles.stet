@@ -23,6 +23,8 @@ pub data Marble {
 // One of an edition, which left the school with this child.
 pub data Keepsake { kind: Kind, number: Number, leaver: Text }
 
+pub type Place = held(Owner) | gone(leaver: Text)
+
 type EditionCount = Int where 0 <= it <= edition_count
 
 pub type Register {
@@ -207,6 +209,17 @@ pub fn Register.numbers(self, owner: Owner, kind: Kind) -> List<Number> {
   } else {
     none
   })
+}
+
+// The edition has to have been made.
+pub fn Register.place_of(self, kind: Kind, number: Number) -> Place {
+  if @all.first_where(it => it.kind == kind and it.number == number) is some(marble) {
+    return :held(marble.owner)
+  }
+
+  keepsake = @gone.first_where(it => it.kind == kind and it.number == number)
+    else panic("each number is somewhere")
+  :gone(keepsake.leaver)
 }
 
 // Every child's marbles, by seat.

@@ -1,0 +1,112 @@
+import test_tabs { BrowserTab, css, open_tab }
+import ../page_helpers { open_game, stored_game, text_of }
+import ../rules/game { Game }
+import ../rules/helpers { game_before_cass_leaves, game_with_editions, give_moonstones }
+import ../rules/shop { Jar, Premises }
+import ../saved { save_of }
+
+with test_tabs
+
+const commission_moonstone = "Commission Moonstone for $6.00"
+
+fn open_editions(premises: Premises, till: Int) -> BrowserTab {
+  var game = Game { ..Game(1), week: 13 }
+  (game.shop.premises, game.shop.till) = (premises, till)
+  tab = open_game(game)
+  tab.click("Editions")
+  tab
+}
+
+test "the tab says why an edition can't be commissioned" {
+  (premises, till, reason) = each(
+    (Premises.window, 5000, "Moonstone needs the Marble Parlor."),
+    (Premises.parlor, 599, "You can't afford Moonstone yet."),
+  )
+  tab = open_editions(premises, till)
+  expect text_of(tab, "#why-not") == reason and tab.is_disabled(commission_moonstone)
+  expect tab.texts(css(".counter small")) == [
+    "$6.00 · Marble Parlor · 2 good weeks",
+    "$12.00 · Marble Parlor · 3 good weeks",
+    "$18.00 · Marble Parlor · 4 good weeks",
+    "$24.00 · Marble Emporium · 5 good weeks",
+    "$30.00 · Marble Emporium · 6 good weeks",
+    "$36.00 · Marble Emporium · 7 good weeks",
+  ]
+}
+
+test "a commission brings a jar that can't be restocked, a prize, and a line on the receipt" {
+  tab = open_editions(:parlor, 600)
+  tab.click(commission_moonstone)
+  expect text_of(tab, "#till") == "0¢"
+  expect text_of(tab, "#why-not")
+    == "You've had this year's edition. Firefly has to wait until year 3."
+  expect tab.texts(css("#edition-moonstone li"))
+    == List.filled_by(24, at => "No. {at + 1} In the shop")
+  tab.click("Jars")
+  expect text_of(tab, "#jar-moonstone :is(.stock, .rate strong)") == "24 | 60¢"
+  expect tab.value("Moonstone price") == "60"
+  restocking = ":is(button[aria-label^=Order], [type=checkbox])"
+  expect tab.count(css("#jar-clay {restocking}")) == 2
+    and tab.count(css("#jar-moonstone {restocking}")) == 0
+  tab.click("Playground")
+  expect text_of(tab, "[aria-label=Prize] option").ends_with("Galaxy | Moonstone")
+  expect text_of(tab, "[aria-label='Marbles for the bags'] option").ends_with("Galaxy")
+  tab.reload()
+  tab.click("Ring the bell")
+  expect tab.texts(css(".receipt dt"))[1..] == ["Edition", "Rent", "For the week"]
+  expect tab.texts(css(".receipt dd"))[1..]
+    == ["−$6.00", "−$2.00", money(stored_game(tab).shop.till - 600)]
+}
+
+test "an edition's price and offer are set like any other's" {
+  var game = game_with_editions(:phoenix, 1)
+  (tab, kind) = (open_game(game), each(Edition.all).kind)
+  tab.type("{kind.label} price", "55")
+  tab.click("Buybacks")
+  tab.type("{kind.label} offer", "40")
+  tab.press("enter")
+  game.shop.jar(kind) = Jar { price: 55, offer: 40 }
+  expect stored_game(tab).shop == game.shop
+}
+
+test "a tab that's out of date doesn't pay for the edition after the one that it shows" {
+  tab = open_editions(:parlor, 600)
+  newer = game_with_editions(:moonstone, 30)
+  tab.store(:local, "marble-shop", save_of(newer), is_heard: false)
+  tab.click(commission_moonstone)
+  expect stored_game(tab) == newer
+}
+
+test "the tab follows each number, and remembers a leaver's for years" {
+  set_time_limit(120s)
+  (does_another_leave, owners, outcome) = each((false, 14, "Classic"), (true, 13, "Lost"))
+  var game = game_before_cass_leaves(does_another_leave)
+  tab = open_game(game)
+  tab.click("Editions")
+  expect text_of(tab, ".standing") == "1 of 2 good weeks"
+  expect tab.texts(css("#edition-moonstone li"))[9..11] == ["No. 10 Cass", "No. 11 Child 1"]
+  for weeks in [1, 36] {
+    for _ in 0..weeks { _ = game.play_week() }
+    tab.store(:local, "marble-shop", save_of(game))
+    expect text_of(tab, ".standing") == outcome
+    expect tab.texts(css("#edition-moonstone li")).filter(place => place.ends_with("Cass"))
+      == List.filled_by(10, at => "No. {at + 1} Left with Cass")
+    if weeks == 1 {
+      expect text_of(tab, "#edition-moonstone small")
+        == "Worth 36¢ (Treasure) · {owners} children own one"
+    }
+  }
+}
+
+test "during a week or after closing, there's no commission, but an owner's card opens" {
+  (quiet_weeks, reason) = each((0, "Wait until the week is over."), (3, "The shop has closed."))
+  var game = Game { ..game_with_editions(:moonstone, 1), quiet_weeks }
+  give_moonstones(edit game.school, 4, [2])
+  tab = open_game(game)
+  tab.click("Editions")
+  tab.click("Watch")
+  if quiet_weeks == 0 { tab.click("Ring the bell") }
+  expect text_of(tab, "#why-not") == reason and tab.is_disabled("Commission Firefly for $12.00")
+  tab.click(css("#edition-moonstone button"))
+  expect text_of(tab, "dialog h2") == "Child 4"
+}
