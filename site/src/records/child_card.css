@@ -12,8 +12,9 @@ dd { margin: 0; font-size: 1.1rem; font-weight: 700 }
 .gauge span { background: var(--playing) }
 
 .pouch { margin: 0 0 0.8rem; padding: 0; list-style: none }
-.pouch li { display: flex; align-items: center; gap: 0.5rem; padding: 0.25rem 0; border-top: 1px solid var(--line) }
+.pouch li { display: grid; grid-template-columns: auto auto 1fr; align-items: center; gap: 0 0.5rem; padding: 0.25rem 0; border-top: 1px solid var(--line) }
 li small { margin-left: auto; text-align: right }
+.numbers { grid-column: 2 / -1; font-size: 0.88rem }
 .has-none strong { color: var(--faint); font-weight: 400 }
 #games { margin-bottom: 0.8rem; font-size: 0.9rem }
 h3 { margin: 0; font: inherit; font-weight: 700 }

@@ -37,13 +37,20 @@ pub view ChildCard(seat: Seat, on.close) {
     }
     <Traits child={@child}/>
     <ul class="pouch">
-      for kind in state.game.shop.premises.kinds() key kind {
+      for kind in state.game.kinds() key kind {
         <li class.has-none={@pouch.of(kind) == 0}>
           <MarbleIcon kind={kind}/>
           <strong>"{@pouch.of(kind)} {kind.label}"</strong>
           <small>
             "seen {@child.seen.of(kind)} lately, so worth {money(@child.worth_of(kind))}"
           </small>
+          numbers = @school.marbles.numbers(:child(seat), kind).map(number => "{number}")
+          if not numbers.is_empty() {
+            <span class="numbers">
+              if numbers.size == 1 { "No. " } else { "Nos. " }
+              {numbers.join(", ")}
+            </span>
+          }
         </li>
       }
     </ul>

@@ -2,7 +2,7 @@ import test_tabs { BrowserTab, css, wait }
 import ../page_helpers { open_game, stored_game, text_of }
 import ../rules/child { Nature }
 import ../rules/game { Game }
-import ../rules/helpers { give, plain_school }
+import ../rules/helpers { game_with_editions, give, give_moonstones, plain_school }
 import ../rules/kinds { Kind }
 import ../rules/shop { Sponsorship }
 import ../saved { early_save_of }
@@ -80,4 +80,43 @@ test "a new shop and an early save have no list of games until a week is played"
     tab.click("Close")
     tab.click("Ring the bell")
   }
+}
+
+// Child 0 has three Moonstones and Child 1 has 30 Clay. One more defeat will be Child 0's last.
+fn game_for_a_moonstone(seed: Int) -> Game {
+  var game = Game { ..Game(1), seed, school: plain_school() }
+  give_moonstones(edit game.school, 0, [9, 3, 7])
+  give(edit game.school, 1, :clay, 30)
+  game.school.children[1] = Child(Nature { ..game.school.children[1].nature, talent: 100 }, 5, 100)
+  for _ in 0..2 { game.school.children[0].note_defeat(1) }
+
+  game
+}
+
+test "a loser gives up their lowest number, and the tab and both cards say so" {
+  tab = open_game(game_for_a_moonstone(1))
+  tab.click("Ring the bell")
+  tab.click("Editions")
+  expect text_of(tab, "#edition-moonstone li:has(button)")
+    == "No. 3 Child 1 | No. 7 Child 0 | No. 9 Child 0"
+  for (number, numbers) in [(3, "No. 3"), (7, "Nos. 7, 9")] {
+    tab.click(css("#edition-moonstone li:nth-child({number}) button"))
+    expect text_of(tab, "dialog .numbers") == numbers
+    tab.click("Close")
+  }
+}
+
+test "the keyboard alone can commission an edition and open an owner's card" {
+  set_time_limit(120s)
+  var game = game_with_editions(:moonstone, 1)
+  give_moonstones(edit game.school, 4, [2])
+  tab = open_game(game)
+  tab_to(tab, "Jars")
+  tab.press("left")
+  tab_to(tab, "Commission Firefly for $12.00")
+  tab.press("enter")
+  expect text_of(tab, "#till") == "$188.00" and tab.is_focused(css("#edition-firefly"))
+  tab_to(tab, "Child 4")
+  tab.press("enter")
+  expect text_of(tab, "dialog :is(h2, .numbers)") == "Child 4 | No. 2"
 }

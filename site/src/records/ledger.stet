@@ -46,7 +46,7 @@ pub view Ledger() {
           />
         }
       </Chart>
-      <Legend/>
+      <Legend kinds={state.game.shop.premises.kinds()}/>
     </div>
   }
 }

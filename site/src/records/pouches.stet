@@ -36,7 +36,7 @@ pub view Pouches(on.pick: Seat) {
       </g>
     }
   </svg>
-  <Legend/>
+  <Legend kinds={state.game.kinds()}/>
   <Travelers/>
 }
 
@@ -59,9 +59,9 @@ view Bar(pouch: Tally, biggest: Int) {
   }
 }
 
-pub view Legend() {
+pub view Legend(kinds: [Kind]) {
   <p class="legend">
-    for kind in state.game.shop.premises.kinds() key kind {
+    for kind in kinds key kind {
       <span><i style.background-color={chart_color(kind)}></i>{kind.label}</span>
     }
   </p>
@@ -87,7 +87,7 @@ view Travelers() {
     for marble in @marbles key marble.serial {
       <li>
         <MarbleIcon kind={marble.kind}/>
-        " {marble.kind.label} No. {marble.serial} has been won {marble.times_won.with_noun("time", "times")}, and "
+        " {marble.kind.label} No. {marble.number else marble.serial} has been won {marble.times_won.with_noun("time", "times")}, and "
         match marble.owner {
           :shop => "is back in your shop."
           :child(seat) => "{state.game.school.children[seat].name()} has it now."

@@ -2,7 +2,7 @@ import test_tabs { css, open_tab, wait }
 import ../page_helpers { open_game, text_of }
 import ../rules/child { Child }
 import ../rules/game { Entry, Game }
-import ../rules/helpers { give, plain_school }
+import ../rules/helpers { game_with_editions, give, plain_school }
 import ../rules/shop { Jar }
 
 with test_tabs
@@ -239,4 +239,18 @@ test "every record can be opened when nobody has a marble" {
   expect tab.is_visible("The ledger will have something to show after your first week.")
   tab.click("Who owns what")
   expect tab.count(css(".bar")) == 60 and tab.count(css(".slice")) == 0
+}
+
+test "an edition is among the pouches under its own number, but off the chart of worth" {
+  var game = game_with_editions(:firefly, 1)
+  _ = game.play_week()
+  game.school.marbles.award(26, 7)
+  tab = open_game(game)
+  tab.click("Who owns what")
+  expect text_of(tab, ".legend span").ends_with("Dragon's Eye | Moonstone | Firefly")
+  expect tab.texts(css(".travelers li"))[0]
+    == "Firefly No. 3 has been won 1 time, and Child 7 has it now."
+  tab.click("Ledger")
+  expect text_of(tab, ".legend span").ends_with("Dragon's Eye")
+    and tab.count(css("polyline.rate")) == 10
 }

@@ -59,7 +59,9 @@ pub fn Report.new(spent: Spending, before: Game, week: Week, after: Game) -> Rep
     buybacks: week.morning.buybacks.sum(trade => Int(trade.cents)),
     restocking: week.restocking,
     rent: before.shop.premises.rent,
-    stories: rarity_stories(before, after) + stories.filter_map(story => story),
+    stories: lost_stories(before, after)
+      + rarity_stories(before, after)
+      + stories.filter_map(story => story),
     games: games_played(before.school, week).filter(game => has_stayed(before, after, game.seat)),
   }
 }
@@ -128,8 +130,16 @@ fn all_bouts(week: Week) -> List<Bout> {
   (week.recesses + cup_rounds).flat_map(recess => recess.bouts)
 }
 
+fn lost_stories(before: Game, after: Game) -> List<Story> {
+  after.editions_newly_at(:lost, before).map(edition => {
+    left = edition.remaining(after.school)
+    text = "{edition.kind.label} is Lost. With {left} left, it can never be a Classic."
+    Story { picture: :marble(edition.kind), text }
+  })
+}
+
 fn rarity_stories(before: Game, after: Game) -> List<Story> {
-  before.shop.premises.kinds().filter_map(kind => {
+  before.kinds().filter_map(kind => {
     rate = after.school.going_rate(kind)
     news = match (rarity_at(before.school.going_rate(kind)), rarity_at(rate)) {
       (:treasure, :treasure) | (:common, :common) => return none

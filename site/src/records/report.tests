@@ -1,5 +1,5 @@
 import ../rules/counter { Morning }
-import ../rules/helpers { plain_school }
+import ../rules/helpers { game_before_cass_leaves, game_with_editions, plain_school }
 import ../rules/recess { Refusal }
 import ../rules/shop { Cup, Sponsorship }
 
@@ -81,4 +81,22 @@ test "each child's games agree with their own score, and with their pouch from d
     // A cup is a knockout, so a loss there is the last game of the week.
     expect games.all(it => it.occasion != cup.label or it.gain > 0 or it == games.last())
   }
+}
+
+test "the gossip tells once that an edition is Lost" {
+  var game = game_before_cass_leaves(true), news = List<Text>()
+  for _ in 0..2 {
+    before = game
+    _ = game.play_week()
+    news.append(gossip(before, [], game).filter(text => text.contains("Lost")))
+    expect news == ["Moonstone is Lost. With 13 left, it can never be a Classic."]
+  }
+}
+
+test "the gossip tells when an edition is no longer a treasure" {
+  before = game_with_editions(:moonstone, 1)
+  var after = copy before
+  for edit child in after.school.children { child.see(:moonstone, 9) }
+  expect gossip(before, [], after)
+    == ["Too many have seen Moonstone for it to be a treasure. It's worth 34¢ now."]
 }
