@@ -88,7 +88,9 @@ view Page() {
       </footer>
     </main>
     if @inspected is some(seat) { <ChildCard seat={seat} on.close={@inspected = none}/> }
-    if state.milestone is some(milestone) { <MilestoneDialog milestone={milestone}/> }
+    if state.milestone is some(milestone) {
+      <MilestoneDialog key={milestone} milestone={milestone}/>
+    }
     <tooltips.Tooltips/>
     <dialog.ConfirmDialog/>
   </div>

@@ -1,25 +1,38 @@
-// The moments that stop the game for a dialog: summer, the emporium and the end.
+// The moments that stop the game for a dialog: summer, the emporium, the Classics and the end.
 import widgets/dialog
 import ./money { money }
 import ./rules/calendar
 import ./rules/craze { Leaver }
+import ./rules/editions { Edition, owners_needed }
 import ./rules/game { Ending }
 import ./rules/kinds { Kind }
 import ./saved { Milestone }
 import ./state
-import ./yard/marble_art { MarbleIcon }
+import ./yard/marble_art { MarbleIcon, RosetteIcon }
 
 pub view MilestoneDialog(milestone: Milestone) {
-  <dialog.AlertDialog aria-labelledby="milestone" on.close={state.dismiss_milestone()}>
+  <dialog.AlertDialog aria-labelledby="milestone" on.close={dismiss()}>
     <div class="parade">
-      for kind in state.game.shop.premises.kinds() key kind { <MarbleIcon kind={kind}/> }
+      match milestone {
+        :classic(edition) => <RosetteIcon kind={edition.kind}/>
+        :tally => for edition in state.game.editions_at(:classic) key edition {
+          <RosetteIcon kind={edition.kind}/>
+        }
+        else => for kind in state.game.kinds() key kind { <MarbleIcon kind={kind}/> }
+      }
     </div>
     match milestone {
       :summer(leavers) => <Summer leavers={leavers}/>
       :emporium => <Emporium/>
       :closed(ending) => <Closed ending={ending}/>
+      :classic(edition) => <Classic edition={edition}/>
+      :tally => <Tally/>
     }
   </dialog.AlertDialog>
+}
+
+fn dismiss() {
+  if state.milestone is some(shown) { state.dismiss_milestone(shown) }
 }
 
 view Summer(leavers: [Leaver]) {
@@ -49,6 +62,23 @@ view Emporium() {
   <footer><Dismiss label="Keep the craze going"/></footer>
 }
 
+view Classic(edition: Edition) {
+  <h2 id="milestone">"{edition.kind.label} is a Classic!"</h2>
+  <p>
+    "For {edition.weeks_needed} weeks it was in at least {owners_needed} pouches, and still a Treasure. "
+    "Its rosette goes on the front of your shop for good."
+  </p>
+  <footer><Dismiss label="Hang the rosette"/></footer>
+}
+
+view Tally() {
+  classics = state.game.editions_at(:classic).size.with_noun("Classic", "Classics")
+
+  <h2 id="milestone">"You made {classics} out of {Edition.all.size}"</h2>
+  <p>"That was the last of the editions, but there will be marbles at recess on Monday."</p>
+  <footer><Dismiss label="Keep the craze going"/></footer>
+}
+
 view Closed(ending: Ending) {
   (title, reason) = match ending {
     :craze_over => ("The craze is over", "Too few children still play to keep a marble shop open.")
@@ -62,13 +92,13 @@ view Closed(ending: Ending) {
     "with {money(state.game.shop.till)} in the till."
   </p>
   <footer>
-    <button autofocus on.click={state.dismiss_milestone()}>"Look around"</button>
+    <button autofocus on.click={dismiss()}>"Look around"</button>
     <button class="primary" on.click={state.try_again()}>"Try again"</button>
   </footer>
 }
 
 view Dismiss(label: Str) {
-  <button class="primary" autofocus on.click={state.dismiss_milestone()}>{label}</button>
+  <button class="primary" autofocus on.click={dismiss()}>{label}</button>
 }
 
 fn time_open() -> Text {

@@ -2,7 +2,9 @@ import test_tabs { css, wait }
 import ./page_helpers { open_game, text_of }
 import ./rules/child { Child }
 import ./rules/game { Game }
-import ./rules/helpers { give, plain_school }
+import ./rules/helpers {
+  aim_for_worth, game_before_cass_leaves, game_with_editions, give, plain_school,
+}
 
 with test_tabs
 
@@ -72,4 +74,96 @@ test "a card that was opened during the year's last week closes for the summer" 
   expect tab.count(css("#standing")) == 1
   wait(1m)
   expect tab.count(css("#standing")) == 0 and tab.is_visible("Begin year 2")
+}
+
+test "a Classic's dialog comes before the summer's, even with a reload between them" {
+  tab = open_game(game_before_cass_leaves(false))
+  expect tab.count(css(".yard .rosette")) == 0
+  tab.click("Ring the bell")
+  expect text_of(tab, "#milestone") == "Moonstone is a Classic!"
+  tab.click("Hang the rosette")
+  tab.reload()
+  tab.click("Begin year 2")
+  expect tab.count(css("dialog")) == 0
+    and tab.count(css(".yard .rosette[data-kind=moonstone]")) == 1
+}
+
+// It's a year's last week. Firefly is Lost, the other four are Classics, and Phoenix is about to
+// have its seventh good week.
+pub fn game_before_the_last_classic() -> Game {
+  var game = Game { ..game_with_editions(:phoenix, 11), good_weeks: [2, 1, 4, 5, 6, 6] }
+  give(edit game.school, 0, :firefly, 11)
+  game.school.marbles.carry_off(0, "Carmen")
+  game.school.children[20] = Child(game.school.children[20].nature, 6, 0)
+  for seat in 0..14 { give(edit game.school, seat, :phoenix, 1) }
+  aim_for_worth(edit game, :phoenix, 36)
+  game
+}
+
+test "the last Classic, the tally and the summer come in turn, and the tally never comes again" {
+  set_time_limit(120s)
+  (tab, key) = (open_game(game_before_the_last_classic()), each("enter", "escape"))
+  tab.click("Ring the bell")
+  for title in [
+    "Phoenix is a Classic!",
+    "You made 5 Classics out of 6",
+    "School's out for summer",
+  ] {
+    expect text_of(tab, "#milestone") == title
+    tab.press(key)
+  }
+
+  expect tab.count(css(".yard .rosette")) == 5 and tab.count(css("[data-kind=firefly]")) == 0
+  expect tab.is_focused("Ring the bell")
+  tab.reload()
+  tab.click("Ring the bell")
+  expect tab.count(css("dialog")) == 0 and tab.is_visible("Week 2 of 12")
+}
+
+test "two Classics in a week both get a dialog, and a last edition that's Lost brings the tally" {
+  var game = Game { ..game_with_editions(:phoenix, 11), good_weeks: [1, 2, 4, 5, 6, 0] }
+  for seat in 0..40 { game.school.children[seat].cheer(-100) }
+  for seat in 0..14 {
+    give(edit game.school, seat, :moonstone, 1)
+    give(edit game.school, seat, :firefly, 1)
+  }
+
+  game.school.children[20] = Child(game.school.children[20].nature, 6, 0)
+  give(edit game.school, 20, :phoenix, 11)
+  tab = open_game(game)
+  tab.click("Ring the bell")
+  for title in [
+    "Moonstone is a Classic!",
+    "Firefly is a Classic!",
+    "You made 5 Classics out of 6",
+  ] {
+    expect text_of(tab, "#milestone") == title
+    tab.press("escape")
+  }
+
+  expect tab.is_visible("Begin year 2")
+}
+
+test "a shop that closes shows only its closing" {
+  var game = Game { ..game_before_the_last_classic(), weeks_in_debt: 2 }
+  game.shop.till = -9000
+  tab = open_game(game)
+  tab.click("Editions")
+  tab.click("Ring the bell")
+  tab.click("Look around")
+  expect tab.count(css("dialog")) == 0
+  tab.click("Try again")
+  expect tab.count(css(".rosette, .standing")) == 0 and tab.is_visible("Week 1 of 12")
+}
+
+test "a tab that's out of date doesn't dismiss a dialog that hasn't been read" {
+  tab = open_game(game_before_the_last_classic())
+  tab.click("Ring the bell")
+  at_the_classic = tab.stored(:local, "marble-shop") else panic("the game should be saved")
+  tab.click("Hang the rosette")
+  at_the_tally = tab.stored(:local, "marble-shop") else panic("the game should be saved")
+  tab.store(:local, "marble-shop", at_the_classic)
+  tab.store(:local, "marble-shop", at_the_tally, is_heard: false)
+  tab.click("Hang the rosette")
+  expect text_of(tab, "#milestone") == "You made 5 Classics out of 6"
 }

@@ -4,9 +4,10 @@ import ./records/report { Report, Spending }
 import ./rules/accounts
 import ./rules/craze { Leaver }
 import ./rules/decision { Decision, carry_out }
+import ./rules/editions { Edition }
 import ./rules/game { Ending, Game, Week }
 
-pub type Milestone = summer(List<Leaver>) | emporium | closed(Ending)
+pub type Milestone = summer(List<Leaver>) | emporium | closed(Ending) | classic(Edition) | tally
 
 // Only the methods here can change the game, so no handler can go around their claims.
 pub type Saved {
@@ -16,10 +17,13 @@ pub type Saved {
   spent: Spending = Spending {},
   // It stays until it has been read.
   pub readonly milestone: Milestone? = none,
+  // These follow it, in turn.
+  waiting: List<Milestone> = [],
 }
   // The page can't be drawn without these, and a save is checked for them as it's read.
   claim @game.shop.has_its_prize(@game.school.marbles)
   claim @game.has_every_rate()
+  claim @milestone is not none or @waiting.is_empty()
   // No edition is ever put in bags.
   claim not @game.shop.bag_kind.is_edition()
 
@@ -48,10 +52,23 @@ pub fn Saved.try_again(edit self, seed: Int) {
   if @game.ending() is not none { self = Saved(seed) }
 }
 
-pub fn Saved.dismiss_milestone(edit self) {
-  claim identical(self, Saved { ..old self, milestone: none })
+// Another tab may have dismissed this one already, and then the next is still unread.
+pub fn Saved.dismiss_milestone(edit self, milestone: Milestone) {
+  claim identical(self, Saved { ..old self, milestone: @milestone, waiting: @waiting })
+  claim @unread() == (old self).unread()[Int(old @milestone == milestone)..]
 
-  @milestone = none
+  if @milestone != milestone { return }
+  @milestone = if @waiting.is_empty() { none } else { @waiting.remove(0) }
+}
+
+spec fn Saved.unread(self) -> [Milestone] {
+  if @milestone is some(first) { [first] + @waiting } else { [] }
+}
+
+fn Saved.announce(edit self, take milestone: Milestone) {
+  claim @unread() == (old self).unread() + [milestone]
+
+  if @milestone is none { @milestone = milestone } else { @waiting.push(milestone) }
 }
 
 pub fn Saved.decide(edit self, decision: Decision) {
@@ -63,7 +80,7 @@ pub fn Saved.decide(edit self, decision: Decision) {
   if decision is :order_box(_) { @spent.boxes += till - @game.shop.till }
   if decision == :expand { @spent.moving += till - @game.shop.till }
   if decision is :commission(_) { @spent.edition += till - @game.shop.till }
-  if premises != :emporium and @game.shop.premises == :emporium { @milestone = :emporium }
+  if premises != :emporium and @game.shop.premises == :emporium { @announce(:emporium) }
 }
 
 fn decided(game: Game, decision: Decision) -> Game {
@@ -93,7 +110,13 @@ pub fn Saved.play_week(edit self) -> Week? {
   week = @game.play_week()
   @last_week = Report(@spent, before, week, @game)
   @spent = Spending {}
-  if not week.leavers.is_empty() { @milestone = :summer(week.leavers) }
-  if @game.ending() is some(ending) { @milestone = :closed(ending) }
+  for edition in @game.editions_newly_at(:classic, before) { @announce(:classic(edition)) }
+  if @game.are_editions_settled() and not before.are_editions_settled() { @announce(:tally) }
+  if not week.leavers.is_empty() { @announce(:summer(week.leavers)) }
+  if @game.ending() is some(ending) {
+    @milestone = :closed(ending)
+    @waiting = []
+  }
+
   week
 }

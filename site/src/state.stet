@@ -2,7 +2,7 @@
 import json { Json }
 import storage
 import ./rules/decision { Decision }
-import ./saved { Saved }
+import ./saved { Milestone, Saved }
 import ./yard/replay
 import ./yard/scene { Scene }
 
@@ -51,7 +51,9 @@ pub fn try_again() {
 
 pub fn decide(decision: Decision) { @store.change(saved => saved.decide(decision)) }
 
-pub fn dismiss_milestone() { @store.change(saved => saved.dismiss_milestone()) }
+pub fn dismiss_milestone(milestone: Milestone) {
+  @store.change(saved => saved.dismiss_milestone(milestone))
+}
 
 pub fn set_pace(pace: Pace) { @pace_store.set(pace) }
 

@@ -24,7 +24,9 @@ pub view Buybacks() {
         <MarbleIcon kind={kind}/>
         <div>
           <strong>{kind.label}</strong>
-          <small>if kind.is_edition() { "Limited edition" } else { "{money(kind.cost)} wholesale" }</small>
+          <small>
+            if kind.is_edition() { "Limited edition" } else { "{money(kind.cost)} wholesale" }
+          </small>
         </div>
         <span class="sellers">
           if count > 0 {

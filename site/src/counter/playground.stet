@@ -90,7 +90,12 @@ view SponsorForm() {
       for choice in Cup.all { <option value={choice.name}>{choice.label}</option> }
     </select>
     "for one"
-    <KindChoice label="Prize" kinds={state.game.kinds()} chosen={@prize} on.pick={@chosen_prize = value}/>
+    <KindChoice
+      label="Prize"
+      kinds={state.game.kinds()}
+      chosen={@prize}
+      on.pick={@chosen_prize = value}
+    />
   </div>
   <p id="entrants" class="outcome">
     "Likely entrants: {names_of(entrants(state.game.school, @cup))}."

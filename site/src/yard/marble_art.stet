@@ -75,3 +75,19 @@ pub view Marble(kind: Kind, x: Int = 0, y: Int = 0, radius: F64 = 10.0) {
 pub view MarbleIcon(kind: Kind) {
   <svg class="marble-icon" viewBox="-11 -11 22 22" aria-hidden="true"><Marble kind={kind}/></svg>
 }
+
+// A Classic's rosette inside a larger drawing, with its marble at the origin.
+pub view Rosette(kind: Kind) {
+  <g class="rosette" data-kind={kind}>
+    <path d="M-9 8l-5 22 7-4 5 6 2-20 2 20 5-6 7 4-5-22Z" fill="#cf3f36" stroke="#fff6e2"/>
+    for at in 0..12 {
+      <circle cy="-12" r="4" fill="#f2c65f" transform="rotate({at * 30})"/>
+    }
+    <circle r="11.5" fill="#fff6e2"/>
+    <Marble kind={kind}/>
+  </g>
+}
+
+pub view RosetteIcon(kind: Kind) {
+  <svg width="44" viewBox="-17 -17 34 51" aria-hidden="true"><Rosette kind={kind}/></svg>
+}

@@ -1,10 +1,11 @@
 // The school, the street and the shop. The seasons' colors are in scenery.css.
 import ../rules/calendar { Term }
+import ../rules/editions { Edition }
 import ../rules/shop { Premises }
-import ./marble_art { Marble }
+import ./marble_art { Marble, Rosette }
 import ./scene { height, width }
 
-pub view Scenery(term: Term, premises: Premises) {
+pub view Scenery(term: Term, premises: Premises, classics: [Edition]) {
   <g class="scenery {term.name}">
     <rect class="sky" width={width} height="200"/>
     <path class="cloud" d="M470 52a16 16 0 0 1 24-18a22 22 0 0 1 42 2a13 13 0 0 1 8 16Z"/>
@@ -12,7 +13,7 @@ pub view Scenery(term: Term, premises: Premises) {
     <Schoolhouse/>
     <Tree x={478}/>
     <Tree x={566}/>
-    <Shopfront premises={premises}/>
+    <Shopfront premises={premises} classics={classics}/>
     <rect class="pavement" y="188" width={width} height="24"/>
     <rect class="asphalt" y="212" width={width} height={height - 212}/>
     <path class="railings" d="M0 190H770M0 206H770"/>
@@ -53,7 +54,7 @@ view Tree(x: Int) {
 }
 
 // The shop grows wider and taller with each move, and has a jar in its window for each kind.
-view Shopfront(premises: Premises) {
+view Shopfront(premises: Premises, classics: [Edition]) {
   size = Int(premises)
   span = 190 + premises.jar_count * 18
   top = 76 - size * 14
@@ -65,6 +66,11 @@ view Shopfront(premises: Premises) {
       for x in 24..span - 30 by 52 {
         <rect class="pane" x={x} y={top + 8} width="26" height={size * 14 - 12}/>
       }
+    }
+
+    // The rosettes hang between the upstairs windows.
+    for at, edition in classics key edition {
+      <g transform="translate({63 + at * 52} {top + 18})"><Rosette kind={edition.kind}/></g>
     }
     <rect class="sign" x="10" y="82" width={span - 20} height="27" rx="4"/>
     <text class="sign-text" x={span / 2} y="102">{premises.label}</text>

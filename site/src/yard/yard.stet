@@ -13,7 +13,11 @@ pub view Yard(game: Game, scene: Scene, on.pick: Seat) {
   live richest = scene.richest()
 
   <svg class="yard" viewBox="0 0 {width} {height}" role="img" aria-label="The schoolyard">
-    <Scenery term={calendar.term_of(game.week)} premises={game.shop.premises}/>
+    <Scenery
+      term={calendar.term_of(game.week)}
+      premises={game.shop.premises}
+      classics={game.editions_at(:classic)}
+    />
     if scene.has_bunting { <Bunting/> }
     for at, ring in scene.rings key at { <ChalkRing ring={ring}/> }
     for seat, actor in scene.actors key seat {
