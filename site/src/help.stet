@@ -1,6 +1,7 @@
 // The rules of the game, for whoever wants them all in one place.
 import widgets/dialog
 import ./rules/child { defeats_borne }
+import ./rules/editions { edition_size, owners_needed }
 import ./rules/game { fewest_players, weeks_of_grace }
 
 pub view Help(on.close) {
@@ -25,6 +26,13 @@ pub view Help(on.close) {
         <strong>"Losers take up jump rope. "</strong>
         "Beginner bags bring them back, tournaments make everyone keener, and buybacks break up "
         "the hoards."
+      </li>
+      <li>
+        <strong>"Editions can become Classics. "</strong>
+        "From the Parlor on, you can commission one a year: {edition_size} numbered marbles, and "
+        "never any more. It has a good week if the week ends with at least {owners_needed} children owning "
+        "one, and it's still a Treasure. Enough good weeks make it a Classic, but until then it's "
+        "Lost if leavers take so many that fewer than {owners_needed} remain."
       </li>
       <li>
         <strong>"The shop can close. "</strong>

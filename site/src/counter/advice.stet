@@ -2,6 +2,7 @@
 import ../money { money }
 import ../rules/counter { bag_takers, spares_on_offer }
 import ../rules/craze { fair_share, top_five_share }
+import ../rules/editions { owners_needed }
 import ../rules/game { Game, fewest_players, weeks_of_grace }
 import ../rules/rarity { admirers }
 import ../rules/tournament { weeks_to_rest }
@@ -12,11 +13,18 @@ pub fn advice(game: Game) -> Advice {
   if warning(game) is some(text) { return Advice { text, is_urgent: true } }
   text = welcome(game)
     else bare_shelves(game)
+    else edition_going_cheap(game)
     else pricing_mistake(game)
     else playground_trouble(game)
     else empty_jar(game)
     else opportunity(game)
     else "All's well. Remember that every marble you sell makes its kind a little less special."
+
+  // An edition can be on offer for years, so it mustn't take the place of other advice.
+  if game.school.marbles.next_edition() is some(next) and game.obstacle_to(next) is none {
+    return Advice { text: "{text} You could commission {next.kind.label} now." }
+  }
+
   Advice { text }
 }
 
@@ -47,6 +55,16 @@ fn welcome(game: Game) -> Text? {
 fn bare_shelves(game: Game) -> Text? {
   if game.shop.stock(game.school.marbles).total() > 0 { return none }
   "You have nothing to sell! Order some boxes, or tick “Keep stocked” and they'll come by themselves."
+}
+
+fn edition_going_cheap(game: Game) -> Text? {
+  stock = game.shop.stock(game.school.marbles)
+  kind = try game.editions_at(:hopeful)
+    .map(edition => edition.kind)
+    .first_where(
+      kind => stock.of(kind) > 0 and game.shop.jar(kind).price < game.school.going_rate(kind)
+    )
+  "{kind.label} is priced below the {money(game.school.going_rate(kind))} it's worth. A few children will buy them all, and a Classic needs {owners_needed} owners."
 }
 
 fn pricing_mistake(game: Game) -> Text? {

@@ -68,3 +68,38 @@ test "each threat is named with its deadline, and the first deadline is the day 
 
   expect note.text.words().list().filter_map(word => word.to_int()).first() == weeks_left
 }
+
+test "an edition is mentioned just when it could be commissioned, beside the other advice" {
+  var game = thriving()
+  game.shop.till = 600
+  expect not says(game, "Moonstone")
+  game.shop.premises = :parlor
+  expect says(game, "You could commission Moonstone now.") and says(game, "jar is empty")
+  game.commission(:moonstone)
+  game.shop.till = 1200
+  expect not says(game, "commission")
+  game.week = 12
+  expect says(game, "commission Firefly")
+  game.shop.till = 1199
+  expect not says(game, "commission")
+}
+
+test "there's a warning only for an edition that needs good weeks, and is in stock below its worth" {
+  (price, good_weeks, sold, have_left) = (each(59, 60), each(1, 2), each(11, 24), each(false, true))
+  var game = thriving()
+  give(edit game.school, 0, :moonstone, sold)
+  if have_left { game.school.marbles.carry_off(0, "Cass") }
+  game.shop.jar(:moonstone).price = price
+  game.good_weeks[0] = good_weeks
+  game.shop.jar(:clay).price = 99
+  expect says(
+    game,
+    "Moonstone is priced below the 60¢ it's worth. A few children will buy them all",
+  ) == ((price, good_weeks, sold, have_left) == (59, 1, 11, false))
+}
+
+test "an edition's empty jar is never one to fill" {
+  var game = thriving()
+  for seat in 0..24 { give(edit game.school, seat, :moonstone, 1) }
+  expect says(game, "All's well")
+}
