@@ -15,7 +15,7 @@ table Paint  | glass: Literal | streak_color: Literal | streaks: Literal {
   moonstone  | "#b9a8f0"      | "#fffdf0"             | "M1-7.4A7.5 7.5 0 1 1-6.6 3.5A6.7 6.7 0 0 0 1-7.4Z"
   firefly    | "#14301c"      | "#d6ff3d"             | "M0-3.6a3.6 3.6 0 1 0 .1 0M-1-5l1-4 1 4ZM-1 5l1 4 1-4ZM5-1l4 1-4 1ZM-5-1l-4 1 4 1ZM3 4.3l3.4 2.1-2.1-3.4ZM-3 4.3l-3.4 2.1 2.1-3.4ZM3-4.3l3.4-2.1-2.1 3.4Z"
   sea_glass  | "#10b5b0"      | "#eafffb"             | "M-9-3q3-4 6-1t6 0t6 0v2q-3-3-6 0t-6 0t-6 1ZM-9 4q3-4 6-1t6 0t6 0l-.6 1.6q-2.4-2.6-5.4.4t-6 0t-5.3.4Z"
-  harlequin  | "#e5188c"      | "#fff1c9"             | "M0-10l3.3 5L0 0-3.3-5ZM0 0l3.3 5L0 10-3.3 5ZM6.6-5l3.3 5-3.3 5-3.3-5ZM-6.6-5l3.3 5-3.3 5-3.3-5Z"
+  harlequin  | "#ff4fb0"      | "#2b0a24"             | "M0-10l3.3 5L0 0-3.3-5ZM0 0l3.3 5L0 10-3.3 5ZM6.6-5l3.3 5-3.3 5-3.3-5ZM-6.6-5l3.3 5-3.3 5-3.3-5Z"
   comet      | "#11141c"      | "#8fe9ff"             | "M-5.6 1L4-8 1-2.6 7.5-6.5 3 0 8.5-2.5-.6 6A3.5 3.5 0 0 1-5.6 1Z"
   phoenix    | "#b00d22"      | "#ffd23f"             | "M0-7l2.6 1.4-1.4.8V-2Q5-2 8-6Q9 2 2 3L4 8 1 6 0 9.5-1 6-4 8-2 3Q-9 2-8-6Q-5-2-1.2-2V-5Z"
 }
