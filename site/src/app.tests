@@ -255,7 +255,9 @@ test "the jars' small print is explained without a pointer" {
 test "every tip outside the pictures is on something that the keyboard can reach" {
   tab = open_game(Game(1))
   tab.click("Ring the bell")
-  for name in ["Buybacks", "Playground", "Grow", "Jars", "Children", "Who owns what", "Ledger"] {
+  for name in [
+    "Buybacks", "Playground", "Grow", "Editions", "Jars", "Children", "Who owns what", "Ledger",
+  ] {
     tab.click(name)
     expect tab.count(css("button[data-tip]")) > 0
     expect tab.count(css("[data-tip]:not(svg *, button, input, select, a, [tabindex='0'])")) == 0
@@ -312,7 +314,9 @@ test "every drawer and record fits a phone, in the biggest shop" {
   tab = open_game(game)
   tab.resize(360, 740)
   tab.click("Ring the bell")
-  for name in ["Buybacks", "Playground", "Grow", "Jars", "Children", "Who owns what", "Ledger"] {
+  for name in [
+    "Buybacks", "Playground", "Grow", "Editions", "Jars", "Children", "Who owns what", "Ledger",
+  ] {
     tab.click(name)
     expect not tab.overflows_horizontally(css("html"))
   }

@@ -1,7 +1,7 @@
 import test_tabs { BrowserTab, css, open_tab }
 import ../page_helpers { open_game, stored_game, text_of }
 import ../rules/game { Game }
-import ../rules/helpers { game_before_cass_leaves, game_with_editions, give_moonstones }
+import ../rules/helpers { game_before_cass_leaves, game_with_editions, give, give_moonstones }
 import ../rules/shop { Jar, Premises }
 import ../saved { save_of }
 
@@ -109,4 +109,46 @@ test "during a week or after closing, there's no commission, but an owner's card
   expect text_of(tab, "#why-not") == reason and tab.is_disabled("Commission Firefly for $12.00")
   tab.click(css("#edition-moonstone button"))
   expect text_of(tab, "dialog h2") == "Child 4"
+}
+
+test "until it's commissioned, an edition is in no other tab" {
+  var game = game_with_editions(:moonstone, 1)
+  game.shop.till = 500
+  tab = open_game(game)
+  tab.click("Ring the bell")
+  for name in [
+    "Buybacks", "Playground", "Grow", "Jars", "Children", "Who owns what", "Ledger", "Editions",
+  ] {
+    tab.click(name)
+    expect tab.has_text(css("body"), "Firefly") == (name == "Editions")
+  }
+}
+
+test "with all six editions, the rosettes are on the shop, and no tab or card is cut off" {
+  set_time_limit(120s)
+  var game = Game { ..game_with_editions(:phoenix, 1), good_weeks: [7; 6] }
+  give(edit game.school, 0, :firefly, 24)
+  game.school.marbles.carry_off(0, "Carmen")
+  give(edit game.school, 0, :harlequin, 24)
+  tab = open_game(game)
+  for width in [1366, 390] {
+    tab.resize(width, 768)
+    (wall, rosettes) = (tab.bounding_box(css(".shop-wall")), tab.bounding_boxes(css(".rosette")))
+    expect rosettes.size == 6
+    for box in rosettes {
+      expect box.overlaps(wall) and wall.x < box.x and box.x + box.width < wall.x + wall.width
+      expect not box.overlaps(tab.bounding_box(css(".sign")))
+    }
+
+    for name in ["Jars", "Buybacks", "Playground", "Who owns what", "Editions"] {
+      tab.click(name)
+      for part in ["html", ".counter", ".counter [role=tablist]"] {
+        expect not tab.overflows_horizontally(css(part))
+      }
+    }
+
+    tab.click(css("#edition-harlequin li:first-child button"))
+    expect not tab.overflows_horizontally(css("dialog"))
+    tab.click("Close")
+  }
 }

@@ -3,11 +3,12 @@
 import ./balance { mind_the_jars, mind_the_playground }
 import ./counter { Morning }
 import ./decision { Decision, carry_out }
+import ./editions { Edition }
 import ./keeps { Swap }
 import ./kinds { Kind, Tally }
 import ./recess { Recess }
 import ./school { all_seats }
-import ./shop { Cup, Premises }
+import ./shop { Cup, Premises, Sponsorship }
 
 data Model { shop: Tally, pouches: List<Tally> }
 
@@ -141,6 +142,44 @@ test "two busy years agree with the model, and have some of everything" {
   expect weeks.any(week => week.recesses.any(recess => not recess.refusals.is_empty()))
   expect weeks.any(week => week.restocking > 0)
   for cup in Cup.all { expect weeks.any(week => week.tournament?.plan.cup == cup) }
+}
+
+// Takes each edition as it falls due, offers for it and gives it as a prize.
+fn mind_the_editions(edit game: Game) {
+  for edition in Edition.all { carry_out(edit game, :commission(edition)) }
+  for edition in game.school.marbles.editions() {
+    rate = game.school.going_rate(edition.kind)
+    carry_out(edit game, :set_price(edition.kind, min(55, rate)))
+    carry_out(edit game, :set_offer(edition.kind, rate * 3 / 4))
+    if game.weeks_since_cup >= 3 {
+      carry_out(edit game, :sponsor(Sponsorship { cup: :open, prize: edition.kind }))
+    }
+  }
+}
+
+test "ten years with all six editions agree with the model, and with a plain count of good weeks" {
+  set_time_limit(120s)
+  var game = Game(each(6, 7)), good_weeks = [0; 6]
+  for _ in 0..120 {
+    mind_the_jars(edit game)
+    mind_the_editions(edit game)
+    mind_the_playground(edit game)
+    _ = play_and_follow(edit game)
+    (marbles, pouches) = (game.school.marbles, model_of(game).pouches)
+    for at, edition in marbles.editions() {
+      here = marbles.all.filter(it => it.kind == edition.kind).filter_map(it => it.number)
+      gone = marbles.gone.filter(it => it.kind == edition.kind).map(it => it.number)
+      expect (here + gone).size == 24 and Set.of(here + gone).size == 24
+      owners = pouches.count(pouch => pouch.of(edition.kind) > 0)
+      if owners >= 14 and game.school.going_rate(edition.kind) >= 35 { good_weeks[at] += 1 }
+      is_classic = good_weeks[at] >= at + 2
+      expect (game.standing(edition) == :classic) == is_classic
+      expect (game.standing(edition) == :lost) == (not is_classic and here.size < 14)
+    }
+  }
+
+  expect game.school.marbles.editions_made == 6 and not game.school.marbles.gone.is_empty()
+  expect not game.editions_at(:classic).is_empty()
 }
 
 type Plans = List<List<Decision>> where it.size <= 4
