@@ -29,6 +29,13 @@ pub type Saved {
 
 pub Saved is Json { is_saved = true }
 
+// A shop never loses a Classic.
+spec fn classics_stand(before: Game, after: Game) -> Bool {
+  every edition: Edition {
+    before.standing(edition) != :classic or after.standing(edition) == :classic
+  }
+}
+
 // What the next receipt counts from. The claims below say that a new shop or a week's end sets it
 // to what's in the till, and that nothing else moves it.
 spec fn Saved.opening_till(self) -> Int {
@@ -73,6 +80,7 @@ fn Saved.announce(edit self, take milestone: Milestone) {
 
 pub fn Saved.decide(edit self, decision: Decision) {
   claim identical(@game, decided(old @game, decision))
+  claim classics_stand(old @game, @game)
   claim @opening_till() == (old self).opening_till()
 
   (premises, till) = (@game.shop.premises, @game.shop.till)
@@ -97,6 +105,8 @@ pub fn Saved.play_week(edit self) -> Week? {
   } else {
     identical(self, old self)
   }
+
+  claim classics_stand(old @game, @game) and @game.edition_year == old @game.edition_year
 
   // The receipt's last line is the change in the till since the week before ended.
   claim if result is not none {

@@ -4,9 +4,10 @@ import ./calendar { Outlook }
 import ./child { Child }
 import ./counter { cents_in, cents_with }
 import ./craze { carried_off }
+import ./editions { Edition }
 import ./game { Game, Week }
 import ./keeps { Bout, defeats_in, winnings_in }
-import ./marbles { Marble, Seat, cost_of }
+import ./marbles { Marble, Seat, cost_of, keepsakes_stand }
 import ./recess { bouts_in }
 import ./shop { Shop, tournament_fee }
 
@@ -22,6 +23,8 @@ pub spec fn all_add_up(before: Game, after: Game, week: Week) -> Bool {
     and refusals_are_respected(before, week)
     and shop_stands(before, after)
     and bad_weeks_are_counted(before, after)
+    and keepsakes_stand(before.school.marbles, after.school.marbles)
+    and good_weeks_are_counted(before, after)
 }
 
 // Every game of the week, at recess or in the tournament.
@@ -107,7 +110,7 @@ pub spec fn no_marble_is_lost(before: Game, after: Game) -> Bool {
 }
 
 spec fn is_same(one: Marble, other: Marble) -> Bool {
-  one.serial == other.serial and one.kind == other.kind
+  one.serial == other.serial and one.kind == other.kind and one.number == other.number
 }
 
 // Each defeat is remembered. Only a summer forgives one, and a newcomer has a clean slate.
@@ -144,4 +147,12 @@ pub spec fn bad_weeks_are_counted(before: Game, after: Game) -> Bool {
   after.week == before.week + 1
     and after.weeks_in_debt == (if after.shop.till < 0 { before.weeks_in_debt + 1 } else { 0 })
     and after.quiet_weeks == (if is_quiet { before.quiet_weeks + 1 } else { 0 })
+}
+
+// An edition gains a good week just when the week ends, after any summer, as a good one should.
+pub spec fn good_weeks_are_counted(before: Game, after: Game) -> Bool {
+  every edition: Edition {
+    is_good = after.school.marbles.has_made(edition) and edition.is_widely_treasured(after.school)
+    after.good_weeks_of(edition) == before.good_weeks_of(edition) + Int(is_good)
+  }
 }

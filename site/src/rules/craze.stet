@@ -1,7 +1,7 @@
 // How the craze feeds itself or fades from week to week, and from year to year.
 import random { Rng }
 import ./child { top_grade }
-import ./marbles { Marble, Owner, Seat, child_count }
+import ./marbles { Marble, Owner, Seat, child_count, keepsakes_stand }
 import ./school { School, all_seats, are_same_children, newcomer, only_moods_changed, purses_stand }
 
 // When the five biggest pouches hold more than this percent of the marbles, the rest lose heart.
@@ -76,6 +76,7 @@ pub spec fn is_summer_between(before: School, after: School) -> Bool {
 // The top grade leaves with its marbles, and a new first grade takes its seats.
 pub fn summer(edit school: School, edit rng: Rng) -> List<Leaver> {
   claim is_summer_between(old school, school)
+  claim keepsakes_stand(old school.marbles, school.marbles)
   claim school.marbles.all.size == old school.marbles.all.size - carried_off(result)
   claim every owner: Owner {
     school.marbles.held_by(owner)
@@ -136,6 +137,7 @@ fn replace_leavers(edit school: School, seats: [Seat], edit rng: Rng) -> List<Le
 // Whether newcomers have taken these seats, and all else stands.
 spec fn have_left(before: School, after: School, seats: [Seat]) -> Bool {
   after.marbles.all == before.marbles.all.filter(marble => not is_among(marble.owner, seats))
+    and keepsakes_stand(before.marbles, after.marbles)
     and (every owner: Owner {
       after.marbles.held_by(owner)
         == if is_among(owner, seats) { 0 } else { before.marbles.held_by(owner) }

@@ -27,8 +27,14 @@ pub type Standing = uncommissioned | hopeful | classic | lost
 
 // How many children have one.
 pub fn Edition.owners(self, school: School) -> Int {
+  claim result == owners_of(school, @kind)
+
   pouches = school.marbles.pouches()
   all_seats().count(seat => pouches[seat].of(@kind) > 0)
+}
+
+spec fn owners_of(school: School, kind: Kind) -> Int {
+  all_seats().count(seat => school.marbles.held_of(:child(seat), kind) > 0)
 }
 
 // How many are in the shop and the pouches together.
@@ -36,7 +42,14 @@ pub fn Edition.remaining(self, school: School) -> Int {
   school.marbles.all.count(marble => marble.kind == @kind)
 }
 
+// The figures are written out, so that the rule doesn't move with the constants.
+pub spec fn Edition.is_widely_treasured(self, school: School) -> Bool {
+  owners_of(school, @kind) >= 14 and school.going_rate(@kind) >= 35
+}
+
 pub fn Edition.has_good_week(self, school: School) -> Bool {
+  claim result == @is_widely_treasured(school)
+
   @owners(school) >= owners_needed and rarity_at(school.going_rate(@kind)) == :treasure
 }
 

@@ -8,7 +8,7 @@ import ./craze { Leaver }
 import ./editions { Edition, Standing, owners_needed }
 import ./keeps { defeats_in, only_transfers }
 import ./kinds { Kind, edition_count, wholesale_count }
-import ./marbles { Seat, only_delivered }
+import ./marbles { Seat, are_same_marbles, only_delivered }
 import ./recess { Recess, bouts_in, swaps_in }
 import ./school { School, grudges_stand }
 import ./shop { Shop, edition_jar, tournament_fee }
@@ -102,6 +102,15 @@ pub fn Game.commission(edit self, edition: Edition) {
 pub fn Game.good_weeks_of(self, edition: Edition) -> Size { @good_weeks[Int(edition)] }
 
 pub fn Game.standing(self, edition: Edition) -> Standing {
+  // Moonstone needs two good weeks, and each edition after it needs one more.
+  spec is_made = @school.marbles.has_made(edition)
+  spec has_its_weeks = @good_weeks_of(edition) >= Int(edition) + 2
+  claim (result == :classic) == (is_made and has_its_weeks)
+  claim (result == :lost)
+    == (is_made
+      and not has_its_weeks
+      and @school.marbles.all.count(it => it.kind == edition.kind) < 14)
+
   if not @school.marbles.has_made(edition) { return :uncommissioned }
   if @good_weeks_of(edition) >= edition.weeks_needed { return :classic }
   if edition.remaining(@school) < owners_needed { :lost } else { :hopeful }
@@ -139,11 +148,17 @@ pub fn Game.play_week(edit self) -> Week {
   }
 
   prove accounts.refusals_are_respected(old self, week)
+  prove are_same_marbles(old @school.marbles, @school.marbles)
 
   craze.weekend(edit @school, outlook.zeal, edit rng)
   if calendar.is_before_summer(@week) { week.leavers = craze.summer(edit @school, edit rng) }
+  prove accounts.pouches_add_up(old self, self, week)
+  prove accounts.grudges_add_up(old self, self, week)
+
   @shop.till -= @shop.premises.rent
   week.restocking = @restock(week.morning)
+  prove accounts.shop_is_the_only_source(old self, self, week)
+
   @count_good_weeks()
   @close_the_books()
   week
@@ -214,6 +229,9 @@ fn Game.restock(edit self, morning: Morning) -> Int {
 }
 
 fn Game.count_good_weeks(edit self) {
+  claim accounts.good_weeks_are_counted(old self, self)
+  claim identical(self, Game { ..old self, good_weeks: @good_weeks })
+
   for at in 0..@school.marbles.editions_made {
     if Edition.all[at].has_good_week(@school) { @good_weeks[at] += 1 }
   }

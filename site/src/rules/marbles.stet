@@ -37,8 +37,35 @@ pub type Register {
   // A marble has one owner in its entry, and the serials rise, so it never has a second entry.
   claim every at in 1..@all.size { @all[at - 1].serial < @all[at].serial }
   claim every marble in @all { marble.serial < @next_serial }
+  // Each of an edition's marbles has a number from 1 to 24.
+  claim every marble in @all { (marble.number is not none) == marble.kind.is_edition() }
+  // Once an edition is made, each number is in exactly one place. Until then it's in none.
+  claim every edition in Edition.all {
+    every number in 1..=24 {
+      count_here(@all, edition.kind, number) + count_gone(@gone, edition.kind, number)
+        == Int(Int(edition) < @editions_made)
+    }
+  }
+  // An edition's numbers rise with its serials.
+  // allow(slow-guard): the inner loop runs only for the editions' 144 marbles
+  claim every one in @all {
+    one.number is none or every other in @all { are_numbered_in_step(one, other) }
+  }
 
 pub Register is Json
+
+fn count_here(marbles: [Marble], kind: Kind, number: Number) -> Int {
+  marbles.count(marble => marble.kind == kind and marble.number == number)
+}
+
+fn count_gone(keepsakes: [Keepsake], kind: Kind, number: Number) -> Int {
+  keepsakes.count(keepsake => keepsake.kind == kind and keepsake.number == number)
+}
+
+fn are_numbered_in_step(one: Marble, other: Marble) -> Bool {
+  one.kind != other.kind
+    or (one.serial < other.serial) == ((one.number else 0) < (other.number else 0))
+}
 
 pub fn Register.new() -> Register { Register {} }
 
@@ -54,9 +81,25 @@ pub spec fn Register.held_of(self, owner: Owner, kind: Kind) -> Int {
 
 // Whether no marble has been made, lost or changed into another. Owners may have changed.
 pub spec fn are_same_marbles(before: Register, after: Register) -> Bool {
-  before.all.size == after.all.size and every at in 0..before.all.size {
-    after.all[at].serial == before.all[at].serial and after.all[at].kind == before.all[at].kind
-  }
+  editions_stand(before, after)
+    and before.all.size == after.all.size
+    and every at in 0..before.all.size {
+      after.all[at].serial == before.all[at].serial
+        and after.all[at].kind == before.all[at].kind
+        and after.all[at].number == before.all[at].number
+    }
+}
+
+// Whether no edition has been made, and none of one has left.
+pub spec fn editions_stand(before: Register, after: Register) -> Bool {
+  after.editions_made == before.editions_made and identical(after.gone, before.gone)
+}
+
+// Whether no edition has been made, and whatever had left is still with its leaver.
+pub spec fn keepsakes_stand(before: Register, after: Register) -> Bool {
+  after.editions_made == before.editions_made
+    and before.gone.size <= after.gone.size
+    and every at, keepsake in before.gone { after.gone[at] == keepsake }
 }
 
 // Whether these are the same marbles, of which at most some have passed from one child to another.
@@ -102,6 +145,7 @@ pub spec fn gain(owner: Owner, count: Int, from: Owner, to: Owner) -> Int {
 // Whether every marble is as it was, and any new ones are in the shop and cost this much in all.
 pub spec fn only_delivered(before: Register, after: Register, cents: Int) -> Bool {
   before.all.size <= after.all.size
+    and identical(after.gone, before.gone)
     and after.all[..before.all.size] == before.all
     and (every marble in after.all[before.all.size..] { marble.owner == :shop })
     and cost_of(after.all[before.all.size..]) == cents
@@ -141,6 +185,11 @@ pub fn Register.make_edition(edit self, edition: Edition) {
   claim every at in old @all.size..@all.size { @all[at].kind == edition.kind }
 
   for at in 0..edition_size {
+    invariant every kind: Kind, number: Number {
+      count_here(@all, kind, number)
+        == count_here(old @all, kind, number) + Int(kind == edition.kind and number <= at)
+    }
+
     @all.push(Marble { serial: @next_serial, kind: edition.kind, owner: :shop, number: at + 1 })
     @next_serial += 1
   }
@@ -154,6 +203,12 @@ pub fn Register.find(self, owner: Owner, kind: Kind) -> Size? {
   claim (result is none) == (@held_of(owner, kind) == 0)
   claim if result is some(at) {
     at < @all.size and @all[at].owner == owner and @all[at].kind == kind
+  }
+
+  claim if result is some(at) and @all[at].number is some(lowest) {
+    every marble in @all {
+      marble.owner != owner or marble.kind != kind or lowest <= (marble.number else 0)
+    }
   }
 
   @all.find_where(marble => marble.kind == kind and marble.owner == owner)
@@ -176,10 +231,21 @@ pub fn Register.award(edit self, at: Size, winner: Seat) {
 pub fn Register.carry_off(edit self, seat: Seat, leaver: Str) {
   claim @all == (old @all).filter(marble => marble.owner != :child(seat))
   claim @all.size == old @all.size - (old self).held_by(:child(seat))
+  claim keepsakes_stand(old self, self)
+  claim every at in old @gone.size..@gone.size { @gone[at].leaver == leaver }
 
   // With a loop in place of retain, the prover can see that the serials stay in order.
   var kept = List<Marble>()
-  for marble in @all {
+  for at, marble in @all {
+    invariant every one in kept {
+      any earlier in old @all { identical(one, earlier) }
+    }
+
+    invariant every kind: Kind, number: Number {
+      count_here(kept, kind, number) + count_gone(@gone, kind, number)
+        == count_here(@all[..at], kind, number) + count_gone(old @gone, kind, number)
+    }
+
     if marble.owner != :child(seat) {
       kept.push(marble)
     } else if marble.number is some(number) {
