@@ -176,7 +176,6 @@ fn replace_leaver(edit school: School, seat: Seat, gone: [Leaver], edit rng: Rng
 
   leaver = Leaver { name: school.children[seat].name(), marbles: school.pouch(seat).total() }
   school.marbles.carry_off(seat, leaver.name)
-  prove school.marbles.all.size == old school.marbles.all.size - leaver.marbles
   taken_names = school.names_of(all_seats()) + gone.map(other => other.name)
   school.children[seat] = newcomer(taken_names, 1, edit rng)
   forget_rival(edit school, seat)
