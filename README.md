@@ -14,7 +14,8 @@ It's written in Stet, whose pages are experimental. It has been tried only in Ch
 
 Order boxes and set prices under **Jars**, then **ring the bell** to watch a week in the yard. Give
 beginner bags and sponsor tournaments under **Playground**, thin out the hoards under **Buybacks**, and
-move to bigger premises under **Grow**. Click a child, or choose them under **Children**, to see their pouch,
+move to bigger premises under **Grow**. From the Parlor on, commission marbles of your own under **Editions**,
+and try to make them Classics. Click a child, or choose them under **Children**, to see their pouch,
 their games and their grudges. Aunt Win says what matters most each week, and the records under the yard have
 the gossip, the receipt and the charts.
 
@@ -141,17 +142,32 @@ clears the counts of those who leave and against them.
 rope exactly when the register has no marble of theirs. When a child is bored is only tested.
 
 **A decision that the shop can afford does just what was asked.** It's proved that a price, an offer, "Keep
-stocked", the number of bags and their kind each become what was chosen, and that nothing else changes. It's
-proved that an order brings one box of that kind if there's a jar for it, that a move goes to the next
-premises, that a tournament is the one that was chosen if its prize is in stock and no other is on, and that
-one which is called off is gone.
+stocked", the number of bags and their kind each become what was chosen, and that nothing else changes, except
+that asking to keep an edition stocked or put it in bags does nothing. It's proved that an order brings one
+box of that kind if there's a jar for it, that a move goes to the next premises, that a tournament is the one
+that was chosen if its prize is in stock and no other is on, and that one which is called off is gone.
+
+**Only 24 of an edition are ever made.** It's proved that each of its numbers from 1 to 24 is always in exactly
+one place, which is the shop, one pouch or the list of those gone with a leaver, that it has no other marbles,
+and that it has none before it's commissioned. It's proved that no week or decision changes a marble's number,
+or an entry on that list. It's proved that a commission goes through exactly when the edition is next, there has
+been none that year, and the shop has the premises and the money, and that it brings 24 at 60¢ with no offer.
+It's proved that the register, asked for one of an owner's, picks their lowest number. That each sale, stake,
+swap, buyback and prize moves that one, and that the list names the right leaver, are only tested.
+
+**An edition is a Classic exactly when it has had its good weeks, and stays one.** It's proved that a week adds
+one good week just when it ends, after any summer, with at least 14 owners and a worth in the yard of 35¢ or
+more, and that no decision adds or removes one. It's proved that an edition is a Classic exactly when it has as
+many as the table asks, that no week or decision undoes that, and that any other is Lost exactly when fewer than
+14 remain. Working out the yard's worth from the children's is only tested, and so are the rosettes, and which
+dialogs fall due in what order.
 
 It's also proved that nothing the shopkeeper decides between weeks takes the till into debt, or changes a
-child or a marble that already exists, and that a decision moves money only for a box, a tournament's fee
-or new premises. The shop moves only when that's what was decided, and a week leaves its prices and standing
-orders alone. It's proved that the shop closes after three weeks in a row in debt, or three with fewer than
-eight playing, that no decision puts that off, and that no week is played afterward. It's proved that
-"Start over" needs a yes first, and that "Try again" leaves a shop that's open alone.
+child or a marble that already exists, and that a decision moves money only for a box, a tournament's fee, an
+edition or new premises. The shop moves only when that's what was decided, and a week leaves its prices and
+standing orders alone. It's proved that the shop closes after three weeks in a row in debt, or three with
+fewer than eight playing, that no decision puts that off, and that no week is played afterward. It's proved
+that "Start over" needs a yes first, and that "Try again" leaves a shop that's open alone.
 
 ### Where the proofs stop
 
@@ -161,8 +177,8 @@ eight playing, that no decision puts that off, and that no week is played afterw
   new game unasked. state.stet could still put back a whole save from earlier, and that it doesn't is only
   tested.
 - A save is checked at run time, as it's read, for its serial numbers, purses, counts of defeats, the
-  tournament's prize and the ledger's rows. Nothing checks that honest play could have led to it, so a player
-  who edits it can cheat, or overflow a sum.
+  tournament's prize, the ledger's rows, the bags' kind and the editions' numbers. Nothing checks that honest
+  play could have led to it, so a player who edits it can cheat, or overflow a sum.
 - That each control on the page makes the decision that it names is only tested, and so is which jars are
   topped up after a week.
 - All that the page shows is only tested, with the lists of games and the bubbles' places, and so are keenness
@@ -182,6 +198,13 @@ eight playing, that no decision puts that off, and that no week is played afterw
 - Children who tie for a bag, with the same grade and losses, get one in the order of their seats.
 - A swap, a bye and a walkover aren't games, so a card doesn't list them. Nor does it count a cup's prize.
 - Anyone who wanted a game at recess and got none is "Left out", whether they were refused or the odd one out.
+- When several things stand in the way of a commission, the tab names the premises first, then the year, then
+  the money. It lists the next edition, then those commissioned from the newest down, then those to come.
+- Aunt Win adds her mention of an edition to her other advice, unless the shop is about to close. Her warning
+  about a cheap one comes ahead of all else that isn't urgent.
+- A marble that's set aside as a prize isn't in stock, but it does count among those that remain.
+- Editions are in "Who owns what", under their own numbers, and in the gossip about treasures. They get no jar in
+  the shop's window.
 - A newcomer never has the name of a child who left that summer.
 - A child who has marbles but has lost interest reads comics, and is counted as bored.
 
@@ -189,9 +212,10 @@ eight playing, that no decision puts that off, and that no week is played afterw
 
 In site/src, rules/ is the simulation, and has no vars or views. yard/ draws it, counter/ has the
 shopkeeper's controls, and records/ has the gossip, the roll and the charts. state.stet holds the game.
+save_before_editions.json is a real save from the release before editions, which a test opens.
 proofs/found keeps the proofs that took a long search, and `stet prove` writes it.
 
 The page uses Stet's look, icons, tabs, dialogs, tooltips and data table. It leaves out toasts, since the
 week's news has to stay while you plan, and shortcuts, since the bell keeps the focus and Enter rings it
 again. It leaves out zoomable too, since the yard is meant to be seen whole, and the roll opens any
-child's card on a small screen.
+child's card on a small screen. An edition's 24 numbers are a plain list, with nothing to sort or search.
