@@ -43,6 +43,22 @@ read, the page says so and offers a new shop, and the old text is kept under "ma
   grade first, and within a grade to the fewest losses.
 - **A child who gets no game** at recess is shown as left out. No bubble covers the crown or another bubble.
 - **Two who won't play each other** stand back to back between weeks.
+- **The prize,** until you choose one, is the best marble in stock that isn't an edition, or else Clay.
+
+### A best-of-three final
+
+Either cup can be sponsored with the "Best-of-three final" box ticked, for the same fee and the same stir, and
+its poster then says so. The box starts unticked, and then the final is one game, as it is for a cup that was
+sponsored in an old save. The earlier rounds and the byes are the same either way.
+
+- **The champion** is the first finalist to win two games. One who loses their last marble has lost there and then.
+- **Each game is for keeps,** for a stake that's worked out afresh from the pouches. It counts as a win and a
+  loss, is listed on both cards, and is acted out in turn, as "Open Cup: the final, game 1" and so on.
+- **The gossip** gives the score, with the champion's games first.
+- **A grudge can end it early.** The ticket doesn't say so, but the brief's rule comes first: nobody plays someone
+  who has beaten them three times, and each game of a final counts toward that. A finalist who refuses the next
+  game drops out, as in any round, so the other can be champion at 0–0, 1–0 or 1–1. The yard shows the refusal in
+  that game's place, and the gossip adds who refused.
 
 ### Editions
 
