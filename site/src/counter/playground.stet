@@ -80,9 +80,11 @@ view SponsorForm() {
   var cup = Cup.open
   var chosen_prize: Kind? = none
 
-  // Until the shopkeeper chooses, the prize is the best marble in stock.
+  // Until the shopkeeper chooses, the prize is the best marble in stock. It's never an edition, so
+  // that none is given away by accident.
+  live ordinary_kinds = state.stock.kinds().filter(kind => not kind.is_edition())
   live prize = @chosen_prize
-    else state.stock.kinds().max_by(kind => state.game.school.going_rate(kind))
+    else @ordinary_kinds.max_by(kind => state.game.school.going_rate(kind))
     else Kind.clay
 
   <div class="line">
