@@ -1,5 +1,5 @@
 import json
-import test_tabs { BrowserTab, css, open_tab }
+import test_tabs { BrowserTab, css, open_tab, wait }
 import ./rules/game { Game }
 import ./saved { Saved, save_of }
 
@@ -15,4 +15,16 @@ pub fn open_game(game: Game) -> BrowserTab {
 
 pub fn stored_game(tab: BrowserTab) -> Game {
   json.decode<Saved>(tab.stored(:local, "marble-shop") else panic("the game should be saved")).game
+}
+
+// Watches the week that has just begun to its end, and returns each scene's caption.
+pub fn captions_shown(tab: BrowserTab) -> List<Text> {
+  var captions = List<Text>()
+  wait(100ms)
+  while tab.is_visible("Skip ahead") {
+    captions.push(text_of(tab, "#caption"))
+    wait(2200ms)
+  }
+
+  captions
 }

@@ -1,6 +1,6 @@
 import test_tabs { css, open_tab, wait }
 import ./money { money }
-import ./page_helpers { open_game, stored_game, text_of }
+import ./page_helpers { captions_shown, open_game, stored_game, text_of }
 import ./rules/balance { mind_the_jars, mind_the_playground }
 import ./rules/decision { carry_out }
 import ./rules/game { Game }
@@ -231,4 +231,25 @@ test "a save from before editions keeps its marbles, sightings, jars, ledger and
   tab.click("Ring the bell")
   tab.click("Ledger")
   expect tab.count(css("polyline.rate")) == 10 and tab.is_visible("Week 2 of 12")
+}
+
+// The cup is as the release before best-of-three finals saved it, and the outcome is that
+// release's.
+test "a cup that was sponsored in an old save has a final of one game, and no score" {
+  tab = open_game(Game(2))
+  unsponsored = `"bag_kind":"clay"}`
+  sponsored = `"bag_kind":"clay","sponsorship":{"cup":"open","prize":"cats_eye"}}`
+  tab.store(:local, "marble-shop", save_of(Game(1)).replace(unsponsored, sponsored))
+  tab.reload()
+  tab.click("Playground")
+  expect text_of(tab, "#poster") == "Open Cup this week. The prize: one Cat's Eye."
+  tab.click("Watch")
+  tab.click("Ring the bell")
+  expect captions_shown(tab)[5..] == [
+    "Open Cup: the first round",
+    "Open Cup: the semifinals",
+    "Open Cup: the final",
+    "Zeke wins the Open Cup!",
+  ]
+  expect tab.is_visible("Zeke won the Open Cup, and your Cat's Eye.")
 }
