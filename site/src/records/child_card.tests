@@ -2,7 +2,9 @@ import test_tabs { BrowserTab, css, wait }
 import ../page_helpers { open_game, stored_game, text_of }
 import ../rules/child { Nature }
 import ../rules/game { Game }
-import ../rules/helpers { game_with_editions, give, give_moonstones, plain_school }
+import ../rules/helpers {
+  game_before_a_final, game_with_editions, give, give_moonstones, plain_school,
+}
 import ../rules/kinds { Kind }
 import ../rules/shop { Sponsorship }
 import ../saved { early_save_of }
@@ -69,6 +71,31 @@ test "a card's games outlast a summer and a reload, and the keyboard can reach t
   newcomer = stored_game(tab).school.children[2].nature.name
   expect newcomer != "Cass" and games_on_card(tab, newcomer) == "No games last week."
   expect games_on_card(tab, "Child 30") == "No games last week."
+}
+
+test "each game of a final is on both cards, and the gossip has the score" {
+  tab = open_game(game_before_a_final(6, 12, cup: :beginners))
+  tab.click("Ring the bell")
+  tab.reload()
+  expect tab.is_visible("Bea won the Beginners' Cup 2–1, and your Galaxy.")
+  tab.click("Children")
+  for (name, record, games) in [
+    (
+      "Bea",
+      "Won 2, lost 1",
+      ["won 4 marbles from Ada", "lost 6 marbles to Ada", "won 4 marbles from Ada"],
+    ),
+    (
+      "Ada",
+      "Won 1, lost 2",
+      ["lost 4 marbles to Bea", "won 6 marbles from Bea", "lost 4 marbles to Bea"],
+    ),
+  ] {
+    tab.click(name)
+    expect text_of(tab, "#standing").ends_with(record)
+    expect tab.texts(css("#games li")) == games.map(game => "Beginners' Cup: {game}")
+    tab.click("Close")
+  }
 }
 
 test "a new shop and an early save have no list of games until a week is played" {

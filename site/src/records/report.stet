@@ -9,6 +9,7 @@ import ../rules/marbles { Seat }
 import ../rules/rarity { rarity_at }
 import ../rules/recess { Recess }
 import ../rules/school { School, all_seats }
+import ../rules/tournament { Tournament, games_won }
 
 // A child is pictured by their look, since their seat may be someone else's after the summer.
 pub type Picture = marble(Kind) | child(u16)
@@ -160,12 +161,19 @@ fn cup_story(before: Game, week: Week) -> Story? {
     return Story { picture: :marble(plan.prize), text }
   }
 
-  champion = name(before.school, cup.champion)
-  about(
-    before.school,
-    cup.champion,
-    "{champion} won the {plan.cup.label}, and your {plan.prize.label}.",
-  )
+  about(before.school, cup.champion, victory(before.school, cup))
+}
+
+fn victory(school: School, cup: Tournament) -> Text {
+  won = "{name(school, cup.champion)} won the {cup.plan.cup.label}"
+  prize = "and your {cup.plan.prize.label}"
+  if not cup.plan.is_best_of_three { return "{won}, {prize}." }
+  final = cup.final()
+  news = "{won} {games_won(final, cup.champion)}–{games_won(final, cup.runner_up)}, {prize}."
+
+  // A score such as 1–1 needs explaining.
+  if final.all(game => game.refusals.is_empty()) { return news }
+  "{news} {name(school, cup.runner_up)} refused to play on."
 }
 
 fn net_winnings(bouts: [Bout], seat: Seat) -> Int {

@@ -1,5 +1,7 @@
 import ../rules/counter { Morning }
-import ../rules/helpers { game_before_cass_leaves, game_with_editions, plain_school }
+import ../rules/helpers {
+  game_before_a_final, game_before_cass_leaves, game_with_editions, give, plain_school,
+}
 import ../rules/recess { Refusal }
 import ../rules/shop { Cup, Sponsorship }
 
@@ -81,6 +83,37 @@ test "each child's games agree with their own score, and with their pouch from d
     // A cup is a knockout, so a loss there is the last game of the week.
     expect games.all(it => it.occasion != cup.label or it.gain > 0 or it == games.last())
   }
+}
+
+fn cup_news(take game: Game) -> Text {
+  before = game
+  (cup_story(before, game.play_week()) else panic("a cup was sponsored")).text
+}
+
+test "the gossip gives a final's score, with the champion's games first" {
+  expect cup_news(game_before_a_final(0, 12)) == "Ada won the Open Cup 2–0, and your Galaxy."
+  expect cup_news(game_before_a_final(6, 12, cup: :beginners))
+    == "Bea won the Beginners' Cup 2–1, and your Galaxy."
+  expect cup_news(game_before_a_final(0, 1)) == "Ada won the Open Cup 1–0, and your Galaxy."
+  expect cup_news(game_before_a_final(14, 1)) == "Ada won the Open Cup 2–1, and your Galaxy."
+}
+
+test "the score leaves out the earlier rounds" {
+  var game = game_before_a_final(0, 12)
+  for seat in 2..8 { give(edit game.school, seat, :clay, 12) }
+  expect cup_news(game) == "Child 4 won the Open Cup 2–1, and your Galaxy."
+}
+
+test "the gossip says who refused, only when that ended the final" {
+  (seed, earlier_defeats, news) = each(
+    (0, 3, "Ada won the Open Cup 0–0, and your Galaxy. Bea refused to play on."),
+    (0, 2, "Ada won the Open Cup 1–0, and your Galaxy. Bea refused to play on."),
+    (2, 2, "Ada won the Open Cup 1–1, and your Galaxy. Bea refused to play on."),
+    (0, 1, "Ada won the Open Cup 2–0, and your Galaxy."),
+  )
+  var game = game_before_a_final(seed, 12)
+  for _ in 0..earlier_defeats { game.school.children[1].note_defeat(0) }
+  expect cup_news(game) == news
 }
 
 test "the gossip tells once that an edition is Lost" {

@@ -144,6 +144,20 @@ test "two busy years agree with the model, and have some of everything" {
   for cup in Cup.all { expect weeks.any(week => week.tournament?.plan.cup == cup) }
 }
 
+test "a year of best-of-three finals agrees with the model, and has some of every length" {
+  set_time_limit(120s)
+  var game = Game(each(6, 7)), lengths = Set<Int>()
+  for week in 0..12 {
+    mind_the_jars(edit game)
+    plan = Sponsorship { cup: Cup.all[week % 2], prize: :clay, is_best_of_three: true }
+    carry_out(edit game, :sponsor(plan))
+    mind_the_playground(edit game)
+    if play_and_follow(edit game).tournament is some(cup) { lengths.add(cup.final().size) }
+  }
+
+  expect lengths.size == 3 and [1, 2, 3].all(length => lengths.has(length))
+}
+
 // Takes each edition as it falls due, offers for it and gives it as a prize.
 fn mind_the_editions(edit game: Game) {
   for edition in Edition.all { carry_out(edit game, :commission(edition)) }

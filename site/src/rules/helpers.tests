@@ -4,6 +4,7 @@ import ./game { Game }
 import ./kinds { Kind }
 import ./marbles { Register, Seat }
 import ./school { School, all_seats }
+import ./shop { Cup, Sponsorship }
 
 // Sixty keen children who are all alike. They have no money and no marbles, and have seen none.
 pub fn plain_school() -> School {
@@ -84,5 +85,21 @@ pub fn game_before_cass_leaves(does_another_leave: Bool) -> Game {
   give(edit game.school, 0, :moonstone, 10)
   for seat in 1..=14 { give(edit game.school, seat, :moonstone, 1) }
   aim_for_worth(edit game, :moonstone, 36)
+  game
+}
+
+// Ada, with 30 Clay, and Bea are the only entrants of a cup for a Galaxy, whose final is the best
+// of three. Nobody is keen enough to play at recess.
+pub fn game_before_a_final(seed: Int, beas_clay: Size, cup: Cup = :open) -> Game {
+  var game = Game { ..Game(1), seed, school: plain_school() }
+  for edit child in game.school.children { child.cheer(-100) }
+  for (seat, name, clay) in [(0, "Ada", 30), (1, "Bea", beas_clay)] {
+    game.school.children[seat] = Child(Nature { ..game.school.children[seat].nature, name }, 2, 0)
+    give(edit game.school, seat, :clay, clay)
+  }
+
+  game.school.marbles.deliver(:galaxy, 1)
+  plan = Sponsorship { cup, prize: :galaxy, is_best_of_three: true }
+  game.shop.sponsor(game.school.marbles, plan)
   game
 }

@@ -36,7 +36,7 @@ pub table Cup | label: Str {
   beginners   | "Beginners' Cup"
 }
 
-pub data Sponsorship { cup: Cup, prize: Kind }
+pub data Sponsorship { cup: Cup, prize: Kind, is_best_of_three: Bool = false }
 
 pub type Jars = List<Jar> where it.size == kind_count
 

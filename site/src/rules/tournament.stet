@@ -12,12 +12,21 @@ const most_entrants = 8
 // A tournament is at its most exciting once this many weeks have passed since the last.
 pub const weeks_to_rest = 3
 
-// The pouches are by seat, as they were once the prize had been given.
+// Each game of the final is a round of its own. The pouches are by seat, as they were once the
+// prize had been given.
 pub data Tournament {
   plan: Sponsorship,
   rounds: List<Recess>,
+  rounds_before_final: Size,
   champion: Seat,
+  runner_up: Seat,
   pouches: List<Tally>,
+}
+
+pub fn Tournament.final(self) -> [Recess] { @rounds[@rounds_before_final..] }
+
+pub fn games_won(rounds: [Recess], seat: Seat) -> Int {
+  rounds.sum(round => round.bouts.count(bout => bout.winner == seat))
 }
 
 // Whether the games on record were played, and then one marble of the prize's kind went from the
@@ -81,11 +90,15 @@ pub fn hold(
     every round in cup.rounds { are_grudges(round.refusals, school) }
   }
 
-  // The champion is the one entrant who was never knocked out.
+  // The finalists are the two entrants who weren't knocked out before the final.
   claim if result is some(cup) {
-    entered.has(cup.champion) and every seat: Seat {
-      knockouts_in(cup.rounds, seat) == Int(entered.has(seat) and seat != cup.champion)
-    }
+    cup.rounds_before_final < cup.rounds.size
+      and cup.champion != cup.runner_up
+      and every seat: Seat {
+        knockouts_in(cup.rounds[..cup.rounds_before_final], seat)
+            + Int(seat == cup.champion or seat == cup.runner_up)
+          == Int(entered.has(seat))
+      }
   }
 
   prize = try school.marbles.find(:shop, plan.prize)
@@ -93,7 +106,7 @@ pub fn hold(
   if field.size < 2 { return none }
   excite(edit school, plan, field, min(weeks_rested, weeks_to_rest))
   rng.shuffle(edit field)
-  while field.size > 1 {
+  while field.size > 2 {
     invariant only_transfers(old school, school, bouts_in(rounds), [])
     invariant can_all_stake(field, school)
     invariant every seat: Seat {
@@ -103,10 +116,37 @@ pub fn hold(
     rounds.push(play_round(edit school, edit field, edit rng))
   }
 
+  rounds_before_final = rounds.size
+  wins_needed = if plan.is_best_of_three { 2 } else { 1 }
+  (final, champion) = play_final(edit school, field[0], field[1], wins_needed, edit rng)
+  rounds.append(final)
+  runner_up = if champion == field[0] { field[1] } else { field[0] }
+
   spec played = school
-  school.marbles.award(prize, field[0])
-  prove passed(played.marbles, school.marbles, 1, plan.prize, :shop, :child(field[0]))
-  Tournament { plan, rounds, champion: field[0], pouches: school.marbles.pouches() }
+  school.marbles.award(prize, champion)
+  prove passed(played.marbles, school.marbles, 1, plan.prize, :shop, :child(champion))
+  pouches = school.marbles.pouches()
+  Tournament { plan, rounds, rounds_before_final, champion, runner_up, pouches }
+}
+
+// Returns the final's games, and the champion.
+fn play_final(
+  edit school: School,
+  a: Seat,
+  b: Seat,
+  wins_needed: Int,
+  edit rng: Rng,
+) -> (List<Recess>, Seat) {
+  var games = List<Recess>()
+  loop {
+    var field: List<Seat> = [a, b]
+    game = play_round(edit school, edit field, edit rng)
+
+    // A finalist who refuses the other, or has nothing left to stake, can't play on.
+    has_dropped_out = not game.refusals.is_empty() or game.bouts.any(bout => bout.is_last_marble)
+    games.push(game)
+    if has_dropped_out or games_won(games, field[0]) == wins_needed { return (games, field[0]) }
+  }
 }
 
 // Everyone comes to watch, even from the jump ropes, and a rare prize is what they come for. The

@@ -95,13 +95,7 @@ fn show_swap(edit scene: Scene, deal: Swap, middle: Spot) {
 
 fn cup_round(cup: Tournament, at: Size) -> Scene {
   round = cup.rounds[at]
-  stage = match cup.rounds.size - at {
-    1 => "the final"
-    2 => "the semifinals"
-    else => "the first round"
-  }
-
-  var scene = crowd("{cup.plan.cup.label}: {stage}", round.pouches)
+  var scene = crowd("{cup.plan.cup.label}: {stage(cup, at)}", round.pouches)
   matches = round.bouts.size + round.refusals.size
   for place, bout in round.bouts { show_bout(edit scene, bout, arena_spot(place, matches)) }
   for place, refusal in round.refusals {
@@ -109,6 +103,13 @@ fn cup_round(cup: Tournament, at: Size) -> Scene {
   }
 
   scene
+}
+
+fn stage(cup: Tournament, at: Size) -> Text {
+  if at + 1 < cup.rounds_before_final { return "the first round" }
+  if at < cup.rounds_before_final { return "the semifinals" }
+  if not cup.plan.is_best_of_three { return "the final" }
+  "the final, game {at - cup.rounds_before_final + 1}"
 }
 
 fn arena_spot(place: Int, matches: Int) -> Spot {

@@ -1,6 +1,7 @@
 import ../rules/balance { mind_the_jars, mind_the_playground }
 import ../rules/child { Pastime }
 import ../rules/game { Game }
+import ../rules/helpers { game_before_a_final, give }
 import ../rules/shop { Sponsorship }
 import ./scene { has_room_for_everyone }
 
@@ -39,6 +40,42 @@ test "the captions give the takings, and name each round of a tournament" {
   expect captions[0] == "The shop opens: 49 marbles sold, for $4.08"
   expect captions[5..8]
     == ["Open Cup: the first round", "Open Cup: the semifinals", "Open Cup: the final"]
+}
+
+fn cup_scenes(take game: Game) -> List<Scene> {
+  before = game.school
+  scenes(before, game.play_week()).filter(scene => scene.has_bunting)
+}
+
+test "with eight entrants, the final's three games follow the semifinals" {
+  var game = game_before_a_final(0, 12)
+  for seat in 2..8 { give(edit game.school, seat, :clay, 12) }
+  shown = cup_scenes(game)
+  expect shown.map(scene => (scene.caption, scene.rings.size)) == [
+    ("Open Cup: the first round", 4),
+    ("Open Cup: the semifinals", 2),
+    ("Open Cup: the final, game 1", 1),
+    ("Open Cup: the final, game 2", 1),
+    ("Open Cup: the final, game 3", 1),
+    ("Child 4 wins the Open Cup!", 0),
+  ]
+}
+
+test "with two entrants the cup begins at game 1, and each game shows its own pouches and stake" {
+  shown = cup_scenes(game_before_a_final(2, 12))
+  expect shown[0].caption == "Open Cup: the final, game 1"
+  expect shown.map(scene => scene.pouches[1].total()) == [12, 16, 10, 15]
+  expect shown[0].actors[1].bubble == :words("+4") and shown[1].actors[0].bubble == :words("+6")
+  expect shown[2].actors[1].bubble == :words("+4")
+}
+
+test "a finalist's refusal is shown in place of the game that they refuse" {
+  var game = game_before_a_final(0, 12)
+  for _ in 0..2 { game.school.children[1].note_defeat(0) }
+  shown = cup_scenes(game)
+  expect shown.map(scene => scene.caption)
+    == ["Open Cup: the final, game 1", "Open Cup: the final, game 2", "Ada wins the Open Cup!"]
+  expect shown[1].actors[1].bubble == :words("No way!") and shown[1].tosses.is_empty()
 }
 
 type Headcount = Int where 0 <= it <= 60
