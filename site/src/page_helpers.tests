@@ -28,3 +28,12 @@ pub fn captions_shown(tab: BrowserTab) -> List<Text> {
 
   captions
 }
+
+pub fn tab_to(tab: BrowserTab, target: Str) {
+  for _ in 0..100 {
+    if tab.is_focused(target) { return }
+    tab.press("tab")
+  }
+
+  panic("the keyboard can't reach {target}")
+}

@@ -71,6 +71,7 @@ view Poster(plan: Sponsorship) {
     <MarbleIcon kind={plan.prize}/>
     <p id="poster">
       <strong>{plan.cup.label}</strong> " this week. The prize: one {plan.prize.label}."
+      if plan.is_best_of_three { " The final is the best of three." }
     </p>
     <button class="small" on.click={state.decide(:call_off_tournament)}>"Call it off"</button>
   </div>
@@ -79,6 +80,7 @@ view Poster(plan: Sponsorship) {
 view SponsorForm() {
   var cup = Cup.open
   var chosen_prize: Kind? = none
+  var is_best_of_three = false
 
   // Until the shopkeeper chooses, the prize is the best marble in stock. It's never an edition, so
   // that none is given away by accident.
@@ -86,6 +88,7 @@ view SponsorForm() {
   live prize = @chosen_prize
     else @ordinary_kinds.max_by(kind => state.game.school.going_rate(kind))
     else Kind.clay
+  live plan = Sponsorship { cup: @cup, prize: @prize, is_best_of_three: @is_best_of_three }
 
   <div class="line">
     <select aria-label="Tournament" value={edit @cup}>
@@ -99,6 +102,7 @@ view SponsorForm() {
       on.pick={@chosen_prize = value}
     />
   </div>
+  <label><input type="checkbox" checked={edit @is_best_of_three}/>"Best-of-three final"</label>
   <p id="entrants" class="outcome">
     "Likely entrants: {names_of(entrants(state.game.school, @cup))}."
   </p>
@@ -106,7 +110,7 @@ view SponsorForm() {
     <button
       class="primary"
       disabled={not state.game.shop.can_sponsor(state.game.school.marbles, @prize)}
-      on.click={state.decide(:sponsor(Sponsorship { cup: @cup, prize: @prize }))}
+      on.click={state.decide(:sponsor(@plan))}
     >
       "Sponsor it for {money(tournament_fee)}"
     </button>

@@ -1,11 +1,12 @@
 import test_tabs { BrowserTab, css }
-import ../page_helpers { open_game, stored_game, text_of }
+import ../page_helpers { captions_shown, open_game, tab_to, text_of }
 import ../rules/game { Game }
-import ../rules/helpers { game_with_editions }
+import ../rules/helpers { game_before_a_final, game_with_editions }
 
 with test_tabs
 
 const sponsor_it = "Sponsor it for 75¢"
+const best_of_three = "Best-of-three final"
 
 fn open_playground(game: Game) -> BrowserTab {
   tab = open_game(game)
@@ -32,4 +33,56 @@ test "with only an edition in stock, the prize starts as Clay, whose jar is empt
   tab = open_playground(game_with_editions(:moonstone, 1))
   expect tab.value("Prize") == "clay"
   expect tab.is_visible("That jar is empty.") and tab.is_disabled(sponsor_it)
+}
+
+test "the keyboard alone sponsors a best-of-three final, which outlasts a reload and can be called off" {
+  set_time_limit(120s)
+  tab = open_game(Game(1))
+  tab_to(tab, "Jars")
+  for _ in 0..2 { tab.press("right") }
+  tab_to(tab, best_of_three)
+  expect not tab.is_checked(best_of_three) and text_of(tab, "#till") == "$5.00"
+  tab.press("space")
+  tab_to(tab, sponsor_it)
+  tab.press("enter")
+  poster = "Open Cup this week. The prize: one Cat's Eye. The final is the best of three."
+  expect text_of(tab, "#poster") == poster and text_of(tab, "#till") == "$4.25"
+  tab.reload()
+  tab.click("Playground")
+  expect text_of(tab, "#poster") == poster and text_of(tab, "#till") == "$4.25"
+  tab.click("Call it off")
+  expect text_of(tab, "#till") == "$5.00" and not tab.is_checked(best_of_three)
+}
+
+test "the box decides the final of either cup, and can be unticked again" {
+  cup = each(Cup.all)
+  (clicks, stages) = each((1, "the final, game 1 | the final, game 2"), (2, "the final"))
+  tab = open_playground(game_before_a_final(0, 12))
+  tab.click("Call it off")
+  tab.type("Tournament", cup.label)
+  for _ in 0..clicks { tab.click(best_of_three) }
+  tab.click(sponsor_it)
+  tab.click("Watch")
+  tab.click("Ring the bell")
+  expect captions_shown(tab).filter_map(it => it.strip_prefix("{cup.label}: ")).join(" | ")
+    == stages
+}
+
+test "nothing in the form or the poster is cut off, on a laptop or a phone" {
+  set_time_limit(120s)
+  var game = game_with_editions(:phoenix, 1)
+  game.school.marbles.deliver(:dragon, 1)
+  tab = open_playground(game)
+  for width in [1366, 390] {
+    tab.resize(width, 768)
+    tab.type("Tournament", "Beginners' Cup")
+    tab.click(best_of_three)
+    for button in [sponsor_it, "Call it off"] {
+      for part in ["html", ".counter", ".tournament"] {
+        expect not tab.overflows_horizontally(css(part))
+      }
+
+      tab.click(button)
+    }
+  }
 }

@@ -1,5 +1,5 @@
 import test_tabs { BrowserTab, css, wait }
-import ../page_helpers { open_game, stored_game, text_of }
+import ../page_helpers { open_game, stored_game, tab_to, text_of }
 import ../rules/child { Nature }
 import ../rules/game { Game }
 import ../rules/helpers {
@@ -33,15 +33,6 @@ fn game_of_three(seed: Int) -> Game {
 
 // With this seed it rains, and Ada and Bea play on Monday and swap on Tuesday.
 const rainy_seed = 667
-
-fn tab_to(tab: BrowserTab, target: Str) {
-  for _ in 0..100 {
-    if tab.is_focused(target) { return }
-    tab.press("tab")
-  }
-
-  panic("the keyboard can't reach {target}")
-}
 
 // Opens a card from the roll by the keyboard, and reads its games.
 fn games_on_card(tab: BrowserTab, name: Str) -> Text {

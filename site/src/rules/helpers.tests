@@ -98,6 +98,7 @@ pub fn game_before_a_final(seed: Int, beas_clay: Size, cup: Cup = :open) -> Game
     give(edit game.school, seat, :clay, clay)
   }
 
+  game.shop.premises = :parlor
   game.school.marbles.deliver(:galaxy, 1)
   plan = Sponsorship { cup, prize: :galaxy, is_best_of_three: true }
   game.shop.sponsor(game.school.marbles, plan)
