@@ -139,13 +139,13 @@ fn play_final(
 ) -> (List<Recess>, Seat) {
   var games = List<Recess>()
   loop {
-    var field: List<Seat> = [a, b]
-    game = play_round(edit school, edit field, edit rng)
+    var game = Recess.begin(school)
+    winner = play_pair(edit school, a, b, edit game, edit rng)
 
     // A finalist who refuses the other, or has nothing left to stake, can't play on.
     has_dropped_out = not game.refusals.is_empty() or game.bouts.any(bout => bout.is_last_marble)
     games.push(game)
-    if has_dropped_out or games_won(games, field[0]) == wins_needed { return (games, field[0]) }
+    if has_dropped_out or games_won(games, winner) == wins_needed { return (games, winner) }
   }
 }
 
@@ -197,19 +197,24 @@ fn play_round(edit school: School, edit field: List<Seat>, edit rng: Rng) -> Rec
           + field[2 * pair + 2..].count_of(seat)
     }
 
-    if keeps.play(edit school, a, b, edit rng) is some(bout) {
-      survivors.push(bout.winner)
-      round.bouts.push(bout)
-    } else {
-      // Even a prize won't make a child play someone whom they refuse, so they drop out.
-      (asker, refuser) = if school.children[a].refuses(b) { (b, a) } else { (a, b) }
-      survivors.push(asker)
-      round.refusals.push(Refusal { asker, refuser })
-    }
+    survivors.push(play_pair(edit school, a, b, edit round, edit rng))
   }
 
   // An odd one out goes through without playing.
   survivors.extend(field[2 * pairs..])
   field = survivors
   round
+}
+
+// Adds the pair's game or refusal to the round, and returns the one who comes out on top.
+fn play_pair(edit school: School, a: Seat, b: Seat, edit round: Recess, edit rng: Rng) -> Seat {
+  if keeps.play(edit school, a, b, edit rng) is some(bout) {
+    round.bouts.push(bout)
+    return bout.winner
+  }
+
+  // Even a prize won't make a child play someone whom they refuse, so they drop out.
+  (asker, refuser) = if school.children[a].refuses(b) { (b, a) } else { (a, b) }
+  round.refusals.push(Refusal { asker, refuser })
+  asker
 }
