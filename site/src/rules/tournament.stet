@@ -1,6 +1,6 @@
 // A sponsored knockout in the big chalk ring. Its games are for keeps, like any others.
 import random { Rng }
-import ./keeps { only_transfers }
+import ./keeps { Bout, only_transfers }
 import ./kinds { Tally }
 import ./marbles { Seat, passed }
 import ./recess { Recess, Refusal, bouts_in }
@@ -26,6 +26,8 @@ pub data Tournament {
 pub fn Tournament.final(self) -> [Recess] { @rounds[@rounds_before_final..] }
 
 pub fn games_won(rounds: [Recess], seat: Seat) -> Int {
+  claim result == wins_in(rounds, seat)
+
   rounds.sum(round => round.bouts.count(bout => bout.winner == seat))
 }
 
@@ -58,6 +60,62 @@ spec fn can_all_stake(seats: [Seat], school: School) -> Bool {
 
 spec fn knockouts_in(rounds: [Recess], seat: Seat) -> Int {
   rounds.sum(round => knockouts(round, seat))
+}
+
+// Whether these games, one after another, have each moved their own stake and nothing else.
+spec fn are_played_in_turn(games: [Recess], before: School, after: School) -> Bool {
+  last = games.last() else return identical(before, after)
+  any between: School {
+    are_played_in_turn(games[..games.size - 1], before, between)
+      and moves_just_its_stake(last, between, after)
+  }
+}
+
+// The stake is a third of the smaller pouch as it then is, rounded up, and at most ten.
+spec fn moves_just_its_stake(game: Recess, before: School, after: School) -> Bool {
+  game.bouts.size + game.refusals.size == 1
+    and only_transfers(before, after, game.bouts, [])
+    and every bout in game.bouts {
+      smaller_pouch =
+        min(before.marbles.held_by(:child(bout.winner)), before.marbles.held_by(:child(bout.loser)))
+      bout.marbles_won == min(10, (smaller_pouch + 2) / 3)
+    }
+}
+
+spec fn wins_in(games: [Recess], seat: Seat) -> Int {
+  bouts_in(games).count(bout => bout.winner == seat)
+}
+
+spec fn are_between(bouts: [Bout], a: Seat, b: Seat) -> Bool {
+  every bout in bouts {
+    (bout.winner, bout.loser) == (a, b) or (bout.winner, bout.loser) == (b, a)
+  }
+}
+
+spec fn leaves_both_in(game: Recess) -> Bool {
+  game.refusals.is_empty() and every bout in game.bouts { not bout.is_last_marble }
+}
+
+// Whether the two played each other until the champion had the wins, unless the runner-up ran out
+// of marbles or refused to go on.
+spec fn settles(
+  games: [Recess],
+  champion: Seat,
+  runner_up: Seat,
+  wins_needed: Int,
+  after: School,
+) -> Bool {
+  last = games.last() else return false
+  earlier = games[..games.size - 1]
+  are_between(bouts_in(games), champion, runner_up)
+    and (every game in earlier { leaves_both_in(game) })
+    and wins_in(earlier, champion) < wins_needed
+    and wins_in(games, runner_up) < wins_needed
+    and knockouts(last, runner_up) == 1
+    and knockouts(last, champion) == 0
+    and (wins_in(games, champion) == wins_needed
+      or after.marbles.held_by(:child(runner_up)) == 0
+      or last.refusals == [Refusal { asker: champion, refuser: runner_up }])
 }
 
 // The Open Cup draws the best shots who have a marble, and the Beginners' Cup the worst.
@@ -101,6 +159,26 @@ pub fn hold(
       }
   }
 
+  claim if result is some(cup) {
+    wins = if plan.is_best_of_three { 2 } else { 1 }
+    settles(cup.rounds[cup.rounds_before_final..], cup.champion, cup.runner_up, wins, school)
+  }
+
+  // Between the earlier rounds and the prize, each game of the final moves just its stake.
+  claim if result is some(cup) {
+    any start: School, end: School {
+      only_transfers(old school, start, bouts_in(cup.rounds[..cup.rounds_before_final]), [])
+        and are_played_in_turn(cup.rounds[cup.rounds_before_final..], start, end)
+        and passed(end.marbles, school.marbles, 1, plan.prize, :shop, :child(cup.champion))
+    }
+  }
+
+  // However a final ends, the prize never goes to the one who was behind.
+  claim if result is some(cup) {
+    games = cup.rounds[cup.rounds_before_final..]
+    wins_in(games, cup.champion) >= wins_in(games, cup.runner_up)
+  }
+
   prize = try school.marbles.find(:shop, plan.prize)
   var field = entrants(school, plan.cup), rounds = List<Recess>()
   if field.size < 2 { return none }
@@ -108,7 +186,8 @@ pub fn hold(
   rng.shuffle(edit field)
   while field.size > 2 {
     invariant only_transfers(old school, school, bouts_in(rounds), [])
-    invariant can_all_stake(field, school)
+    invariant can_all_stake(field, school) and field.size >= 2
+    invariant every round in rounds { are_grudges(round.refusals, school) }
     invariant every seat: Seat {
       field.count_of(seat) + knockouts_in(rounds, seat) == entered.count_of(seat)
     }
@@ -118,8 +197,15 @@ pub fn hold(
 
   rounds_before_final = rounds.size
   wins_needed = if plan.is_best_of_three { 2 } else { 1 }
+  spec earlier = rounds
+  spec before_final = school
   (final, champion) = play_final(edit school, field[0], field[1], wins_needed, edit rng)
-  rounds.append(final)
+  proof transfers_add_up(old school, before_final, school, bouts_in(rounds), bouts_in(final))
+  rounds.extend(final)
+  prove bouts_in(rounds) == bouts_in(earlier) + bouts_in(final)
+  prove only_transfers(old school, school, bouts_in(rounds), [])
+  prove identical(rounds[..rounds_before_final], earlier)
+    and identical(rounds[rounds_before_final..], final)
   runner_up = if champion == field[0] { field[1] } else { field[0] }
 
   spec played = school
@@ -137,16 +223,92 @@ fn play_final(
   wins_needed: Int,
   edit rng: Rng,
 ) -> (List<Recess>, Seat) {
+  proved require a != b and can_all_stake([a, b], school) and 1 <= wins_needed <= 2
+
+  spec runner_up = if result.1 == a { b } else { a }
+  claim result.1 == a or result.1 == b
+  claim only_transfers(old school, school, bouts_in(result.0), [])
+  claim are_played_in_turn(result.0, old school, school)
+  claim every game in result.0 { are_grudges(game.refusals, school) }
+  claim settles(result.0, result.1, runner_up, wins_needed, school)
+  claim wins_in(result.0, result.1) >= wins_in(result.0, runner_up)
+
   var games = List<Recess>()
   loop {
-    var game = Recess.begin(school)
-    winner = play_pair(edit school, a, b, edit game, edit rng)
+    invariant only_transfers(old school, school, bouts_in(games), [])
+    invariant are_played_in_turn(games, old school, school)
+    invariant can_all_stake([a, b], school)
+    invariant are_between(bouts_in(games), a, b)
+    invariant every earlier in games { leaves_both_in(earlier) }
+    invariant wins_in(games, a) < wins_needed and wins_in(games, b) < wins_needed
+    invariant not school.children[a].refuses(b) or wins_in(games, a) <= wins_in(games, b)
+    invariant not school.children[b].refuses(a) or wins_in(games, b) <= wins_in(games, a)
+
+    spec between = school
+    (game, winner) = play_final_game(edit school, a, b, edit rng)
+    proof one_more_game(games, game, old school, between, school)
 
     // A finalist who refuses the other, or has nothing left to stake, can't play on.
     has_dropped_out = not game.refusals.is_empty() or game.bouts.any(bout => bout.is_last_marble)
     games.push(game)
     if has_dropped_out or games_won(games, winner) == wins_needed { return (games, winner) }
   }
+}
+
+fn play_final_game(edit school: School, a: Seat, b: Seat, edit rng: Rng) -> (Recess, Seat) {
+  proved require a != b and can_all_stake([a, b], school)
+
+  spec loser = if result.1 == a { b } else { a }
+  claim result.1 == a or result.1 == b
+  claim moves_just_its_stake(result.0, old school, school)
+  claim if result.0.bouts.first() is some(bout) {
+    (bout.winner, bout.loser) == (result.1, loser)
+      and bout.is_last_marble == (school.marbles.held_by(:child(loser)) == 0)
+      and school.marbles.held_by(:child(result.1)) > 0
+      and not school.children[result.1].refuses(loser)
+  } else {
+    result.0.refusals == [Refusal { asker: result.1, refuser: loser }]
+      and school.children[loser].refuses(result.1)
+      and identical(school, old school)
+  }
+
+  var game = Recess.begin(school)
+  winner = play_pair(edit school, a, b, edit game, edit rng)
+  (game, winner)
+}
+
+proof fn one_more_game(
+  games: [Recess],
+  game: Recess,
+  before: School,
+  between: School,
+  after: School,
+) {
+  require only_transfers(before, between, bouts_in(games), [])
+  require are_played_in_turn(games, before, between), moves_just_its_stake(game, between, after)
+
+  claim only_transfers(before, after, bouts_in(games + [game]), [])
+  claim are_played_in_turn(games + [game], before, after)
+  claim every seat: Seat {
+    wins_in(games + [game], seat)
+      == wins_in(games, seat) + game.bouts.count(bout => bout.winner == seat)
+  }
+
+  prove bouts_in(games + [game]) == bouts_in(games) + game.bouts
+  prove identical((games + [game])[..games.size], games)
+  proof transfers_add_up(before, between, after, bouts_in(games), game.bouts)
+}
+
+proof fn transfers_add_up(
+  before: School,
+  between: School,
+  after: School,
+  first: [Bout],
+  second: [Bout],
+) {
+  require only_transfers(before, between, first, []), only_transfers(between, after, second, [])
+
+  claim only_transfers(before, after, first + second, [])
 }
 
 // Everyone comes to watch, even from the jump ropes, and a rare prize is what they come for. The
@@ -171,7 +333,7 @@ fn play_round(edit school: School, edit field: List<Seat>, edit rng: Rng) -> Rec
   proved require can_all_stake(field, school)
   proved require every seat: Seat { field.count_of(seat) <= 1 }
 
-  claim can_all_stake(field, school)
+  claim can_all_stake(field, school) and field.size == (old field.size + 1) / 2
   claim only_transfers(old school, school, result.bouts, []) and result.swaps.is_empty()
   claim are_grudges(result.refusals, school)
   claim every seat: Seat {
