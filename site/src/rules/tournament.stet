@@ -295,7 +295,6 @@ proof fn one_more_game(
   }
 
   prove bouts_in(games + [game]) == bouts_in(games) + game.bouts
-  prove identical((games + [game])[..games.size], games)
   proof transfers_add_up(before, between, after, bouts_in(games), game.bouts)
 }
 
