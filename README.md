@@ -121,13 +121,18 @@ comes in and what they choose are only tested.
 - A swap moves one marble of each agreed kind, and no other.
 - In a recess or a round, a marble leaves only a child who lost or swapped, and goes only to one who won or
   swapped.
-- A tournament's prize goes from the shop to the one entrant who was never knocked out, and a child is
-  knocked out only by losing, or by refusing someone who has beaten them three times.
+- A cup that's held has one champion, who gets one prize from the shop. The finalists are the two entrants who
+  weren't knocked out earlier, by losing or by refusing someone who has beaten them three times.
+- A final stops just when one has won the games that it needs, one or two, or when the other has lost their
+  last marble or refuses after three defeats. That makes the champion, who never has fewer wins in it.
+- Each game of a final moves just its stake, worked out from the pouches as they then are, from its loser to
+  its winner.
 - Over a whole week, the size of each pouch changes by just what's on record.
 
 Over a recess or a week, those proofs count marbles and don't follow each kind. A test does, against a plain
-model. Who meets whom, who enters a tournament, who wins, which kinds are staked, and that a swap is found
-when there is one, are only tested.
+model. Who meets whom, who enters a tournament, who wins a game, which kinds are staked, and that a swap is
+found when there is one, are only tested. So is that a longer final leaves the earlier rounds and the stir as
+they were.
 
 **Children value each kind by how rarely they have seen it.** It's proved that worth depends on sightings
 alone, that a kind which a child has seen less of is never worth less to them, and that one they haven't
@@ -197,9 +202,9 @@ that "Start over" needs a yes first, and that "Try again" leaves a shop that's o
   play could have led to it, so a player who edits it can cheat, or overflow a sum.
 - That each control on the page makes the decision that it names is only tested, and so is which jars are
   topped up after a week.
-- All that the page shows is only tested, with the lists of games and the bubbles' places, and so are keenness
-  and the game's balance. Whole games are played by a shopkeeper who only sells, and loses, and by one who
-  looks after the playground, and wins.
+- All that the page shows is only tested, with the lists of games, a final's score and the bubbles' places,
+  and so are keenness and the game's balance. Whole games are played by a shopkeeper who only sells, and loses,
+  and by one who looks after the playground, and wins.
 
 ## Where the brief was silent
 
