@@ -93,118 +93,151 @@ sponsored in an old save. The earlier rounds and the byes are the same either wa
 
 ## The rules that it keeps
 
-A week keeps a record of its sales, buybacks, bags, games, swaps and prize. What's proved of a whole week
-is in site/src/rules/accounts.stet, and compares the game before and after with that record.
+Under each rule, the list is what's proved, and any line after it says which part is only tested. The gaps that
+the rules share are at the end. "On record" means in the record that a week keeps of its sales, buybacks, bags,
+games, swaps and prize. The claims about a whole week are in site/src/rules/accounts.stet.
 
-**Every marble has exactly one owner.** Each is an entry in one register, with one owner. It's proved that
-the serial numbers always rise, so no marble is listed twice, and that the pouches and the shop's marbles
-are counted rightly from there. It's also proved that a tournament is sponsored only for a prize that the
-shop has, and that the counter neither sells that prize nor puts it in a bag.
+**Every marble has exactly one owner.**
 
-**The shop is the only source of new marbles.** It's proved that any marble which is new after a week or a
-decision belongs to the shop, and that the shop has paid its cost. It's also proved that no marble goes
-missing except in summer, and that a summer takes just the sixth grade's. The marbles that a new game
-begins with, in the jars and the pouches, are outside these proofs.
+- Each is listed once in one register, with one owner, and the pouches and jars are counted rightly from there.
 
-**The counter moves just the marbles that it names.** It's proved that a sale, a buyback or a bag moves the
-kind and number on record between the shop and that child, and no others. It's proved that bags are of the
-chosen kind, and go only to children who have no marbles, one each. Such a child is passed over only when the
-week's bags or their jar have run out, and never for one in a higher grade, or in theirs with more losses. Who
-comes in and what they choose are only tested.
+**The shop is the only source of new marbles.**
 
-**Games only transfer marbles.** It's proved that:
+- Once a game has begun, any new marble goes to the shop, which pays its cost.
+- No marble leaves the game except in summer, and a summer takes just the sixth grade's.
 
-- No game, swap, recess or tournament round makes or loses a marble, changes its kind, takes one from the
-  shop or touches a purse.
-- Two children who meet for a game do play, if both have marbles and neither refuses. The stake goes from
-  the loser to the winner, and is a third of the smaller pouch, rounded up, and at most ten.
+**The counter moves just the marbles that it names.**
+
+- A sale, a buyback or a bag moves the kind and number on record between the shop and that child, and no others.
+- Bags are of the chosen kind, and go only to children who have no marbles, one each.
+- Such a child goes without only when the bags or their jar have run out. The lowest grade comes first, and
+  within a grade, the fewest losses.
+- A cup is sponsored only for a prize that the shop has, and sales and bags always leave one of that kind for it.
+
+Who comes in, and what they choose, are only tested.
+
+**Games only transfer marbles.**
+
+- No game or swap makes or loses a marble, changes its kind, takes one from the shop or touches a purse.
+- Two children who meet for a game do play, if both have marbles and neither refuses.
+- The stake goes from the loser to the winner. It's a third of the smaller pouch, rounded up, and at most ten.
 - A swap moves one marble of each agreed kind, and no other.
 - In a recess or a round, a marble leaves only a child who lost or swapped, and goes only to one who won or
   swapped.
-- A cup that's held has one champion, who gets one prize from the shop. The finalists are the two entrants who
-  weren't knocked out earlier, by losing or by refusing someone who has beaten them three times.
-- A final stops just when one has won the games that it needs, one or two, or when the other has lost their
-  last marble or refuses after three defeats. That makes the champion, who never has fewer wins in it.
-- Each game of a final moves just its stake, worked out from the pouches as they then are, from its loser to
-  its winner.
-- Over a whole week, the size of each pouch changes by just what's on record.
+- Over a week, the size of each pouch changes by just what's on record, unless its child leaves.
 
-Over a recess or a week, those proofs count marbles and don't follow each kind. A test does, against a plain
-model. Who meets whom, who enters a tournament, who wins a game, which kinds are staked, and that a swap is
-found when there is one, are only tested. So is that a longer final leaves the earlier rounds and the stir as
-they were.
+Who meets whom, who wins, which kinds are staked, and that a swap is found when there is one, are only tested.
+So is how many of each kind a pouch has after a whole recess or week.
 
-**Children value each kind by how rarely they have seen it.** It's proved that worth depends on sightings
-alone, that a kind which a child has seen less of is never worth less to them, and that one they haven't
-seen is worth more than one they have. It's also proved that a sale is at the jar's price and no more than
-the buyer's valuation, that a buyback is at the shop's offer and no less than the seller's, and that a swap
-happens only if both children value what they get above what they give. It's proved that each marble which
-a child gains at the counter, bought or in a bag, counts as a sighting. The exact figures, the other
-sightings and how they fade are only tested.
+**A cup that's held has one champion, who gets one prize.**
 
-**Children never spend beyond their pocket money.** It's proved that a purse is never below nothing, and
-that in a week no child spends more than they brought to school. That's all of their savings, as much of the
-allowance as fits under the cap, and one more allowance if the grandparents visit. It's proved that each purse
-ends the week with just that, less its purchases and plus its buybacks, so that nothing but a purchase lowers
-it, and that a newcomer's is empty. The till is accounted for in the same way. The size of an allowance, and
-which weeks have a visit, are only tested.
+- The finalists are the two entrants who weren't knocked out earlier, by losing or by refusing someone who has
+  beaten them three times.
+- The champion is the first finalist to win a game, or two in a best of three. A final ends sooner just when a
+  finalist loses their last marble, or refuses after three defeats, and then the other is the champion.
+- The champion never has fewer wins in the final than the runner-up, but after a refusal may have no more.
+- Each game of a final moves just its stake, worked out afresh from the pouches, from its loser to its winner.
+- The champion gets one marble of the prize's kind from the shop.
+- If a sponsored cup isn't held, its fee comes back.
 
-**The receipt adds up.** It's proved that its total is the change in the till since the week before ended, or
-the shop opened, whatever was decided in between. That leaves out the first receipt after an early save, as
-above. Which line each sum goes on, and that the spending so far survives a reload, are only tested.
+That a sponsored cup is held at all, and who enters it, are only tested. So is that a longer final leaves the
+earlier rounds and the stir as they were.
 
-**Children refuse opponents who have beaten them too often.** It's proved that a child refuses exactly
-those against whom they count three defeats, and that there's no game, at recess or in a tournament,
-if either child refuses. Over a whole week, it's proved that each game adds one to the loser's count, that
-no count passes three, and that only a summer lowers one. A summer forgives each rival one defeat, and
-clears the counts of those who leave and against them.
+**Children value each kind by how rarely they have seen it.**
 
-**Children who lose everything take up jump rope.** It's proved that the school counts a child as jumping
-rope exactly when the register has no marble of theirs. When a child is bored is only tested.
+- What a kind is worth to a child depends only on how many they've seen. One that they've seen less of is never
+  worth less, and one that they haven't seen is worth more than one that they have.
+- A sale is at the jar's price, and never for more than the marble is worth to the buyer.
+- A buyback is at the shop's offer, and never for less than the marble is worth to the seller.
+- A swap happens only if both children value what they get above what they give.
+- A child counts each marble that they buy, or get in a bag, as seen.
 
-**A decision that the shop can afford does just what was asked.** It's proved that a price, an offer, "Keep
-stocked", the number of bags and their kind each become what was chosen, and that nothing else changes, except
-that asking to keep an edition stocked or put it in bags does nothing. It's proved that an order brings one
-box of that kind if there's a jar for it, that a move goes to the next premises, that a tournament is the one
-that was chosen if its prize is in stock and no other is on, and that one which is called off is gone.
+The exact figures, what else a child sees and how they forget it are only tested.
 
-**Only 24 of an edition are ever made.** It's proved that each of its numbers from 1 to 24 is always in exactly
-one place, which is the shop, one pouch or the list of those gone with a leaver, that it has no other marbles,
-and that it has none before it's commissioned. It's proved that no week or decision changes a marble's number,
-or an entry on that list. It's proved that a commission goes through exactly when the edition is next, there has
-been none that year, and the shop has the premises and the money, and that it brings 24 at 60¢ with no offer.
-It's proved that the register, asked for one of an owner's, picks their lowest number. That each sale, stake,
-swap, buyback and prize moves that one, and that the list names the right leaver, are only tested.
+**Children never spend beyond their pocket money.**
 
-**An edition is a Classic exactly when it has had its good weeks, and stays one.** It's proved that a week adds
-one good week just when it ends, after any summer, with at least 14 owners and a worth in the yard of 35¢ or
-more, and that no decision adds or removes one. It's proved that an edition is a Classic exactly when it has as
-many as the table asks, that no week or decision undoes that, and that any other is Lost exactly when fewer than
-14 remain. Working out the yard's worth from the children's is only tested, and so are the rosettes, and which
-dialogs fall due in what order.
+- A purse is never below nothing, and no child spends more in a week than they brought to school.
+- They bring their savings, as much of their allowance as fits under the cap, and one more allowance if the
+  grandparents visit.
+- They end the week with just that, less what they bought and plus what they sold back. A newcomer's purse is empty.
 
-It's also proved that nothing the shopkeeper decides between weeks takes the till into debt, or changes a
-child or a marble that already exists, and that a decision moves money only for a box, a tournament's fee, an
-edition or new premises. The shop moves only when that's what was decided, and a week leaves its prices and
-standing orders alone. It's proved that the shop closes after three weeks in a row in debt, or three with
-fewer than eight playing, that no decision puts that off, and that no week is played afterward. It's proved
-that "Start over" needs a yes first, and that "Try again" leaves a shop that's open alone.
+The size of an allowance, and which weeks have a visit, are only tested.
+
+**The till and the receipt add up.**
+
+- In a week, the till gains just the sales and any refunded fee, and loses just the buybacks, the rent and the
+  restocking.
+- Between weeks, it changes only for a box, a cup's fee, an edition or new premises. No decision takes it into debt.
+- The receipt's total is the change in the till since the week before ended, or the shop opened. The exception is
+  the first receipt after a save from before it had boxes and moves, which leaves out those already paid for.
+
+Which line each sum goes on, and which jars are topped up, are only tested.
+
+**Children refuse opponents who have beaten them too often.**
+
+- A child refuses exactly those against whom they count three defeats.
+- There's no game, at recess or in a cup, if either child refuses.
+- Each game adds one to the loser's count against the winner, and no count passes three.
+- Only a summer lowers a count. It forgives each rival one defeat, and clears all counts to do with a leaver.
+
+**Children who lose everything take up jump rope.**
+
+- A child counts as jumping rope exactly when they have no marbles.
+
+Whether one who has marbles is playing or bored is only tested.
+
+**A decision that the shop can afford does just what was asked.**
+
+- A price, an offer, "Keep stocked", the number of bags and their kind each become what was chosen, and nothing
+  else changes. Asking to keep an edition stocked, or put it in bags, does nothing.
+- An order brings one box of that kind, if there's a jar for it.
+- The shop moves only when you decide to, and then to the next premises.
+- A cup is sponsored just as it was chosen, if its prize is in stock and no other is on. One that's called off is gone.
+- No decision changes a child, or a marble that already exists, and no week changes a price or a standing order.
+
+**Only 24 of an edition are ever made.**
+
+- There are none before it's commissioned. After that, each number from 1 to 24 is always in exactly one place:
+  the shop, one pouch, or gone with a leaver. There are no others.
+- A marble keeps its number, and one that's gone stays gone, with the same leaver's name.
+- A commission goes through exactly when the edition is next, there has been none that year, and the shop has
+  the premises and the money. It brings 24 at 60¢, with no offer.
+- Looking up an owner's marble of an edition finds their lowest number.
+
+That each sale, stake, swap, buyback and prize moves that lowest number is only tested, and so is that the right
+leaver is named.
+
+**An edition is a Classic exactly when it has had its good weeks, and stays one.**
+
+- A week is a good one exactly when it ends, after any summer, with at least 14 owners and a worth in the yard of
+  35¢ or more. No decision adds a good week or takes one away.
+- An edition is a Classic exactly when it has as many as the table asks, and nothing undoes that.
+- Any other is Lost exactly when fewer than 14 remain.
+
+Working out the yard's worth from the children's is only tested.
+
+**A shop ends only when it closes, or you say so.**
+
+- It closes exactly after three weeks in a row in debt, or three with fewer than eight playing. No decision puts
+  that off, and no week is played afterward.
+- "Start over" needs a yes first, and "Try again" leaves a shop that's open alone.
 
 ### Where the proofs stop
 
-- They're about calls that return. That a week never panics is only tested, with generated decisions.
-- They reach as far as the saved game's methods, in saved.stet, and nothing else can change a part of it.
-  The compiler also checks, by the claims in app.stet, that no handler calls the rules out of turn or makes a
-  new game unasked. state.stet could still put back a whole save from earlier, and that it doesn't is only
-  tested.
-- A save is checked at run time, as it's read, for its serial numbers, purses, counts of defeats, the
-  tournament's prize, the ledger's rows, the bags' kind and the editions' numbers. Nothing checks that honest
-  play could have led to it, so a player who edits it can cheat, or overflow a sum.
-- That each control on the page makes the decision that it names is only tested, and so is which jars are
-  topped up after a week.
-- All that the page shows is only tested, with the lists of games, a final's score and the bubbles' places,
-  and so are keenness and the game's balance. Whole games are played by a shopkeeper who only sells, and loses,
-  and by one who looks after the playground, and wins.
+- **The page.** All that it shows is only tested, including the gossip, the lists of games, a final's score, the
+  rosettes and the order of the dialogs. So is that each control makes the decision that it names. It's proved
+  that the page can't move a marble, or change a purse or a grudge, except by a decision, a week, a new game or
+  loading a save.
+- **Saving.** That a reload or a second tab brings back the latest game, that old saves open, and that the page
+  never puts an earlier save back, are only tested.
+- **Edited saves.** A save is checked each time that it's read, for a marble listed twice, a purse below nothing,
+  a count of defeats above three, a missing prize, a short row in the ledger, an edition in the bags and the
+  editions' numbers. Nothing checks that honest play led to it, so a player who edits it can cheat, or overflow a sum.
+- **Wins and losses.** A child's totals are only tested, including the losses that decide who gets a bag first.
+- **Crashes.** The proofs are about weeks and decisions that finish. That none crashes is only tested, with
+  generated decisions.
+- **Balance.** Keenness and the game's balance are only tested. Whole games are played by a shopkeeper who only
+  sells, and loses, and by one who looks after the playground, and wins.
 
 ## Where the brief was silent
 
