@@ -34,3 +34,35 @@
    Peppermint, tick "Best-of-three final", and go to Jars because "That jar is empty." When you come back, it's
    the Open Cup with the box unticked.
 5. **At 320 pixels wide,** the top bar runs off the right edge, and the page scrolls sideways. It fits at 390.
+
+## 2027-01-09, at ac81f27
+
+**No bug found.** This review looked where the one above didn't, and its five questions are still open.
+
+### What I tried
+
+- The built page in Chromium, with real mouse and key events: the help, a card or "Start over?" left open as
+  summer falls due, a typed price followed by a click elsewhere, and sorting and searching the roll.
+- Every tab of a ninth-year emporium at nineteen sizes from 360 to 2560 pixels wide, with a phone on its side among
+  them. None scrolls the page sideways. I also tried reduced motion and forced colors.
+- Going Back to a page after another tab had played on, which catches up, and a browser that blocks storage, which
+  the page reports.
+- Four games of up to ten years, checking what the page foretells and reports against what happened: who gets a
+  bag, the gossip about who won the most, went bust or was turned away, and that "Left with" names one of that
+  summer's leavers. In four more, "sellers from" was the lowest offer that found a seller.
+
+### For the owner to decide
+
+1. **Buybacks can spend the rent, and Aunt Win's cure for debt doesn't mention them.** In a fourth-year Parlor with
+   $53.65, offer 1¢ under the price for each kind. She says "All's well", and the till ends the next four weeks at
+   $7.55, −$2.00, −84¢ and −$1.75, so the shop closes. While it's in debt she says "Sell what's in the jars, cheaply
+   if you must", though it sells over $11 a week against $2 of rent, and buybacks take nearly all of that. Setting
+   the offers to 0¢ in the last week saves it, with $8.29. The Buybacks tab and the receipt do show the cost.
+2. **A second or late click on "Skip ahead" plays another week,** since the button has become "Ring the bell". Ring
+   for week 6 and double-click "Skip ahead": week 7 is played and saved too, with no chance to order or sponsor
+   anything, and week 6's receipt and gossip are gone. A single click just after the last scene ends does the same.
+3. **The keyboard's focus can be out of sight.** In an emporium's Jars at 1366 by 768, Shift+Tab up from "Start
+   over" reaches six controls that are wholly behind the top bar, including "Order 20 Bluebottle for $1.00". At 390
+   by 844, Tab reaches five that are behind the bell.
+4. **On a small phone, "How to play" opens at its end.** At 375 by 667, its title and the game's goal are scrolled
+   out of sight.
