@@ -94,6 +94,17 @@ fn mind_the_shop_until(edit game: Game, week: Int) {
   }
 }
 
+test "a fourth-year shop that offers 1¢ under each price isn't closed for debt" {
+  set_time_limit(120s)
+  var game = Game(each(1..=3))
+  mind_the_shop_until(edit game, 36)
+  for _ in 0..6 {
+    for kind in game.kinds() { game.shop.jar(kind).offer = game.shop.jar(kind).price - 1 }
+    _ = game.play_week()
+    expect game.ending() != :in_debt
+  }
+}
+
 fn is_classic_in_a_year(take game: Game, price: Price) -> Bool {
   game.commission(:moonstone)
   expect game.standing(:moonstone) == :hopeful

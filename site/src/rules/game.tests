@@ -1,6 +1,6 @@
 import ./balance { mind_the_jars, mind_the_playground }
 import ./child { Child }
-import ./helpers { give, make_editions_through, plain_school }
+import ./helpers { game_with_a_seller, give, make_editions_through, plain_school }
 import ./shop { Sponsorship }
 
 test "every week's marbles and money are accounted for, and the skippers have none" {
@@ -146,6 +146,13 @@ test "an empty till isn't a debt" {
   game.shop.till = till
   _ = game.play_week()
   expect game.weeks_in_debt == weeks_in_debt
+}
+
+test "buybacks leave the rent in the till" {
+  (till, sold_back, till_after) = each((225, 2, 5), (220, 2, 0), (209, 0, 9), (500, 12, 180))
+  var game = game_with_a_seller(till)
+  expect game.play_week().morning.buybacks.size == sold_back
+  expect game.shop.till == till_after and game.weeks_in_debt == 0
 }
 
 fn have_seen_what_they_hold(school: School) -> Bool {

@@ -104,3 +104,16 @@ pub fn game_before_a_final(seed: Int, beas_clay: Size, cup: Cup = :open) -> Game
   game.shop.sponsor(game.school.marbles, plan)
   game
 }
+
+// A parlor offers 10¢ for Clay, and Ada has 30 that are worth 1¢ each to her. Nobody else has a
+// marble, and nobody is keen enough to buy one.
+pub fn game_with_a_seller(till: Int) -> Game {
+  var game = Game { ..Game(1), school: plain_school() }
+  for edit child in game.school.children { child.cheer(-100) }
+  game.school.children[0] = Child(Nature { ..game.school.children[0].nature, name: "Ada" }, 2, 0)
+  game.school.children[0].see(:clay, 708)
+  give(edit game.school, 0, :clay, 30)
+  (game.shop.premises, game.shop.till) = (:parlor, till)
+  game.shop.jar(:clay).offer = 10
+  game
+}
