@@ -16,6 +16,7 @@ pub spec fn all_add_up(before: Game, after: Game, week: Week) -> Bool {
     and nobody_overspends(before, week)
     and only_purchases_cost(before, after, week)
     and till_adds_up(before, after, week)
+    and buybacks_leave_no_debt(after, week)
     and pouches_add_up(before, after, week)
     and shop_is_the_only_source(before, after, week)
     and (ends_the_year(before) or no_marble_is_lost(before, after))
@@ -79,6 +80,11 @@ pub spec fn till_adds_up(before: Game, after: Game, week: Week) -> Bool {
   income = cents_in(week.morning.sales) + if is_refunded { tournament_fee } else { 0 }
   costs = cents_in(week.morning.buybacks) + before.shop.premises.rent + week.restocking
   after.shop.till == before.shop.till + income - costs
+}
+
+// A week in which the shop buys anything back never ends in debt, whatever else it pays for.
+pub spec fn buybacks_leave_no_debt(after: Game, week: Week) -> Bool {
+  week.morning.buybacks.is_empty() or after.shop.till >= 0
 }
 
 // A pouch changes by what passed over the counter, what was won and lost, and any prize.
