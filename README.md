@@ -38,6 +38,8 @@ read, the page says so and offers a new shop, and the old text is kept under "ma
 - **The receipt.** "For the week" is exactly the change in the till since the week before ended, or the shop
   opened. A tournament that you called off gets no line, and one that wasn't held shows its fee and its
   refund. In a save from before the receipt had boxes and moves, the next one leaves out those already paid for.
+- **Buybacks keep the rent back.** The shop buys a marble back only if the till still holds this week's rent
+  afterward. One that it can't afford is passed over, and a cheaper one may still be bought.
 - **Decisions.** One that the shop can afford does just what was asked, so any standing order can be taken back.
 - **Beginner bags** hold the kind that was chosen. Among the children with no marbles, they go to the lowest
   grade first, and within a grade to the fewest losses.
@@ -167,11 +169,13 @@ The size of an allowance, and which weeks have a visit, are only tested.
 
 - In a week, the till gains just the sales and any refunded fee, and loses just the buybacks, the rent and the
   restocking.
+- A week in which the shop buys anything back never ends in debt.
 - Between weeks, it changes only for a box, a cup's fee, an edition or new premises. No decision takes it into debt.
 - The receipt's total is the change in the till since the week before ended, or the shop opened. The exception is
   the first receipt after a save from before it had boxes and moves, which leaves out those already paid for.
 
-Which line each sum goes on, and which jars are topped up, are only tested.
+Which line each sum goes on, which jars are topped up, and that the shop does buy back what it can afford, are
+only tested.
 
 **Children refuse opponents who have beaten them too often.**
 

@@ -2,7 +2,7 @@ import test_tabs { becomes_true, css, open_tab, wait }
 import ./page_helpers { open_game, stored_game, text_of }
 import ./rules/calendar
 import ./rules/game { Game }
-import ./rules/helpers { give, plain_school }
+import ./rules/helpers { game_with_a_seller, give, plain_school }
 import ./rules/kinds { Kind }
 import ./rules/shop { Jar, Premises }
 
@@ -196,6 +196,15 @@ test "the offer that's quoted for a kind allows for what its sellers would soone
   tab.type("Cat's Eye offer", "21")
   tab.press("enter")
   expect text_of(tab, "#offer-cats_eye .sellers") == "about 2, for 42¢"
+}
+
+test "the Buybacks tab says that the rent is kept back, and the receipt bears it out" {
+  tab = open_game(game_with_a_seller(225))
+  tab.click("Buybacks")
+  expect tab.has_text(css(".counter"), "This week's rent of $2.00 is kept back")
+  tab.click("Ring the bell")
+  expect text_of(tab, ".receipt dd") == "0¢ | −20¢ | −$2.00 | −$2.20"
+  expect text_of(tab, "#till") == "5¢"
 }
 
 test "a jar that's kept stocked is refilled after the week, and the others aren't" {

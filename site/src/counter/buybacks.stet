@@ -14,7 +14,8 @@ pub view Buybacks() {
     "The five biggest pouches hold "
     <strong id="top-share">"{top_five_share(state.game.school)}%"</strong>
     " of the yard's marbles. Much over {fair_share}%, everyone loses heart. Children with more than "
-    "{marbles_kept} will sell you the kinds they're tired of, and those go back in your jars."
+    "{marbles_kept} will sell you the kinds they're tired of, and those go back in your jars. "
+    "This week's rent of {money(state.game.shop.premises.rent)} is kept back, and never spent on them."
   </p>
   <ul class="offers">
     for kind in state.game.kinds() key kind {

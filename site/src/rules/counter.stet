@@ -92,6 +92,7 @@ pub fn open_up(edit school: School, edit shop: Shop, edit rng: Rng) -> Morning {
   claim are_first_for_bags(result.bags, old school, old shop)
   claim every sale in result.sales { sale.cents == shop.jar(sale.kind).price }
   claim every trade in result.buybacks { trade.cents == shop.jar(trade.kind).offer }
+  claim result.buybacks.is_empty() or shop.till >= shop.premises.rent
 
   // A tournament's prize is neither sold nor put in a bag.
   claim if (old shop).has_its_prize(old school.marbles) { shop.has_its_prize(school.marbles) }
@@ -255,7 +256,7 @@ pub fn buy_back(edit school: School, edit shop: Shop, seat: Seat) -> List<Trade>
   claim school.children[seat].purse == old school.children[seat].purse + cents_in(result)
   claim shop.till == old shop.till - cents_in(result)
   claim identical(shop, Shop { ..old shop, till: shop.till })
-  claim result.is_empty() or shop.till >= 0
+  claim result.is_empty() or shop.till >= shop.premises.rent
   claim every trade in result {
     trade.seat == seat and trade.cents == shop.jar(trade.kind).offer
   }
@@ -274,7 +275,7 @@ pub fn buy_back(edit school: School, edit shop: Shop, seat: Seat) -> List<Trade>
     invariant Morning { buybacks }.explains(old school, school, shop.bag_kind)
 
     offer = shop.jar(kind).offer
-    if offer > shop.till { continue }
+    if offer > shop.beyond_the_rent() { continue }
     at = school.marbles.find(:child(seat), kind) else panic("a spare is in the pouch")
     school.marbles.hand_over(at, :shop)
     school.children[seat].receive(offer)

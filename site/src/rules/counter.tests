@@ -50,12 +50,25 @@ test "a hoarder sells spares at the shop's offer, and keeps ten marbles" {
   expect school.marbles.tally(:shop).of(:clay) == 5 and school.pouch(0).of(:galaxy) == 1
 }
 
-test "buybacks stop when the till can't pay" {
-  var school = plain_school(), shop = priced_shop()
+test "buybacks stop when the till can't pay and still hold the rent" {
+  var school = plain_school(), shop = Shop { ..priced_shop(), till: 160 }
   give(edit school, 0, :clay, 40)
   school.children[0].see(:clay, 228)
   shop.jar(:clay).offer = 30
-  expect buy_back(edit school, edit shop, 0).size == 3 and shop.till == 10
+  expect buy_back(edit school, edit shop, 0).size == 3 and shop.till == 70
+}
+
+test "a marble that would cut into the rent is passed over, and a cheaper one is still bought" {
+  var school = plain_school(), shop = priced_shop()
+  for (kind, offer) in [(Kind.cats_eye, 30), (Kind.clay, 4)] {
+    give(edit school, 0, kind, 8)
+    school.children[0].see(kind, 228)
+    shop.jar(kind).offer = offer
+  }
+
+  give(edit school, 0, :galaxy, 10)
+  expect buy_back(edit school, edit shop, 0).map(it => it.kind) == [Kind.cats_eye, :clay, :clay]
+  expect shop.till == 62
 }
 
 test "bags go to the youngest who have no marbles, while the jar lasts" {

@@ -86,6 +86,9 @@ pub fn Shop.open() -> Shop {
 
 pub fn Shop.jar(self, kind: Kind) -> edit Jar { @jars[Int(kind)] }
 
+// What buybacks may spend. It's below nothing if the till is short of this week's rent.
+pub fn Shop.beyond_the_rent(self) -> Int { @till - @premises.rent }
+
 // Whether the prize is at hand for any tournament that has been paid for.
 pub fn Shop.has_its_prize(self, marbles: Register) -> Bool {
   plan = @sponsorship else return true
