@@ -39,7 +39,9 @@ read, the page says so and offers a new shop, and the old text is kept under "ma
   opened. A tournament that you called off gets no line, and one that wasn't held shows its fee and its
   refund. In a save from before the receipt had boxes and moves, the next one leaves out those already paid for.
 - **Buybacks keep the rent back.** The shop buys a marble back only if the till still holds this week's rent
-  afterward. One that it can't afford is passed over, and a cheaper one may still be bought.
+  afterward. One that it can't afford is passed over, and a cheaper one may still be bought. When all that
+  the children would sell back costs more than the till holds beyond the rent, Aunt Win suggests lower offers in
+  place of "All's well". Her other advice comes first.
 - **Decisions.** One that the shop can afford does just what was asked, so any standing order can be taken back.
 - **Beginner bags** hold the kind that was chosen. Among the children with no marbles, they go to the lowest
   grade first, and within a grade to the fewest losses.

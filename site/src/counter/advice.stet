@@ -18,6 +18,7 @@ pub fn advice(game: Game) -> Advice {
     else playground_trouble(game)
     else empty_jar(game)
     else opportunity(game)
+    else offers_too_high(game)
     else "All's well. Remember that every marble you sell makes its kind a little less special."
 
   // An edition can be on offer for years, so it mustn't take the place of other advice.
@@ -125,4 +126,11 @@ fn opportunity(game: Game) -> Text? {
     .kinds()
     .first_where(kind => game.shop.jar(kind).price * 2 < game.school.going_rate(kind))
   "You could ask far more for {kind.label}. It would stay rare for longer, too."
+}
+
+fn offers_too_high(game: Game) -> Text? {
+  on_offer = spares_on_offer(game.school, game.shop)
+  cost = on_offer.kinds().sum(kind => on_offer.of(kind) * game.shop.jar(kind).offer)
+  if on_offer.total() == 0 or cost <= game.shop.beyond_the_rent() { return none }
+  "The children would sell back {money(cost)} of marbles, which is more than the till holds beyond the rent. Try lower offers."
 }

@@ -103,3 +103,44 @@ test "an edition's empty jar is never one to fill" {
   for seat in 0..24 { give(edit game.school, seat, :moonstone, 1) }
   expect says(game, "All's well")
 }
+
+// It's a parlor, and the first child would sell back twelve Clay at 10¢.
+fn thriving_with_a_seller(till: Int) -> Game {
+  var game = thriving()
+  (game.shop.premises, game.shop.till) = (:parlor, till)
+  for kind in game.shop.premises.kinds() {
+    game.school.marbles.deliver(kind, 10)
+    game.shop.jar(kind).price = 30
+  }
+
+  for seat in 1..60 { give(edit game.school, seat, :clay, 9) }
+  give(edit game.school, 0, :clay, 29)
+  game.school.children[0].see(:clay, 708)
+  game.shop.jar(:clay).offer = 10
+  game
+}
+
+test "lower offers are suggested just when what's on offer would cut into the rent" {
+  (till, offer, is_too_high) =
+    each((319, 10, true), (320, 10, false), (100, 10, true), (100, 0, false))
+  var game = thriving_with_a_seller(till)
+  game.shop.jar(:clay).offer = offer
+  expect says(game, "Try lower offers.") == is_too_high
+  expect says(game, "All's well") == (not is_too_high)
+}
+
+test "what's on offer is added up over the children, with each kind at its own offer" {
+  var game = thriving_with_a_seller(340)
+  give(edit game.school, 1, :cats_eye, 3)
+  game.school.children[1].see(:cats_eye, 708)
+  game.shop.jar(:cats_eye).offer = 7
+  expect advice(game) == Advice {
+    text: "The children would sell back $1.41 of marbles, which is more than the till holds beyond the rent. Try lower offers.",
+  }
+}
+
+test "even the least of her other advice comes ahead of lower offers" {
+  var game = thriving_with_a_seller(319)
+  game.shop.jar(:clay).price = 14
+  expect says(game, "far more for Clay") and not says(game, "lower offers")
+}
