@@ -1,0 +1,45 @@
+import test_tabs { BrowserTab, css, wait }
+import ./page_helpers { open_game, stored_game, text_of }
+import ./rules/game { Game }
+
+with test_tabs
+
+fn ring_for_week_six(pace: Str) -> BrowserTab {
+  tab = open_game(Game { ..Game(1), week: 5 })
+  tab.click(pace)
+  tab.click("Ring the bell")
+  tab
+}
+
+test "a second press on Skip ahead leaves the next week unplayed, and the bell keeps the focus" {
+  (tab, is_by_key) = (ring_for_week_six("Watch"), each(false, true))
+  week_six = tab.stored(:local, "marble-shop")
+  if is_by_key {
+    for _ in 0..2 { tab.press("enter") }
+  } else {
+    tab.double_click("Skip ahead")
+  }
+
+  wait(1m)
+  expect text_of(tab, "#date") == "Week 7 of 12" and tab.is_focused("Ring the bell")
+  expect tab.stored(:local, "marble-shop") == week_six and tab.count(css(".receipt")) == 1
+  shown = tab.screen()
+  tab.reload()
+  expect tab.screen() == shown
+}
+
+test "when the last scene ends by itself, the bell can't be rung for half a second" {
+  (delay, date) = each((400ms, "Week 7 of 12"), (600ms, "Week 8 of 12"))
+  tab = ring_for_week_six("Watch")
+  while tab.is_visible("Skip ahead") { wait(50ms) }
+  wait(delay)
+  tab.click("Ring the bell")
+  wait(1m)
+  expect text_of(tab, "#date") == date
+}
+
+test "at the Instant pace, two quick presses play two weeks" {
+  tab = ring_for_week_six("Instant")
+  tab.click("Ring the bell")
+  expect stored_game(tab).week == 7
+}
