@@ -43,6 +43,9 @@ claim never uses tournament.hold except [Game.play_week]
 claim never uses craze.summer except [Game.play_week]
 claim never uses Game.play_week except [Saved.play_week]
 
+// Only the bell plays one, so no control can go around its pause.
+claim never uses Saved.play_week except [state.ring_bell]
+
 // A new game is made only for a first visit, after a closing, or if the player has just agreed.
 claim before state.start_over() { dialog.confirm returned true }
 claim never uses Saved.new except [state.first_game, state.start_over, Saved.try_again]

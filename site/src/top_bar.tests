@@ -1,4 +1,4 @@
-import test_tabs { BrowserTab, css, wait }
+import test_tabs { BrowserTab, css, open_tab, wait }
 import ./page_helpers { open_game, stored_game, text_of }
 import ./rules/game { Game }
 
@@ -42,4 +42,41 @@ test "at the Instant pace, two quick presses play two weeks" {
   tab = ring_for_week_six("Instant")
   tab.click("Ring the bell")
   expect stored_game(tab).week == 7
+}
+
+// Each way in which "Skip ahead" can turn back to "Ring the bell".
+type Turn = skipped | played_out | hurried | moved_elsewhere | started_over
+
+fn bring_about(tab: BrowserTab, turn: Turn) {
+  match turn {
+    :skipped => tab.click("Skip ahead")
+    :played_out => {}
+    :hurried => tab.click("Instant")
+    :moved_elsewhere => open_tab("/").click("Raise Clay price")
+    :started_over => for button in ["Start over", "Open a new shop"] { tab.click(button) }
+  }
+
+  while tab.is_visible("Skip ahead") { wait(100ms) }
+}
+
+type Way = pointer | enter | space
+
+fn press_bell(tab: BrowserTab, way: Way) {
+  if way == :pointer { tab.click(css(".bell")) } else { tab.press_in(css(".bell"), way.name) }
+}
+
+test "however the bell comes back, a press plays a week just when half a second has passed" {
+  set_time_limit(120s)
+  tab = ring_for_week_six("Brisk")
+  bring_about(tab, each(Turn.all))
+  tab.click(each("Watch", "Instant"))
+  week = stored_game(tab).week
+  for delay in [250ms, 249ms, 1ms] {
+    for way in Way.all { press_bell(tab, way) }
+    wait(delay)
+    expect stored_game(tab).week == week and tab.is_focused("Ring the bell")
+  }
+
+  press_bell(tab, each(Way.all))
+  expect stored_game(tab).week == week + 1
 }
