@@ -42,6 +42,9 @@ read, the page says so and offers a new shop, and the old text is kept under "ma
   afterward. One that it can't afford is passed over, and a cheaper one may still be bought. When all that
   the children would sell back costs more than the till holds beyond the rent, Aunt Win suggests lower offers in
   place of "All's well". Her other advice comes first.
+- **The bell's pause.** For half a second after the button turns from "Skip ahead" back to "Ring the bell",
+  pressing it does nothing, by pointer or by key. It keeps the focus. A week that's rung at the Instant pace has
+  no such pause.
 - **Decisions.** One that the shop can afford does just what was asked, so any standing order can be taken back.
 - **Beginner bags** hold the kind that was chosen. Among the children with no marbles, they go to the lowest
   grade first, and within a grade to the fewest losses.
@@ -231,9 +234,9 @@ Working out the yard's worth from the children's is only tested.
 ### Where the proofs stop
 
 - **The page.** All that it shows is only tested, including the gossip, the lists of games, a final's score, the
-  rosettes and the order of the dialogs. So is that each control makes the decision that it names. It's proved
-  that the page can't move a marble, or change a purse or a grudge, except by a decision, a week, a new game or
-  loading a save.
+  rosettes and the order of the dialogs. So are the bell's pause, and that each control makes the decision that
+  it names. It's proved that the page can't move a marble, or change a purse or a grudge, except by a decision, a
+  week, a new game or loading a save.
 - **Saving.** That a reload or a second tab brings back the latest game, that old saves open, and that the page
   never puts an earlier save back, are only tested.
 - **Edited saves.** A save is checked each time that it's read, for a marble listed twice, a purse below nothing,

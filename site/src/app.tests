@@ -26,11 +26,12 @@ test "the bell plays a week, a scene at a time" {
   expect tab.is_visible("Week 2 of 12") and tab.is_visible("Ring the bell")
 }
 
-test "skipping ahead ends the week once, and the next can start at once" {
+test "skipping ahead ends the week once, and the next can start after the bell's pause" {
   tab = open_tab("/")
   tab.click("Ring the bell")
   tab.click("Skip ahead")
   expect tab.is_visible("Week 2 of 12")
+  wait(500ms)
   tab.click("Ring the bell")
   wait(1m)
   expect tab.is_visible("Week 3 of 12")
@@ -344,6 +345,10 @@ test "the meter is split as the school is" {
 test "the bell keeps the focus, so Enter plays week after week" {
   tab = open_tab("/")
   tab.click("Ring the bell")
-  for _ in 0..3 { tab.press("enter") }
+  for _ in 0..3 {
+    wait(500ms)
+    tab.press("enter")
+  }
+
   expect tab.is_visible("Week 3 of 12") and tab.is_focused("Ring the bell")
 }

@@ -60,6 +60,7 @@ pub fn set_pace(pace: Pace) { @pace_store.set(pace) }
 pub action ring_bell() {
   skip if running
 
+  if pause_bell.running { return }
   (before, week) = @store.change(saved => (copy saved, saved.play_week()))
   for scene in replay.scenes(before.game.school, week else return) {
     if @pace == :instant { break }
@@ -67,10 +68,22 @@ pub action ring_bell() {
     await sleep(Duration.from_ms(@pace.beat_ms))
   }
 
-  @showing = none
+  stop_showing()
 }
 
 pub fn skip_ahead() {
   ring_bell.stop()
+  stop_showing()
+}
+
+fn stop_showing() {
+  if @is_showing_week { pause_bell() }
   @showing = none
+}
+
+// "Skip ahead" has just turned back into the bell, so a press may still be meant for it.
+action pause_bell() {
+  restart if running
+
+  await sleep(500ms)
 }

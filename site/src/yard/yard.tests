@@ -90,5 +90,8 @@ test "in every scene of a crowded week, each bubble and the crown can be seen wh
       expect_bubbles_and_crown_whole(tab)
       wait(2200ms)
     }
+
+    // The bell has its pause.
+    wait(500ms)
   }
 }
