@@ -68,6 +68,29 @@ test "the box decides the final of either cup, and can be unticked again" {
     == stages
 }
 
+// The form's cup and prize, and whether its box is ticked.
+fn choices(tab: BrowserTab) -> (Text, Text, Bool) {
+  (tab.value("Tournament"), tab.value("Prize"), tab.is_checked(best_of_three))
+}
+
+test "the form's choices stand while a box is ordered, until the cup is sponsored" {
+  tab = open_playground(Game(1))
+  tab.type("Tournament", "Beginners' Cup")
+  tab.type("Prize", "Peppermint")
+  tab.click(best_of_three)
+  expect tab.is_visible("That jar is empty.")
+  tab.click("Jars")
+  tab.click("Order 10 Peppermint for 80¢")
+  tab.click("Playground")
+  expect choices(tab) == ("beginners", "peppermint", true)
+  tab.click(sponsor_it)
+  expect text_of(tab, "#till") == "$3.45"
+  expect text_of(tab, "#poster")
+    == "Beginners' Cup this week. The prize: one Peppermint. The final is the best of three."
+  tab.click("Ring the bell")
+  expect choices(tab) == ("open", "clay", false)
+}
+
 test "nothing in the form or the poster is cut off, on a laptop or a phone" {
   set_time_limit(120s)
   var game = game_with_editions(:phoenix, 1)
