@@ -1,5 +1,5 @@
-import test_tabs { BrowserTab, css }
-import ../page_helpers { captions_shown, open_game, tab_to, text_of }
+import test_tabs { BrowserTab, css, open_tab }
+import ../page_helpers { captions_shown, open_game, stored_game, tab_to, text_of }
 import ../rules/game { Game }
 import ../rules/helpers { game_before_a_final, game_with_editions }
 
@@ -89,6 +89,95 @@ test "the form's choices stand while a box is ordered, until the cup is sponsore
     == "Beginners' Cup this week. The prize: one Peppermint. The final is the best of three."
   tab.click("Ring the bell")
   expect choices(tab) == ("open", "clay", false)
+}
+
+type FirstKind = Kind where it is :clay | :cats_eye | :peppermint
+
+type Step =
+  | choose_cup(Cup)
+  | choose_prize(FirstKind)
+  | tick
+  | order_peppermint
+  | play_week
+  | sponsor_and_call_off
+  | sponsor_in_another_window
+  | reload
+  | start_over
+
+type Steps = List<Step> where it.size <= 5
+
+// What the shopkeeper has last set.
+data Wishes { cup: Cup = :open, prize: Kind? = none, is_ticked: Bool = false }
+
+fn Wishes.plan(self, game: Game) -> Sponsorship {
+  best = game.shop.stock(game.school.marbles).kinds().max_by(kind => game.school.going_rate(kind))
+  Sponsorship { cup: @cup, prize: @prize else best else Kind.clay, is_best_of_three: @is_ticked }
+}
+
+// Each step begins and ends at the form.
+fn follow(tab: BrowserTab, step: Step, edit wishes: Wishes) {
+  match step {
+    :choose_cup(cup) => {
+      tab.type("Tournament", cup.label)
+      wishes.cup = cup
+    }
+    :choose_prize(kind) => if tab.value("Prize") != kind.name {
+      tab.type("Prize", kind.label)
+      wishes.prize = kind
+    }
+    :tick => {
+      tab.click(best_of_three)
+      wishes.is_ticked = not wishes.is_ticked
+    }
+    :order_peppermint => for it in ["Jars", "Order 10 Peppermint for 80¢", "Playground"] {
+      tab.click(it)
+    }
+    :play_week => for it in ["Grow", "Ring the bell", "Playground"] { tab.click(it) }
+    :sponsor_and_call_off => if tab.is_enabled(sponsor_it) {
+      plan = wishes.plan(stored_game(tab))
+      tab.click(sponsor_it)
+      expect stored_game(tab).shop.sponsorship == plan
+      tab.click("Call it off")
+      wishes = Wishes {}
+    }
+    :sponsor_in_another_window => {
+      tab.click("Jars")
+      window = open_tab("/")
+      for it in ["Order 30 Clay for 60¢", "Playground", sponsor_it, "Call it off"] {
+        window.click(it)
+      }
+
+      window.close()
+      tab.click("Playground")
+      wishes = Wishes {}
+    }
+    :reload => {
+      tab.reload()
+      tab.click("Playground")
+      wishes = Wishes {}
+    }
+    :start_over => {
+      for it in ["Start over", "Open a new shop", "Playground"] { tab.click(it) }
+      wishes = Wishes {}
+    }
+  }
+}
+
+test "whatever comes between, the form shows what was last set, and that's the cup that's sponsored" (
+  cup: Cup,
+  prize: FirstKind,
+  steps: Steps,
+) {
+  set_time_limit(120s)
+  tab = open_playground(Game(1))
+  var wishes = Wishes {}
+  for step in [Step.choose_cup(cup), :choose_prize(prize), :tick]
+      + steps
+      + [:sponsor_and_call_off] {
+    follow(tab, step, edit wishes)
+    plan = wishes.plan(stored_game(tab))
+    expect choices(tab) == (plan.cup.name, plan.prize.name, plan.is_best_of_three)
+  }
 }
 
 test "nothing in the form or the poster is cut off, on a laptop or a phone" {
