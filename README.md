@@ -51,6 +51,8 @@ read, the page says so and offers a new shop, and the old text is kept under "ma
 - **A child who gets no game** at recess is shown as left out. No bubble covers the crown or another bubble.
 - **Two who won't play each other** stand back to back between weeks.
 - **The prize,** until you choose one, is the best marble in stock that isn't an edition, or else Clay.
+- **The tournament's form** keeps its cup, a prize that you chose and its tick, across tabs and weeks. It starts
+  afresh once a cup has been sponsored, even in another window, in a new shop, and after a reload.
 
 ### A best-of-three final
 

@@ -65,6 +65,19 @@ test "a new shop isn't left with a prize that only the old one had" {
   expect tab.value("Prize") == "cats_eye" and not tab.is_disabled("Sponsor it for 75¢")
 }
 
+test "a new shop's form has none of the old one's choices, though they stood in another drawer" {
+  tab = open_game(Game(1))
+  tab.click("Playground")
+  tab.type("Tournament", "Beginners' Cup")
+  tab.type("Prize", "Peppermint")
+  for it in ["Best-of-three final", "Jars", "Start over", "Open a new shop", "Playground"] {
+    tab.click(it)
+  }
+
+  expect tab.value("Tournament") == "open" and tab.value("Prize") == "cats_eye"
+  expect not tab.is_checked("Best-of-three final")
+}
+
 test "however a new shop is opened, nothing of the old one is left on the page" {
   var game = Game(1)
   game.shop.premises = :emporium

@@ -7,7 +7,7 @@ import ./buybacks { Buybacks }
 import ./editions { Editions }
 import ./growth { Growth }
 import ./jars { Jars }
-import ./playground { Playground }
+import ./playground { CupForm, Playground }
 
 table Drawer | label: Str {
   jars       | "Jars"
@@ -19,6 +19,15 @@ table Drawer | label: Str {
 
 pub view Counter(on.pick: Seat) {
   var drawer = Drawer.jars
+
+  // It's kept here so that it outlasts a visit to another drawer.
+  var cup_form = CupForm {}
+
+  task clear_cup_form {
+    run while state.game.shop.sponsorship is not none
+
+    @cup_form = CupForm {}
+  }
 
   <section class="sheet counter" aria-label="Your counter">
     <Note/>
@@ -37,7 +46,7 @@ pub view Counter(on.pick: Seat) {
         match @drawer {
           :jars => <Jars/>
           :buybacks => <Buybacks/>
-          :playground => <Playground/>
+          :playground => <Playground form={edit @cup_form}/>
           :premises => <Growth/>
           :editions => <Editions on.pick={on.pick(value)}/>
         }

@@ -9,9 +9,12 @@ import ../state
 import ../yard/marble_art { MarbleIcon }
 import ./stepper { Stepper }
 
-pub view Playground() {
+// What has been set in the tournament's form. The prize is none until one is chosen.
+pub data CupForm { cup: Cup = :open, prize: Kind? = none, is_best_of_three: Bool = false }
+
+pub view Playground(edit form: CupForm) {
   <Bags/>
-  <Tournament/>
+  <Tournament form={edit @form}/>
 }
 
 fn names_of(seats: [Seat]) -> Text { state.game.school.names_of(seats).join(", ") }
@@ -55,14 +58,18 @@ view Bags() {
   </section>
 }
 
-view Tournament() {
+view Tournament(edit form: CupForm) {
   <section class="tournament">
     <h3>"Chalk-ring tournament"</h3>
     <p class="hint">
       "The whole school watches, and a rare prize makes them keen. "
       "The Open Cup is the better show. The Beginners' Cup thrills the eight worst shots."
     </p>
-    if state.game.shop.sponsorship is some(plan) { <Poster plan={plan}/> } else { <SponsorForm/> }
+    if state.game.shop.sponsorship is some(plan) {
+      <Poster plan={plan}/>
+    } else {
+      <SponsorForm form={edit @form}/>
+    }
   </section>
 }
 
@@ -77,21 +84,21 @@ view Poster(plan: Sponsorship) {
   </div>
 }
 
-view SponsorForm() {
-  var cup = Cup.open
-  var chosen_prize: Kind? = none
-  var is_best_of_three = false
-
+view SponsorForm(edit form: CupForm) {
   // Until the shopkeeper chooses, the prize is the best marble in stock. It's never an edition, so
   // that none is given away by accident.
   live ordinary_kinds = state.stock.kinds().filter(kind => not kind.is_edition())
-  live prize = @chosen_prize
+  live prize = @form.prize
     else @ordinary_kinds.max_by(kind => state.game.school.going_rate(kind))
     else Kind.clay
-  live plan = Sponsorship { cup: @cup, prize: @prize, is_best_of_three: @is_best_of_three }
+  live plan = Sponsorship {
+    cup: @form.cup,
+    prize: @prize,
+    is_best_of_three: @form.is_best_of_three,
+  }
 
   <div class="line">
-    <select aria-label="Tournament" value={edit @cup}>
+    <select aria-label="Tournament" value={edit @form.cup}>
       for choice in Cup.all { <option value={choice.name}>{choice.label}</option> }
     </select>
     "for one"
@@ -99,12 +106,12 @@ view SponsorForm() {
       label="Prize"
       kinds={state.game.kinds()}
       chosen={@prize}
-      on.pick={@chosen_prize = value}
+      on.pick={@form.prize = value}
     />
   </div>
-  <label><input type="checkbox" checked={edit @is_best_of_three}/>"Best-of-three final"</label>
+  <label><input type="checkbox" checked={edit @form.is_best_of_three}/>"Best-of-three final"</label>
   <p id="entrants" class="outcome">
-    "Likely entrants: {names_of(entrants(state.game.school, @cup))}."
+    "Likely entrants: {names_of(entrants(state.game.school, @form.cup))}."
   </p>
   <div class="line">
     <button
