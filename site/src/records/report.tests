@@ -106,7 +106,6 @@ test "the score leaves out the earlier rounds" {
 
 test "the gossip says who refused, only when that ended the final" {
   (seed, earlier_defeats, news) = each(
-    (0, 3, "Ada won the Open Cup 0–0, and your Galaxy. Bea refused to play on."),
     (0, 2, "Ada won the Open Cup 1–0, and your Galaxy. Bea refused to play on."),
     (2, 2, "Ada won the Open Cup 1–1, and your Galaxy. Bea refused to play on."),
     (0, 1, "Ada won the Open Cup 2–0, and your Galaxy."),
@@ -114,6 +113,27 @@ test "the gossip says who refused, only when that ended the final" {
   var game = game_before_a_final(seed, 12)
   for _ in 0..earlier_defeats { game.school.children[1].note_defeat(0) }
   expect cup_news(game) == news
+}
+
+test "a final of either length that was refused before any game has no score, and says who refused" {
+  var game = game_before_a_final(0, 12)
+  if edit game.shop.sponsorship is some(plan) { plan.is_best_of_three = each(false, true) }
+  for _ in 0..3 { game.school.children[1].note_defeat(0) }
+  expect cup_news(game) == "Ada won the Open Cup, and your Galaxy. Bea refused to play the final."
+}
+
+test "a refusal in a semifinal isn't told of a final that was played out" {
+  (is_best_of_three, score) = each((false, ""), (true, " 2–0"))
+  var game = game_before_a_final(0, 12)
+  if edit game.shop.sponsorship is some(plan) { plan.is_best_of_three = is_best_of_three }
+  for seat in 2..4 { give(edit game.school, seat, :clay, 12) }
+  for rival in 0..3 {
+    for _ in 0..3 { game.school.children[3].note_defeat(rival) }
+  }
+
+  cup = (copy game).play_week().tournament else panic("the cup was held")
+  expect cup.rounds_before_final == 1 and cup.rounds[0].refusals.size == 1
+  expect cup_news(game) == "Bea won the Open Cup{score}, and your Galaxy."
 }
 
 test "the gossip tells once that an edition is Lost" {
