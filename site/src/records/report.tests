@@ -136,6 +136,46 @@ test "a refusal in a semifinal isn't told of a final that was played out" {
   expect cup_news(game) == "Bea won the Open Cup{score}, and your Galaxy."
 }
 
+// An entrant's Clay, and how often each of the first four has beaten them.
+data Entrant { clay: Size, defeats: [u8; 4] } where 1 <= clay <= 12
+
+type Entrants = List<Entrant> where 2 <= it.size <= 5
+
+test "whatever the grudges, the gossip tells of a final as the champion's card does" (
+  seed: u32,
+  entrants: Entrants,
+  is_best_of_three: Bool,
+) {
+  var game = Game { ..Game(1), seed, school: plain_school() }
+  for edit child in game.school.children { child.cheer(-100) }
+  for seat, entrant in entrants {
+    give(edit game.school, seat, :clay, entrant.clay)
+    for rival, defeats in entrant.defeats {
+      if rival == seat { continue }
+      for _ in 0..defeats % 4 { game.school.children[seat].note_defeat(rival) }
+    }
+  }
+
+  game.school.marbles.deliver(:clay, 1)
+  game.shop.sponsor(game.school.marbles, Sponsorship { cup: :open, prize: :clay, is_best_of_three })
+  before = game
+  week = game.play_week()
+  cup = week.tournament else panic("the cup was held")
+  card = Report(Spending {}, before, week, game).games_of(cup.champion) else panic("it has games")
+  final = card.filter(it => (it.occasion, it.opponent) == ("Open Cup", "Child {cup.runner_up}"))
+  (won, lost) = (final.count(it => it.gain > 0), final.count(it => it.gain < 0))
+  was_played_out = won == 1 + Int(is_best_of_three) or cup.pouches[cup.runner_up].total() == 0
+
+  news = cup_news(before)
+  expect news.starts_with("Child {cup.champion} won the Open Cup")
+  expect news.contains("–") == (is_best_of_three and not final.is_empty())
+  expect news.contains("–") == news.contains(" {won}–{lost},")
+  expect news.ends_with("and your Clay.") == was_played_out
+  expect news.ends_with("Child {cup.runner_up} refused to play the final.") == final.is_empty()
+  expect news.ends_with("Child {cup.runner_up} refused to play on.")
+    == (not was_played_out and not final.is_empty())
+}
+
 test "the gossip tells once that an edition is Lost" {
   var game = game_before_cass_leaves(true), news = List<Text>()
   for _ in 0..2 {
