@@ -64,10 +64,11 @@ sponsored in an old save. The earlier rounds and the byes are the same either wa
 - **Each game is for keeps,** for a stake that's worked out afresh from the pouches. It counts as a win and a
   loss, is listed on both cards, and is acted out in turn, as "Open Cup: the final, game 1" and so on.
 - **The gossip** gives the score, with the champion's games first.
-- **A grudge can end it early.** The ticket doesn't say so, but the brief's rule comes first: nobody plays someone
-  who has beaten them three times, and each game of a final counts toward that. A finalist who refuses the next
-  game drops out, as in any round, so the other can be champion at 0–0, 1–0 or 1–1. The yard shows the refusal in
-  that game's place, and the gossip adds who refused.
+- **A grudge ends it early.** Nobody plays someone who has beaten them three times, and each game of a final
+  counts toward that. A finalist who refuses the next game drops out, as in any round, so the other can be
+  champion at 1–0 or 1–1. The yard shows the refusal in that game's place, and the gossip adds who refused.
+- **A final that's refused before any game** has no score, whether it was to be one game or three. The gossip
+  adds, for instance, "Bea refused to play the final."
 
 ### Editions
 

@@ -167,8 +167,12 @@ fn cup_story(before: Game, week: Week) -> Story? {
 fn victory(school: School, cup: Tournament) -> Text {
   won = "{name(school, cup.champion)} won the {cup.plan.cup.label}"
   prize = "and your {cup.plan.prize.label}"
-  if not cup.plan.is_best_of_three { return "{won}, {prize}." }
   final = cup.final()
+  if final.all(game => game.bouts.is_empty()) {
+    return "{won}, {prize}. {name(school, cup.runner_up)} refused to play the final."
+  }
+
+  if not cup.plan.is_best_of_three { return "{won}, {prize}." }
   news = "{won} {games_won(final, cup.champion)}–{games_won(final, cup.runner_up)}, {prize}."
 
   // A score such as 1–1 needs explaining.
