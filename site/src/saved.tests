@@ -3,6 +3,9 @@ import ./rules/shop { Premises }
 // The text that the browser would keep for this game.
 pub fn save_of(game: Game) -> Text { json.encode(Saved { game }) }
 
+// The same, with this milestone still to be read.
+pub fn save_at(game: Game, milestone: Milestone) -> Text { json.encode(Saved { game, milestone }) }
+
 // The same as an earlier release wrote it, with a report that has only the fields of that time.
 pub fn early_save_of(game: Game) -> Text {
   sold = `"sold":{"counts":[5,0,0,0,0,0,0,0,0,0]}`
