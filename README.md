@@ -45,6 +45,8 @@ read, the page says so and offers a new shop, and the old text is kept under "ma
 - **The bell's pause.** For half a second after the button turns from "Skip ahead" back to "Ring the bell",
   pressing it does nothing, by pointer or by key. It keeps the focus. A week that's rung at the Instant pace has
   no such pause.
+- **Every dialog opens at its top,** at any size. The help starts with the focus on its title. One that needs an
+  answer keeps its buttons in sight while its text scrolls.
 - **Decisions.** One that the shop can afford does just what was asked, so any standing order can be taken back.
 - **Beginner bags** hold the kind that was chosen. Among the children with no marbles, they go to the lowest
   grade first, and within a grade to the fewest losses.

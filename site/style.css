@@ -47,5 +47,15 @@ main > footer { grid-column: 1 / -1; font-size: 0.85rem; color: var(--faint); te
   main { grid-template-columns: minmax(0, 1fr); grid-template-rows: none; padding: 0.6rem 0.6rem 5rem }
 }
 
+/* These dialogs open with the focus on a button at their end. It stays in sight, so that the browser
+   doesn't scroll down to it, and it covers the dialog's padding, so that no text shows below it. */
+[role=alertdialog] > :is(footer, .confirm-buttons) {
+  position: sticky;
+  bottom: -1.5rem;
+  margin-bottom: -1.5rem;
+  padding-block: 0.4rem 1.5rem;
+  background: inherit;
+}
+
 .definitions { position: absolute; width: 0; height: 0 }
 .marble-icon { display: inline-block; width: 1.25em; height: 1.25em; vertical-align: -0.28em; flex: none }

@@ -6,7 +6,8 @@ import ./rules/game { fewest_players, weeks_of_grace }
 
 pub view Help(on.close) {
   <dialog.Dialog aria-labelledby="help" on.close={on.close()}>
-    <h2 id="help">"How to play"</h2>
+    // The focus would otherwise start at the button, and the browser would scroll down to it.
+    <h2 id="help" tabindex="-1" autofocus>"How to play"</h2>
     <p>
       "Stock your jars, set your prices and ring the bell to play a week. "
       "Save up to move from the Corner Counter to the Marble Emporium."
