@@ -132,5 +132,5 @@ fn offers_too_high(game: Game) -> Text? {
   on_offer = spares_on_offer(game.school, game.shop)
   cost = on_offer.kinds().sum(kind => on_offer.of(kind) * game.shop.jar(kind).offer)
   if on_offer.total() == 0 or cost <= game.shop.beyond_the_rent() { return none }
-  "The children would sell back {money(cost)} of marbles, which is more than the till holds beyond the rent. Try lower offers."
+  "The children would sell back more than the till can pay for after the rent. Try lower offers."
 }

@@ -130,12 +130,14 @@ test "lower offers are suggested just when what's on offer would cut into the re
 }
 
 test "what's on offer is added up over the children, with each kind at its own offer" {
-  var game = thriving_with_a_seller(340)
+  var game = thriving_with_a_seller(200 + 12 * 10 + 3 * 7)
   give(edit game.school, 1, :cats_eye, 3)
   game.school.children[1].see(:cats_eye, 708)
   game.shop.jar(:cats_eye).offer = 7
+  expect says(game, "All's well")
+  game.shop.till -= 1
   expect advice(game) == Advice {
-    text: "The children would sell back $1.41 of marbles, which is more than the till holds beyond the rent. Try lower offers.",
+    text: "The children would sell back more than the till can pay for after the rent. Try lower offers.",
   }
 }
 
