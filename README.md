@@ -239,9 +239,9 @@ Working out the yard's worth from the children's is only tested.
 ### Where the proofs stop
 
 - **The page.** All that it shows is only tested, including the gossip, the lists of games, a final's score, the
-  rosettes and the order of the dialogs. So are the bell's pause, and that each control makes the decision that
-  it names. It's proved that the page can't move a marble, or change a purse or a grudge, except by a decision, a
-  week, a new game or loading a save.
+  rosettes, Aunt Win's advice, and the order of the dialogs and where they open. So are the bell's pause, what the
+  tournament's form remembers, and that each control makes the decision that it names. It's proved that the page
+  can't move a marble, or change a purse or a grudge, except by a decision, a week, a new game or loading a save.
 - **Saving.** That a reload or a second tab brings back the latest game, that old saves open, and that the page
   never puts an earlier save back, are only tested.
 - **Edited saves.** A save is checked each time that it's read, for a marble listed twice, a purse below nothing,
