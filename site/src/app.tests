@@ -2,7 +2,7 @@ import test_tabs { becomes_true, css, open_tab, wait }
 import ./page_helpers { open_game, stored_game, text_of }
 import ./rules/calendar
 import ./rules/game { Game }
-import ./rules/helpers { game_with_a_seller, give, plain_school }
+import ./rules/helpers { bore, bored_game, game_with_a_seller, give, new_game_at, plain_game }
 import ./rules/kinds { Kind }
 import ./rules/shop { Jar, Premises }
 
@@ -97,8 +97,7 @@ test "the bags go to the children who were named, and a short jar is pointed out
 
 test "a bag holds six of the kind that was chosen, and the bags can be stopped" {
   (premises, kind) = each((Premises.shelves, Kind.bluebottle), (Premises.emporium, Kind.dragon))
-  var game = Game { ..Game(1), school: plain_school() }
-  for edit child in game.school.children { child.cheer(-100) }
+  var game = bored_game()
   game.shop.premises = premises
   game.shop.jar(kind).price = 99
   for stocked in [Kind.clay, kind] { game.school.marbles.deliver(stocked, 20) }
@@ -150,9 +149,7 @@ test "a tournament needs its prize, is played out, and is less fun the week afte
 }
 
 test "moving in costs its price, and brings two new jars" {
-  var game = Game(1)
-  game.shop.till = 2050
-  tab = open_game(game)
+  tab = open_game(new_game_at(:counter, till: 2050))
   tab.click("Grow")
   tab.click("Move in for $20.00")
   expect text_of(tab, "#till") == "50¢" and text_of(tab, ".sign-text") == "Marble Shelves"
@@ -162,7 +159,7 @@ test "moving in costs its price, and brings two new jars" {
 }
 
 test "a jar and its buyback show what the children think" {
-  var game = Game { ..Game(1), school: plain_school() }
+  var game = plain_game()
   give(edit game.school, 0, :clay, 17)
   for seat in 1..=8 { give(edit game.school, seat, :cats_eye, 1) }
 
@@ -183,7 +180,7 @@ test "a jar and its buyback show what the children think" {
 
 test "the offer that's quoted for a kind allows for what its sellers would sooner part with" {
   // She can spare two marbles. Both kinds are worth 12¢ to her, and Clay already fetches 20¢.
-  var game = Game { ..Game(1), school: plain_school() }
+  var game = plain_game()
   for kind in [Kind.clay, :cats_eye] {
     give(edit game.school, 0, kind, 6)
     game.school.children[0].see(kind, 48)
@@ -219,7 +216,7 @@ test "a jar that's kept stocked is refilled after the week, and the others aren'
 
 test "standing orders that were taken back neither restock nor buy back" {
   // Child 0 has tired of their 30 Clay, and the others will buy the shop's five.
-  var game = Game { ..Game(1), school: plain_school() }
+  var game = plain_game()
   give(edit game.school, 0, :clay, 30)
   game.school.children[0].see(:clay, 228)
   game.school.marbles.deliver(:clay, 5)
@@ -240,8 +237,7 @@ test "standing orders that were taken back neither restock nor buy back" {
 
 // The claims stop at a decision. This is about the controls that make one.
 test "each kind's controls set its own jar and no other, up and then down again" {
-  var game = Game(1)
-  game.shop.premises = :emporium
+  var game = new_game_at(:emporium)
   (tab, kind) = (open_game(game), each(Premises.emporium.kinds()))
   for jar in [Jar { price: 98, offer: 97, is_kept_stocked: true }, Jar { price: 1 }] {
     tab.click("Jars")
@@ -319,9 +315,7 @@ test "clicking, typing and reloading at random breaks nothing" {
 
 test "every drawer and record fits a phone, in the biggest shop" {
   set_time_limit(120s)
-  var game = Game(1)
-  game.shop.premises = :emporium
-  tab = open_game(game)
+  tab = open_game(new_game_at(:emporium))
   tab.resize(360, 740)
   tab.click("Ring the bell")
   for name in [
@@ -333,9 +327,9 @@ test "every drawer and record fits a phone, in the biggest shop" {
 }
 
 test "the meter is split as the school is" {
-  var game = Game { ..Game(1), school: plain_school() }
+  var game = plain_game()
   for seat in 0..21 { give(edit game.school, seat, :clay, 1) }
-  for seat in 0..6 { game.school.children[seat].cheer(-100) }
+  bore(edit game.school, to: 6)
   tab = open_game(game)
   for (pastime, percent) in [("marbles", 25), ("comics", 10), ("rope", 65)] {
     expect (tab.attribute(css(".at-{pastime}"), "style") else "").contains(" {percent}%")

@@ -1,21 +1,20 @@
 import test_tabs { css, wait }
 import ./page_helpers { open_game, text_of }
-import ./rules/child { Child }
 import ./rules/game { Game }
 import ./rules/helpers {
-  aim_for_worth, game_before_cass_leaves, game_with_editions, give, plain_school,
+  aim_for_worth, bore, bored_game, game_before_cass_leaves, game_with_editions, give, new_game_at,
+  plain_game, remake_child,
 }
 
 with test_tabs
 
 test "summer says who left with what, and waits through a reload" {
-  var game = Game { ..Game(1), school: plain_school(), week: 11 }
+  var game = bored_game(week: 11)
   for (seat, marbles) in [(4, 7), (9, 12)] {
-    game.school.children[seat] = Child(game.school.children[seat].nature, 6, 0)
+    remake_child(edit game.school, seat, grade: 6)
     give(edit game.school, seat, :clay, marbles)
   }
 
-  for edit child in game.school.children { child.cheer(-100) }
   tab = open_game(game)
   tab.click("Ring the bell")
   tab.reload()
@@ -25,7 +24,7 @@ test "summer says who left with what, and waits through a reload" {
 }
 
 test "an empty yard gets two warnings, and then the shop closes" {
-  tab = open_game(Game { ..Game(1), school: plain_school() })
+  tab = open_game(plain_game())
   for weeks in ["2 weeks", "1 week"] {
     tab.type("Clay price", "99")
     tab.type("Cat's Eye price", "99")
@@ -53,9 +52,7 @@ test "closing in debt comes ahead of the summer" {
 }
 
 test "the emporium is celebrated once, and the game goes on" {
-  var game = Game { ..Game(1), week: 49 }
-  (game.shop.premises, game.shop.till) = (:parlor, 9500)
-  tab = open_game(game)
+  tab = open_game(new_game_at(:parlor, till: 9500, week: 49))
   tab.click("Grow")
   tab.click("Move in for $90.00")
   expect tab.has_text(css("dialog"), "It took you 4 school years and 1 week")
@@ -94,7 +91,7 @@ pub fn game_before_the_last_classic() -> Game {
   var game = Game { ..game_with_editions(:phoenix, 11), good_weeks: [2, 1, 4, 5, 6, 6] }
   give(edit game.school, 0, :firefly, 11)
   game.school.marbles.carry_off(0, "Carmen")
-  game.school.children[20] = Child(game.school.children[20].nature, 6, 0)
+  remake_child(edit game.school, 20, grade: 6)
   for seat in 0..14 { give(edit game.school, seat, :phoenix, 1) }
   aim_for_worth(edit game, :phoenix, 36)
   game
@@ -122,13 +119,13 @@ test "the last Classic, the tally and the summer come in turn, and the tally nev
 
 test "two Classics in a week both get a dialog, and a last edition that's Lost brings the tally" {
   var game = Game { ..game_with_editions(:phoenix, 11), good_weeks: [1, 2, 4, 5, 6, 0] }
-  for seat in 0..40 { game.school.children[seat].cheer(-100) }
+  bore(edit game.school, to: 40)
   for seat in 0..14 {
     give(edit game.school, seat, :moonstone, 1)
     give(edit game.school, seat, :firefly, 1)
   }
 
-  game.school.children[20] = Child(game.school.children[20].nature, 6, 0)
+  remake_child(edit game.school, 20, grade: 6)
   give(edit game.school, 20, :phoenix, 11)
   tab = open_game(game)
   tab.click("Ring the bell")

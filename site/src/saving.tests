@@ -4,6 +4,7 @@ import ./page_helpers { captions_shown, open_game, stored_game, text_of }
 import ./rules/balance { mind_the_jars, mind_the_playground }
 import ./rules/decision { carry_out }
 import ./rules/game { Game }
+import ./rules/helpers { new_game_at }
 import ./rules/shop { Jar, Sponsorship }
 import ./saved { early_save_of, save_of }
 import ./rules/kinds { Kind }
@@ -54,9 +55,7 @@ test "starting over asks first, and works in the middle of a week" {
 }
 
 test "a new shop isn't left with a prize that only the old one had" {
-  var game = Game(1)
-  game.shop.premises = :emporium
-  tab = open_game(game)
+  tab = open_game(new_game_at(:emporium))
   tab.click("Playground")
   tab.type("Prize", "Galaxy")
   tab.click("Start over")
@@ -79,9 +78,7 @@ test "a new shop's form has none of the old one's choices, though they stood in 
 }
 
 test "however a new shop is opened, nothing of the old one is left on the page" {
-  var game = Game(1)
-  game.shop.premises = :emporium
-  (tab, other) = (open_game(game), open_tab("/"))
+  (tab, other) = (open_game(new_game_at(:emporium)), open_tab("/"))
   tab.click("Playground")
   tab.type("Tournament", "Beginners' Cup")
   tab.type("Prize", "Galaxy")

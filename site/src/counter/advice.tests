@@ -1,13 +1,13 @@
-import ../rules/helpers { give, plain_school }
+import ../rules/helpers { give, plain_game, plain_school, show_everyone }
 import ../rules/marbles { Register }
 
 // Everyone has marbles, thinks every kind is worth 30¢, and finds the jars full.
 fn thriving() -> Game {
-  var game = Game { ..Game(1), school: plain_school(), week: 5 }
+  var game = plain_game(week: 5)
   for kind in game.shop.premises.kinds() {
     game.school.marbles.deliver(kind, 10)
     game.shop.jar(kind).price = 20
-    for edit child in game.school.children { child.see(kind, 12) }
+    show_everyone(edit game.school, kind, 12)
   }
 
   for seat in 0..60 { give(edit game.school, seat, :clay, 1) }

@@ -1,7 +1,9 @@
-import test_tabs { BrowserTab, css, open_tab }
+import test_tabs { BrowserTab, css }
 import ../page_helpers { open_game, stored_game, text_of }
 import ../rules/game { Game }
-import ../rules/helpers { game_before_cass_leaves, game_with_editions, give, give_moonstones }
+import ../rules/helpers {
+  game_before_cass_leaves, game_with_editions, give, give_moonstones, new_game_at,
+}
 import ../rules/shop { Jar, Premises }
 import ../saved { save_of }
 
@@ -10,9 +12,7 @@ with test_tabs
 const commission_moonstone = "Commission Moonstone for $6.00"
 
 fn open_editions(premises: Premises, till: Int) -> BrowserTab {
-  var game = Game { ..Game(1), week: 13 }
-  (game.shop.premises, game.shop.till) = (premises, till)
-  tab = open_game(game)
+  tab = open_game(new_game_at(premises, till: till, week: 13))
   tab.click("Editions")
   tab
 }

@@ -1,7 +1,7 @@
 import test_tabs { BrowserTab, css, open_tab }
 import ../page_helpers { captions_shown, open_game, stored_game, tab_to, text_of }
 import ../rules/game { Game }
-import ../rules/helpers { game_before_a_final, game_with_editions }
+import ../rules/helpers { game_before_a_final, game_with_editions, show_everyone }
 
 with test_tabs
 
@@ -18,7 +18,7 @@ test "the prize starts as the best marble that isn't an edition, but an edition 
   var game = game_with_editions(:moonstone, 1)
   for (kind, sightings) in [(Kind.clay, 132), (Kind.galaxy, 12)] {
     game.school.marbles.deliver(kind, 1)
-    for edit child in game.school.children { child.see(kind, sightings) }
+    show_everyone(edit game.school, kind, sightings)
   }
 
   expect [Kind.moonstone, :galaxy, :clay].map(kind => game.school.going_rate(kind)) == [60, 30, 5]

@@ -1,9 +1,9 @@
 import test_tabs { BrowserTab, css, wait }
 import ../page_helpers { open_game, stored_game, tab_to, text_of }
-import ../rules/child { Nature }
 import ../rules/game { Game }
 import ../rules/helpers {
-  game_before_a_final, game_with_editions, give, give_moonstones, plain_school,
+  bored_game, build_grudge, game_before_a_final, game_with_editions, give, give_moonstones,
+  plain_game, remake_child,
 }
 import ../rules/kinds { Kind }
 import ../rules/shop { Sponsorship }
@@ -13,15 +13,13 @@ with test_tabs
 
 // It's a year's last week. Ada and Bea play at recess, and Cass comes out only for the cup.
 fn game_of_three(seed: Int) -> Game {
-  var game = Game { ..Game(1), seed, school: plain_school(), week: 11 }
-  for edit child in game.school.children { child.cheer(-100) }
+  var game = bored_game(seed: seed, week: 11)
   for (seat, name, grade, zeal, kind, count) in [
     (0, "Ada", 2, 100, Kind.clay, 6),
     (1, "Bea", 2, 100, Kind.cats_eye, 6),
     (2, "Cass", 6, 0, Kind.clay, 9),
   ] {
-    game.school.children[seat] =
-      Child(Nature { ..game.school.children[seat].nature, name }, grade, zeal)
+    remake_child(edit game.school, seat, name: name, grade: grade, zeal: zeal)
     give(edit game.school, seat, kind, count)
     game.school.children[seat].see(kind, 48)
   }
@@ -102,12 +100,11 @@ test "a new shop and an early save have no list of games until a week is played"
 
 // Child 0 has three Moonstones and Child 1 has 30 Clay. One more defeat will be Child 0's last.
 fn game_for_a_moonstone(seed: Int) -> Game {
-  var game = Game { ..Game(1), seed, school: plain_school() }
+  var game = plain_game(seed: seed)
   give_moonstones(edit game.school, 0, [9, 3, 7])
   give(edit game.school, 1, :clay, 30)
-  game.school.children[1] = Child(Nature { ..game.school.children[1].nature, talent: 100 }, 5, 100)
-  for _ in 0..2 { game.school.children[0].note_defeat(1) }
-
+  remake_child(edit game.school, 1, talent: 100, grade: 5)
+  build_grudge(edit game.school, 0, against: 1, defeats: 2)
   game
 }
 

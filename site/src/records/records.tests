@@ -1,16 +1,17 @@
 import test_tabs { css, open_tab, wait }
 import ../page_helpers { open_game, text_of }
-import ../rules/child { Child }
 import ../rules/game { Entry, Game }
-import ../rules/helpers { game_with_editions, give, plain_school }
+import ../rules/helpers {
+  bore, bored_game, build_grudge, game_with_editions, give, new_game_at, plain_game, remake_child,
+}
 import ../rules/shop { Jar }
 
 with test_tabs
 
 test "the receipt adds up to the change in the till" {
   // Only one child is keen. She buys the one Peppermint, and then has two marbles to spare.
-  var game = Game { ..Game(1), school: plain_school() }
-  for seat in 1..60 { game.school.children[seat].cheer(-100) }
+  var game = plain_game()
+  bore(edit game.school, from: 1)
   give(edit game.school, 0, :cats_eye, 11)
   game.school.children[0].see(:cats_eye, 228)
   game.school.marbles.deliver(:peppermint, 1)
@@ -28,7 +29,7 @@ test "the receipt adds up to the change in the till" {
 }
 
 test "the receipt shows the fee that comes back from a tournament which wasn't held" {
-  var game = Game { ..Game(1), school: plain_school() }
+  var game = plain_game()
   game.school.marbles.deliver(:clay, 1)
   tab = open_game(game)
   tab.click("Playground")
@@ -60,8 +61,7 @@ test "the receipt has what was spent before the bell, and nothing for a cup that
 }
 
 test "boxes that were ordered in two tabs add up on one line, apart from the restocking" {
-  var game = Game { ..Game(1), school: plain_school() }
-  for edit child in game.school.children { child.cheer(-100) }
+  var game = bored_game()
   game.shop.jar(:cats_eye).is_kept_stocked = true
   (tab, other) = (open_game(game), open_tab("/"))
   tab.click("Order 10 Peppermint for 80¢")
@@ -73,8 +73,7 @@ test "boxes that were ordered in two tabs add up on one line, apart from the res
 }
 
 test "the receipt has a move, and both the fee and the refund of a cup that wasn't held" {
-  var game = Game { ..Game(1), school: plain_school() }
-  for edit child in game.school.children { child.cheer(-100) }
+  var game = bored_game()
   game.school.marbles.deliver(:clay, 1)
   game.shop.till = 2560
   tab = open_game(game)
@@ -93,15 +92,14 @@ test "the receipt has a move, and both the fee and the refund of a cup that wasn
 
 // Child 7 has beaten Child 2 three times, and has seen a good deal of Clay.
 fn game_with_a_champion() -> Game {
-  var game = Game { ..Game(1), school: plain_school() }
+  var game = plain_game()
   give(edit game.school, 7, :clay, 30)
   give(edit game.school, 7, :peppermint, 2)
   give(edit game.school, 2, :clay, 4)
   game.school.children[7].see(:clay, 48)
   game.school.children[7].receive(125)
   game.school.children[2].cheer(-90)
-  for _ in 0..3 { game.school.children[2].note_defeat(7) }
-
+  build_grudge(edit game.school, 2, against: 7)
   game
 }
 
@@ -133,8 +131,8 @@ test "a child's card opens from the yard or the roll" {
 }
 
 test "a hoarder still has what the shop paid them a week later, and their card gives their cap" {
-  var game = Game { ..Game(1), school: plain_school() }
-  game.school.children[0] = Child(game.school.children[0].nature, 3, 0)
+  var game = plain_game()
+  remake_child(edit game.school, 0, grade: 3, zeal: 0)
   give(edit game.school, 0, :clay, 22)
   game.school.children[0].see(:clay, 228)
   game.shop.jar(:clay) = Jar { price: 99, offer: 20 }
@@ -214,9 +212,7 @@ test "the ledger draws each line from its own figures" {
 
 test "the chart of worth spans its panel above its legend, and the other two line up" {
   set_time_limit(120s)
-  var game = Game(1)
-  game.shop.premises = :emporium
-  tab = open_game(game)
+  tab = open_game(new_game_at(:emporium))
   tab.click("Ring the bell")
   tab.click("Ledger")
 
@@ -234,7 +230,7 @@ test "the chart of worth spans its panel above its legend, and the other two lin
 }
 
 test "every record can be opened when nobody has a marble" {
-  tab = open_game(Game { ..Game(1), school: plain_school() })
+  tab = open_game(plain_game())
   tab.click("Ledger")
   expect tab.is_visible("The ledger will have something to show after your first week.")
   tab.click("Who owns what")

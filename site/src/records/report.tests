@@ -1,6 +1,7 @@
 import ../rules/counter { Morning }
 import ../rules/helpers {
-  game_before_a_final, game_before_cass_leaves, game_with_editions, give, plain_school,
+  bored_game, build_grudge, game_before_a_final, game_before_cass_leaves, game_with_editions, give,
+  plain_game, plain_school, show_everyone,
 }
 import ../rules/recess { Refusal }
 import ../rules/shop { Cup, Sponsorship }
@@ -15,9 +16,8 @@ fn gossip(before: Game, recesses: List<Recess>, after: Game) -> List<Text> {
 }
 
 fn game_having_seen(clay: Size) -> Game {
-  var game = Game { ..Game(1), school: plain_school() }
-  for edit child in game.school.children { child.see(:clay, clay) }
-
+  var game = plain_game()
+  show_everyone(edit game.school, :clay, clay)
   game
 }
 
@@ -111,14 +111,14 @@ test "the gossip says who refused, only when that ended the final" {
     (0, 1, "Ada won the Open Cup 2–0, and your Galaxy."),
   )
   var game = game_before_a_final(seed, 12)
-  for _ in 0..earlier_defeats { game.school.children[1].note_defeat(0) }
+  build_grudge(edit game.school, 1, against: 0, defeats: earlier_defeats)
   expect cup_news(game) == news
 }
 
 test "a final of either length that was refused before any game has no score, and says who refused" {
   var game = game_before_a_final(0, 12)
   if edit game.shop.sponsorship is some(plan) { plan.is_best_of_three = each(false, true) }
-  for _ in 0..3 { game.school.children[1].note_defeat(0) }
+  build_grudge(edit game.school, 1, against: 0)
   expect cup_news(game) == "Ada won the Open Cup, and your Galaxy. Bea refused to play the final."
 }
 
@@ -127,10 +127,7 @@ test "a refusal in a semifinal isn't told of a final that was played out" {
   var game = game_before_a_final(0, 12)
   if edit game.shop.sponsorship is some(plan) { plan.is_best_of_three = is_best_of_three }
   for seat in 2..4 { give(edit game.school, seat, :clay, 12) }
-  for rival in 0..3 {
-    for _ in 0..3 { game.school.children[3].note_defeat(rival) }
-  }
-
+  for rival in 0..3 { build_grudge(edit game.school, 3, against: rival) }
   cup = (copy game).play_week().tournament else panic("the cup was held")
   expect cup.rounds_before_final == 1 and cup.rounds[0].refusals.size == 1
   expect cup_news(game) == "Bea won the Open Cup{score}, and your Galaxy."
@@ -146,13 +143,12 @@ test "whatever the grudges, the gossip tells of a final as the champion's card d
   entrants: Entrants,
   is_best_of_three: Bool,
 ) {
-  var game = Game { ..Game(1), seed, school: plain_school() }
-  for edit child in game.school.children { child.cheer(-100) }
+  var game = bored_game(seed: seed)
   for seat, entrant in entrants {
     give(edit game.school, seat, :clay, entrant.clay)
     for rival, defeats in entrant.defeats {
       if rival == seat { continue }
-      for _ in 0..defeats % 4 { game.school.children[seat].note_defeat(rival) }
+      build_grudge(edit game.school, seat, against: rival, defeats: defeats % 4)
     }
   }
 
@@ -189,7 +185,7 @@ test "the gossip tells once that an edition is Lost" {
 test "the gossip tells when an edition is no longer a treasure" {
   before = game_with_editions(:moonstone, 1)
   var after = copy before
-  for edit child in after.school.children { child.see(:moonstone, 9) }
+  show_everyone(edit after.school, :moonstone, 9)
   expect gossip(before, [], after)
     == ["Too many have seen Moonstone for it to be a treasure. It's worth 34¢ now."]
 }

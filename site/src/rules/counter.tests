@@ -1,5 +1,4 @@
-import ./child { Grade, Nature }
-import ./helpers { give, plain_school }
+import ./helpers { give, plain_school, remake_child }
 import ./shop { Sponsorship }
 
 fn stocked_school() -> School {
@@ -73,19 +72,11 @@ test "a marble that would cut into the rent is passed over, and a cheaper one is
 
 test "bags go to the youngest who have no marbles, while the jar lasts" {
   var school = stocked_school(), shop = Shop { ..priced_shop(), bags_a_week: 8 }
-  school.children[50] = Child(Nature { ..school.children[50].nature, name: "Tiny" }, 1, 0)
+  remake_child(edit school, 50, name: "Tiny", grade: 1, zeal: 0)
   give(edit school, 0, :clay, 1)
   expect give_bags(edit school, shop) == [50, 1, 2]
   expect school.pouch(50).of(:clay) == 6 and school.marbles.tally(:shop).of(:clay) == 2
   expect school.pastimes()[50] == :marbles
-}
-
-// A child with no marbles who has lost this many games, to as many rivals as it takes.
-fn veteran(nature: Nature, grade: Grade, losses: Int) -> Child {
-  var child = Child(nature, grade, 0)
-  for lost in 0..losses { child.note_defeat(lost / 3) }
-
-  child
 }
 
 test "bags go to the lowest grade first, and within a grade to the fewest losses" {
@@ -97,7 +88,10 @@ test "bags go to the lowest grade first, and within a grade to the fewest losses
   }
 
   for (seat, grade, losses) in [(first, 4, 95), (second, 5, 4), (third, 5, 9)] {
-    school.children[seat] = veteran(school.children[seat].nature, grade, losses)
+    remake_child(edit school, seat, grade: grade, zeal: 0)
+
+    // No rival can beat them more than three times.
+    for lost in 0..losses { school.children[seat].note_defeat(lost / 3) }
   }
 
   expect open_up(edit school, edit shop, edit rng).bags == [first, second]

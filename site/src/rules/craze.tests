@@ -1,4 +1,4 @@
-import ./helpers { give, plain_school }
+import ./helpers { build_grudge, give, plain_school, remake_child }
 
 test "the top five's share leaves out what the shop holds" {
   var school = plain_school()
@@ -26,7 +26,7 @@ test "in summer ten children leave with their marbles, and ten start with a clea
   var rng = random.new(2)
   var school = School.open(edit rng)
   give(edit school, 5, :galaxy, 50)
-  for _ in 0..3 { school.children[0].note_defeat(5) }
+  build_grudge(edit school, 0, against: 5)
   before = school
   leavers = summer(edit school, edit rng)
   expect leavers.size == 10 and leavers[0].name == before.children[5].name()
@@ -58,10 +58,7 @@ test "over any summer, a name that's in the news or on the roll means just one c
 test "a summer forgives each rival one defeat, and the purses of those who stay are kept" {
   var rng = random.new(2)
   var school = School.open(edit rng)
-  for rival in 1..=3 {
-    for _ in 0..rival { school.children[0].note_defeat(rival) }
-  }
-
+  for rival in 1..=3 { build_grudge(edit school, 0, against: rival, defeats: rival) }
   for seat in [Seat(0), 5] { school.children[seat].receive(40) }
   _ = summer(edit school, edit rng)
   expect school.children[0].defeats[..5] == [0, 0, 1, 2, 0]
@@ -71,7 +68,7 @@ test "a summer forgives each rival one defeat, and the purses of those who stay 
 test "a newcomer looks around the yard, and so knows what's common" {
   var school = plain_school(), rng = random.new(1)
   for seat in all_seats() { give(edit school, seat, :clay, 1) }
-  school.children[7] = child.Child(school.children[7].nature, 6, 50)
+  remake_child(edit school, 7, grade: 6, zeal: 50)
   _ = summer(edit school, edit rng)
 
   // There are 24 peeks, and only the newcomer's own pouch is empty.

@@ -1,8 +1,4 @@
-fn parlor(till: Int, week: Size = 0) -> Game {
-  var game = Game { ..Game(1), week }
-  (game.shop.premises, game.shop.till) = (:parlor, till)
-  game
-}
+import ./helpers { new_game_at }
 
 // Returns what it cost. One that's refused has to change nothing.
 fn commission(edit game: Game, edition: Edition) -> Int {
@@ -13,12 +9,11 @@ fn commission(edit game: Game, edition: Edition) -> Int {
 }
 
 test "a commission needs the premises and the money, and brings 24 at 60¢ with no offer" {
-  var game = parlor(5000)
-  game.shop.premises = :window
+  var game = new_game_at(:window, till: 5000)
   expect commission(edit game, :moonstone) == 0
-  game = parlor(599)
+  game = new_game_at(:parlor, till: 599)
   expect commission(edit game, :moonstone) == 0
-  game = parlor(600)
+  game = new_game_at(:parlor, till: 600)
   carry_out(edit game, :set_offer(:moonstone, 9))
   expect commission(edit game, :moonstone) == 600
   expect game.shop.stock(game.school.marbles).of(:moonstone) == 24
@@ -26,7 +21,7 @@ test "a commission needs the premises and the money, and brings 24 at 60¢ with 
 }
 
 test "editions come in order, and the next can follow in the first week of a new year" {
-  var game = parlor(10_000, week: 23)
+  var game = new_game_at(:parlor, till: 10_000, week: 23)
   expect commission(edit game, :firefly) == 0 and commission(edit game, :moonstone) == 600
   expect commission(edit game, :firefly) == 0
   _ = game.play_week()
@@ -34,7 +29,7 @@ test "editions come in order, and the next can follow in the first week of a new
 }
 
 test "an unused year isn't saved up, and the last three editions need the emporium" {
-  var game = parlor(30_000, week: 23)
+  var game = new_game_at(:parlor, till: 30_000, week: 23)
   expect commission(edit game, :moonstone) == 600
   game.week = 48
   expect commission(edit game, :firefly) == 1200
@@ -56,8 +51,7 @@ test "an unused year isn't saved up, and the last three editions need the empori
 }
 
 test "an edition can't be ordered, kept stocked or put in bags" {
-  var game = parlor(10_000)
-  game.shop.premises = :emporium
+  var game = new_game_at(:emporium, till: 10_000)
   _ = commission(edit game, :moonstone)
   (before, kind) = (game, each(Edition.all).kind)
   carry_out(

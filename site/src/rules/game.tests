@@ -1,6 +1,7 @@
 import ./balance { mind_the_jars, mind_the_playground }
-import ./child { Child }
-import ./helpers { game_with_a_seller, give, make_editions_through, plain_school }
+import ./helpers {
+  game_with_a_seller, give, make_editions_through, plain_game, plain_school, remake_child,
+}
 import ./shop { Sponsorship }
 
 test "every week's marbles and money are accounted for, and the skippers have none" {
@@ -43,7 +44,7 @@ test "three weeks in debt close the shop, but paying up starts the count again" 
 }
 
 test "a tournament that nobody can enter is refunded" {
-  var game = Game { ..Game(1), school: plain_school() }
+  var game = plain_game()
   game.school.marbles.deliver(:clay, 1)
   game.shop.sponsor(game.school.marbles, Sponsorship { cup: :open, prize: :clay })
   week = game.play_week()
@@ -54,14 +55,14 @@ test "a tournament that nobody can enter is refunded" {
 }
 
 test "the ledger keeps the last ten years" {
-  var game = Game { ..Game(1), school: plain_school() }
+  var game = plain_game()
   for _ in 0..130 { _ = game.play_week() }
   expect game.ledger.size == 121 and game.ledger[0].week == 10 and game.ledger[120].week == 130
 }
 
 // Nobody has a marble, there are none for sale, and everyone's keenness is 50.
 fn idle_game(outlook: calendar.Outlook) -> Game {
-  var game = Game { ..Game(1), school: plain_school() }
+  var game = plain_game()
   for edit child in game.school.children { child.cheer(-50) }
   while game.outlook() != outlook or calendar.is_before_summer(game.week) { game.week += 1 }
 
@@ -86,7 +87,7 @@ test "each outlook does what it says" {
 fn purses_after(outlook: calendar.Outlook, savings: [Size]) -> List<Int> {
   var game = idle_game(outlook)
   for seat, cents in savings {
-    game.school.children[seat] = Child(game.school.children[seat].nature, 3, 0)
+    remake_child(edit game.school, seat, grade: 3, zeal: 0)
     game.school.children[seat].receive(cents)
   }
 
@@ -128,7 +129,7 @@ test "the ledger records the yard and the till as the next week begins" {
 }
 
 test "three weeks with fewer than eight playing end the craze, but an eighth starts the count again" {
-  var game = Game { ..Game(1), school: plain_school() }
+  var game = plain_game()
   for seat in 0..7 { give(edit game.school, seat, :clay, 200) }
   for _ in 0..2 { _ = game.play_week() }
   var rescued = copy game

@@ -1,10 +1,11 @@
-import ./child { Child, Nature }
+// The scenes that tests share, and the ways to change one.
+import ./child { Child, Grade, Nature, Percent }
 import ./editions { Number }
 import ./game { Game }
 import ./kinds { Kind }
 import ./marbles { Register, Seat }
 import ./school { School, all_seats }
-import ./shop { Cup, Sponsorship }
+import ./shop { Cup, Premises, Sponsorship }
 
 // Sixty keen children who are all alike. They have no money and no marbles, and have seen none.
 pub fn plain_school() -> School {
@@ -13,6 +14,61 @@ pub fn plain_school() -> School {
   })
 
   School { children, marbles: Register() }
+}
+
+// A new shop with empty jars, beside the plain school.
+pub fn plain_game(seed: Int = 1, week: Size = 0) -> Game {
+  Game { ..Game(1), seed, school: plain_school(), week }
+}
+
+// The same, but nobody is keen enough to buy a marble or to play at recess.
+pub fn bored_game(seed: Int = 1, week: Size = 0) -> Game {
+  var game = plain_game(seed: seed, week: week)
+  bore(edit game.school)
+  game
+}
+
+// A new game, with its own school and first boxes, whose shop has been moved.
+pub fn new_game_at(premises: Premises, till: Int = 500, week: Size = 0) -> Game {
+  var game = Game { ..Game(1), week }
+  (game.shop.premises, game.shop.till) = (premises, till)
+  game
+}
+
+// The child keeps their marbles and whatever isn't given here, but starts again with no money,
+// sightings or games.
+pub fn remake_child(
+  edit school: School,
+  seat: Seat,
+  name: Str? = none,
+  talent: Percent? = none,
+  grade: Grade? = none,
+  zeal: Percent? = none,
+) {
+  was = school.children[seat]
+  nature = Nature {
+    ..was.nature,
+    name: name else was.name(),
+    talent: talent else was.nature.talent,
+  }
+
+  school.children[seat] = Child(nature, grade else was.grade, zeal else was.zeal)
+}
+
+// Those in the seats from..to, or else the whole school, lose all of their keenness.
+pub fn bore(edit school: School, from: Int = 0, to: Int = 60) {
+  for seat in from..to { school.children[seat].cheer(-100) }
+}
+
+pub fn show_everyone(edit school: School, kind: Kind, sightings: Size) {
+  for edit child in school.children { child.see(kind, sightings) }
+}
+
+// The child loses to the rival until they count this many defeats. At three, they refuse to play.
+pub fn build_grudge(edit school: School, seat: Seat, against: Seat, defeats: Int = 3) {
+  while school.children[seat].defeats[against] < defeats {
+    school.children[seat].note_defeat(against)
+  }
 }
 
 pub fn make_editions_through(edit marbles: Register, kind: Kind) {
@@ -47,7 +103,7 @@ pub fn give_moonstones(edit school: School, seat: Seat, numbers: [Int]) {
 // An emporium that has made the editions up to this one, and asks too much to sell any. The last
 // twenty children have enough Clay to keep the craze alive.
 pub fn game_with_editions(last: Kind, week: Size) -> Game {
-  var game = Game { ..Game(1), school: plain_school(), week }
+  var game = plain_game(week: week)
   (game.shop.premises, game.shop.till) = (:emporium, 20_000)
   make_editions_through(edit game.school.marbles, last)
   for edition in game.school.marbles.editions() { game.shop.jar(edition.kind).price = 99 }
@@ -60,12 +116,9 @@ pub fn game_with_editions(last: Kind, week: Size) -> Game {
 // worth.
 pub fn aim_for_worth(edit game: Game, kind: Kind, worth: Int) {
   for sightings in 0..40 {
-    for seat in all_seats() {
-      edit child = game.school.children[seat]
-      child = Child(child.nature, child.grade, if seat < 40 { 0 } else { 100 })
-      child.see(kind, sightings)
-    }
-
+    for seat in all_seats() { remake_child(edit game.school, seat, zeal: 100) }
+    bore(edit game.school, to: 40)
+    show_everyone(edit game.school, kind, sightings)
     var trial = copy game
     _ = trial.play_week()
     if trial.school.going_rate(kind) == worth { return }
@@ -79,9 +132,8 @@ pub fn aim_for_worth(edit game: Game, kind: Kind, worth: Int) {
 pub fn game_before_cass_leaves(does_another_leave: Bool) -> Game {
   var game = game_with_editions(:moonstone, 11)
   game.good_weeks[0] = 1
-  edit children = game.school.children
-  children[0] = Child(Nature { ..children[0].nature, name: "Cass" }, 6, 0)
-  if does_another_leave { children[14] = Child(children[14].nature, 6, 0) }
+  remake_child(edit game.school, 0, name: "Cass", grade: 6)
+  if does_another_leave { remake_child(edit game.school, 14, grade: 6) }
   give(edit game.school, 0, :moonstone, 10)
   for seat in 1..=14 { give(edit game.school, seat, :moonstone, 1) }
   aim_for_worth(edit game, :moonstone, 36)
@@ -91,10 +143,9 @@ pub fn game_before_cass_leaves(does_another_leave: Bool) -> Game {
 // Ada, with 30 Clay, and Bea are the only entrants of a cup for a Galaxy, whose final is the best
 // of three. Nobody is keen enough to play at recess.
 pub fn game_before_a_final(seed: Int, beas_clay: Size, cup: Cup = :open) -> Game {
-  var game = Game { ..Game(1), seed, school: plain_school() }
-  for edit child in game.school.children { child.cheer(-100) }
+  var game = bored_game(seed: seed)
   for (seat, name, clay) in [(0, "Ada", 30), (1, "Bea", beas_clay)] {
-    game.school.children[seat] = Child(Nature { ..game.school.children[seat].nature, name }, 2, 0)
+    remake_child(edit game.school, seat, name: name)
     give(edit game.school, seat, :clay, clay)
   }
 
@@ -108,9 +159,8 @@ pub fn game_before_a_final(seed: Int, beas_clay: Size, cup: Cup = :open) -> Game
 // A parlor offers 10¢ for Clay, and Ada has 30 that are worth 1¢ each to her. Nobody else has a
 // marble, and nobody is keen enough to buy one.
 pub fn game_with_a_seller(till: Int) -> Game {
-  var game = Game { ..Game(1), school: plain_school() }
-  for edit child in game.school.children { child.cheer(-100) }
-  game.school.children[0] = Child(Nature { ..game.school.children[0].nature, name: "Ada" }, 2, 0)
+  var game = bored_game()
+  remake_child(edit game.school, 0, name: "Ada")
   game.school.children[0].see(:clay, 708)
   give(edit game.school, 0, :clay, 30)
   (game.shop.premises, game.shop.till) = (:parlor, till)

@@ -1,5 +1,4 @@
-import ./helpers { give, plain_school }
-import ./child { Nature }
+import ./helpers { give, plain_school, remake_child }
 
 // Each of the two has a common Clay and a rare Galaxy.
 fn two_rivals() -> School {
@@ -46,7 +45,7 @@ test "the better shot wins most games" {
   var rng = random.new(1), wins = 0
   for _ in 0..300 {
     var school = two_rivals()
-    school.children[1] = Child(Nature { ..school.children[1].nature, talent: 100 }, 6, 100)
+    remake_child(edit school, 1, talent: 100, grade: 6)
     if play(edit school, 0, 1, edit rng)?.winner == 1 { wins += 1 }
   }
 

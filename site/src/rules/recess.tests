@@ -1,4 +1,4 @@
-import ./helpers { give, plain_school }
+import ./helpers { build_grudge, give, plain_school }
 
 test "only keen children with marbles take part, and each only once" {
   var rng = random.new(each(0..5))
@@ -14,11 +14,7 @@ test "only keen children with marbles take part, and each only once" {
 test "a champion whom everyone refuses gets no game, and loses heart" {
   var school = plain_school(), rng = random.new(3), refusals = 0
   for seat in [Seat(0), 1, 2] { give(edit school, seat, :clay, 30) }
-  for _ in 0..3 {
-    school.children[1].note_defeat(0)
-    school.children[2].note_defeat(0)
-  }
-
+  for seat in 1..=2 { build_grudge(edit school, seat, against: 0) }
   for _ in 0..10 {
     refusals += hold(edit school, edit rng).refusals.count(it => it.asker == 0)
   }
@@ -35,6 +31,6 @@ test "an empty yard has a quiet recess" {
 
 test "a child doesn't ask someone whom they refuse, and finds another game" {
   var school = plain_school()
-  for _ in 0..3 { school.children[0].note_defeat(1) }
+  build_grudge(edit school, 0, against: 1)
   expect children_to_ask(school, 0, [1, 2]) == [2] and children_to_ask(school, 1, [0, 2]) == [0, 2]
 }

@@ -1,4 +1,4 @@
-import ./helpers { give, plain_school }
+import ./helpers { build_grudge, give, plain_school }
 
 test "a new school has ten children in each grade, with different names" {
   var rng = random.new(each(0..5))
@@ -22,7 +22,7 @@ test "the going rate is what at least half of the children would pay" {
 
 test "one child's grudge stops a game, whichever of them asks" {
   var school = plain_school()
-  for _ in 0..3 { school.children[4].note_defeat(9) }
+  build_grudge(edit school, 4, against: 9)
   expect not school.will_play(4, 9) and not school.will_play(9, 4) and school.will_play(4, 8)
   expect school.refused_by(9) == [4] and school.refused_by(4).is_empty()
 }

@@ -1,6 +1,7 @@
-import ./child { Child, Nature }
 import ./game { Game }
-import ./helpers { game_before_a_final, give, give_moonstones, plain_school }
+import ./helpers {
+  build_grudge, game_before_a_final, give, give_moonstones, plain_school, remake_child,
+}
 
 const open_cup = Sponsorship { cup: :open, prize: :galaxy }
 
@@ -9,8 +10,7 @@ fn school_with_players(count: Int) -> School {
   var school = plain_school()
   school.marbles.deliver(:galaxy, 1)
   for seat in all_seats() {
-    school.children[seat] =
-      Child(Nature { ..school.children[seat].nature, talent: seat % 20 * 5 }, 2, 0)
+    remake_child(edit school, seat, talent: seat % 20 * 5, zeal: 0)
     if seat < count { give(edit school, seat, :clay, 5) }
   }
 
@@ -39,7 +39,7 @@ test "one entrant isn't a tournament" {
 
 test "a child drops out rather than play someone whom they refuse" {
   var school = school_with_players(2), rng = random.new(each(0..6))
-  for _ in 0..3 { school.children[1].note_defeat(0) }
+  build_grudge(edit school, 1, against: 0)
   cup = hold(edit school, open_cup, 3, edit rng) else panic("there were enough entrants")
   expect cup.champion == 0 and cup.rounds[0].refusals == [Refusal { asker: 0, refuser: 1 }]
   expect school.pouch(1).total() == 5
@@ -116,7 +116,7 @@ test "each game of a final takes the loser's lowest number" {
 test "a finalist drops out at their third defeat by the other, even when the score is level" {
   (seed, earlier_defeats, games) = each((0, 3, 0), (0, 2, 1), (2, 2, 2))
   var game = game_before_a_final(seed, 12)
-  for _ in 0..earlier_defeats { game.school.children[bea].note_defeat(ada) }
+  build_grudge(edit game.school, bea, against: ada, defeats: earlier_defeats)
   cup = play_cup(edit game)
   expect results(cup).size == games and cup.final().size == games + 1
   expect cup.final()[games].refusals == [Refusal { asker: ada, refuser: bea }]

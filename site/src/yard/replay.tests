@@ -1,7 +1,7 @@
 import ../rules/balance { mind_the_jars, mind_the_playground }
 import ../rules/child { Pastime }
 import ../rules/game { Game }
-import ../rules/helpers { game_before_a_final, give }
+import ../rules/helpers { build_grudge, game_before_a_final, give }
 import ../rules/shop { Sponsorship }
 import ./scene { has_room_for_everyone }
 
@@ -71,7 +71,7 @@ test "with two entrants the cup begins at game 1, and each game shows its own po
 
 test "a finalist's refusal is shown in place of the game that they refuse" {
   var game = game_before_a_final(0, 12)
-  for _ in 0..2 { game.school.children[1].note_defeat(0) }
+  build_grudge(edit game.school, 1, against: 0, defeats: 2)
   shown = cup_scenes(game)
   expect shown.map(scene => scene.caption)
     == ["Open Cup: the final, game 1", "Open Cup: the final, game 2", "Ada wins the Open Cup!"]

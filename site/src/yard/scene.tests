@@ -1,4 +1,4 @@
-import ../rules/helpers { give, plain_school }
+import ../rules/helpers { bore, build_grudge, give, plain_school }
 
 pub fn has_room_for_everyone(scene: Scene) -> Bool {
   spots = scene.actors.map(actor => actor.spot)
@@ -10,11 +10,8 @@ pub fn has_room_for_everyone(scene: Scene) -> Bool {
 test "everyone has a place of their own, however the school is divided" {
   (players, readers) = (each(0, 1, 31, 57, 58), each(0, 1, 2))
   var school = plain_school()
-  for seat in 0..players + readers {
-    give(edit school, seat, :clay, 1)
-    if seat >= players { school.children[seat].cheer(-100) }
-  }
-
+  for seat in 0..players + readers { give(edit school, seat, :clay, 1) }
+  bore(edit school, from: players, to: players + readers)
   scene = at_rest(school)
   expect has_room_for_everyone(scene)
   expect scene.actors.count(actor => actor.pose == :shooting) == players
@@ -32,7 +29,7 @@ test "there's one crown at most, even in a tie" {
 test "between weeks, a child isn't shown playing someone whom they refuse" {
   var school = plain_school()
   for seat in [Seat(0), 1] { give(edit school, seat, :clay, 1) }
-  for _ in 0..3 { school.children[0].note_defeat(1) }
+  build_grudge(edit school, 0, against: 1)
   scene = at_rest(school)
   expect scene.rings.is_empty() and scene.actors.all(actor => actor.pose != :shooting)
 
@@ -49,9 +46,7 @@ test "whatever the grudges, those at a ring would play, and only a grudge keeps 
 ) {
   var school = plain_school()
   for seat in players { give(edit school, seat, :clay, 1) }
-  for (seat, rival) in grudges {
-    while not school.children[seat].refuses(rival) { school.children[seat].note_defeat(rival) }
-  }
+  for (seat, rival) in grudges { build_grudge(edit school, seat, against: rival) }
 
   scene = at_rest(school)
   expect has_room_for_everyone(scene)

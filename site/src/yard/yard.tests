@@ -1,6 +1,6 @@
 import test_tabs { BrowserTab, css, wait }
 import ../page_helpers { open_game, text_of }
-import ../rules/helpers { give, plain_school }
+import ../rules/helpers { build_grudge, give, plain_game, remake_child }
 import ../rules/kinds { Kind }
 import ../rules/shop { Sponsorship }
 import ../saved { save_of }
@@ -9,13 +9,13 @@ with test_tabs
 
 // Child 0 has the crown, and only Child 1 will play them. Nobody will play Children 2 to 5.
 fn game_with_outcasts(seed: Int) -> Game {
-  var game = Game { ..Game(1), seed, school: plain_school() }
-  game.school.children[0] = Child(game.school.children[0].nature, 6, 100)
+  var game = plain_game(seed: seed)
+  remake_child(edit game.school, 0, grade: 6)
   for seat in 0..6 {
     give(edit game.school, seat, :clay, if seat == 0 { 90 } else { 30 })
     for outcast in 2..6 {
       if outcast == seat { continue }
-      for _ in 0..3 { game.school.children[seat].note_defeat(outcast) }
+      build_grudge(edit game.school, seat, against: outcast)
     }
   }
 
@@ -57,8 +57,8 @@ test "the crown can be seen whole when its wearer wins 10" {
 
 // Everyone plays. A third can lose all in a game, and a third are rich and widely refused.
 fn crowded_game(seed: Int, crowned_grade: Int) -> Game {
-  var game = Game { ..Game(1), seed, school: plain_school() }
-  game.school.children[0] = Child(game.school.children[0].nature, crowned_grade, 100)
+  var game = plain_game(seed: seed)
+  remake_child(edit game.school, 0, grade: crowned_grade)
   give(edit game.school, 0, :clay, 60)
   for seat in 0..60 {
     kind = Kind.all[seat % 2]
@@ -66,7 +66,7 @@ fn crowded_game(seed: Int, crowned_grade: Int) -> Game {
     game.school.children[seat].see(kind, 48)
     for rival in 0..60 by 3 {
       if rival == seat or (seat + seed) % 4 == 0 { continue }
-      for _ in 0..3 { game.school.children[seat].note_defeat(rival) }
+      build_grudge(edit game.school, seat, against: rival)
     }
   }
 
