@@ -1,11 +1,11 @@
 import test_tabs { css, open_tab, wait }
 import ./money { money }
 import ./page_helpers { captions_shown, open_game, stored_game, text_of }
-import ./rules/balance { mind_the_jars, mind_the_playground }
 import ./rules/decision { carry_out }
 import ./rules/game { Game }
 import ./rules/helpers { new_game_at }
 import ./rules/shop { Jar, Sponsorship }
+import ./rules/shopkeepers { play_carefully_until }
 import ./saved { early_save_of, save_of }
 import ./rules/kinds { Kind }
 
@@ -174,12 +174,7 @@ test "an early save keeps its receipt, and the next has its fee and all that's s
 test "a shop in its sixth year is read back whole, and plays on as the rules say" {
   set_time_limit(120s)
   var game = Game(2)
-  for _ in 0..66 {
-    mind_the_jars(edit game)
-    mind_the_playground(edit game)
-    _ = game.play_week()
-  }
-
+  play_carefully_until(edit game, 66)
   tab = open_game(game)
   tab.click("Ring the bell")
   _ = game.play_week()

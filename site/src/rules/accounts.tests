@@ -1,6 +1,5 @@
 // Follows each week's record in a plain model of who holds what, and compares the two at every
 // recess. The claims about a week count whole pouches, and this follows each kind.
-import ./balance { mind_the_jars, mind_the_playground }
 import ./counter { Morning }
 import ./decision { Decision, carry_out }
 import ./editions { Edition }
@@ -9,6 +8,7 @@ import ./kinds { Kind, Tally }
 import ./recess { Recess }
 import ./school { all_seats }
 import ./shop { Cup, Premises, Sponsorship }
+import ./shopkeepers { mind_the_jars, mind_the_playground, mind_the_shop }
 
 data Model { shop: Tally, pouches: List<Tally> }
 
@@ -130,8 +130,7 @@ test "two busy years agree with the model, and have some of everything" {
   var game = Game(each(6, 7)), weeks = List<Week>()
   game.shop.jar(:clay).is_kept_stocked = true
   for _ in 0..25 {
-    mind_the_jars(edit game)
-    mind_the_playground(edit game)
+    mind_the_shop(edit game)
     if game.week % 2 == 0 and edit game.shop.sponsorship is some(plan) { plan.cup = :beginners }
     weeks.push(play_and_follow(edit game))
   }

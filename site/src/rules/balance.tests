@@ -1,33 +1,8 @@
 // These play whole games, to check that the choices matter in the way that the page says they do.
 import ./craze
 import ./game { Game }
-import ./shop { Price, Sponsorship }
-
-// A shopkeeper who keeps the jars filled, and asks a little under the going rate.
-pub fn mind_the_jars(edit game: Game) {
-  if game.shop.premises.next() is some(next) and game.shop.till > next.price + 400 {
-    game.shop.expand()
-  }
-
-  for kind in game.shop.premises.kinds() {
-    game.shop.jar(kind).price = max(kind.cost * 2 + 1, game.school.going_rate(kind) * 9 / 10)
-    wanted = if kind == :clay { 40 } else { kind.box_size }
-    while game.shop.stock(game.school.marbles).of(kind) < wanted and game.shop.can_order(kind) {
-      game.shop.order_box(edit game.school.marbles, kind)
-    }
-  }
-}
-
-// A shopkeeper who also gives bags, buys back spares and sponsors tournaments.
-pub fn mind_the_playground(edit game: Game) {
-  game.shop.bags_a_week = 3
-  kinds = game.shop.premises.kinds()
-  for kind in kinds { game.shop.jar(kind).offer = max(2, kind.cost * 2 / 3) }
-  prize = kinds.max_by(kind => game.school.going_rate(kind)) else return
-  if game.weeks_since_cup >= 3 {
-    game.shop.sponsor(game.school.marbles, Sponsorship { cup: :open, prize })
-  }
-}
+import ./shop { Price }
+import ./shopkeepers { mind_the_jars, play_careful_week, play_carefully_until }
 
 test "a shop that only sells sees a few children win everything, and the craze die" {
   var game = Game(each(1..=3))
@@ -45,9 +20,7 @@ test "a shop that looks after the playground becomes the emporium, after some ye
   var game = Game(each(1..=3))
   while game.shop.premises != :emporium and game.week < 120 {
     expect game.ending() is none
-    mind_the_jars(edit game)
-    mind_the_playground(edit game)
-    _ = game.play_week()
+    play_careful_week(edit game)
   }
 
   expect game.shop.premises == :emporium and game.week > 30
@@ -73,9 +46,7 @@ test "with no edition, sixty weeks play out as they're on record" {
   (seed, till, expected) = each((1, 984, 815606033), (2, 3795, 100306583), (3, 9052, 348704460))
   var game = Game(seed), digest = 0
   for _ in 0..60 {
-    mind_the_jars(edit game)
-    mind_the_playground(edit game)
-    _ = game.play_week()
+    play_careful_week(edit game)
     digest = (digest * 31 + game.shop.till) % 1_000_000_007
     for pouch in game.school.marbles.pouches() {
       for kind in game.shop.premises.kinds() {
@@ -87,18 +58,10 @@ test "with no edition, sixty weeks play out as they're on record" {
   expect (game.shop.till, digest) == (till, expected)
 }
 
-fn mind_the_shop_until(edit game: Game, week: Int) {
-  while game.week < week {
-    mind_the_jars(edit game)
-    mind_the_playground(edit game)
-    _ = game.play_week()
-  }
-}
-
 test "a fourth-year shop that offers 1¢ under each price isn't closed for debt" {
   set_time_limit(120s)
   var game = Game(each(1..=3))
-  mind_the_shop_until(edit game, 36)
+  play_carefully_until(edit game, 36)
   for _ in 0..6 {
     for kind in game.kinds() { game.shop.jar(kind).offer = game.shop.jar(kind).price - 1 }
     _ = game.play_week()
@@ -110,14 +73,14 @@ fn is_classic_in_a_year(take game: Game, price: Price) -> Bool {
   game.commission(:moonstone)
   expect game.standing(:moonstone) == :hopeful
   game.shop.jar(:moonstone).price = price
-  mind_the_shop_until(edit game, game.week + 12)
+  play_carefully_until(edit game, game.week + 12)
   game.standing(:moonstone) == :classic
 }
 
 test "Moonstone mostly becomes a Classic within its year at 55¢, and seldom at 30¢" {
   set_time_limit(120s)
   var games = List.filled_by(10, at => Game(at + 1))
-  for edit game in games { mind_the_shop_until(edit game, 36) }
+  for edit game in games { play_carefully_until(edit game, 36) }
 
   expect games.count(game => is_classic_in_a_year(game, 55)) >= 6
   expect games.count(game => is_classic_in_a_year(game, 30)) <= 2

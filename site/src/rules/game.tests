@@ -1,14 +1,13 @@
-import ./balance { mind_the_jars, mind_the_playground }
 import ./helpers {
   game_with_a_seller, give, make_editions_through, plain_game, plain_school, remake_child,
 }
 import ./shop { Sponsorship }
+import ./shopkeepers { mind_the_shop }
 
 test "every week's marbles and money are accounted for, and the skippers have none" {
   var game = Game(each(4..=5))
   for _ in 0..26 {
-    mind_the_jars(edit game)
-    mind_the_playground(edit game)
+    mind_the_shop(edit game)
     before = game
     week = game.play_week()
     carried_off = week.leavers.sum(leaver => leaver.marbles)

@@ -1,15 +1,14 @@
-import ../rules/balance { mind_the_jars, mind_the_playground }
 import ../rules/child { Pastime }
 import ../rules/game { Game }
 import ../rules/helpers { build_grudge, game_before_a_final, give }
 import ../rules/shop { Sponsorship }
+import ../rules/shopkeepers { mind_the_shop }
 import ./scene { has_room_for_everyone }
 
 test "every scene of a year has room for everyone, and a caption of its own" {
   var game = Game(each(1, 2))
   for _ in 0..14 {
-    mind_the_jars(edit game)
-    mind_the_playground(edit game)
+    mind_the_shop(edit game)
     before = game.school
     shown = scenes(before, game.play_week())
     expect shown.all(scene => has_room_for_everyone(scene))
