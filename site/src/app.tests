@@ -1,5 +1,5 @@
 import test_tabs { becomes_true, css, open_tab, wait }
-import ./page_helpers { open_game, stored_game, text_of }
+import ./page_helpers { open_game, stored_game, tab_names, text_of }
 import ./rules/calendar
 import ./rules/game { Game }
 import ./rules/helpers { bore, bored_game, game_with_a_seller, give, new_game_at, plain_game }
@@ -261,9 +261,7 @@ test "the jars' small print is explained without a pointer" {
 test "every tip outside the pictures is on something that the keyboard can reach" {
   tab = open_game(Game(1))
   tab.click("Ring the bell")
-  for name in [
-    "Buybacks", "Playground", "Grow", "Editions", "Jars", "Children", "Who owns what", "Ledger",
-  ] {
+  for name in tab_names {
     tab.click(name)
     expect tab.count(css("button[data-tip]")) > 0
     expect tab.count(css("[data-tip]:not(svg *, button, input, select, a, [tabindex='0'])")) == 0
@@ -318,9 +316,7 @@ test "every drawer and record fits a phone, in the biggest shop" {
   tab = open_game(new_game_at(:emporium))
   tab.resize(360, 740)
   tab.click("Ring the bell")
-  for name in [
-    "Buybacks", "Playground", "Grow", "Editions", "Jars", "Children", "Who owns what", "Ledger",
-  ] {
+  for name in tab_names {
     tab.click(name)
     expect not tab.overflows_horizontally(css("html"))
   }

@@ -1,5 +1,5 @@
 import test_tabs { BrowserTab, css, open_tab }
-import ./page_helpers { open_game, tab_to }
+import ./page_helpers { open_game, store_save, tab_to }
 import ./rules/game { Game }
 import ./rules/helpers { game_with_editions }
 import ./saved { Milestone, save_at }
@@ -62,7 +62,7 @@ test "each milestone opens at its top, at every size, and Enter still dismisses 
   milestone = each(Milestone.summer([]), :emporium, :closed(:in_debt), :classic(:moonstone), :tally)
   for (width, height) in window_sizes {
     tab.resize(width, height)
-    tab.store(:local, "marble-shop", save_at(game, milestone))
+    store_save(tab, save_at(game, milestone))
     expect_dialog_at_its_top(tab)
     tab.press("enter")
     expect tab.count(css("dialog")) == 0

@@ -1,5 +1,5 @@
 import test_tabs { css, wait }
-import ./page_helpers { open_game, text_of }
+import ./page_helpers { open_game, store_save, stored_save, text_of }
 import ./rules/game { Game }
 import ./rules/helpers {
   aim_for_worth, bore, bored_game, game_before_cass_leaves, game_with_editions, give, new_game_at,
@@ -156,11 +156,11 @@ test "a shop that closes shows only its closing" {
 test "a tab that's out of date doesn't dismiss a dialog that hasn't been read" {
   tab = open_game(game_before_the_last_classic())
   tab.click("Ring the bell")
-  at_the_classic = tab.stored(:local, "marble-shop") else panic("the game should be saved")
+  at_the_classic = stored_save(tab)
   tab.click("Hang the rosette")
-  at_the_tally = tab.stored(:local, "marble-shop") else panic("the game should be saved")
-  tab.store(:local, "marble-shop", at_the_classic)
-  tab.store(:local, "marble-shop", at_the_tally, is_heard: false)
+  at_the_tally = stored_save(tab)
+  store_save(tab, at_the_classic)
+  store_save(tab, at_the_tally, is_heard: false)
   tab.click("Hang the rosette")
   expect text_of(tab, "#milestone") == "You made 5 Classics out of 6"
 }

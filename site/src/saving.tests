@@ -1,6 +1,8 @@
 import test_tabs { css, open_tab, wait }
 import ./money { money }
-import ./page_helpers { captions_shown, open_game, stored_game, text_of }
+import ./page_helpers {
+  captions_shown, open_game, save_key, store_save, stored_game, stored_save, text_of,
+}
 import ./rules/decision { carry_out }
 import ./rules/game { Game }
 import ./rules/helpers { new_game_at }
@@ -98,7 +100,7 @@ test "however a new shop is opened, nothing of the old one is left on the page" 
 test "trying again in a tab that's out of date doesn't wipe the shop that has opened since" {
   tab = open_game(Game { ..Game(1), quiet_weeks: 3 })
   newer = save_of(Game { ..Game(2), week: 40 })
-  tab.store(:local, "marble-shop", newer, is_heard: false)
+  store_save(tab, newer, is_heard: false)
   tab.click("Try again")
   expect tab.is_visible("Year 4 · Winter")
   tab.reload()
@@ -109,8 +111,8 @@ test "a save in which a child owes money is refused, and a new shop opens" {
   tab = open_tab("/")
   tab.click("Instant")
   tab.click("Ring the bell")
-  saved = tab.stored(:local, "marble-shop") else panic("the game should be saved")
-  tab.store(:local, "marble-shop", saved.replace(`"purse":`, `"purse":-`))
+  saved = stored_save(tab)
+  store_save(tab, saved.replace(`"purse":`, `"purse":-`))
   tab.reload()
   expect tab.is_visible("Week 1 of 12") and tab.count(css(".pupil")) == 60
 }
@@ -118,21 +120,21 @@ test "a save in which a child owes money is refused, and a new shop opens" {
 test "a player whose save can't be read is told so, until they play on" {
   tab = open_game(Game { ..Game(1), week: 40 })
   expect tab.count(css("#unreadable")) == 0
-  saved = tab.stored(:local, "marble-shop") else panic("the game should be saved")
+  saved = stored_save(tab)
   damaged = saved.replace(`"premises":"counter"`, `"premises":"arcade"`)
-  tab.store(:local, "marble-shop", damaged)
+  store_save(tab, damaged)
   tab.reload()
   expect text_of(tab, "#unreadable").starts_with("Your saved shop couldn't be read")
-  expect tab.stored(:local, "marble-shop") == damaged
+  expect stored_save(tab) == damaged
   tab.click("Raise Clay price")
-  expect tab.count(css("#unreadable")) == 0 and tab.stored(:local, "marble-shop.unread") == damaged
+  expect tab.count(css("#unreadable")) == 0 and tab.stored(:local, "{save_key}.unread") == damaged
 }
 
 test "a save that breaks any of its checks is reported, and never played" {
   var game = Game { ..Game(1), week: 40 }
   game.shop.sponsor(game.school.marbles, Sponsorship { cup: :open, prize: :clay })
   tab = open_game(game)
-  saved = tab.stored(:local, "marble-shop") else panic("the game should be saved")
+  saved = stored_save(tab)
   (sound, damaged) = each(
     (`"serial":2,`, `"serial":1,`),
     (`"purse":0`, `"purse":-1`),
@@ -140,7 +142,7 @@ test "a save that breaks any of its checks is reported, and never played" {
     (`"price":6`, `"price":0`),
     (`"ledger":[`, `"ledger":`),
   )
-  tab.store(:local, "marble-shop", saved.replace(sound, damaged))
+  store_save(tab, saved.replace(sound, damaged))
   tab.reload()
   expect tab.count(css("#unreadable")) == 1 and tab.is_visible("Week 1 of 12")
 }
@@ -149,10 +151,10 @@ test "a save is refused if its tournament has no prize, or its ledger lacks a ra
   var game = Game { ..Game(1), week: 40 }
   game.shop.sponsor(game.school.marbles, Sponsorship { cup: :open, prize: :clay })
   tab = open_game(game)
-  saved = tab.stored(:local, "marble-shop") else panic("the game should be saved")
+  saved = stored_save(tab)
   (sound, damaged) =
     each((`"prize":"clay"`, `"prize":"peppermint"`), (`,60,60,60,60,60,60,60,60]`, "]"))
-  tab.store(:local, "marble-shop", saved.replace(sound, damaged))
+  store_save(tab, saved.replace(sound, damaged))
   tab.reload()
   expect tab.count(css("#unreadable")) == 1 and tab.is_enabled("Raise Clay price")
 }
@@ -161,7 +163,7 @@ test "an early save keeps its receipt, and the next has its fee and all that's s
   var game = Game { ..Game(1), week: 1 }
   carry_out(edit game, :sponsor(Sponsorship { cup: :open, prize: :clay }))
   tab = open_game(Game(2))
-  tab.store(:local, "marble-shop", early_save_of(game))
+  store_save(tab, early_save_of(game))
   tab.reload()
   expect text_of(tab, ".receipt dd") == "30¢ | 75¢ | −60¢ | 45¢"
   tab.click("Order 30 Clay for 60¢")
@@ -214,7 +216,7 @@ const save_before_editions: Str = embed "save_before_editions.json"
 
 test "a save from before editions keeps its marbles, sightings, jars, ledger and dialog, and offers Moonstone" {
   tab = open_game(Game(1))
-  tab.store(:local, "marble-shop", save_before_editions)
+  store_save(tab, save_before_editions)
   tab.reload()
   expect tab.has_text(css("dialog"), "taken 94 marbles with them. Rafi had the most, with 36.")
   tab.click("Begin year 2")
@@ -244,7 +246,7 @@ test "a cup that was sponsored in an old save has a final of one game, and no sc
   tab = open_game(Game(2))
   unsponsored = `"bag_kind":"clay"}`
   sponsored = `"bag_kind":"clay","sponsorship":{"cup":"open","prize":"cats_eye"}}`
-  tab.store(:local, "marble-shop", save_of(Game(1)).replace(unsponsored, sponsored))
+  store_save(tab, save_of(Game(1)).replace(unsponsored, sponsored))
   tab.reload()
   tab.click("Playground")
   expect text_of(tab, "#poster") == "Open Cup this week. The prize: one Cat's Eye."

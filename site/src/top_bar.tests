@@ -1,5 +1,5 @@
 import test_tabs { BrowserTab, css, open_tab, wait }
-import ./page_helpers { open_game, stored_game, text_of }
+import ./page_helpers { open_game, stored_game, stored_save, text_of }
 import ./rules/game { Game }
 
 with test_tabs
@@ -13,7 +13,7 @@ fn ring_for_week_six(pace: Str) -> BrowserTab {
 
 test "a second press on Skip ahead leaves the next week unplayed, and the bell keeps the focus" {
   (tab, is_by_key) = (ring_for_week_six("Watch"), each(false, true))
-  week_six = tab.stored(:local, "marble-shop")
+  week_six = stored_save(tab)
   if is_by_key {
     for _ in 0..2 { tab.press("enter") }
   } else {
@@ -22,7 +22,7 @@ test "a second press on Skip ahead leaves the next week unplayed, and the bell k
 
   wait(1m)
   expect text_of(tab, "#date") == "Week 7 of 12" and tab.is_focused("Ring the bell")
-  expect tab.stored(:local, "marble-shop") == week_six and tab.count(css(".receipt")) == 1
+  expect stored_save(tab) == week_six and tab.count(css(".receipt")) == 1
   shown = tab.screen()
   tab.reload()
   expect tab.screen() == shown

@@ -1,5 +1,5 @@
 import test_tabs { BrowserTab, css }
-import ../page_helpers { open_game, stored_game, text_of }
+import ../page_helpers { open_game, store_save, stored_game, tab_names, text_of }
 import ../rules/game { Game }
 import ../rules/helpers {
   game_before_cass_leaves, game_with_editions, give, give_moonstones, new_game_at,
@@ -72,7 +72,7 @@ test "an edition's price and offer are set like any other's" {
 test "a tab that's out of date doesn't pay for the edition after the one that it shows" {
   tab = open_editions(:parlor, 600)
   newer = game_with_editions(:moonstone, 30)
-  tab.store(:local, "marble-shop", save_of(newer), is_heard: false)
+  store_save(tab, save_of(newer), is_heard: false)
   tab.click(commission_moonstone)
   expect stored_game(tab) == newer
 }
@@ -87,7 +87,7 @@ test "the tab follows each number, and remembers a leaver's for years" {
   expect tab.texts(css("#edition-moonstone li"))[9..11] == ["No. 10 Cass", "No. 11 Child 1"]
   for weeks in [1, 36] {
     for _ in 0..weeks { _ = game.play_week() }
-    tab.store(:local, "marble-shop", save_of(game))
+    store_save(tab, save_of(game))
     expect text_of(tab, ".standing") == outcome
     expect tab.texts(css("#edition-moonstone li")).filter(place => place.ends_with("Cass"))
       == List.filled_by(10, at => "No. {at + 1} Left with Cass")
@@ -116,9 +116,7 @@ test "until it's commissioned, an edition is in no other tab" {
   game.shop.till = 500
   tab = open_game(game)
   tab.click("Ring the bell")
-  for name in [
-    "Buybacks", "Playground", "Grow", "Jars", "Children", "Who owns what", "Ledger", "Editions",
-  ] {
+  for name in tab_names {
     tab.click(name)
     expect tab.has_text(css("body"), "Firefly") == (name == "Editions")
   }

@@ -1,5 +1,5 @@
 import test_tabs { BrowserTab, css, wait }
-import ../page_helpers { open_game, stored_game, tab_to, text_of }
+import ../page_helpers { open_game, store_save, stored_game, tab_to, text_of }
 import ../rules/game { Game }
 import ../rules/helpers {
   bored_game, build_grudge, game_before_a_final, game_with_editions, give, give_moonstones,
@@ -89,7 +89,7 @@ test "each game of a final is on both cards, and the gossip has the score" {
 
 test "a new shop and an early save have no list of games until a week is played" {
   tab = open_game(Game(1))
-  if each(false, true) { tab.store(:local, "marble-shop", early_save_of(Game(1))) }
+  if each(false, true) { store_save(tab, early_save_of(Game(1))) }
   for lists in [0, 1] {
     tab.click(css(".pupil:has(.crown)"))
     expect tab.count(css("#standing")) == 1 and tab.count(css("#games")) == lists

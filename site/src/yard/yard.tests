@@ -1,5 +1,5 @@
 import test_tabs { BrowserTab, css, wait }
-import ../page_helpers { open_game, text_of }
+import ../page_helpers { open_game, store_save, text_of }
 import ../rules/helpers { build_grudge, give, plain_game, remake_child }
 import ../rules/kinds { Kind }
 import ../rules/shop { Sponsorship }
@@ -82,7 +82,7 @@ test "in every scene of a crowded week, each bubble and the crown can be seen wh
   tab.set_reduced_motion(true)
   tab.click("Watch")
   for seed in 0..8 {
-    tab.store(:local, "marble-shop", save_of(crowded_game(seed, if seed < 6 { 6 } else { 1 })))
+    store_save(tab, save_of(crowded_game(seed, if seed < 6 { 6 } else { 1 })))
     tab.click("Ring the bell")
     wait(100ms)
     for _ in 0..9 {
