@@ -1,7 +1,8 @@
 import test_tabs { BrowserTab, css, open_tab }
 import ../page_helpers { captions_shown, open_game, stored_game, tab_to, text_of }
+import ../rules/cup_helpers { game_before_a_final }
 import ../rules/game { Game }
-import ../rules/helpers { game_before_a_final, game_with_editions, show_everyone }
+import ../rules/helpers { game_with_editions, show_everyone }
 
 with test_tabs
 
@@ -57,7 +58,7 @@ test "the keyboard alone sponsors a best-of-three final, which outlasts a reload
 test "the box decides the final of either cup, and can be unticked again" {
   cup = each(Cup.all)
   (clicks, stages) = each((1, "the final, game 1 | the final, game 2"), (2, "the final"))
-  tab = open_playground(game_before_a_final(0, 12))
+  tab = open_playground(game_before_a_final(:ada_ada))
   tab.click("Call it off")
   tab.type("Tournament", cup.label)
   for _ in 0..clicks { tab.click(best_of_three) }

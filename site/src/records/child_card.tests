@@ -1,9 +1,9 @@
 import test_tabs { BrowserTab, css, wait }
 import ../page_helpers { open_game, store_save, stored_game, tab_to, text_of }
+import ../rules/cup_helpers { game_before_a_final }
 import ../rules/game { Game }
 import ../rules/helpers {
-  bored_game, build_grudge, game_before_a_final, game_with_editions, give, give_moonstones,
-  plain_game, remake_child,
+  bored_game, build_grudge, game_with_editions, give, give_moonstones, plain_game, remake_child,
 }
 import ../rules/kinds { Kind }
 import ../rules/shop { Sponsorship }
@@ -63,7 +63,7 @@ test "a card's games outlast a summer and a reload, and the keyboard can reach t
 }
 
 test "each game of a final is on both cards, and the gossip has the score" {
-  tab = open_game(game_before_a_final(6, 12, cup: :beginners))
+  tab = open_game(game_before_a_final(:beginners_bea_ada_bea))
   tab.click("Ring the bell")
   tab.reload()
   expect tab.is_visible("Bea won the Beginners' Cup 2–1, and your Galaxy.")

@@ -1,7 +1,10 @@
 import ../rules/counter { Morning }
+import ../rules/cup_helpers {
+  Winners, ada, bea, game_before_a_cup, game_before_a_final, game_before_a_full_cup,
+}
 import ../rules/helpers {
-  bored_game, build_grudge, game_before_a_final, game_before_cass_leaves, game_with_editions, give,
-  plain_game, plain_school, show_everyone,
+  bored_game, build_grudge, game_before_cass_leaves, game_with_editions, give, plain_game,
+  plain_school, show_everyone,
 }
 import ../rules/recess { Refusal }
 import ../rules/shop { Cup, Sponsorship }
@@ -91,42 +94,39 @@ fn cup_news(take game: Game) -> Text {
 }
 
 test "the gossip gives a final's score, with the champion's games first" {
-  expect cup_news(game_before_a_final(0, 12)) == "Ada won the Open Cup 2–0, and your Galaxy."
-  expect cup_news(game_before_a_final(6, 12, cup: :beginners))
+  expect cup_news(game_before_a_final(:ada_ada)) == "Ada won the Open Cup 2–0, and your Galaxy."
+  expect cup_news(game_before_a_final(:beginners_bea_ada_bea))
     == "Bea won the Beginners' Cup 2–1, and your Galaxy."
-  expect cup_news(game_before_a_final(0, 1)) == "Ada won the Open Cup 1–0, and your Galaxy."
-  expect cup_news(game_before_a_final(14, 1)) == "Ada won the Open Cup 2–1, and your Galaxy."
+  expect cup_news(game_before_a_final(:ada_ada, beas_clay: 1))
+    == "Ada won the Open Cup 1–0, and your Galaxy."
+  expect cup_news(game_before_a_final(:bea_ada_ada, beas_clay: 1))
+    == "Ada won the Open Cup 2–1, and your Galaxy."
 }
 
 test "the score leaves out the earlier rounds" {
-  var game = game_before_a_final(0, 12)
-  for seat in 2..8 { give(edit game.school, seat, :clay, 12) }
-  expect cup_news(game) == "Child 4 won the Open Cup 2–1, and your Galaxy."
+  expect cup_news(game_before_a_full_cup()) == "Child 4 won the Open Cup 2–1, and your Galaxy."
 }
 
 test "the gossip says who refused, only when that ended the final" {
-  (seed, earlier_defeats, news) = each(
-    (0, 2, "Ada won the Open Cup 1–0, and your Galaxy. Bea refused to play on."),
-    (2, 2, "Ada won the Open Cup 1–1, and your Galaxy. Bea refused to play on."),
-    (0, 1, "Ada won the Open Cup 2–0, and your Galaxy."),
+  (winners, earlier_defeats, news) = each(
+    (Winners.ada_ada, 2, "Ada won the Open Cup 1–0, and your Galaxy. Bea refused to play on."),
+    (Winners.bea_ada_bea, 2, "Ada won the Open Cup 1–1, and your Galaxy. Bea refused to play on."),
+    (Winners.ada_ada, 1, "Ada won the Open Cup 2–0, and your Galaxy."),
   )
-  var game = game_before_a_final(seed, 12)
-  build_grudge(edit game.school, 1, against: 0, defeats: earlier_defeats)
+  var game = game_before_a_final(winners)
+  build_grudge(edit game.school, bea, against: ada, defeats: earlier_defeats)
   expect cup_news(game) == news
 }
 
 test "a final of either length that was refused before any game has no score, and says who refused" {
-  var game = game_before_a_final(0, 12)
-  if edit game.shop.sponsorship is some(plan) { plan.is_best_of_three = each(false, true) }
-  build_grudge(edit game.school, 1, against: 0)
+  var game = game_before_a_final(:ada_ada, is_best_of_three: each(false, true))
+  build_grudge(edit game.school, bea, against: ada)
   expect cup_news(game) == "Ada won the Open Cup, and your Galaxy. Bea refused to play the final."
 }
 
 test "a refusal in a semifinal isn't told of a final that was played out" {
   (is_best_of_three, score) = each((false, ""), (true, " 2–0"))
-  var game = game_before_a_final(0, 12)
-  if edit game.shop.sponsorship is some(plan) { plan.is_best_of_three = is_best_of_three }
-  for seat in 2..4 { give(edit game.school, seat, :clay, 12) }
+  var game = game_before_a_cup([30, 12, 12, 12], is_best_of_three: is_best_of_three)
   for rival in 0..3 { build_grudge(edit game.school, 3, against: rival) }
   cup = (copy game).play_week().tournament else panic("the cup was held")
   expect cup.rounds_before_final == 1 and cup.rounds[0].refusals.size == 1

@@ -5,7 +5,7 @@ import ./game { Game }
 import ./kinds { Kind }
 import ./marbles { Register, Seat }
 import ./school { School, all_seats }
-import ./shop { Cup, Premises, Sponsorship }
+import ./shop { Premises }
 
 // Sixty keen children who are all alike. They have no money and no marbles, and have seen none.
 pub fn plain_school() -> School {
@@ -137,22 +137,6 @@ pub fn game_before_cass_leaves(does_another_leave: Bool) -> Game {
   give(edit game.school, 0, :moonstone, 10)
   for seat in 1..=14 { give(edit game.school, seat, :moonstone, 1) }
   aim_for_worth(edit game, :moonstone, 36)
-  game
-}
-
-// Ada, with 30 Clay, and Bea are the only entrants of a cup for a Galaxy, whose final is the best
-// of three. Nobody is keen enough to play at recess.
-pub fn game_before_a_final(seed: Int, beas_clay: Size, cup: Cup = :open) -> Game {
-  var game = bored_game(seed: seed)
-  for (seat, name, clay) in [(0, "Ada", 30), (1, "Bea", beas_clay)] {
-    remake_child(edit game.school, seat, name: name)
-    give(edit game.school, seat, :clay, clay)
-  }
-
-  game.shop.premises = :parlor
-  game.school.marbles.deliver(:galaxy, 1)
-  plan = Sponsorship { cup, prize: :galaxy, is_best_of_three: true }
-  game.shop.sponsor(game.school.marbles, plan)
   game
 }
 

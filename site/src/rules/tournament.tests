@@ -1,7 +1,6 @@
+import ./cup_helpers { Winners, ada, bea, game_before_a_cup, game_before_a_final }
 import ./game { Game }
-import ./helpers {
-  build_grudge, game_before_a_final, give, give_moonstones, plain_school, remake_child,
-}
+import ./helpers { build_grudge, give, give_moonstones, plain_school, remake_child }
 
 const open_cup = Sponsorship { cup: :open, prize: :galaxy }
 
@@ -62,9 +61,6 @@ test "everyone sees the prize, and the Beginners' Cup thrills only those who are
   expect school.children[2].zeal == 40 + 12 and school.children[4].zeal == 1 + 12
 }
 
-const ada: Seat = 0
-const bea: Seat = 1
-
 fn play_cup(edit game: Game) -> Tournament {
   game.play_week().tournament else panic("there were enough entrants")
 }
@@ -80,20 +76,21 @@ fn clay_and_galaxies(game: Game) -> List<(Int, Int)> {
 }
 
 test "a finalist who wins the first two games plays no third" {
-  var game = game_before_a_final(0, 12)
+  var game = game_before_a_final(:ada_ada)
   expect results(play_cup(edit game)) == [(ada, 4), (ada, 3)]
   expect clay_and_galaxies(game) == [(37, 1), (5, 0)]
 }
 
 test "each of three games has its own stake, and counts as a win and a loss" {
-  var game = game_before_a_final(6, 12, cup: :beginners)
+  var game = game_before_a_final(:beginners_bea_ada_bea)
   expect results(play_cup(edit game)) == [(bea, 4), (ada, 6), (bea, 4)]
   expect clay_and_galaxies(game) == [(28, 0), (14, 1)]
   expect game.school.children[..2].map(child => (child.wins, child.losses)) == [(1, 2), (2, 1)]
 }
 
 test "a finalist who loses their last marble has lost the final" {
-  var at_once = game_before_a_final(0, 1), at_last = game_before_a_final(14, 1)
+  var at_once = game_before_a_final(:ada_ada, beas_clay: 1)
+  var at_last = game_before_a_final(:bea_ada_ada, beas_clay: 1)
   expect results(play_cup(edit at_once)) == [(ada, 1)]
   expect results(play_cup(edit at_last)) == [(bea, 1), (ada, 1), (ada, 1)]
   for game in [at_once, at_last] {
@@ -102,7 +99,8 @@ test "a finalist who loses their last marble has lost the final" {
 }
 
 test "each game of a final takes the loser's lowest number" {
-  var game = game_before_a_final(0, 0), rng = random.new(10)
+  // With this seed, Ada wins both games.
+  var game = game_before_a_cup([30, 0]), rng = random.new(10)
   give_moonstones(edit game.school, bea, [9, 3, 7])
   var after_one = copy game.school, same_rng = copy rng
   _ = play_final(edit after_one, ada, bea, 1, edit same_rng)
@@ -114,8 +112,9 @@ test "each game of a final takes the loser's lowest number" {
 }
 
 test "a finalist drops out at their third defeat by the other, even when the score is level" {
-  (seed, earlier_defeats, games) = each((0, 3, 0), (0, 2, 1), (2, 2, 2))
-  var game = game_before_a_final(seed, 12)
+  (winners, earlier_defeats, games) =
+    each((Winners.ada_ada, 3, 0), (Winners.ada_ada, 2, 1), (Winners.bea_ada_bea, 2, 2))
+  var game = game_before_a_final(winners)
   build_grudge(edit game.school, bea, against: ada, defeats: earlier_defeats)
   cup = play_cup(edit game)
   expect results(cup).size == games and cup.final().size == games + 1

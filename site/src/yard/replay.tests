@@ -1,6 +1,7 @@
 import ../rules/child { Pastime }
+import ../rules/cup_helpers { ada, bea, game_before_a_final, game_before_a_full_cup }
 import ../rules/game { Game }
-import ../rules/helpers { build_grudge, game_before_a_final, give }
+import ../rules/helpers { build_grudge }
 import ../rules/shop { Sponsorship }
 import ../rules/shopkeepers { mind_the_shop }
 import ./scene { has_room_for_everyone }
@@ -47,9 +48,7 @@ fn cup_scenes(take game: Game) -> List<Scene> {
 }
 
 test "with eight entrants, the final's three games follow the semifinals" {
-  var game = game_before_a_final(0, 12)
-  for seat in 2..8 { give(edit game.school, seat, :clay, 12) }
-  shown = cup_scenes(game)
+  shown = cup_scenes(game_before_a_full_cup())
   expect shown.map(scene => (scene.caption, scene.rings.size)) == [
     ("Open Cup: the first round", 4),
     ("Open Cup: the semifinals", 2),
@@ -61,20 +60,20 @@ test "with eight entrants, the final's three games follow the semifinals" {
 }
 
 test "with two entrants the cup begins at game 1, and each game shows its own pouches and stake" {
-  shown = cup_scenes(game_before_a_final(2, 12))
+  shown = cup_scenes(game_before_a_final(:bea_ada_bea))
   expect shown[0].caption == "Open Cup: the final, game 1"
-  expect shown.map(scene => scene.pouches[1].total()) == [12, 16, 10, 15]
-  expect shown[0].actors[1].bubble == :words("+4") and shown[1].actors[0].bubble == :words("+6")
-  expect shown[2].actors[1].bubble == :words("+4")
+  expect shown.map(scene => scene.pouches[bea].total()) == [12, 16, 10, 15]
+  expect shown[0].actors[bea].bubble == :words("+4") and shown[1].actors[ada].bubble == :words("+6")
+  expect shown[2].actors[bea].bubble == :words("+4")
 }
 
 test "a finalist's refusal is shown in place of the game that they refuse" {
-  var game = game_before_a_final(0, 12)
-  build_grudge(edit game.school, 1, against: 0, defeats: 2)
+  var game = game_before_a_final(:ada_ada)
+  build_grudge(edit game.school, bea, against: ada, defeats: 2)
   shown = cup_scenes(game)
   expect shown.map(scene => scene.caption)
     == ["Open Cup: the final, game 1", "Open Cup: the final, game 2", "Ada wins the Open Cup!"]
-  expect shown[1].actors[1].bubble == :words("No way!") and shown[1].tosses.is_empty()
+  expect shown[1].actors[bea].bubble == :words("No way!") and shown[1].tosses.is_empty()
 }
 
 type Headcount = Int where 0 <= it <= 60
