@@ -1,8 +1,9 @@
-import test_tabs { BrowserTab, css, open_tab }
+import test_tabs { BrowserTab, becomes_true, css, open_tab, wait }
 import ../page_helpers { captions_shown, open_game, stored_game, tab_to, text_of }
 import ../rules/cup_helpers { game_before_a_final }
 import ../rules/game { Game }
-import ../rules/helpers { game_with_editions, show_everyone }
+import ../rules/helpers { bored_game, game_with_editions, show_everyone }
+import ../rules/shop { Premises }
 
 with test_tabs
 
@@ -13,6 +14,71 @@ fn open_playground(game: Game) -> BrowserTab {
   tab = open_game(game)
   tab.click("Playground")
   tab
+}
+
+test "the bags go to the children who were named, and a short jar is pointed out" {
+  tab = open_tab("/")
+  tab.click("Playground")
+  tab.type("bags a week", "6")
+  tab.press("enter")
+  promise = text_of(tab, "#bag-takers")
+  expect promise.split(',').list().size == 5
+    and promise.ends_with("You need 36 Clay to fill 6 bags.")
+  tab.click("Ring the bell")
+  expect tab.count(css(".gift")) == 5
+}
+
+test "a bag holds six of the kind that was chosen, and the bags can be stopped" {
+  (premises, kind) = each((Premises.shelves, Kind.bluebottle), (Premises.emporium, Kind.dragon))
+  var game = bored_game()
+  game.shop.premises = premises
+  game.shop.jar(kind).price = 99
+  for stocked in [Kind.clay, kind] { game.school.marbles.deliver(stocked, 20) }
+  game.shop.jar(:clay).price = 99
+  tab = open_game(game)
+  tab.click("Playground")
+  tab.type("Marbles for the bags", kind.label)
+  for button in ["Raise bags a week", "Lower bags a week"] {
+    tab.click(button)
+    tab.click("Ring the bell")
+    given = stored_game(tab).school.marbles.all.filter(marble => marble.owner != :shop)
+    expect given.size == 6
+      and given.all(marble => marble.kind == kind and marble.owner == :child(0))
+  }
+}
+
+test "a tournament sets its prize aside, and calling it off gives everything back" {
+  tab = open_tab("/")
+  tab.click("Playground")
+  tab.click(sponsor_it)
+  expect text_of(tab, "#poster") == "Open Cup this week. The prize: one Cat's Eye."
+  tab.click("Jars")
+  expect text_of(tab, ".stock") == "30 | 19 | 0" and text_of(tab, "#till") == "$4.25"
+  tab.click("Playground")
+  tab.click("Call it off")
+  tab.click("Jars")
+  expect text_of(tab, ".stock") == "30 | 20 | 0" and text_of(tab, "#till") == "$5.00"
+}
+
+test "a tournament needs its prize, is played out, and is less fun the week after" {
+  tab = open_tab("/")
+  tab.click("Playground")
+  tab.type("Prize", "Peppermint")
+  expect tab.is_disabled(sponsor_it) and tab.is_visible("That jar is empty.")
+  tab.click("Jars")
+  tab.click("Order 30 Clay for 60¢")
+  tab.type("Clay price", "99")
+  tab.click("Playground")
+  tab.type("Tournament", "Beginners' Cup")
+  tab.type("Prize", "Clay")
+  entrants = text_of(tab, "#entrants")
+  tab.click(sponsor_it)
+  tab.click("Ring the bell")
+  expect becomes_true(30s, () => tab.has_text(css("#caption"), "wins the Beginners' Cup!"))
+  expect entrants.contains(text_of(tab, "#caption").cut(' ').0)
+  wait(3s)
+  tab.type("Prize", "Clay")
+  expect tab.is_visible("It will stir them less so soon.")
 }
 
 test "the prize starts as the best marble that isn't an edition, but an edition can be chosen" {
