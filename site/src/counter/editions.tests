@@ -1,5 +1,5 @@
 import test_tabs { BrowserTab, css }
-import ../page_helpers { open_game, store_save, stored_game, tab_names, text_of }
+import ../page_helpers { open_game, store_save, stored_game, tab_names, tab_to, text_of }
 import ../rules/game { Game }
 import ../rules/helpers {
   game_before_cass_leaves, game_with_editions, give, give_moonstones, new_game_at,
@@ -56,6 +56,21 @@ test "a commission brings a jar that can't be restocked, a prize, and a line on 
   expect tab.texts(css(".receipt dt"))[1..] == ["Edition", "Rent", "For the week"]
   expect tab.texts(css(".receipt dd"))[1..]
     == ["−$6.00", "−$2.00", money(stored_game(tab).shop.till - 600)]
+}
+
+test "the keyboard alone can commission an edition and open an owner's card" {
+  set_time_limit(120s)
+  var game = game_with_editions(:moonstone, 1)
+  give_moonstones(edit game.school, 4, [2])
+  tab = open_game(game)
+  tab_to(tab, "Jars")
+  tab.press("left")
+  tab_to(tab, "Commission Firefly for $12.00")
+  tab.press("enter")
+  expect text_of(tab, "#till") == "$188.00" and tab.is_focused(css("#edition-firefly"))
+  tab_to(tab, "Child 4")
+  tab.press("enter")
+  expect text_of(tab, "dialog :is(h2, .numbers)") == "Child 4 | No. 2"
 }
 
 test "an edition's price and offer are set like any other's" {

@@ -3,13 +3,72 @@ import ../page_helpers { open_game, store_save, stored_game, tab_to, text_of }
 import ../rules/cup_helpers { game_before_a_final }
 import ../rules/game { Game }
 import ../rules/helpers {
-  bored_game, build_grudge, game_with_editions, give, give_moonstones, plain_game, remake_child,
+  bored_game, build_grudge, game_with_a_champion, give, give_moonstones, plain_game, remake_child,
 }
 import ../rules/kinds { Kind }
-import ../rules/shop { Sponsorship }
+import ../rules/shop { Jar, Sponsorship }
 import ../saved { early_save_of }
 
 with test_tabs
+
+test "a child's card opens from the yard or the roll" {
+  tab = open_game(game_with_a_champion())
+  tab.click(css(".pupil[data-tip='Child 7']"))
+  expect text_of(tab, "dialog dd") == "44 | 100 | $1.25 | 18¢"
+  expect text_of(tab, "#savings") == "Saves up to 72¢. The rest of an allowance goes on sweets."
+  expect text_of(tab, "dialog li strong") == "30 Clay | 0 Cat's Eye | 2 Peppermint"
+  expect text_of(tab, "dialog li:first-child small") == "seen 48 lately, so worth 12¢"
+  expect text_of(tab, ".grudges") == "Won't play: nobody | Refused by: Child 2"
+  tab.click("Close")
+  tab.click("Children")
+  tab.click("Child 2")
+  expect text_of(tab, "#standing") == "Grade 2 · Bored · Won 0, lost 3"
+  expect text_of(tab, ".grudges") == "Won't play: Child 7 | Refused by: nobody"
+  tab.press("escape")
+  expect tab.count(css("dialog")) == 0
+}
+
+test "a hoarder still has what the shop paid them a week later, and their card gives their cap" {
+  var game = plain_game()
+  remake_child(edit game.school, 0, grade: 3, zeal: 0)
+  give(edit game.school, 0, :clay, 22)
+  game.school.children[0].see(:clay, 228)
+  game.shop.jar(:clay) = Jar { price: 99, offer: 20 }
+  tab = open_game(game)
+  for _ in 0..2 {
+    tab.click("Ring the bell")
+    tab.click(css(".pupil[data-tip='Child 0']"))
+    expect tab.texts(css("dialog dd"))[2..] == ["$2.60", "20¢"]
+    expect text_of(tab, "#savings").starts_with("Saves up to 80¢.")
+    tab.click("Close")
+  }
+}
+
+test "a card that's opened in the middle of a week says that it's behind the yard" {
+  tab = open_game(Game(1))
+  tab.click("Watch")
+  tab.click("Ring the bell")
+  wait(9s)
+  tab.click(css(".pupil:has(.crown)"))
+  expect text_of(tab, "#behind") == "This is how things stood when the week began."
+  wait(3s)
+  expect tab.count(css("#standing")) == 1 and tab.count(css("#behind")) == 0
+}
+
+test "at every scene, a card agrees with the yard, or says that it's from before the week" {
+  tab = open_game(Game(each(1, 2)))
+  tab.click("Watch")
+  tab.click("Ring the bell")
+  for _ in 0..6 {
+    wait(2200ms)
+    tab.click(css(".pupil:has(.crown)"))
+    on_card = tab.texts(css("dialog li strong")).filter_map(it => it.cut(' ').0.to_int()).sum()
+    is_behind = tab.count(css("#behind")) == 1
+    expect is_behind or text_of(tab, ".pupil:has(.crown) .count") == "{on_card}"
+    tab.click("Close")
+    expect not is_behind or tab.is_visible("Skip ahead")
+  }
+}
 
 // It's a year's last week. Ada and Bea play at recess, and Cass comes out only for the cup.
 fn game_of_three(seed: Int) -> Game {
@@ -119,19 +178,4 @@ test "a loser gives up their lowest number, and the tab and both cards say so" {
     expect text_of(tab, "dialog .numbers") == numbers
     tab.click("Close")
   }
-}
-
-test "the keyboard alone can commission an edition and open an owner's card" {
-  set_time_limit(120s)
-  var game = game_with_editions(:moonstone, 1)
-  give_moonstones(edit game.school, 4, [2])
-  tab = open_game(game)
-  tab_to(tab, "Jars")
-  tab.press("left")
-  tab_to(tab, "Commission Firefly for $12.00")
-  tab.press("enter")
-  expect text_of(tab, "#till") == "$188.00" and tab.is_focused(css("#edition-firefly"))
-  tab_to(tab, "Child 4")
-  tab.press("enter")
-  expect text_of(tab, "dialog :is(h2, .numbers)") == "Child 4 | No. 2"
 }

@@ -151,3 +151,16 @@ pub fn game_with_a_seller(till: Int) -> Game {
   game.shop.jar(:clay).offer = 10
   game
 }
+
+// Child 7 has beaten Child 2 three times, and has seen a good deal of Clay.
+pub fn game_with_a_champion() -> Game {
+  var game = plain_game()
+  give(edit game.school, 7, :clay, 30)
+  give(edit game.school, 7, :peppermint, 2)
+  give(edit game.school, 2, :clay, 4)
+  game.school.children[7].see(:clay, 48)
+  game.school.children[7].receive(125)
+  game.school.children[2].cheer(-90)
+  build_grudge(edit game.school, 2, against: 7)
+  game
+}
