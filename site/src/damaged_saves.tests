@@ -40,20 +40,12 @@ test "a save that breaks any of its checks is reported, and never played" {
     (`"defeats":[0,`, `"defeats":[4,`),
     (`"price":6`, `"price":0`),
     (`"ledger":[`, `"ledger":`),
+    // The tournament has no prize, and the ledger lacks some rates.
+    (`"prize":"clay"`, `"prize":"peppermint"`),
+    (`,60,60,60,60,60,60,60,60]`, "]"),
   )
   store_save(tab, saved.replace(sound, damaged))
   tab.reload()
   expect tab.count(css("#unreadable")) == 1 and tab.is_visible("Week 1 of 12")
-}
-
-test "a save is refused if its tournament has no prize, or its ledger lacks a rate" {
-  var game = Game { ..Game(1), week: 40 }
-  game.shop.sponsor(game.school.marbles, Sponsorship { cup: :open, prize: :clay })
-  tab = open_game(game)
-  saved = stored_save(tab)
-  (sound, damaged) =
-    each((`"prize":"clay"`, `"prize":"peppermint"`), (`,60,60,60,60,60,60,60,60]`, "]"))
-  store_save(tab, saved.replace(sound, damaged))
-  tab.reload()
-  expect tab.count(css("#unreadable")) == 1 and tab.is_enabled("Raise Clay price")
+  expect tab.is_enabled("Raise Clay price")
 }

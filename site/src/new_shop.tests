@@ -3,6 +3,7 @@ import test_tabs { css, open_tab, wait }
 import ./page_helpers { open_game, store_save, text_of }
 import ./rules/game { Game }
 import ./rules/helpers { new_game_at }
+import ./rules/shop { Premises }
 import ./saved { save_of }
 
 with test_tabs
@@ -20,35 +21,15 @@ test "starting over asks first, and works in the middle of a week" {
   expect text_of(tab, "#till") == "$5.00" and tab.is_visible("Week 1 of 12")
 }
 
-test "a new shop isn't left with a prize that only the old one had" {
-  tab = open_game(new_game_at(:emporium))
-  tab.click("Playground")
-  tab.type("Prize", "Galaxy")
-  tab.click("Start over")
-  tab.click("Open a new shop")
-  tab.click("Playground")
-  expect tab.value("Prize") == "cats_eye" and not tab.is_disabled("Sponsor it for 75¢")
-}
-
-test "a new shop's form has none of the old one's choices, though they stood in another drawer" {
-  tab = open_game(Game(1))
+test "however a new shop is opened, nothing of the old one is left on the page or in the cup's form" {
+  // A new shop has no jar for a Galaxy, and a form that's out of sight has to be cleared too.
+  (premises, prize, drawer) =
+    each((Premises.emporium, "Galaxy", "Playground"), (Premises.counter, "Peppermint", "Jars"))
+  (tab, other) = (open_game(new_game_at(premises)), open_tab("/"))
   tab.click("Playground")
   tab.type("Tournament", "Beginners' Cup")
-  tab.type("Prize", "Peppermint")
-  for it in ["Best-of-three final", "Jars", "Start over", "Open a new shop", "Playground"] {
-    tab.click(it)
-  }
-
-  expect tab.value("Tournament") == "open" and tab.value("Prize") == "cats_eye"
-  expect not tab.is_checked("Best-of-three final")
-}
-
-test "however a new shop is opened, nothing of the old one is left on the page" {
-  (tab, other) = (open_game(new_game_at(:emporium)), open_tab("/"))
-  tab.click("Playground")
-  tab.type("Tournament", "Beginners' Cup")
-  tab.type("Prize", "Galaxy")
-  tab.click("Children")
+  tab.type("Prize", prize)
+  for it in ["Best-of-three final", drawer, "Children"] { tab.click(it) }
   tab.type("Find a child", "a")
   wait(1s)
   is_from_other_tab = each(false, true)
@@ -57,6 +38,10 @@ test "however a new shop is opened, nothing of the old one is left on the page" 
   starter.click("Start over")
   starter.click("Open a new shop")
   shown = tab.screen()
+
+  tab.click("Playground")
+  expect tab.value("Tournament") == "open" and tab.value("Prize") == "cats_eye"
+  expect not tab.is_checked("Best-of-three final") and not tab.is_disabled("Sponsor it for 75¢")
   tab.reload()
   expect shown == tab.screen()
 }
