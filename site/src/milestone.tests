@@ -42,6 +42,21 @@ test "an empty yard gets two warnings, and then the shop closes" {
   expect tab.is_visible("Week 1 of 12") and not tab.is_disabled("Order 30 Clay for 60¢")
 }
 
+test "a shop in debt gets its last warning, and then closes while the craze goes on" {
+  var game = Game { ..plain_game(week: 12), weeks_in_debt: 2 }
+  for seat in 0..60 { give(edit game.school, seat, :clay, 12) }
+  game.shop.till = -45
+  tab = open_game(game)
+  expect text_of(tab, "#advice")
+    == "You're behind with the rent, and have 1 week to catch up. Sell what's in the jars, cheaply if you must."
+  tab.click("Ring the bell")
+  expect tab.texts(css("dialog p")).last()
+    == "Your Corner Counter closes after 1 school year and 1 week, with −$1.05 in the till."
+  tab.click("Look around")
+  expect text_of(tab, "#caption") == "The shop has closed."
+  expect text_of(tab, "#advice") == "The shutters are down. Shall we try another corner?"
+}
+
 test "closing in debt comes ahead of the summer" {
   var game = Game { ..Game(1), week: 23, weeks_in_debt: 2 }
   game.shop.till = -9000

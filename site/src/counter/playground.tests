@@ -2,8 +2,8 @@ import test_tabs { BrowserTab, becomes_true, css, open_tab, wait }
 import ../page_helpers { captions_shown, open_game, stored_game, tab_to, text_of }
 import ../rules/cup_helpers { game_before_a_final }
 import ../rules/game { Game }
-import ../rules/helpers { bored_game, game_with_editions, show_everyone }
-import ../rules/shop { Premises }
+import ../rules/helpers { bored_game, game_with_editions, give, remake_child, show_everyone }
+import ../rules/shop { Jar, Premises }
 
 with test_tabs
 
@@ -45,6 +45,50 @@ test "a bag holds six of the kind that was chosen, and the bags can be stopped" 
     expect given.size == 6
       and given.all(marble => marble.kind == kind and marble.owner == :child(0))
   }
+}
+
+// The shop has this much Clay, and gives this many bags of it. Nobody has a marble.
+fn game_with_bags(clay: Size, bags: Int) -> Game {
+  var game = bored_game(week: 1)
+  game.school.marbles.deliver(:clay, clay)
+  game.shop.bags_a_week = bags
+  game
+}
+
+test "the gossip names four who got a bag, or else three and counts the others" {
+  (bags, names) = each((4, "Ada, Bea, Cass and Dev"), (5, "Ada, Bea, Cass and 2 others"))
+  var game = game_with_bags(30, bags)
+  for seat, name in ["Ada", "Bea", "Cass", "Dev", "Eli"] {
+    remake_child(edit game.school, seat, name: name)
+  }
+
+  tab = open_game(game)
+  tab.click("Ring the bell")
+  expect tab.texts(css(".stories li")).last() == "{names} dropped the rope for a beginner bag."
+}
+
+test "when everyone has a marble, the tab says so and no bag is filled" {
+  var game = game_with_bags(30, 2)
+  for seat in 0..60 { give(edit game.school, seat, :clay, 1) }
+  tab = open_playground(game)
+  expect text_of(tab, "#bag-takers") == "Everyone has marbles just now."
+  tab.click("Ring the bell")
+  tab.click("Jars")
+  expect text_of(tab, "#jar-clay .stock") == "30"
+}
+
+test "a jar that's too short for a bag is Aunt Win's advice, unless an offer is above the price" {
+  more_clay = "60 children have no marbles, and few of them will come in by themselves. Order more Clay for the bags."
+  (offer, advice) = each(
+    (0, more_clay),
+    (60, more_clay),
+    (61, "You're offering more for Clay than you sell it for."),
+  )
+  var game = game_with_bags(5, 1)
+  game.shop.jar(:clay) = Jar { price: 60, offer }
+  tab = open_playground(game)
+  expect text_of(tab, "#bag-takers") == "You need 6 Clay to fill 1 bag."
+  expect text_of(tab, "#advice") == advice
 }
 
 test "a tournament sets its prize aside, and calling it off gives everything back" {

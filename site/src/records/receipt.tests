@@ -1,7 +1,7 @@
 import test_tabs { css, open_tab }
 import ../page_helpers { open_game, text_of }
 import ../rules/game { Game }
-import ../rules/helpers { bore, bored_game, give, plain_game }
+import ../rules/helpers { bore, bored_game, game_with_a_seller, give, plain_game }
 
 with test_tabs
 
@@ -85,4 +85,31 @@ test "the receipt has a move, and both the fee and the refund of a cup that wasn
     == "0 sold | Moving | Tournament fee | Fee refunded | Rent | For the week"
   expect text_of(tab, ".receipt dd") == "0¢ | −$20.00 | −75¢ | 75¢ | −$1.00 | −$21.00"
   expect text_of(tab, "#till") == "$4.00"
+}
+
+test "a receipt with every line has them in order" {
+  tab = open_game(game_with_a_seller(10_000, premises: :window))
+  for it in ["Order 30 Clay for 60¢", "Keep Peppermint stocked", "Grow", "Move in for $60.00"] {
+    tab.click(it)
+  }
+
+  for it in ["Editions", "Commission Moonstone for $6.00", "Playground"] { tab.click(it) }
+  tab.type("Prize", "Clay")
+  tab.click("Sponsor it for 75¢")
+  tab.click("Ring the bell")
+  expect tab.texts(css(".receipt :is(dt, dd)")).chunks(2).map(line => line.join(" ")) == [
+    "0 sold 0¢",
+    "Boxes ordered −60¢",
+    "Moving −$60.00",
+    "Edition −$6.00",
+    "Tournament fee −75¢",
+    "Fee refunded 75¢",
+    "Buybacks −$1.20",
+    "Restocking −80¢",
+    "Rent −$2.00",
+    "For the week −$70.60",
+  ]
+  expect text_of(tab, "#till") == "$29.40"
+  expect text_of(tab, ".stories li")
+    == "Too few had marbles for the Open Cup, so you got your fee and your prize back."
 }

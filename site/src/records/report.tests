@@ -88,6 +88,18 @@ test "each child's games agree with their own score, and with their pouch from d
   }
 }
 
+test "the cup is the first news, and its games count toward the rest" {
+  before = game_before_a_final(:ada_ada, beas_clay: 1)
+  var game = copy before
+  week = game.play_week()
+  expect Report(Spending {}, before, week, game).stories.map(story => story.text) == [
+    "Ada won the Open Cup 1–0, and your Galaxy.",
+    "Ada won the most, and is 1 marble up.",
+    "Bea lost a precious Clay to Ada.",
+    "Bea lost everything, and took up jump rope.",
+  ]
+}
+
 fn cup_news(take game: Game) -> Text {
   before = game
   (cup_story(before, game.play_week()) else panic("a cup was sponsored")).text

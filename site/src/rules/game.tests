@@ -1,7 +1,7 @@
 import ./helpers {
   game_with_a_seller, give, make_editions_through, plain_game, plain_school, remake_child,
 }
-import ./shop { Sponsorship }
+import ./shop { Premises, Sponsorship }
 import ./shopkeepers { mind_the_shop }
 
 test "every week's marbles and money are accounted for, and the skippers have none" {
@@ -153,6 +153,17 @@ test "buybacks leave the rent in the till" {
   var game = game_with_a_seller(till)
   expect game.play_week().morning.buybacks.size == sold_back
   expect game.shop.till == till_after and game.weeks_in_debt == 0
+}
+
+test "the rent that's kept back is that of the premises" {
+  (premises, till, sold_back, till_after) = each(
+    (Premises.emporium, 270, 2, 0),
+    (Premises.emporium, 269, 1, 9),
+    (Premises.counter, 70, 1, 0),
+    (Premises.counter, 69, 0, 9),
+  )
+  var game = game_with_a_seller(till, premises: premises)
+  expect game.play_week().morning.buybacks.size == sold_back and game.shop.till == till_after
 }
 
 fn have_seen_what_they_hold(school: School) -> Bool {

@@ -140,14 +140,14 @@ pub fn game_before_cass_leaves(does_another_leave: Bool) -> Game {
   game
 }
 
-// A parlor offers 10¢ for Clay, and Ada has 30 that are worth 1¢ each to her. Nobody else has a
+// The shop offers 10¢ for Clay, and Ada has 30 that are worth 1¢ each to her. Nobody else has a
 // marble, and nobody is keen enough to buy one.
-pub fn game_with_a_seller(till: Int) -> Game {
+pub fn game_with_a_seller(till: Int, premises: Premises = :parlor) -> Game {
   var game = bored_game()
   remake_child(edit game.school, 0, name: "Ada")
   game.school.children[0].see(:clay, 708)
   give(edit game.school, 0, :clay, 30)
-  (game.shop.premises, game.shop.till) = (:parlor, till)
+  (game.shop.premises, game.shop.till) = (premises, till)
   game.shop.jar(:clay).offer = 10
   game
 }

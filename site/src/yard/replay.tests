@@ -1,5 +1,7 @@
 import ../rules/child { Pastime }
-import ../rules/cup_helpers { ada, bea, game_before_a_final, game_before_a_full_cup }
+import ../rules/cup_helpers {
+  ada, bea, game_before_a_cup, game_before_a_final, game_before_a_full_cup,
+}
 import ../rules/game { Game }
 import ../rules/helpers { build_grudge }
 import ../rules/shop { Sponsorship }
@@ -57,6 +59,26 @@ test "with eight entrants, the final's three games follow the semifinals" {
     ("Open Cup: the final, game 3", 1),
     ("Child 4 wins the Open Cup!", 0),
   ]
+}
+
+test "with five entrants, one finalist plays three games, and the other only the final" {
+  shown = cup_scenes(game_before_a_cup([12; 5], seed: each(0..4), is_best_of_three: false))
+  expect shown.size == 4
+  expect shown[..3].map(scene => (scene.caption, scene.rings.size)) == [
+    ("Open Cup: the first round", 2),
+    ("Open Cup: the semifinals", 1),
+    ("Open Cup: the final", 1),
+  ]
+  finalists = all_seats().filter(seat => shown[2].actors[seat].pose == :shooting)
+  games = finalists.map(seat => shown.count(scene => scene.actors[seat].pose == :shooting))
+  expect games.sorted() == [1, 3]
+}
+
+test "with three entrants, the cup begins at the semifinals" {
+  shown = cup_scenes(game_before_a_cup([12; 3], is_best_of_three: false))
+  expect shown.size == 3
+  expect shown[..2].map(scene => (scene.caption, scene.rings.size))
+    == [("Open Cup: the semifinals", 1), ("Open Cup: the final", 1)]
 }
 
 test "with two entrants the cup begins at game 1, and each game shows its own pouches and stake" {
