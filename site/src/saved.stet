@@ -1,6 +1,7 @@
 // What's kept in the browser between visits.
 import json { Json }
-import ./records/report { Report, Spending }
+import ./records/receipt { Spending }
+import ./records/report { Report }
 import ./rules/accounts
 import ./rules/craze { Leaver }
 import ./rules/decision { Decision, carry_out }
@@ -85,9 +86,7 @@ pub fn Saved.decide(edit self, decision: Decision) {
 
   (premises, till) = (@game.shop.premises, @game.shop.till)
   carry_out(edit @game, decision)
-  if decision is :order_box(_) { @spent.boxes += till - @game.shop.till }
-  if decision == :expand { @spent.moving += till - @game.shop.till }
-  if decision is :commission(_) { @spent.edition += till - @game.shop.till }
+  @spent.add(decision, till - @game.shop.till)
   if premises != :emporium and @game.shop.premises == :emporium { @announce(:emporium) }
 }
 
@@ -110,7 +109,8 @@ pub fn Saved.play_week(edit self) -> Week? {
 
   // The receipt's last line is the change in the till since the week before ended.
   claim if result is not none {
-    @last_week is some(report) and report.net() == @game.shop.till - (old self).opening_till()
+    @last_week is some(report)
+      and report.receipt().net() == @game.shop.till - (old self).opening_till()
   }
 
   claim if result is not none { @opening_till() == @game.shop.till }

@@ -31,6 +31,6 @@ test "whatever is decided, a receipt is the change in the till since the week be
     for decision in plan { saved.decide(decision) }
     saved = json.decode<Saved>(json.encode(saved))
     _ = saved.play_week()
-    expect saved.last_week?.net() == saved.game.shop.till - till_before
+    expect saved.last_week?.receipt().net() == saved.game.shop.till - till_before
   }
 }

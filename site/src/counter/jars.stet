@@ -69,7 +69,7 @@ view SmallPrint(kind: Kind) {
   <div class="small-print">
     <span class="takers" class.danger={@takers < 10}>"fair to {@takers} of {child_count}"</span>
     if state.last_week is some(report) {
-      <span class="sold">"{report.sold.of(kind)} just sold"</span>
+      <span class="sold">"{report.receipt().sold.of(kind)} just sold"</span>
     }
     if not kind.is_edition() {
       <label>

@@ -1,20 +1,20 @@
 // What the shopkeeper can find out about the playground.
 import widgets/tabs
 import ../rules/marbles { Seat }
-import ./gossip { Gossip }
+import ./last_week { LastWeek }
 import ./ledger { Ledger }
 import ./pouches { Pouches }
 import ./roll { Roll }
 
-table Book | label: Str {
-  gossip   | "Last week"
-  children | "Children"
-  pouches  | "Who owns what"
-  ledger   | "Ledger"
+table Book  | label: Str {
+  last_week | "Last week"
+  children  | "Children"
+  pouches   | "Who owns what"
+  ledger    | "Ledger"
 }
 
 pub view Records(on.pick: Seat) {
-  var book = Book.gossip
+  var book = Book.last_week
 
   <section class="sheet" aria-label="Your records">
     <tabs.Tabs
@@ -28,7 +28,7 @@ pub view Records(on.pick: Seat) {
     </tabs.Tabs>
     <tabs.Panel id="records">
       match @book {
-        :gossip => <Gossip/>
+        :last_week => <LastWeek/>
         :pouches => <Pouches on.pick={on.pick(value)}/>
         :ledger => <Ledger/>
         :children => <Roll on.pick={on.pick(value)}/>

@@ -1,15 +1,17 @@
 // What's remembered of the last week: the shop's receipt, the playground's gossip and each child's
 // games.
+import format
 import ../money { money }
 import ../rules/calendar { days }
 import ../rules/game { Game, Week }
 import ../rules/keeps { Bout }
-import ../rules/kinds { Kind, Tally }
+import ../rules/kinds { Kind }
 import ../rules/marbles { Seat }
 import ../rules/rarity { rarity_at }
 import ../rules/recess { Recess }
 import ../rules/school { School, all_seats }
 import ../rules/tournament { Tournament, games_won }
+import ./receipt { Receipt, Spending }
 
 // A child is pictured by their look, since their seat may be someone else's after the summer.
 pub type Picture = marble(Kind) | child(u16)
@@ -20,21 +22,9 @@ pub data Story { picture: Picture, text: Text }
 // loss. The opponent is kept by name, since they may leave in the summer.
 pub data Played { seat: Seat, occasion: Text, opponent: Text, gain: Int }
 
-// What the shopkeeper has paid for good between one week and the next, in cents.
-pub data Spending { boxes: Int = 0, moving: Int = 0, edition: Int = 0 }
-
-// The sums are in cents.
 pub data Report {
-  sold: Tally,
-  takings: Int,
-  spent: Spending = Spending {},
-  // The fee for a tournament that was still on when the bell rang.
-  fee: Int = 0,
-  // The fee for a tournament that wasn't held.
-  refund: Int = 0,
-  buybacks: Int,
-  restocking: Int,
-  rent: Int,
+  // A save has the receipt's sums side by side with the rest.
+  sums: format.Flat<Receipt>,
   stories: List<Story>,
   // In the order that they were played. It's none in a save from before they were kept.
   games: List<Played>? = none,
@@ -50,16 +40,8 @@ pub fn Report.new(spent: Spending, before: Game, week: Week, after: Game) -> Rep
     bag_story(before.school, week),
   ]
 
-  fee = before.shop.fee_paid()
   Report {
-    sold: week.morning.sold(),
-    takings: week.morning.takings(),
-    spent,
-    fee,
-    refund: if week.tournament is none { fee } else { 0 },
-    buybacks: week.morning.buybacks.sum(trade => Int(trade.cents)),
-    restocking: week.restocking,
-    rent: before.shop.premises.rent,
+    sums: format.Flat(Receipt(spent, before.shop, week)),
     stories: lost_stories(before, after)
       + rarity_stories(before, after)
       + stories.filter_map(story => story),
@@ -67,10 +49,7 @@ pub fn Report.new(spent: Spending, before: Game, week: Week, after: Game) -> Rep
   }
 }
 
-pub fn Report.net(self) -> Int {
-  spent = @spent.boxes + @spent.moving + @spent.edition
-  @takings + @refund - spent - @fee - @buybacks - @restocking - @rent
-}
+pub fn Report.receipt(self) -> read Receipt { @sums.value }
 
 pub fn Report.games_of(self, seat: Seat) -> List<Played>? {
   (try @games).filter(game => game.seat == seat)
