@@ -8,7 +8,7 @@ import ../rules/school { all_seats }
 import ../state
 import ../yard/figure { Portrait }
 import ../yard/marble_art { MarbleIcon }
-import ./report { Played }
+import ./played { Played }
 
 pub table doing(pastime: Pastime) -> Str {
   :marbles => "Playing"
@@ -84,18 +84,18 @@ view Games(games: [Played]) {
       <p>"No games last week."</p>
     } else {
       <ol>
-        for at, game in games key at { <li>"{game.occasion}: {outcome(game)}"</li> }
+        for at, played in games key at { <li>"{played.occasion}: {outcome(played)}"</li> }
       </ol>
     }
   </section>
 }
 
-fn outcome(game: Played) -> Text {
-  marbles = game.gain.abs().with_noun("marble", "marbles")
-  if game.gain > 0 {
-    "won {marbles} from {game.opponent}"
+fn outcome(played: Played) -> Text {
+  marbles = played.gain.abs().with_noun("marble", "marbles")
+  if played.gain > 0 {
+    "won {marbles} from {played.opponent}"
   } else {
-    "lost {marbles} to {game.opponent}"
+    "lost {marbles} to {played.opponent}"
   }
 }
 

@@ -1,26 +1,11 @@
 // What's remembered of the last week: the shop's receipt, the playground's gossip and each child's
 // games.
 import format
-import ../money { money }
-import ../rules/calendar { days }
 import ../rules/game { Game, Week }
-import ../rules/keeps { Bout }
-import ../rules/kinds { Kind }
 import ../rules/marbles { Seat }
-import ../rules/rarity { rarity_at }
-import ../rules/recess { Recess }
-import ../rules/school { School, all_seats }
-import ../rules/tournament { Tournament, games_won }
+import ./gossip { Story }
+import ./played { Played, games_played }
 import ./receipt { Receipt, Spending }
-
-// A child is pictured by their look, since their seat may be someone else's after the summer.
-pub type Picture = marble(Kind) | child(u16)
-
-pub data Story { picture: Picture, text: Text }
-
-// One child's side of a game, on a day or in a cup. The gain is in marbles, and is negative for a
-// loss. The opponent is kept by name, since they may leave in the summer.
-pub data Played { seat: Seat, occasion: Text, opponent: Text, gain: Int }
 
 pub data Report {
   // A save has the receipt's sums side by side with the rest.
@@ -31,182 +16,15 @@ pub data Report {
 }
 
 pub fn Report.new(spent: Spending, before: Game, week: Week, after: Game) -> Report {
-  stories = [
-    cup_story(before, week),
-    winner_story(before.school, week),
-    treasure_story(before.school, week),
-    bust_story(before.school, week),
-    refusal_story(before.school, week),
-    bag_story(before.school, week),
-  ]
-
   Report {
     sums: format.Flat(Receipt(spent, before.shop, week)),
-    stories: lost_stories(before, after)
-      + rarity_stories(before, after)
-      + stories.filter_map(story => story),
-    games: games_played(before.school, week).filter(game => has_stayed(before, after, game.seat)),
+    stories: gossip.stories(before, week, after),
+    games: games_played(before.school, week, after.school),
   }
 }
 
 pub fn Report.receipt(self) -> read Receipt { @sums.value }
 
 pub fn Report.games_of(self, seat: Seat) -> List<Played>? {
-  (try @games).filter(game => game.seat == seat)
-}
-
-fn games_played(school: School, week: Week) -> List<Played> {
-  var games = List<Played>()
-  for day, recess in week.recesses { games.append(both_sides(school, recess, days[day])) }
-  if week.tournament is some(cup) {
-    for round in cup.rounds { games.append(both_sides(school, round, cup.plan.cup.label)) }
-  }
-
-  games
-}
-
-fn both_sides(school: School, recess: Recess, occasion: Str) -> List<Played> {
-  recess.bouts.flat_map(bout => [
-    Played {
-      seat: bout.winner,
-      occasion,
-      opponent: name(school, bout.loser),
-      gain: bout.marbles_won,
-    },
-    Played {
-      seat: bout.loser,
-      occasion,
-      opponent: name(school, bout.winner),
-      gain: -bout.marbles_won,
-    },
-  ])
-}
-
-// A newcomer takes a leaver's seat, but not their games.
-fn has_stayed(before: Game, after: Game, seat: Seat) -> Bool {
-  after.school.children[seat].nature == before.school.children[seat].nature
-}
-
-fn about(school: School, seat: Seat, text: Str) -> Story {
-  Story { picture: :child(school.children[seat].nature.look), text }
-}
-
-fn name(school: School, seat: Seat) -> Str { school.children[seat].name() }
-
-// Lists up to four names, as in "Ada, Bea and Cass".
-pub fn roll_call(school: School, seats: [Seat]) -> Text {
-  var names = school.names_of(seats)
-  if names.size > 4 {
-    names.truncate(3)
-    names.push("{seats.size - 3} others")
-  }
-
-  last = names.pop() else return "nobody"
-  if names.is_empty() { last } else { "{names.join(", ")} and {last}" }
-}
-
-fn all_bouts(week: Week) -> List<Bout> {
-  cup_rounds = week.tournament?.rounds else List<Recess>()
-  (week.recesses + cup_rounds).flat_map(recess => recess.bouts)
-}
-
-fn lost_stories(before: Game, after: Game) -> List<Story> {
-  after.editions_newly_at(:lost, before).map(edition => {
-    left = edition.remaining(after.school)
-    text = "{edition.kind.label} is Lost. With {left} left, it can never be a Classic."
-    Story { picture: :marble(edition.kind), text }
-  })
-}
-
-fn rarity_stories(before: Game, after: Game) -> List<Story> {
-  before.kinds().filter_map(kind => {
-    rate = after.school.going_rate(kind)
-    news = match (rarity_at(before.school.going_rate(kind)), rarity_at(rate)) {
-      (:treasure, :treasure) | (:common, :common) => return none
-      (:treasure, _) => "Too many have seen {kind.label} for it to be a treasure."
-      (_, :treasure) => "{kind.label} is seen so seldom that it's a treasure again."
-      (_, :common) => "{kind.label} is everywhere, and nobody is impressed."
-      else => return none
-    }
-
-    Story { picture: :marble(kind), text: "{news} It's worth {money(rate)} now." }
-  })
-}
-
-fn cup_story(before: Game, week: Week) -> Story? {
-  plan = try before.shop.sponsorship
-  cup = week.tournament else {
-    text = "Too few had marbles for the {plan.cup.label}, so you got your fee and your prize back."
-    return Story { picture: :marble(plan.prize), text }
-  }
-
-  about(before.school, cup.champion, victory(before.school, cup))
-}
-
-fn victory(school: School, cup: Tournament) -> Text {
-  won = "{name(school, cup.champion)} won the {cup.plan.cup.label}"
-  prize = "and your {cup.plan.prize.label}"
-  final = cup.final()
-  if final.all(game => game.bouts.is_empty()) {
-    return "{won}, {prize}. {name(school, cup.runner_up)} refused to play the final."
-  }
-
-  if not cup.plan.is_best_of_three { return "{won}, {prize}." }
-  news = "{won} {games_won(final, cup.champion)}–{games_won(final, cup.runner_up)}, {prize}."
-
-  // A score such as 1–1 needs explaining.
-  if final.all(game => game.refusals.is_empty()) { return news }
-  "{news} {name(school, cup.runner_up)} refused to play on."
-}
-
-fn net_winnings(bouts: [Bout], seat: Seat) -> Int {
-  won = bouts.filter(bout => bout.winner == seat).sum(bout => Int(bout.marbles_won))
-  won - bouts.filter(bout => bout.loser == seat).sum(bout => Int(bout.marbles_won))
-}
-
-fn winner_story(school: School, week: Week) -> Story? {
-  bouts = all_bouts(week)
-  best = try all_seats().max_by(seat => net_winnings(bouts, seat))
-  gain = net_winnings(bouts, best)
-  if gain == 0 { return none }
-  about(
-    school,
-    best,
-    "{name(school, best)} won the most, and is {gain.with_noun("marble", "marbles")} up.",
-  )
-}
-
-fn treasure_story(school: School, week: Week) -> Story? {
-  rates = Kind.all.map(kind => school.going_rate(kind))
-  bout = try all_bouts(week).max_by(bout => rates[Int(bout.prize)])
-  if rarity_at(rates[Int(bout.prize)]) != :treasure { return none }
-  text =
-    "{name(school, bout.loser)} lost a precious {bout.prize.label} to {name(school, bout.winner)}."
-  Story { picture: :marble(bout.prize), text }
-}
-
-fn bust_story(school: School, week: Week) -> Story? {
-  losers = all_bouts(week).filter(bout => bout.is_last_marble).map(bout => bout.loser)
-  about(
-    school,
-    try losers.first(),
-    "{roll_call(school, losers)} lost everything, and took up jump rope.",
-  )
-}
-
-fn refusal_story(school: School, week: Week) -> Story? {
-  askers = week.recesses.flat_map(recess => recess.refusals).map(refusal => refusal.asker)
-  loneliest = try askers.max_by(seat => askers.count(other => other == seat))
-  recesses = askers.count(seat => seat == loneliest).with_noun("recess", "recesses")
-  text = "{name(school, loneliest)} has won too often, and was turned away at {recesses}."
-  about(school, loneliest, text)
-}
-
-fn bag_story(school: School, week: Week) -> Story? {
-  takers = week.morning.bags
-  about(
-    school,
-    try takers.first(),
-    "{roll_call(school, takers)} dropped the rope for a beginner bag.",
-  )
+  (try @games).filter(played => played.seat == seat)
 }

@@ -6,7 +6,7 @@ import ./calendar
 import ./counter { Morning }
 import ./craze { Leaver }
 import ./editions { Edition, Standing, owners_needed }
-import ./keeps { defeats_in, only_transfers }
+import ./keeps { Bout, defeats_in, only_transfers }
 import ./kinds { Kind, edition_count, wholesale_count }
 import ./marbles { Seat, are_same_marbles, only_delivered }
 import ./recess { Recess, bouts_in, swaps_in }
@@ -54,6 +54,25 @@ pub data Week {
   leavers: List<Leaver> = [],
   // What it cost to top up the jars, in cents.
   restocking: Int = 0,
+}
+
+// A game, with the day or the cup in which it was played.
+pub data DatedBout { occasion: Text, bout: Bout }
+
+// Every game of the week, in the order that they were played.
+pub fn Week.dated_bouts(self) -> List<DatedBout> {
+  var dated = List<DatedBout>()
+  for day, recess in @recesses {
+    for bout in recess.bouts { dated.push(DatedBout { occasion: calendar.days[day], bout }) }
+  }
+
+  if @tournament is some(cup) {
+    for round in cup.rounds {
+      for bout in round.bouts { dated.push(DatedBout { occasion: cup.plan.cup.label, bout }) }
+    }
+  }
+
+  dated
 }
 
 pub fn Game.new(seed: Int) -> Game {
