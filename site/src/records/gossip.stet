@@ -61,20 +61,30 @@ fn cup_story(before: Game, week: Week) -> Story? {
   about(before.school, cup.champion, victory(before.school, cup))
 }
 
+// The four ways that a final can go.
+type Outcome = never_played | one_game | played_out | cut_short
+
+table outcome(has_a_game: Bool, is_best_of_three: Bool, has_a_refusal: Bool) -> Outcome {
+  false | _     | _     => :never_played
+  true  | false | _     => :one_game
+  true  | true  | false => :played_out
+  true  | true  | true  => :cut_short
+}
+
 fn victory(school: School, cup: Tournament) -> Text {
-  won = "{name(school, cup.champion)} won the {cup.plan.cup.label}"
-  prize = "and your {cup.plan.prize.label}"
   final = cup.final()
-  if final.all(game => game.bouts.is_empty()) {
-    return "{won}, {prize}. {name(school, cup.runner_up)} refused to play the final."
+  won = "{name(school, cup.champion)} won the {cup.plan.cup.label}"
+  score = "{games_won(final, cup.champion)}–{games_won(final, cup.runner_up)}"
+  prize = "and your {cup.plan.prize.label}"
+  runner_up = name(school, cup.runner_up)
+  has_a_game = final.any(round => not round.bouts.is_empty())
+  has_a_refusal = final.any(round => not round.refusals.is_empty())
+  match outcome(has_a_game, cup.plan.is_best_of_three, has_a_refusal) {
+    :never_played => "{won}, {prize}. {runner_up} refused to play the final."
+    :one_game => "{won}, {prize}."
+    :played_out => "{won} {score}, {prize}."
+    :cut_short => "{won} {score}, {prize}. {runner_up} refused to play on."
   }
-
-  if not cup.plan.is_best_of_three { return "{won}, {prize}." }
-  news = "{won} {games_won(final, cup.champion)}–{games_won(final, cup.runner_up)}, {prize}."
-
-  // A score such as 1–1 needs explaining.
-  if final.all(game => game.refusals.is_empty()) { return news }
-  "{news} {name(school, cup.runner_up)} refused to play on."
 }
 
 fn winner_story(school: School, bouts: [Bout]) -> Story? {
