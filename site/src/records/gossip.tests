@@ -6,7 +6,7 @@ import ../rules/helpers {
   bored_game, build_grudge, game_before_cass_leaves, game_with_editions, give, plain_game,
   plain_school, show_everyone,
 }
-import ../rules/recess { Recess, Refusal }
+import ../rules/round { Refusal, Round }
 import ../rules/shop { Sponsorship }
 import ./receipt { Spending }
 import ./report { Report }
@@ -15,7 +15,7 @@ fn bout(winner: Seat, loser: Seat, marbles_won: Size, is_last_marble: Bool = fal
   Bout { winner, loser, marbles_won, prize: :clay, is_last_marble }
 }
 
-fn gossip(before: Game, recesses: List<Recess>, after: Game) -> List<Text> {
+fn gossip(before: Game, recesses: List<Round>, after: Game) -> List<Text> {
   week = Week { morning: Morning {}, recesses, tournament: none }
   stories(before, week, after).map(story => story.text)
 }
@@ -36,7 +36,7 @@ test "the gossip counts losses against winnings, and names who went bust or was 
   game = game_having_seen(100)
   bouts: List<Bout> = [bout(1, 2, 9), bout(3, 1, 5), bout(3, 4, 1, is_last_marble: true)]
   refusals = [Seat(7), 8, 7].map(asker => Refusal { asker, refuser: 0 })
-  expect gossip(game, [Recess { ..Recess.begin(game.school), bouts, refusals }], game) == [
+  expect gossip(game, [Round { ..Round.begin(game.school), bouts, refusals }], game) == [
     "Child 3 won the most, and is 6 marbles up.",
     "Child 4 lost everything, and took up jump rope.",
     "Child 7 has won too often, and was turned away at 2 recesses.",
@@ -55,7 +55,7 @@ test "a kind is talked about when its standing changes" {
 
 test "a treasure that changes hands is news" {
   game = game_having_seen(0)
-  recess = Recess { ..Recess.begin(game.school), bouts: [bout(1, 2, 1)] }
+  recess = Round { ..Round.begin(game.school), bouts: [bout(1, 2, 1)] }
   expect gossip(game, [recess], game)[1] == "Child 2 lost a precious Clay to Child 1."
 }
 

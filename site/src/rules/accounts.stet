@@ -8,7 +8,7 @@ import ./editions { Edition }
 import ./game { Game, Week }
 import ./keeps { Bout, defeats_in, winnings_in }
 import ./marbles { Marble, Seat, cost_of, keepsakes_stand }
-import ./recess { bouts_in }
+import ./round { bouts_in }
 import ./shop { Shop, tournament_fee }
 
 pub spec fn all_add_up(before: Game, after: Game, week: Week) -> Bool {

@@ -1,11 +1,11 @@
 // Follows each week's record in a plain model of who holds what, and compares the two at every
-// recess. The claims about a week count whole pouches, and this follows each kind.
+// round. The claims about a week count whole pouches, and this follows each kind.
 import ./counter { Morning }
 import ./decision { Decision, carry_out }
 import ./editions { Edition }
 import ./keeps { Swap }
 import ./kinds { Kind, Tally }
-import ./recess { Recess }
+import ./round { Round }
 import ./school { all_seats }
 import ./shop { Cup, Premises, Sponsorship }
 import ./shopkeepers { mind_the_jars, mind_the_playground, mind_the_shop }
@@ -71,30 +71,30 @@ fn Model.follow_bout(edit self, bout: Bout, next: [Tally], gone: [Seat]) {
   }
 }
 
-fn Model.follow_recess(edit self, recess: Recess, next: [Tally], gone: [Seat] = []) {
-  expect recess.pouches == @pouches
+fn Model.follow_round(edit self, round: Round, next: [Tally], gone: [Seat] = []) {
+  expect round.pouches == @pouches
   for seat, pouch in @pouches {
-    expect (recess.pastimes[seat] == :rope) == (pouch.total() == 0)
+    expect (round.pastimes[seat] == :rope) == (pouch.total() == 0)
   }
 
-  busy = recess.bouts.flat_map(bout => [bout.winner, bout.loser])
-    + recess.swaps.flat_map(deal => [deal.first, deal.second])
+  busy = round.bouts.flat_map(bout => [bout.winner, bout.loser])
+    + round.swaps.flat_map(deal => [deal.first, deal.second])
   expect Set.of(busy).size == busy.size
-  for deal in recess.swaps { @follow_swap(deal) }
-  for bout in recess.bouts { @follow_bout(bout, next, gone) }
+  for deal in round.swaps { @follow_swap(deal) }
+  for bout in round.bouts { @follow_bout(bout, next, gone) }
 }
 
 fn Model.follow_play(edit self, week: Week, final_pouches: [Tally], gone: [Seat]) {
-  recesses = week.recesses + (week.tournament?.rounds else List<Recess>())
-  for at in 1..recesses.size { @follow_recess(recesses[at - 1], recesses[at].pouches) }
+  rounds = week.recesses + (week.tournament?.rounds else List<Round>())
+  for at in 1..rounds.size { @follow_round(rounds[at - 1], rounds[at].pouches) }
 
-  last = recesses[recesses.size - 1]
+  last = rounds[rounds.size - 1]
   if week.tournament is some(cup) {
-    @follow_recess(last, cup.pouches)
+    @follow_round(last, cup.pouches)
     @give(cup.champion, cup.plan.prize, 1)
     expect cup.pouches == @pouches
   } else {
-    @follow_recess(last, final_pouches, gone)
+    @follow_round(last, final_pouches, gone)
   }
 }
 

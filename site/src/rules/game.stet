@@ -9,7 +9,8 @@ import ./editions { Edition, Standing, owners_needed }
 import ./keeps { Bout, defeats_in, only_transfers }
 import ./kinds { Kind, edition_count, wholesale_count }
 import ./marbles { Seat, are_same_marbles, only_delivered }
-import ./recess { Recess, bouts_in, swaps_in }
+import ./recess
+import ./round { Round, bouts_in, swaps_in }
 import ./school { School, grudges_stand }
 import ./shop { Shop, edition_jar, tournament_fee }
 import ./tournament { Tournament }
@@ -49,7 +50,7 @@ pub Game is Json
 // All that happened in a week. There are leavers only if summer followed it.
 pub data Week {
   morning: Morning,
-  recesses: List<Recess>,
+  recesses: List<Round>,
   tournament: Tournament?,
   leavers: List<Leaver> = [],
   // What it cost to top up the jars, in cents.
@@ -196,10 +197,10 @@ fn pay_allowances(edit school: School, outlook: calendar.Outlook) {
   for edit child in school.children { child.collect_allowance(gifts: outlook.gifts) }
 }
 
-fn hold_recesses(edit school: School, count: Int, edit rng: Rng) -> List<Recess> {
+fn hold_recesses(edit school: School, count: Int, edit rng: Rng) -> List<Round> {
   claim only_transfers(old school, school, bouts_in(result), swaps_in(result))
 
-  var recesses = List<Recess>()
+  var recesses = List<Round>()
   for _ in 0..count { recesses.push(recess.hold(edit school, edit rng)) }
 
   recesses

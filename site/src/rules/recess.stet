@@ -1,9 +1,8 @@
 // One recess, at which the keen children pair off to play or to swap.
 import random { Rng }
-import ./child { Pastime }
-import ./keeps { Bout, Swap, only_transfers }
-import ./kinds { Tally }
+import ./keeps { only_transfers }
 import ./marbles { Seat }
+import ./round { Refusal, Round }
 import ./school { School }
 
 // This share of pairs look for a swap before they think of playing.
@@ -13,29 +12,10 @@ const swap_chance = 0.3
 const most_asked = 3
 const sting_of_refusal = 4
 
-pub data Refusal { asker: Seat, refuser: Seat }
-
-// The pouches and pastimes are by seat, as they were when the recess began.
-pub data Recess {
-  pouches: List<Tally>,
-  pastimes: List<Pastime>,
-  bouts: List<Bout> = [],
-  swaps: List<Swap> = [],
-  refusals: List<Refusal> = [],
-}
-
-pub spec fn bouts_in(recesses: [Recess]) -> [Bout] { recesses.flat_map(recess => recess.bouts) }
-
-pub spec fn swaps_in(recesses: [Recess]) -> [Swap] { recesses.flat_map(recess => recess.swaps) }
-
-pub fn Recess.begin(school: School) -> Recess {
-  Recess { pouches: school.marbles.pouches(), pastimes: school.pastimes() }
-}
-
-pub fn hold(edit school: School, edit rng: Rng) -> Recess {
+pub fn hold(edit school: School, edit rng: Rng) -> Round {
   claim only_transfers(old school, school, result.bouts, result.swaps)
 
-  var recess = Recess.begin(school), waiting = school.seats_at(:marbles)
+  var recess = Round.begin(school), waiting = school.seats_at(:marbles)
   rng.shuffle(edit waiting)
   while waiting.pop() is some(asker) {
     asked = children_to_ask(school, asker, waiting)

@@ -3,7 +3,7 @@ import random { Rng }
 import ./keeps { Bout, only_transfers }
 import ./kinds { Tally }
 import ./marbles { Seat, passed }
-import ./recess { Recess, Refusal, bouts_in }
+import ./round { Refusal, Round, bouts_in }
 import ./school { School, all_seats, only_moods_changed }
 import ./shop { Cup, Sponsorship }
 
@@ -16,16 +16,16 @@ pub const weeks_to_rest = 3
 // prize had been given.
 pub data Tournament {
   plan: Sponsorship,
-  rounds: List<Recess>,
+  rounds: List<Round>,
   rounds_before_final: Size,
   champion: Seat,
   runner_up: Seat,
   pouches: List<Tally>,
 }
 
-pub fn Tournament.final(self) -> [Recess] { @rounds[@rounds_before_final..] }
+pub fn Tournament.final(self) -> [Round] { @rounds[@rounds_before_final..] }
 
-pub fn games_won(rounds: [Recess], seat: Seat) -> Int {
+pub fn games_won(rounds: [Round], seat: Seat) -> Int {
   claim result == wins_in(rounds, seat)
 
   rounds.sum(round => round.bouts.count(bout => bout.winner == seat))
@@ -42,7 +42,7 @@ pub spec fn Tournament.explains(self, before: School, after: School) -> Bool {
 }
 
 // A child is knocked out by losing, or by refusing to play.
-spec fn knockouts(round: Recess, seat: Seat) -> Int {
+spec fn knockouts(round: Round, seat: Seat) -> Int {
   round.bouts.count(bout => bout.loser == seat)
     + round.refusals.count(refusal => refusal.refuser == seat)
 }
@@ -58,32 +58,32 @@ spec fn can_all_stake(seats: [Seat], school: School) -> Bool {
   }
 }
 
-spec fn knockouts_in(rounds: [Recess], seat: Seat) -> Int {
+spec fn knockouts_in(rounds: [Round], seat: Seat) -> Int {
   rounds.sum(round => knockouts(round, seat))
 }
 
 // Whether these games, one after another, have each moved their own stake and nothing else.
-spec fn are_played_in_turn(games: [Recess], before: School, after: School) -> Bool {
-  last = games.last() else return identical(before, after)
+spec fn are_played_in_turn(rounds: [Round], before: School, after: School) -> Bool {
+  last = rounds.last() else return identical(before, after)
   any between: School {
-    are_played_in_turn(games[..games.size - 1], before, between)
+    are_played_in_turn(rounds[..rounds.size - 1], before, between)
       and moves_just_its_stake(last, between, after)
   }
 }
 
 // The stake is a third of the smaller pouch as it then is, rounded up, and at most ten.
-spec fn moves_just_its_stake(game: Recess, before: School, after: School) -> Bool {
-  game.bouts.size + game.refusals.size == 1
-    and only_transfers(before, after, game.bouts, [])
-    and every bout in game.bouts {
+spec fn moves_just_its_stake(round: Round, before: School, after: School) -> Bool {
+  round.bouts.size + round.refusals.size == 1
+    and only_transfers(before, after, round.bouts, [])
+    and every bout in round.bouts {
       smaller_pouch =
         min(before.marbles.held_by(:child(bout.winner)), before.marbles.held_by(:child(bout.loser)))
       bout.marbles_won == min(10, (smaller_pouch + 2) / 3)
     }
 }
 
-spec fn wins_in(games: [Recess], seat: Seat) -> Int {
-  bouts_in(games).count(bout => bout.winner == seat)
+spec fn wins_in(rounds: [Round], seat: Seat) -> Int {
+  bouts_in(rounds).count(bout => bout.winner == seat)
 }
 
 spec fn are_between(bouts: [Bout], a: Seat, b: Seat) -> Bool {
@@ -92,28 +92,28 @@ spec fn are_between(bouts: [Bout], a: Seat, b: Seat) -> Bool {
   }
 }
 
-spec fn leaves_both_in(game: Recess) -> Bool {
-  game.refusals.is_empty() and every bout in game.bouts { not bout.is_last_marble }
+spec fn leaves_both_in(round: Round) -> Bool {
+  round.refusals.is_empty() and every bout in round.bouts { not bout.is_last_marble }
 }
 
 // Whether the two played each other until the champion had the wins, unless the runner-up ran out
 // of marbles or refused to go on.
 spec fn settles(
-  games: [Recess],
+  rounds: [Round],
   champion: Seat,
   runner_up: Seat,
   wins_needed: Int,
   after: School,
 ) -> Bool {
-  last = games.last() else return false
-  earlier = games[..games.size - 1]
-  are_between(bouts_in(games), champion, runner_up)
-    and (every game in earlier { leaves_both_in(game) })
+  last = rounds.last() else return false
+  earlier = rounds[..rounds.size - 1]
+  are_between(bouts_in(rounds), champion, runner_up)
+    and (every round in earlier { leaves_both_in(round) })
     and wins_in(earlier, champion) < wins_needed
-    and wins_in(games, runner_up) < wins_needed
+    and wins_in(rounds, runner_up) < wins_needed
     and knockouts(last, runner_up) == 1
     and knockouts(last, champion) == 0
-    and (wins_in(games, champion) == wins_needed
+    and (wins_in(rounds, champion) == wins_needed
       or after.marbles.held_by(:child(runner_up)) == 0
       or last.refusals == [Refusal { asker: champion, refuser: runner_up }])
 }
@@ -175,12 +175,12 @@ pub fn hold(
 
   // However a final ends, the prize never goes to the one who was behind.
   claim if result is some(cup) {
-    games = cup.rounds[cup.rounds_before_final..]
-    wins_in(games, cup.champion) >= wins_in(games, cup.runner_up)
+    rounds = cup.rounds[cup.rounds_before_final..]
+    wins_in(rounds, cup.champion) >= wins_in(rounds, cup.runner_up)
   }
 
   prize = try school.marbles.find(:shop, plan.prize)
-  var field = entrants(school, plan.cup), rounds = List<Recess>()
+  var field = entrants(school, plan.cup), rounds = List<Round>()
   if field.size < 2 { return none }
   excite(edit school, plan, field, min(weeks_rested, weeks_to_rest))
   rng.shuffle(edit field)
@@ -222,40 +222,40 @@ fn play_final(
   b: Seat,
   wins_needed: Int,
   edit rng: Rng,
-) -> (List<Recess>, Seat) {
+) -> (List<Round>, Seat) {
   proved require a != b and can_all_stake([a, b], school) and 1 <= wins_needed <= 2
 
   spec runner_up = if result.1 == a { b } else { a }
   claim result.1 == a or result.1 == b
   claim only_transfers(old school, school, bouts_in(result.0), [])
   claim are_played_in_turn(result.0, old school, school)
-  claim every game in result.0 { are_grudges(game.refusals, school) }
+  claim every round in result.0 { are_grudges(round.refusals, school) }
   claim settles(result.0, result.1, runner_up, wins_needed, school)
   claim wins_in(result.0, result.1) >= wins_in(result.0, runner_up)
 
-  var games = List<Recess>()
+  var rounds = List<Round>()
   loop {
-    invariant only_transfers(old school, school, bouts_in(games), [])
-    invariant are_played_in_turn(games, old school, school)
+    invariant only_transfers(old school, school, bouts_in(rounds), [])
+    invariant are_played_in_turn(rounds, old school, school)
     invariant can_all_stake([a, b], school)
-    invariant are_between(bouts_in(games), a, b)
-    invariant every earlier in games { leaves_both_in(earlier) }
-    invariant wins_in(games, a) < wins_needed and wins_in(games, b) < wins_needed
-    invariant not school.children[a].refuses(b) or wins_in(games, a) <= wins_in(games, b)
-    invariant not school.children[b].refuses(a) or wins_in(games, b) <= wins_in(games, a)
+    invariant are_between(bouts_in(rounds), a, b)
+    invariant every earlier in rounds { leaves_both_in(earlier) }
+    invariant wins_in(rounds, a) < wins_needed and wins_in(rounds, b) < wins_needed
+    invariant not school.children[a].refuses(b) or wins_in(rounds, a) <= wins_in(rounds, b)
+    invariant not school.children[b].refuses(a) or wins_in(rounds, b) <= wins_in(rounds, a)
 
     spec between = school
-    (game, winner) = play_final_game(edit school, a, b, edit rng)
-    proof one_more_game(games, game, old school, between, school)
+    (round, winner) = play_final_game(edit school, a, b, edit rng)
+    proof one_more_game(rounds, round, old school, between, school)
 
     // A finalist who refuses the other, or has nothing left to stake, can't play on.
-    has_dropped_out = not game.refusals.is_empty() or game.bouts.any(bout => bout.is_last_marble)
-    games.push(game)
-    if has_dropped_out or games_won(games, winner) == wins_needed { return (games, winner) }
+    has_dropped_out = not round.refusals.is_empty() or round.bouts.any(bout => bout.is_last_marble)
+    rounds.push(round)
+    if has_dropped_out or games_won(rounds, winner) == wins_needed { return (rounds, winner) }
   }
 }
 
-fn play_final_game(edit school: School, a: Seat, b: Seat, edit rng: Rng) -> (Recess, Seat) {
+fn play_final_game(edit school: School, a: Seat, b: Seat, edit rng: Rng) -> (Round, Seat) {
   proved require a != b and can_all_stake([a, b], school)
 
   spec loser = if result.1 == a { b } else { a }
@@ -272,30 +272,30 @@ fn play_final_game(edit school: School, a: Seat, b: Seat, edit rng: Rng) -> (Rec
       and identical(school, old school)
   }
 
-  var game = Recess.begin(school)
-  winner = play_pair(edit school, a, b, edit game, edit rng)
-  (game, winner)
+  var round = Round.begin(school)
+  winner = play_pair(edit school, a, b, edit round, edit rng)
+  (round, winner)
 }
 
 proof fn one_more_game(
-  games: [Recess],
-  game: Recess,
+  rounds: [Round],
+  round: Round,
   before: School,
   between: School,
   after: School,
 ) {
-  require only_transfers(before, between, bouts_in(games), [])
-  require are_played_in_turn(games, before, between), moves_just_its_stake(game, between, after)
+  require only_transfers(before, between, bouts_in(rounds), [])
+  require are_played_in_turn(rounds, before, between), moves_just_its_stake(round, between, after)
 
-  claim only_transfers(before, after, bouts_in(games + [game]), [])
-  claim are_played_in_turn(games + [game], before, after)
+  claim only_transfers(before, after, bouts_in(rounds + [round]), [])
+  claim are_played_in_turn(rounds + [round], before, after)
   claim every seat: Seat {
-    wins_in(games + [game], seat)
-      == wins_in(games, seat) + game.bouts.count(bout => bout.winner == seat)
+    wins_in(rounds + [round], seat)
+      == wins_in(rounds, seat) + round.bouts.count(bout => bout.winner == seat)
   }
 
-  prove bouts_in(games + [game]) == bouts_in(games) + game.bouts
-  proof transfers_add_up(before, between, after, bouts_in(games), game.bouts)
+  prove bouts_in(rounds + [round]) == bouts_in(rounds) + round.bouts
+  proof transfers_add_up(before, between, after, bouts_in(rounds), round.bouts)
 }
 
 proof fn transfers_add_up(
@@ -328,7 +328,7 @@ fn excite(edit school: School, plan: Sponsorship, field: [Seat], weeks_rested: I
 }
 
 // Leaves the field with those who go through to the next round.
-fn play_round(edit school: School, edit field: List<Seat>, edit rng: Rng) -> Recess {
+fn play_round(edit school: School, edit field: List<Seat>, edit rng: Rng) -> Round {
   proved require can_all_stake(field, school)
   proved require every seat: Seat { field.count_of(seat) <= 1 }
 
@@ -339,7 +339,7 @@ fn play_round(edit school: School, edit field: List<Seat>, edit rng: Rng) -> Rec
     field.count_of(seat) + knockouts(result, seat) == (old field).count_of(seat)
   }
 
-  var round = Recess.begin(school), survivors = List<Seat>()
+  var round = Round.begin(school), survivors = List<Seat>()
   pairs = field.size / 2
   for pair in 0..pairs {
     invariant only_transfers(old school, school, round.bouts, [])
@@ -368,7 +368,7 @@ fn play_round(edit school: School, edit field: List<Seat>, edit rng: Rng) -> Rec
 }
 
 // Adds the pair's game or refusal to the round, and returns the one who comes out on top.
-fn play_pair(edit school: School, a: Seat, b: Seat, edit round: Recess, edit rng: Rng) -> Seat {
+fn play_pair(edit school: School, a: Seat, b: Seat, edit round: Round, edit rng: Rng) -> Seat {
   if keeps.play(edit school, a, b, edit rng) is some(bout) {
     round.bouts.push(bout)
     return bout.winner

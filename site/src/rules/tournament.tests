@@ -67,7 +67,7 @@ fn play_cup(edit game: Game) -> Tournament {
 
 // Who won each game of the final, and how many marbles.
 fn results(cup: Tournament) -> List<(Int, Int)> {
-  cup.final().flat_map(game => game.bouts).map(bout => (Int(bout.winner), Int(bout.marbles_won)))
+  cup.final().flat_map(round => round.bouts).map(bout => (Int(bout.winner), Int(bout.marbles_won)))
 }
 
 fn clay_and_galaxies(game: Game) -> List<(Int, Int)> {
@@ -105,8 +105,8 @@ test "each game of a final takes the loser's lowest number" {
   var after_one = copy game.school, same_rng = copy rng
   _ = play_final(edit after_one, ada, bea, 1, edit same_rng)
   expect after_one.marbles.numbers(:child(ada), :moonstone) == [3]
-  (games, champion) = play_final(edit game.school, ada, bea, 2, edit rng)
-  expect champion == ada and games.size == 2
+  (final, champion) = play_final(edit game.school, ada, bea, 2, edit rng)
+  expect champion == ada and final.size == 2
   expect game.school.marbles.numbers(:child(ada), :moonstone) == [3, 7]
   expect game.school.marbles.numbers(:child(bea), :moonstone) == [9]
 }

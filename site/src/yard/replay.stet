@@ -6,7 +6,7 @@ import ../rules/game { Week }
 import ../rules/keeps { Bout, Swap }
 import ../rules/kinds { Tally }
 import ../rules/marbles { Seat }
-import ../rules/recess { Recess, Refusal }
+import ../rules/round { Refusal, Round }
 import ../rules/school { School, all_seats }
 import ../rules/tournament { Tournament }
 import ./scene { Actor, Bubble, Scene, Spot, Toss, patch, width }
@@ -60,7 +60,7 @@ fn errand(morning: Morning, seat: Seat) -> Bubble? {
   none
 }
 
-fn playtime(recess: Recess, day: Str) -> Scene {
+fn playtime(recess: Round, day: Str) -> Scene {
   games = recess.bouts.size.with_noun("game", "games")
   caption = "{day} recess: {games} and {recess.swaps.size.with_noun("swap", "swaps")}"
   var scene = Scene { caption, pouches: recess.pouches }
@@ -72,7 +72,7 @@ fn playtime(recess: Recess, day: Str) -> Scene {
 }
 
 // Those who wanted a game and didn't get one.
-fn left_out(recess: Recess) -> List<Seat> {
+fn left_out(recess: Round) -> List<Seat> {
   busy = recess.bouts.flat_map(bout => [bout.winner, bout.loser])
     + recess.swaps.flat_map(deal => [deal.first, deal.second])
   all_seats().filter(seat => recess.pastimes[seat] == :marbles and not busy.has(seat))

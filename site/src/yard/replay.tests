@@ -119,7 +119,7 @@ test "however a recess turns out, those with no game are marked, and no two of t
     Bout { winner: 2 * at, loser: 2 * at + 1, marbles_won: 1, prize: :clay, is_last_marble: false }
   })
 
-  scene = playtime(Recess { pouches: List.filled(60, Tally {}), pastimes, bouts }, "Monday")
+  scene = playtime(Round { pouches: List.filled(60, Tally {}), pastimes, bouts }, "Monday")
   expect has_room_for_everyone(scene)
   unmatched = scene.actors[2 * bouts.size..players]
   for one in unmatched {
