@@ -1,12 +1,13 @@
 // What the playground has to say about a week, and in what words.
 import ../money { money }
+import ../rules/final { games_won }
 import ../rules/game { Game, Week }
 import ../rules/keeps { Bout }
 import ../rules/kinds { Kind }
 import ../rules/marbles { Seat }
 import ../rules/rarity { rarity_at }
 import ../rules/school { School, all_seats }
-import ../rules/tournament { Tournament, games_won }
+import ../rules/tournament { Tournament }
 
 // A child is pictured by their look, since their seat may be someone else's after the summer.
 pub type Picture = marble(Kind) | child(u16)

@@ -37,6 +37,19 @@ pub spec fn only_transfers(before: School, after: School, bouts: [Bout], swaps: 
     and every bout in bouts { before.will_play(bout.winner, bout.loser) }
 }
 
+// One run of games and then another are explained by the two together.
+pub proof fn transfers_add_up(
+  before: School,
+  between: School,
+  after: School,
+  first: [Bout],
+  second: [Bout],
+) {
+  require only_transfers(before, between, first, []), only_transfers(between, after, second, [])
+
+  claim only_transfers(before, after, first + second, [])
+}
+
 // How many marbles this child won, less how many they lost.
 pub spec fn winnings_in(bouts: [Bout], seat: Seat) -> Int {
   bouts.sum(bout => gain(:child(seat), bout.marbles_won, :child(bout.loser), :child(bout.winner)))
