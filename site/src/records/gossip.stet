@@ -73,13 +73,12 @@ table outcome(has_a_game: Bool, is_best_of_three: Bool, has_a_refusal: Bool) -> 
 }
 
 fn victory(school: School, cup: Tournament) -> Text {
-  final = cup.final()
   won = "{name(school, cup.champion)} won the {cup.plan.cup.label}"
-  score = "{games_won(final, cup.champion)}–{games_won(final, cup.runner_up)}"
+  score = "{games_won(cup.final, cup.champion)}–{games_won(cup.final, cup.runner_up)}"
   prize = "and your {cup.plan.prize.label}"
   runner_up = name(school, cup.runner_up)
-  has_a_game = final.any(round => not round.bouts.is_empty())
-  has_a_refusal = final.any(round => not round.refusals.is_empty())
+  has_a_game = cup.final.any(round => not round.bouts.is_empty())
+  has_a_refusal = cup.final.any(round => not round.refusals.is_empty())
   match outcome(has_a_game, cup.plan.is_best_of_three, has_a_refusal) {
     :never_played => "{won}, {prize}. {runner_up} refused to play the final."
     :one_game => "{won}, {prize}."

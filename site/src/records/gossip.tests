@@ -112,7 +112,7 @@ test "a refusal in a semifinal isn't told of a final that was played out" {
   var game = game_before_a_cup([30, 12, 12, 12], is_best_of_three: is_best_of_three)
   for rival in 0..3 { build_grudge(edit game.school, 3, against: rival) }
   cup = (copy game).play_week().tournament else panic("the cup was held")
-  expect cup.rounds_before_final == 1 and cup.rounds[0].refusals.size == 1
+  expect cup.bracket.size == 1 and cup.bracket[0].refusals.size == 1
   expect cup_news(game) == "Bea won the Open Cup{score}, and your Galaxy."
 }
 

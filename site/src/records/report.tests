@@ -13,7 +13,7 @@ test "each child's games agree with their own score, and with their pouch from d
   week = game.play_week()
   report = Report(Spending {}, before, week, game)
   occasions = ["Monday", "Tuesday", "Wednesday", "Thursday", "Friday", cup.label]
-  rounds = week.tournament?.rounds else panic("the cup was held")
+  rounds = week.tournament?.rounds() else panic("the cup was held")
   mornings = week.recesses.map(recess => recess.pouches) + [rounds[0].pouches]
   for seat in all_seats() {
     (child, games) = (game.school.children[seat], report.games_of(seat) else panic("it has games"))

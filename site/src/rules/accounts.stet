@@ -30,7 +30,8 @@ pub spec fn all_add_up(before: Game, after: Game, week: Week) -> Bool {
 
 // Every game of the week, at recess or in the tournament.
 pub spec fn bouts_of(week: Week) -> [Bout] {
-  bouts_in(week.recesses) + if week.tournament is some(cup) { bouts_in(cup.rounds) } else { [] }
+  bouts_in(week.recesses)
+    + if week.tournament is some(cup) { bouts_in(cup.bracket) + bouts_in(cup.final) } else { [] }
 }
 
 pub spec fn ends_the_year(before: Game) -> Bool { before.week % 12 == 11 }

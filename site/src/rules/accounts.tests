@@ -85,7 +85,7 @@ fn Model.follow_round(edit self, round: Round, next: [Tally], gone: [Seat] = [])
 }
 
 fn Model.follow_play(edit self, week: Week, final_pouches: [Tally], gone: [Seat]) {
-  rounds = week.recesses + (week.tournament?.rounds else List<Round>())
+  rounds = week.recesses + if week.tournament is some(cup) { cup.bracket + cup.final } else { [] }
   for at in 1..rounds.size { @follow_round(rounds[at - 1], rounds[at].pouches) }
 
   last = rounds[rounds.size - 1]
@@ -151,7 +151,7 @@ test "a year of best-of-three finals agrees with the model, and has some of ever
     plan = Sponsorship { cup: Cup.all[week % 2], prize: :clay, is_best_of_three: true }
     carry_out(edit game, :sponsor(plan))
     mind_the_playground(edit game)
-    if play_and_follow(edit game).tournament is some(cup) { lengths.add(cup.final().size) }
+    if play_and_follow(edit game).tournament is some(cup) { lengths.add(cup.final.size) }
   }
 
   expect lengths.size == 3 and [1, 2, 3].all(length => lengths.has(length))

@@ -2,11 +2,38 @@
 import random { Rng }
 import ./keeps { only_transfers }
 import ./marbles { Seat }
-import ./round { Refusal, Round }
+import ./round { Refusal, Round, bouts_in }
 import ./school { School }
 
+// Leaves the field with the two finalists.
+pub fn play_bracket(edit school: School, edit field: List<Seat>, edit rng: Rng) -> List<Round> {
+  proved require can_all_stake(field, school) and field.size >= 2
+  proved require every seat: Seat { field.count_of(seat) <= 1 }
+
+  claim can_all_stake(field, school) and field.size == 2
+  claim only_transfers(old school, school, bouts_in(result), [])
+  claim every round in result { are_grudges(round.refusals, school) }
+  claim every seat: Seat {
+    field.count_of(seat) + knockouts_in(result, seat) == (old field).count_of(seat)
+  }
+
+  var rounds = List<Round>()
+  while field.size > 2 {
+    invariant only_transfers(old school, school, bouts_in(rounds), [])
+    invariant can_all_stake(field, school) and field.size >= 2
+    invariant every round in rounds { are_grudges(round.refusals, school) }
+    invariant every seat: Seat {
+      field.count_of(seat) + knockouts_in(rounds, seat) == (old field).count_of(seat)
+    }
+
+    rounds.push(play_round(edit school, edit field, edit rng))
+  }
+
+  rounds
+}
+
 // Leaves the field with those who go through to the next round.
-pub fn play_round(edit school: School, edit field: List<Seat>, edit rng: Rng) -> Round {
+fn play_round(edit school: School, edit field: List<Seat>, edit rng: Rng) -> Round {
   proved require can_all_stake(field, school)
   proved require every seat: Seat { field.count_of(seat) <= 1 }
 
@@ -28,6 +55,8 @@ pub fn play_round(edit school: School, edit field: List<Seat>, edit rng: Rng) ->
     }
 
     (a, b) = (field[2 * pair], field[2 * pair + 1])
+
+    // Nobody is in the field twice, so this pair's game leaves the others their stakes.
     prove every seat: Seat {
       field.count_of(seat)
         == field[..2 * pair].count_of(seat)

@@ -37,6 +37,8 @@ pub fn play_final(
 
     spec between = school
     (round, winner) = play_final_game(edit school, a, b, edit rng)
+
+    // This carries the first two invariants, and the count of wins, over the game.
     proof one_more_game(rounds, round, old school, between, school)
 
     // A finalist who refuses the other, or has nothing left to stake, can't play on.
@@ -132,6 +134,7 @@ spec fn moves_just_its_stake(round: Round, before: School, after: School) -> Boo
     }
 }
 
+// A final that's accounted for so far still is after a game that moves just its stake.
 proof fn one_more_game(
   rounds: [Round],
   round: Round,

@@ -9,7 +9,7 @@ fn play_cup(edit game: Game) -> Tournament {
 
 // Who won each game of the final, and how many marbles.
 fn results(cup: Tournament) -> List<(Int, Int)> {
-  cup.final().flat_map(round => round.bouts).map(bout => (Int(bout.winner), Int(bout.marbles_won)))
+  cup.final.flat_map(round => round.bouts).map(bout => (Int(bout.winner), Int(bout.marbles_won)))
 }
 
 fn clay_and_galaxies(game: Game) -> List<(Int, Int)> {
@@ -59,8 +59,8 @@ test "a finalist drops out at their third defeat by the other, even when the sco
   var game = game_before_a_final(winners)
   build_grudge(edit game.school, bea, against: ada, defeats: earlier_defeats)
   cup = play_cup(edit game)
-  expect results(cup).size == games and cup.final().size == games + 1
-  expect cup.final()[games].refusals == [Refusal { asker: ada, refuser: bea }]
+  expect results(cup).size == games and cup.final.size == games + 1
+  expect cup.final[games].refusals == [Refusal { asker: ada, refuser: bea }]
   expect cup.champion == ada and game.school.pouch(ada).of(:galaxy) == 1
   expect game.school.children[bea].defeats[ada] == 3
 }

@@ -68,7 +68,7 @@ pub fn Week.dated_bouts(self) -> List<DatedBout> {
   }
 
   if @tournament is some(cup) {
-    for round in cup.rounds {
+    for round in cup.rounds() {
       for bout in round.bouts { dated.push(DatedBout { occasion: cup.plan.cup.label, bout }) }
     }
   }

@@ -1,6 +1,6 @@
 // A sponsored knockout in the big chalk ring. Its games are for keeps, like any others.
 import random { Rng }
-import ./bracket { are_grudges, can_all_stake, knockouts_in, play_round }
+import ./bracket { are_grudges, knockouts_in, play_bracket }
 import ./final { are_played_in_turn, play_final, settles, wins_in }
 import ./keeps { only_transfers, transfers_add_up }
 import ./kinds { Tally }
@@ -14,18 +14,19 @@ const most_entrants = 8
 // A tournament is at its most exciting once this many weeks have passed since the last.
 pub const weeks_to_rest = 3
 
-// Each game of the final is a round of its own. The pouches are by seat, as they were once the
-// prize had been given.
 pub data Tournament {
   plan: Sponsorship,
-  rounds: List<Round>,
-  rounds_before_final: Size,
+  // The rounds before the final. With two entrants, there are none.
+  bracket: List<Round>,
+  // Each of its games is a round of its own, and so is a refusal to play one.
+  final: List<Round>,
   champion: Seat,
   runner_up: Seat,
+  // By seat, as they were once the prize had been given.
   pouches: List<Tally>,
 }
 
-pub fn Tournament.final(self) -> [Round] { @rounds[@rounds_before_final..] }
+pub fn Tournament.rounds(self) -> List<Round> { @bracket + @final }
 
 // The Open Cup draws the best shots who have a marble, and the Beginners' Cup the worst.
 pub fn entrants(school: School, cup: Cup) -> List<Seat> {
@@ -52,76 +53,40 @@ pub fn hold(
     == (entered.size < 2 or (old school).marbles.held_of(:shop, plan.prize) == 0)
   claim if result is none { identical(school, old school) }
   claim if result is some(cup) { cup.plan == plan and cup.explains(old school, school) }
-
-  claim if result is some(cup) {
-    every round in cup.rounds { are_grudges(round.refusals, school) }
-  }
-
-  // The finalists are the two entrants who weren't knocked out before the final.
-  claim if result is some(cup) {
-    cup.rounds_before_final < cup.rounds.size
-      and cup.champion != cup.runner_up
-      and every seat: Seat {
-        knockouts_in(cup.rounds[..cup.rounds_before_final], seat)
-            + Int(seat == cup.champion or seat == cup.runner_up)
-          == Int(entered.has(seat))
-      }
-  }
-
-  claim if result is some(cup) {
-    wins = if plan.is_best_of_three { 2 } else { 1 }
-    settles(cup.rounds[cup.rounds_before_final..], cup.champion, cup.runner_up, wins, school)
-  }
-
-  // Between the earlier rounds and the prize, each game of the final moves just its stake.
-  claim if result is some(cup) {
-    any start: School, end: School {
-      only_transfers(old school, start, bouts_in(cup.rounds[..cup.rounds_before_final]), [])
-        and are_played_in_turn(cup.rounds[cup.rounds_before_final..], start, end)
-        and passed(end.marbles, school.marbles, 1, plan.prize, :shop, :child(cup.champion))
-    }
-  }
+  claim if result is some(cup) { cup.has_only_true_refusals(school) }
+  claim if result is some(cup) { cup.has_the_last_two_in_its_final(entered) }
+  claim if result is some(cup) { cup.is_settled_by_its_final(school) }
+  claim if result is some(cup) { cup.moves_each_stake_of_its_final(old school, school) }
 
   // However a final ends, the prize never goes to the one who was behind.
   claim if result is some(cup) {
-    rounds = cup.rounds[cup.rounds_before_final..]
-    wins_in(rounds, cup.champion) >= wins_in(rounds, cup.runner_up)
+    wins_in(cup.final, cup.champion) >= wins_in(cup.final, cup.runner_up)
   }
 
   prize = try school.marbles.find(:shop, plan.prize)
-  var field = entrants(school, plan.cup), rounds = List<Round>()
+  var field = entrants(school, plan.cup)
   if field.size < 2 { return none }
   excite(edit school, plan, field, min(weeks_rested, weeks_to_rest))
   rng.shuffle(edit field)
-  while field.size > 2 {
-    invariant only_transfers(old school, school, bouts_in(rounds), [])
-    invariant can_all_stake(field, school) and field.size >= 2
-    invariant every round in rounds { are_grudges(round.refusals, school) }
-    invariant every seat: Seat {
-      field.count_of(seat) + knockouts_in(rounds, seat) == entered.count_of(seat)
-    }
+  bracket = play_bracket(edit school, edit field, edit rng)
 
-    rounds.push(play_round(edit school, edit field, edit rng))
+  // The bracket's claims count who is left in the field, and this says that it's just these two.
+  prove every seat: Seat {
+    field.count_of(seat) == Int(seat == field[0]) + Int(seat == field[1])
   }
 
-  rounds_before_final = rounds.size
-  wins_needed = if plan.is_best_of_three { 2 } else { 1 }
-  spec earlier = rounds
   spec before_final = school
+  wins_needed = if plan.is_best_of_three { 2 } else { 1 }
   (final, champion) = play_final(edit school, field[0], field[1], wins_needed, edit rng)
-  proof transfers_add_up(old school, before_final, school, bouts_in(rounds), bouts_in(final))
-  rounds.extend(final)
-  prove bouts_in(rounds) == bouts_in(earlier) + bouts_in(final)
-  prove only_transfers(old school, school, bouts_in(rounds), [])
-  prove identical(rounds[..rounds_before_final], earlier)
-    and identical(rounds[rounds_before_final..], final)
   runner_up = if champion == field[0] { field[1] } else { field[0] }
 
+  // `explains` asks for the school as it was between the games and the prize, and this is it.
   spec played = school
+  proof transfers_add_up(old school, before_final, played, bouts_in(bracket), bouts_in(final))
   school.marbles.award(prize, champion)
   prove passed(played.marbles, school.marbles, 1, plan.prize, :shop, :child(champion))
-  pouches = school.marbles.pouches()
-  Tournament { plan, rounds, rounds_before_final, champion, runner_up, pouches }
+
+  Tournament { plan, bracket, final, champion, runner_up, pouches: school.marbles.pouches() }
 }
 
 // Everyone comes to watch, even from the jump ropes, and a rare prize is what they come for. The
@@ -147,8 +112,34 @@ fn excite(edit school: School, plan: Sponsorship, field: [Seat], weeks_rested: I
 // shop to the champion.
 pub spec fn Tournament.explains(self, before: School, after: School) -> Bool {
   any played: School {
-    only_transfers(before, played, bouts_in(@rounds), [])
+    only_transfers(before, played, bouts_in(@bracket) + bouts_in(@final), [])
       and passed(played.marbles, after.marbles, 1, @plan.prize, :shop, :child(@champion))
       and identical(after.children, played.children)
+  }
+}
+
+spec fn Tournament.has_only_true_refusals(self, after: School) -> Bool {
+  (every round in @bracket { are_grudges(round.refusals, after) })
+    and every round in @final { are_grudges(round.refusals, after) }
+}
+
+// Whether the finalists are the two entrants who weren't knocked out before the final.
+spec fn Tournament.has_the_last_two_in_its_final(self, entered: [Seat]) -> Bool {
+  not @final.is_empty() and @champion != @runner_up and every seat: Seat {
+    knockouts_in(@bracket, seat) + Int(seat == @champion or seat == @runner_up)
+      == Int(entered.has(seat))
+  }
+}
+
+spec fn Tournament.is_settled_by_its_final(self, after: School) -> Bool {
+  settles(@final, @champion, @runner_up, if @plan.is_best_of_three { 2 } else { 1 }, after)
+}
+
+// Whether, between the bracket and the prize, each game of the final moved just its stake.
+spec fn Tournament.moves_each_stake_of_its_final(self, before: School, after: School) -> Bool {
+  any start: School, end: School {
+    only_transfers(before, start, bouts_in(@bracket), [])
+      and are_played_in_turn(@final, start, end)
+      and passed(end.marbles, after.marbles, 1, @plan.prize, :shop, :child(@champion))
   }
 }

@@ -25,7 +25,7 @@ test "a knockout of any size has one champion, who gets the prize" {
   (count, plan) = (each(2..=8), Sponsorship { cup: each(Cup.open, :beginners), prize: :galaxy })
   var school = school_with_players(count), rng = random.new(1)
   cup = hold(edit school, plan, 3, edit rng) else panic("there were enough entrants")
-  expect cup.rounds.sum(round => round.bouts.size) == count - 1
+  expect cup.rounds().sum(round => round.bouts.size) == count - 1
   expect school.pouch(cup.champion).of(:galaxy) == 1 and school.children[cup.champion].losses == 0
 }
 
@@ -39,7 +39,7 @@ test "a child drops out rather than play someone whom they refuse" {
   var school = school_with_players(2), rng = random.new(each(0..6))
   build_grudge(edit school, 1, against: 0)
   cup = hold(edit school, open_cup, 3, edit rng) else panic("there were enough entrants")
-  expect cup.champion == 0 and cup.rounds[0].refusals == [Refusal { asker: 0, refuser: 1 }]
+  expect cup.champion == 0 and cup.final[0].refusals == [Refusal { asker: 0, refuser: 1 }]
   expect school.pouch(1).total() == 5
 }
 
@@ -68,8 +68,8 @@ test "a longer final changes neither the earlier rounds, the byes nor the crowd"
   short = hold(edit short_school, plan, 3, edit short_rng) else panic("there are entrants")
   long = hold(edit long_school, Sponsorship { ..plan, is_best_of_three: true }, 3, edit long_rng)
     else panic("there are entrants")
-  expect short.final().size == 1 and long.final().size > 1
-  expect long.rounds[..long.rounds_before_final + 1] == short.rounds
+  expect short.final.size == 1 and long.final.size > 1
+  expect long.bracket == short.bracket and long.final[0] == short.final[0]
   for seat in all_seats().filter(seat => seat != long.champion and seat != long.runner_up) {
     expect long_school.children[seat] == short_school.children[seat]
   }

@@ -19,7 +19,8 @@ pub fn scenes(school: School, week: Week) -> List<Scene> {
   var scenes = [shopping(week.morning, week.recesses[0].pouches)].list()
   for day, recess in week.recesses { scenes.push(playtime(recess, days[day])) }
   if week.tournament is some(cup) {
-    for at in 0..cup.rounds.size { scenes.push(cup_round(cup, at)) }
+    for at, round in cup.bracket { scenes.push(cup_round(cup, round, bracket_stage(cup, at))) }
+    for at, round in cup.final { scenes.push(cup_round(cup, round, final_stage(cup, at))) }
     scenes.push(prize_giving(cup, school))
   }
 
@@ -93,9 +94,8 @@ fn show_swap(edit scene: Scene, deal: Swap, middle: Spot) {
   scene.actors[deal.second].bubble = :marble(deal.first_gives)
 }
 
-fn cup_round(cup: Tournament, at: Size) -> Scene {
-  round = cup.rounds[at]
-  var scene = crowd("{cup.plan.cup.label}: {stage(cup, at)}", round.pouches)
+fn cup_round(cup: Tournament, round: Round, stage: Str) -> Scene {
+  var scene = crowd("{cup.plan.cup.label}: {stage}", round.pouches)
   matches = round.bouts.size + round.refusals.size
   for place, bout in round.bouts { show_bout(edit scene, bout, arena_spot(place, matches)) }
   for place, refusal in round.refusals {
@@ -105,11 +105,12 @@ fn cup_round(cup: Tournament, at: Size) -> Scene {
   scene
 }
 
-fn stage(cup: Tournament, at: Size) -> Text {
-  if at + 1 < cup.rounds_before_final { return "the first round" }
-  if at < cup.rounds_before_final { return "the semifinals" }
-  if not cup.plan.is_best_of_three { return "the final" }
-  "the final, game {at - cup.rounds_before_final + 1}"
+fn bracket_stage(cup: Tournament, at: Size) -> Str {
+  if at + 1 < cup.bracket.size { "the first round" } else { "the semifinals" }
+}
+
+fn final_stage(cup: Tournament, at: Size) -> Text {
+  if cup.plan.is_best_of_three { "the final, game {at + 1}" } else { "the final" }
 }
 
 fn arena_spot(place: Int, matches: Int) -> Spot {
