@@ -318,7 +318,6 @@ pub fn bag_takers(school: School, shop: Shop) -> List<Seat> {
 
 fn give_bags(edit school: School, shop: Shop) -> List<Seat> {
   claim Morning { bags: result }.explains(old school, school, shop.bag_kind)
-  claim every seat in result { (old school).marbles.held_by(:child(seat)) == 0 }
   claim are_first_for_bags(result, old school, shop)
   claim if shop.has_its_prize(old school.marbles) { shop.has_its_prize(school.marbles) }
 

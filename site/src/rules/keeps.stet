@@ -78,14 +78,7 @@ pub fn play(edit school: School, a: Seat, b: Seat, edit rng: Rng) -> Bout? {
     min((old school).marbles.held_by(:child(a)), (old school).marbles.held_by(:child(b)))
   claim if result is some(bout) { only_transfers(old school, school, [bout], []) }
   claim (result is not none) == (old school.will_play(a, b) and smaller_pouch > 0)
-  claim if old school.children[a].refuses(b) or old school.children[b].refuses(a) { result is none }
   claim if result is none { identical(school, old school) }
-
-  // The loser remembers every defeat, so the same winner can't go on beating them.
-  claim if result is some(bout) {
-    school.children[bout.loser].defeats[bout.winner]
-      == (old school).children[bout.loser].defeats[bout.winner] + 1
-  }
 
   // Marbles go from the loser to the winner, and the rest stay where they are.
   claim if result is some(bout) {

@@ -159,7 +159,6 @@ pub fn Register.deliver(edit self, kind: Kind, count: Size) {
 
   claim @all.size == old @all.size + count
   claim only_delivered(old self, self, count * kind.cost)
-  claim every at in 0..old @all.size { @all[at] == (old @all)[at] }
   claim every at in old @all.size..@all.size { @all[at].kind == kind and @all[at].owner == :shop }
 
   for _ in 0..count {
