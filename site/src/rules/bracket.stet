@@ -65,7 +65,16 @@ fn play_round(edit school: School, edit field: List<Seat>, edit rng: Rng) -> Rou
           + field[2 * pair + 2..].count_of(seat)
     }
 
-    survivors.push(play_pair(edit school, a, b, edit round, edit rng))
+    spec before = school
+    survivor = play_pair(edit school, a, b, edit round, edit rng)
+
+    // Only the one who is knocked out can be left with fewer marbles.
+    prove every seat: Seat {
+      (seat == a or seat == b) and seat != survivor
+        or school.marbles.held_by(:child(seat)) >= before.marbles.held_by(:child(seat))
+    }
+
+    survivors.push(survivor)
   }
 
   // An odd one out goes through without playing.
@@ -87,7 +96,7 @@ pub fn play_pair(edit school: School, a: Seat, b: Seat, edit round: Round, edit 
   asker
 }
 
-// What the claims are worded in
+// Spec functions
 
 // A child is knocked out by losing, or by refusing to play.
 pub spec fn knockouts(round: Round, seat: Seat) -> Int {

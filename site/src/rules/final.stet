@@ -76,7 +76,7 @@ pub fn games_won(rounds: [Round], seat: Seat) -> Int {
   rounds.sum(round => round.bouts.count(bout => bout.winner == seat))
 }
 
-// What the claims are worded in
+// Spec functions, and a lemma
 
 // Whether the two played each other until the champion had the wins, unless the runner-up ran out
 // of marbles or refused to go on.

@@ -80,7 +80,7 @@ pub fn hold(
   (final, champion) = play_final(edit school, field[0], field[1], wins_needed, edit rng)
   runner_up = if champion == field[0] { field[1] } else { field[0] }
 
-  // `explains` asks for the school as it was between the games and the prize, and this is it.
+  // These steps show `explains`: all of the games lead to this school, and only the prize follows.
   spec played = school
   proof transfers_add_up(old school, before_final, played, bouts_in(bracket), bouts_in(final))
   school.marbles.award(prize, champion)
@@ -106,7 +106,7 @@ fn excite(edit school: School, plan: Sponsorship, field: [Seat], weeks_rested: I
   }
 }
 
-// What the claims are worded in
+// Spec functions
 
 // Whether the games on record were played, and then one marble of the prize's kind went from the
 // shop to the champion.
