@@ -14,7 +14,7 @@ pub view Editions(on.pick: Seat) {
     "Only {edition_size} of an edition are ever made. It has a good week if {owners_needed} children "
     "own one and it's still a Treasure, and enough good weeks make it a Classic."
   </p>
-  if @marbles.next_edition() is some(next) { <Offer edition={next}/> }
+  if @marbles.next_edition() is some(next) { <NextEdition edition={next}/> }
   for edition in @marbles.editions().reversed() key edition {
     <Progress edition={edition} on.pick={on.pick(value)}/>
   }
@@ -39,7 +39,7 @@ fn terms(edition: Edition) -> Text {
   "{money(edition.kind.box_cost())} · {edition.premises.label} · {edition.weeks_needed} good weeks"
 }
 
-view Offer(edition: Edition) {
+view NextEdition(edition: Edition) {
   live reason = why_not(edition)
 
   // The button is about to be disabled, so the focus goes on to the new edition.

@@ -11,11 +11,11 @@ li + li { border-top: 1px solid var(--line) }
 .stock { fill: var(--ink); font-size: 13px; font-weight: 700; text-anchor: middle }
 
 .title, .controls, .small-print { display: flex; flex-wrap: wrap; align-items: center; gap: 0.2rem 0.5rem }
-.rate, .caption, .limited, .takers, .sold { font-size: 0.8rem; color: var(--faint) }
+.rate, .caption, .limited, .admirers, .sold { font-size: 0.8rem; color: var(--faint) }
 .sold::before { content: "·"; margin-right: 0.5rem }
 .rate strong { color: var(--ink); font-size: 0.95rem }
 .rate, .limited, button { margin-left: auto }
-.takers.danger { color: #b8352d; font-weight: 600 }
+.admirers.danger { color: #b8352d; font-weight: 600 }
 button { height: 2.1rem; padding-inline: 0.55rem }
 
 label { margin: 0 0 0 auto; gap: 0.35rem; font-size: 0.8rem; font-weight: 400; color: var(--faint) }

@@ -64,10 +64,12 @@ view JarRow(kind: Kind) {
 
 view SmallPrint(kind: Kind) {
   live jar = state.game.shop.jar(kind)
-  live takers = admirers(state.game.school, kind, @jar.price)
+  live admirer_count = admirers(state.game.school, kind, @jar.price)
 
   <div class="small-print">
-    <span class="takers" class.danger={@takers < 10}>"fair to {@takers} of {child_count}"</span>
+    <span class="admirers" class.danger={@admirer_count < 10}>
+      "fair to {@admirer_count} of {child_count}"
+    </span>
     if state.last_week is some(report) {
       <span class="sold">"{report.receipt().sold.of(kind)} just sold"</span>
     }

@@ -16,11 +16,11 @@ test "a price can be nudged or typed, and stays between 1¢ and 99¢" {
   tab = open_tab("/")
   tab.click("Raise Peppermint price")
   expect tab.value("Peppermint price") == "25"
-  for (typed, kept, takers) in [("60", "60", 60), ("500", "99", 0), ("-3", "1", 60)] {
+  for (typed, kept, fair_to) in [("60", "60", 60), ("500", "99", 0), ("-3", "1", 60)] {
     tab.type("Peppermint price", typed)
     tab.press("enter")
     expect tab.value("Peppermint price") == kept
-    expect text_of(tab, "#jar-peppermint .takers") == "fair to {takers} of 60"
+    expect text_of(tab, "#jar-peppermint .admirers") == "fair to {fair_to} of 60"
   }
 
   expect tab.is_disabled("Lower Peppermint price")

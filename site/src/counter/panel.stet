@@ -5,7 +5,7 @@ import ../state
 import ./advice { advice }
 import ./buybacks { Buybacks }
 import ./editions { Editions }
-import ./growth { Growth }
+import ./grow { Grow }
 import ./jars { Jars }
 import ./playground { CupForm, Playground }
 
@@ -13,7 +13,7 @@ table Drawer | label: Str {
   jars       | "Jars"
   buybacks   | "Buybacks"
   playground | "Playground"
-  premises   | "Grow"
+  grow       | "Grow"
   editions   | "Editions"
 }
 
@@ -47,7 +47,7 @@ pub view Counter(on.pick: Seat) {
           :jars => <Jars/>
           :buybacks => <Buybacks/>
           :playground => <Playground form={edit @cup_form}/>
-          :premises => <Growth/>
+          :grow => <Grow/>
           :editions => <Editions on.pick={on.pick(value)}/>
         }
       </fieldset>

@@ -30,7 +30,7 @@ test "a jar and its buyback show what the children think" {
   game.school.children[0].see(:clay, 228)
   for seat in 1..40 { game.school.children[seat].see(:clay, 48) }
   tab = open_game(game)
-  expect text_of(tab, "#jar-clay :is(.rarity, .rate, .takers)")
+  expect text_of(tab, "#jar-clay :is(.rarity, .rate, .admirers)")
     == "Liked | worth 12¢ in the yard | fair to 59 of 60"
   tab.click("Buybacks")
   expect text_of(tab, "#top-share") == "84%"

@@ -5,7 +5,7 @@ import ../rules/shop { Premises }
 import ../state
 import ../yard/marble_art { MarbleIcon }
 
-pub view Growth() {
+pub view Grow() {
   <p class="hint">"Each move brings kinds that no child has seen, and a higher rent."</p>
   <ol>
     for premises in Premises.all { <Step premises={premises}/> }
