@@ -34,6 +34,24 @@ test "the tab says why an edition can't be commissioned" {
   ]
 }
 
+test "the tab lists the next edition first, and names the premises, the year and the money in turn" {
+  (premises, edition_year, reason) = each(
+    (Premises.parlor, 1, "Harlequin needs the Marble Emporium."),
+    (Premises.emporium, 1, "You've had this year's edition. Harlequin has to wait until year 2."),
+    (Premises.emporium, 0, "You can't afford Harlequin yet."),
+  )
+  var game = Game { ..game_with_editions(:sea_glass, 1), edition_year }
+  (game.shop.premises, game.shop.till) = (premises, 0)
+  tab = open_game(game)
+  tab.click("Editions")
+  expect text_of(tab, "#why-not") == reason
+  expect text_of(tab, ".counter h3")
+    == "Harlequin | Sea Glass | Firefly | Moonstone | Comet | Phoenix"
+
+  // The shop's window has no jar for an edition.
+  expect tab.count(css(".shop-jar")) == premises.jar_count
+}
+
 test "a commission brings a jar that can't be restocked, a prize, and a line on the receipt" {
   tab = open_editions(:parlor, 600)
   tab.click(commission_moonstone)
